@@ -1,0 +1,11 @@
+// These are from the published tables of the standard atmosphere.
+test pressure_at {
+  -1000  => 15.235
+  0      => 14.696
+  5000   => 12.228
+  10_000 => 10.107
+}
+
+test "the air never gets thicker on the way up" {
+  for altitude in -16_000..36_000 { expect pressure_at(altitude + 1) <= pressure_at(altitude) }
+}
