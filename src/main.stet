@@ -1,4 +1,4 @@
-// cooler-gauge --listen HOST:PORT
+// cooler-gauge --listen HOST:PORT --handbook FOLDER
 //
 // A UDP server that interprets refrigeration gauge readings. It keeps nothing between datagrams, so
 // a gauge that hears no reply just sends its reading again.
@@ -9,12 +9,14 @@ import io
 import net
 import serving
 import tasks
+import ./handbook { Handbook }
 import ./protocol
 
 const max_request_size = 8192
 
 data Options is cli.Cli {
   listen: net.Address,  // where the gauges send their readings
+  handbook: cli.File,   // the folder that has your charts
 }
 
 data Datagram { sender: net.Peer, bytes: List<u8> }
@@ -28,11 +30,11 @@ fn is_local(address: addr.Addr) -> Bool {
   }
 }
 
-fn handle_datagram(socket: net.Socket, datagram: Datagram) {
+fn handle_datagram(socket: net.Socket, book: Handbook, datagram: Datagram) {
   sender = datagram.sender.endpoint() else return
   if not is_local(sender.address) { return }
 
-  reply = protocol.reply_to(datagram.bytes) else return
+  reply = protocol.reply_to(book, datagram.bytes) else return
   if Udp.reply(socket, datagram.sender, reply) is :refused | :timed_out {
     Log.line("couldn't send a reply of {reply.size} bytes to {sender}")
   }
@@ -48,20 +50,21 @@ fn next_datagram(socket: net.Socket) -> tasks.Next<Datagram> {
 }
 
 // Returns the exit code. Each datagram has a task of its own, so a panic loses only one reply.
-fn serve(socket: net.Socket) -> u8 {
+fn serve(socket: net.Socket, book: Handbook) -> u8 {
   tasks.workers<Datagram>(
     limits: tasks.request_limits,
     () => next_datagram(socket),
-    datagram => handle_datagram(socket, datagram),
+    datagram => handle_datagram(socket, book, datagram),
   )
   if tasks.is_canceled() { 0 } else { io.report(1, "cooler-gauge: the socket failed") }
 }
 
 fn main() -> u8 {
   options = cli.read<Options>("cooler-gauge")
+  book = handbook.load(options.handbook.path()) catch e { return io.report(2, "cooler-gauge: {e}") }
 
   _serving = serving.begin()
   socket = net.listen_udp(options.listen.host, options.listen.port)
   Console.line("listening on {options.listen}")
-  tasks.cancel_when(() => serve(socket), () => { _ = Signal.wait_for_term() })
+  tasks.cancel_when(() => serve(socket, book), () => { _ = Signal.wait_for_term() })
 }

@@ -1,10 +1,24 @@
 // These tests run the real main on a simulated network and clock.
-import server/scenarios { checkpoint, send_sigterm, udp_connect_to, write_bytes }
+import server/scenarios {
+  checkpoint, run_command, send_sigterm, udp_connect_to, write_bytes, write_file,
+}
 
 with scenarios
 
-fn with_server(scenario: fn()) {
-  scenarios.run(main, settings: ["--listen", "127.0.0.1:8090"], scenario)
+const blend_chart: [u8] = embed "../handbook/charts/R-407C.csv"
+
+fn with_server(autostart: Bool = true, scenario: fn()) {
+  scenarios.run(
+    main,
+    autostart,
+    settings: ["--listen", "127.0.0.1:8090", "--handbook", "book"],
+    files: [
+      ("book/charts/R-407C.csv", blend_chart),
+      ("book/charts/._R-407C.csv", "not a chart"),
+      ("book/charts/sources.txt", "not a chart"),
+    ],
+    scenario,
+  )
 }
 
 // Returns the reply, which is empty if none came.
@@ -17,7 +31,8 @@ const bare_request = `{"id":7,"refrigerant":"R-407C","altitude_ft":5000}`
 
 test "a reading is answered with its id and the air's pressure" {
   with_server(() => {
-    expect send(bare_request).starts_with(`{"status":"ok","id":7,"atmosphere_psia":12.228`)
+    expect send(bare_request)
+      .starts_with(`{"status":"ok","id":7,"chart":"R-407C","atmosphere_psia":12.228`)
   })
 }
 
@@ -80,4 +95,37 @@ test "SIGTERM stops the server at once" {
     send_sigterm()
     expect since.exit_codes() == [0] and checkpoint().at - since.at < 1000
   })
+}
+
+test "a refrigerant's name may differ in case, hyphens and spaces, and in nothing else" {
+  with_server(() => {
+    for name in ["r407c", "R 407C"] {
+      expect send(bare_request.replace("R-407C", name)) == send(bare_request)
+    }
+
+    for name in ["R-407A", "R-407", "", "../charts/R-407C"] {
+      reply = send(bare_request.replace("R-407C", name))
+      expect reply.starts_with(`{"status":"error","id":7,"code":"unknown_refrigerant"`)
+    }
+  })
+}
+
+// Returns what the server says as it refuses to start with this file in its handbook.
+fn complaint_about(file: Str, contents: Str) -> Text {
+  var complaint = ""
+  with_server(autostart: false, () => {
+    write_file("book/{file}", contents)
+    outcome = run_command("--listen 127.0.0.1:8090 --handbook book")
+    expect outcome.exit_code == 2 and outcome.stdout == ""
+    complaint = outcome.stderr.trim().trim_prefix("cooler-gauge: ")
+  })
+
+  complaint
+}
+
+test "the server doesn't start with a bad chart" {
+  expect complaint_about("charts/R-22.csv", "temp_f,bubble_psig,dew_psig\n0,24,24\n10,32.8,3.28")
+    == `"R-22.csv": dew_psig doesn't rise from 24.000 at 0.00 F to 3.280 at 10.00 F`
+  expect complaint_about("charts/r407c.CSV", "")
+    == `"r407c.CSV": there's already a chart for R-407C`
 }

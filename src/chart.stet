@@ -1,0 +1,44 @@
+// A refrigerant's pressure-temperature chart, which is read from CSV.
+import csv
+import ./curve { BadCurve, Curve, Point }
+import ./units { Pressure, Temperature }
+
+// The pressures are in psig at sea level. A blend starts to boil at its bubble point and finishes
+// at its dew point. For a pure refrigerant, the two are the same.
+pub data Chart { name: Text, bubble: Curve, dew: Curve }
+
+// A cell may be blank, since many printed charts give only dew points when it's cold and only
+// bubble points when it's warm.
+data Row { temp_f: Temperature, bubble_psig: Pressure?, dew_psig: Pressure? }
+Row is csv.Csv
+
+pub type BadChart = bad_bubble(BadCurve) | bad_dew(BadCurve) | swapped_columns(Temperature)
+
+pub BadChart is Shown {
+  fn text(self) -> LogLine {
+    match self {
+      :bad_bubble(reason) => "bubble_psig {reason}"
+      :bad_dew(reason) => "dew_psig {reason}"
+      :swapped_columns(at) => "dew_psig is above bubble_psig at {at} F: are the columns swapped?"
+    }
+  }
+}
+
+pub fn parse(name: Str, text: Str) -> Chart {
+  rows = csv.decode<Row>(text, ',', csv.RecordOptions { trim_cells: true })
+  for row in rows {
+    if row.bubble_psig is some(bubble) and row.dew_psig is some(dew) and dew > bubble {
+      fail BadChart.swapped_columns(row.temp_f)
+    }
+  }
+
+  bubble = column(rows, row => row.bubble_psig) catch e { fail BadChart.bad_bubble(e) }
+  dew = column(rows, row => row.dew_psig) catch e { fail BadChart.bad_dew(e) }
+  Chart { name, bubble, dew }
+}
+
+fn column(rows: [Row], cell: fn(Row) -> Pressure?) -> Curve {
+  points =
+    rows.filter_map(row => cell(row).map(pressure => Point { pressure, temperature: row.temp_f }))
+  Curve(points.sorted_by(point => point.temperature))
+}

@@ -1,0 +1,23 @@
+fn parse_rows(rows: Str) -> Chart { parse("R-1", "temp_f,bubble_psig,dew_psig\n{rows}") }
+
+test "each column makes its own table, in whatever order the file has them" {
+  chart = parse("R-1", "dew_psig,temp_f,bubble_psig\r\n78.8, 50, 97.9\r\n63.2, 40, 80.2\r\n")
+  expect chart.dew.points.map(point => (point.pressure, point.temperature))
+    == [(63.2, 40), (78.8, 50)]
+  expect chart.bubble.points.map(point => (point.pressure, point.temperature))
+    == [(80.2, 40), (97.9, 50)]
+}
+
+test "a blank cell is in neither table" {
+  chart = parse_rows("30,,49.6\n40, ,63.2\n50,97.9,\n60,117.9,\n")
+  expect chart.dew.points.map(point => point.temperature) == [30, 40]
+  expect chart.bubble.points.map(point => point.temperature) == [50, 60]
+}
+
+test "a chart with a slip in it is refused" {
+  expect parse_rows("40,63.2,80.2\n50,78.8,97.9") fails BadChart.swapped_columns(40)
+  expect parse_rows("40,802,63.2\n50,97.9,78.8") fails BadChart.bad_bubble(:not_rising(_, _))
+  expect parse_rows("40,80.2,63.2\n50,97.9,") fails BadChart.bad_dew(:too_few_points)
+  expect parse_rows("40,80.2,63.2\n50,97.9,7B.8") fails csv.RecordError { line: 3, .. }
+  expect parse_rows("40.001,80.2,63.2\n50,97.9,78.8") fails csv.RecordError { line: 2, .. }
+}
