@@ -1,9 +1,11 @@
 // The mechanic's own reference data, which is read from a folder when the server starts.
 import io
+import settings
 import system
 import ./chart { Chart }
+import ./reading { Accuracy }
 
-pub data Handbook { charts: List<Chart> }
+pub data Handbook { charts: List<Chart>, accuracy: Accuracy }
 
 pub data BadFile { name: Text, reason: LogLine }
 
@@ -11,7 +13,12 @@ pub BadFile is Shown {
   fn text(self) -> LogLine { "{@name}: {@reason}" }
 }
 
-pub fn load(folder: Path) -> Handbook { Handbook { charts: load_charts("{folder}/charts") } }
+pub fn load(folder: Path) -> Handbook {
+  Handbook {
+    charts: load_charts("{folder}/charts"),
+    accuracy: settings.json_file<Accuracy>("{folder}/accuracy.json"),
+  }
+}
 
 pub fn Handbook.chart_for(self, refrigerant: Str) -> read Chart? {
   @charts.first_where(each => is_same_name(each.name, refrigerant))

@@ -1,4 +1,5 @@
 // These tests run the real main on a simulated network and clock.
+import json
 import server/scenarios {
   checkpoint, run_command, send_sigterm, udp_connect_to, write_bytes, write_file,
 }
@@ -6,6 +7,7 @@ import server/scenarios {
 with scenarios
 
 const blend_chart: [u8] = embed "../handbook/charts/R-407C.csv"
+const accuracy: [u8] = embed "../handbook/accuracy.json"
 
 fn with_server(autostart: Bool = true, scenario: fn()) {
   scenarios.run(
@@ -13,6 +15,7 @@ fn with_server(autostart: Bool = true, scenario: fn()) {
     autostart,
     settings: ["--listen", "127.0.0.1:8090", "--handbook", "book"],
     files: [
+      ("book/accuracy.json", accuracy),
       ("book/charts/R-407C.csv", blend_chart),
       ("book/charts/._R-407C.csv", "not a chart"),
       ("book/charts/sources.txt", "not a chart"),
@@ -128,4 +131,48 @@ test "the server doesn't start with a bad chart" {
     == `"R-22.csv": dew_psig doesn't rise from 24.000 at 0.00 F to 3.280 at 10.00 F`
   expect complaint_about("charts/r407c.CSV", "")
     == `"r407c.CSV": there's already a chart for R-407C`
+}
+
+test "the server doesn't start with an error that's negative or left out" {
+  for wrong in [`"pipe_clamp_f": -1,`, ""] {
+    contents = accuracy.utf8_lossy().replace(`"pipe_clamp_f": 1,`, wrong)
+    expect complaint_about("accuracy.json", contents).contains("pipe_clamp_f")
+  }
+}
+
+// Sends these measurements of R-407C at sea level.
+fn measure(fields: Str) -> Text {
+  send(`{"refrigerant":"R-407C","altitude_ft":0,` + fields + "}")
+}
+
+test "a reply has every temperature and margin under its own name" {
+  with_server(() => {
+    text = measure(
+      `"suction_psig":49.6,"suction_line_f":40,"liquid_psig":225.5,`
+        + `"liquid_line_f":91,"ambient_f":75,"box_f":42,"drier_outlet_f":90.5`
+    )
+    reply = json.parse(text)
+    for (name, value) in [
+      ("dew_point_f", 30.0),
+      ("bubble_point_f", 100.0),
+      ("superheat_f", 10.0),
+      ("subcooling_f", 9.0),
+      ("condenser_split_f", 25.0),
+      ("evaporator_split_f", 12.0),
+      ("drier_drop_f", 0.5),
+    ] {
+      expect reply.at(name).at("value").float() == value
+    }
+
+    expect text.contains(`"superheat_f":{"status":"known","value":10.00,"low":7.57,"high":12.60}`)
+  })
+}
+
+test "a reply says what it couldn't find" {
+  with_server(() => {
+    reply = measure(`"suction_psig":-2.3,"liquid_psig":386.701,"liquid_line_f":91`)
+    expect reply.contains(`"dew_point_f":{"status":"known","value":-40.00,"high":-36.01}`)
+    expect reply.contains(`"superheat_f":{"status":"not_measured"}`)
+    expect reply.contains(`"subcooling_f":{"status":"off_chart"}`)
+  })
 }

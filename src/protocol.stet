@@ -1,6 +1,6 @@
 // Turns a request's datagram into its reply. Each is one JSON object.
 import json { Json }
-import ./atmosphere
+import ./evidence { Evidence, Finding }
 import ./handbook { Handbook }
 import ./reading { Reading }
 import ./units { Psi }
@@ -8,7 +8,18 @@ import ./units { Psi }
 type Reply = ok(Report) | error(Refusal)
 Reply is Json { tag = :member("status") }
 
-data Report { id: Int?, chart: Text, atmosphere_psia: Psi }
+data Report {
+  id: Int?,
+  chart: Text,
+  atmosphere_psia: Psi,
+  dew_point_f: Finding,
+  bubble_point_f: Finding,
+  superheat_f: Finding,
+  subcooling_f: Finding,
+  condenser_split_f: Finding,
+  evaporator_split_f: Finding,
+  drier_drop_f: Finding,
+}
 
 data Refusal { id: Int?, code: RefusalCode, message: Text }
 type RefusalCode = bad_request | unknown_refrigerant
@@ -33,9 +44,20 @@ fn answer(book: Handbook, id: Int?, request: [u8]) -> Reply {
     return :error(Refusal { id, code: :unknown_refrigerant, message })
   }
 
-  :ok(Report {
-    id,
-    chart: chart.name,
-    atmosphere_psia: atmosphere.pressure_at(reading.altitude_ft),
-  })
+  :ok(report(Evidence(reading, chart, book.accuracy)))
+}
+
+fn report(evidence: Evidence) -> Report {
+  Report {
+    id: evidence.reading.id,
+    chart: evidence.chart.name,
+    atmosphere_psia: evidence.air,
+    dew_point_f: evidence.temperature(:suction_psig),
+    bubble_point_f: evidence.temperature(:liquid_psig),
+    superheat_f: evidence.quantity(:superheat_f),
+    subcooling_f: evidence.quantity(:subcooling_f),
+    condenser_split_f: evidence.quantity(:condenser_split_f),
+    evaporator_split_f: evidence.quantity(:evaporator_split_f),
+    drier_drop_f: evidence.quantity(:drier_drop_f),
+  }
 }

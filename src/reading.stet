@@ -1,9 +1,41 @@
-// What the gauges send.
+// What the gauges send, and how far they can be trusted.
 import json { Json }
 import ./atmosphere { Altitude }
+import ./units { Pressure, Temperature }
 
+// A measurement is none until the mechanic has taken it.
 pub data Reading is Json {
-  id: Int?,  // The reply repeats it, since datagrams can be lost or reordered.
+  id: Int? = none,  // The reply repeats it, since datagrams can be lost or reordered.
   refrigerant: Text,
   altitude_ft: Altitude,
+  suction_psig: Pressure? = none,
+  suction_line_f: Temperature? = none,
+  liquid_psig: Pressure? = none,
+  liquid_line_f: Temperature? = none,
+  ambient_f: Temperature? = none,  // the air going into the condenser
+  box_f: Temperature? = none,      // the air going into the evaporator
+  drier_outlet_f: Temperature? = none,
+}
+
+// Each is named for its field of a Reading, so a reply can say which field to send.
+pub type Measurement =
+  | suction_psig
+  | suction_line_f
+  | liquid_psig
+  | liquid_line_f
+  | ambient_f
+  | box_f
+  | drier_outlet_f
+
+pub type PressureError = Pressure where it >= 0
+pub type TemperatureError = Temperature where it >= 0
+
+// The most that each source can be off by, in either direction.
+pub data Accuracy is Json {
+  suction_gauge_psi: PressureError,
+  liquid_gauge_psi: PressureError,
+  atmosphere_psi: PressureError,  // from the weather, or a wrong altitude
+  pipe_clamp_f: TemperatureError,
+  air_probe_f: TemperatureError,
+  chart_f: TemperatureError,  // from a chart's rounding, and the straight lines between its rows
 }

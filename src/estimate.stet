@@ -1,0 +1,29 @@
+// A temperature, or a difference of two, and how far gauge error could move it.
+import ./units { Degrees }
+
+// `value` takes the gauges at their word. The truth is between `low` and `high`, which are the
+// worst cases. A bound is none if finding it would mean extrapolating a table.
+pub data Estimate { value: Degrees, low: Degrees?, high: Degrees? }
+
+pub spec fn Estimate.allows(self, actual: Degrees) -> Bool {
+  (@low else actual) <= actual <= (@high else actual)
+}
+
+pub fn around(value: Degrees, error: Degrees) -> Estimate {
+  Estimate { value, low: value - error, high: value + error }
+}
+
+pub fn Estimate.minus(self, other: Estimate) -> Estimate {
+  Estimate {
+    value: @value - other.value,
+    low: difference(@low, other.high),
+    high: difference(@high, other.low),
+  }
+}
+
+fn difference(a: Degrees?, b: Degrees?) -> Degrees? { (try a) - (try b) }
+
+expect around(50, 1).minus(around(40, 0.5)) == around(10, 1.5)
+
+expect around(50, 1).minus(Estimate { value: 40, low: 39, high: none })
+  == Estimate { value: 10, low: none, high: 12 }

@@ -1,0 +1,62 @@
+// The table work: turns a reading into saturation temperatures and margins, with their uncertainty.
+import json { Json }
+import ./atmosphere { AirPressure }
+import ./chart { Chart }
+import ./curve { Curve }
+import ./estimate { Estimate }
+import ./reading { Accuracy, Measurement, PressureError, Reading, TemperatureError }
+import ./units { Pressure, Temperature }
+
+// Each is one temperature less another. A pressure stands for its saturation temperature.
+pub table Quantity   | warmer: Measurement | colder: Measurement {
+  superheat_f        | :suction_line_f     | :suction_psig
+  subcooling_f       | :liquid_psig        | :liquid_line_f
+  condenser_split_f  | :liquid_psig        | :ambient_f
+  evaporator_split_f | :box_f              | :suction_psig
+  drier_drop_f       | :liquid_line_f      | :drier_outlet_f
+}
+
+pub type Finding = known(Estimate) | not_measured | off_chart
+pub Finding is Json { tag = :member("status") }
+
+pub data Evidence { reading: read Reading, chart: read Chart, accuracy: Accuracy, air: AirPressure }
+
+pub fn Evidence.new(reading: Reading, chart: Chart, accuracy: Accuracy) -> Evidence {
+  Evidence { reading, chart, accuracy, air: atmosphere.pressure_at(reading.altitude_ft) }
+}
+
+pub fn Evidence.quantity(self, quantity: Quantity) -> Finding {
+  match (@temperature(quantity.warmer), @temperature(quantity.colder)) {
+    (:known(warmer), :known(colder)) => :known(warmer.minus(colder))
+    (:off_chart, _) | (_, :off_chart) => :off_chart
+    (:not_measured, _) | (_, :not_measured) => :not_measured
+  }
+}
+
+pub fn Evidence.temperature(self, measurement: Measurement) -> Finding {
+  match measurement {
+    :suction_psig => @saturation(@chart.dew, @reading.suction_psig, @accuracy.suction_gauge_psi)
+    :liquid_psig => @saturation(@chart.bubble, @reading.liquid_psig, @accuracy.liquid_gauge_psi)
+    :suction_line_f => probe(@reading.suction_line_f, @accuracy.pipe_clamp_f)
+    :liquid_line_f => probe(@reading.liquid_line_f, @accuracy.pipe_clamp_f)
+    :drier_outlet_f => probe(@reading.drier_outlet_f, @accuracy.pipe_clamp_f)
+    :ambient_f => probe(@reading.ambient_f, @accuracy.air_probe_f)
+    :box_f => probe(@reading.box_f, @accuracy.air_probe_f)
+  }
+}
+
+fn probe(shown: Temperature?, error: TemperatureError) -> Finding {
+  :known(estimate.around(shown else return :not_measured, error))
+}
+
+fn Evidence.saturation(self, line: Curve, shown: Pressure?, gauge_error: PressureError) -> Finding {
+  gauge = shown else return :not_measured
+
+  // A gauge measures against the air around it, and a chart against the air at sea level.
+  pressure = gauge + @air - atmosphere.sea_level
+  error = gauge_error + @accuracy.atmosphere_psi
+  value = line.temperature_at(pressure) else return :off_chart
+  low = line.temperature_at(pressure - error).map(coldest => coldest - @accuracy.chart_f)
+  high = line.temperature_at(pressure + error).map(warmest => warmest + @accuracy.chart_f)
+  :known(Estimate { value, low, high })
+}
