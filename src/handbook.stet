@@ -4,8 +4,9 @@ import settings
 import system
 import ./chart { Chart }
 import ./reading { Accuracy }
+import ./rules { Rules }
 
-pub data Handbook { charts: List<Chart>, accuracy: Accuracy }
+pub data Handbook { charts: List<Chart>, accuracy: Accuracy, rules: Rules }
 
 pub data BadFile { name: Text, reason: LogLine }
 
@@ -17,6 +18,7 @@ pub fn load(folder: Path) -> Handbook {
   Handbook {
     charts: load_charts("{folder}/charts"),
     accuracy: settings.json_file<Accuracy>("{folder}/accuracy.json"),
+    rules: settings.json_file<Rules>("{folder}/rules.json"),
   }
 }
 

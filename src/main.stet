@@ -16,7 +16,7 @@ const max_request_size = 8192
 
 data Options is cli.Cli {
   listen: net.Address,  // where the gauges send their readings
-  handbook: cli.File,   // the folder that has your charts
+  handbook: cli.File,   // the folder that has your charts, gauge accuracy and fault rules
 }
 
 data Datagram { sender: net.Peer, bytes: List<u8> }

@@ -3,6 +3,7 @@ import json
 import server/scenarios {
   checkpoint, run_command, send_sigterm, udp_connect_to, write_bytes, write_file,
 }
+import ./samples { rules_json }
 
 with scenarios
 
@@ -15,6 +16,7 @@ fn with_server(autostart: Bool = true, scenario: fn()) {
     autostart,
     settings: ["--listen", "127.0.0.1:8090", "--handbook", "book"],
     files: [
+      ("book/rules.json", rules_json),
       ("book/accuracy.json", accuracy),
       ("book/charts/R-407C.csv", blend_chart),
       ("book/charts/._R-407C.csv", "not a chart"),
@@ -174,5 +176,16 @@ test "a reply says what it couldn't find" {
     expect reply.contains(`"dew_point_f":{"status":"known","value":-40.00,"high":-36.01}`)
     expect reply.contains(`"superheat_f":{"status":"not_measured"}`)
     expect reply.contains(`"subcooling_f":{"status":"off_chart"}`)
+  })
+}
+
+test "a fault is asserted only once gauge error can't explain it" {
+  starved = `"suction_psig":27.9,"suction_line_f":45,"liquid_psig":194.1,"ambient_f":72,`
+  with_server(() => {
+    expect measure(starved + `"liquid_line_f":89`).contains(
+      `"faults":[{"name":"low charge","advice":"Find the leak before adding refrigerant."}],"undecided":[]`
+    )
+    expect measure(starved + `"liquid_line_f":86`)
+      .contains(`"faults":[],"undecided":["low charge",`)
   })
 }

@@ -3,6 +3,7 @@ import json { Json }
 import ./evidence { Evidence, Finding }
 import ./handbook { Handbook }
 import ./reading { Reading }
+import ./rules { Advice, FaultName, Rules }
 import ./units { Psi }
 
 type Reply = ok(Report) | error(Refusal)
@@ -19,7 +20,11 @@ data Report {
   condenser_split_f: Finding,
   evaporator_split_f: Finding,
   drier_drop_f: Finding,
+  faults: List<Diagnosis>,
+  undecided: List<FaultName>,
 }
+
+data Diagnosis { name: FaultName, advice: Advice }
 
 data Refusal { id: Int?, code: RefusalCode, message: Text }
 type RefusalCode = bad_request | unknown_refrigerant
@@ -44,10 +49,10 @@ fn answer(book: Handbook, id: Int?, request: [u8]) -> Reply {
     return :error(Refusal { id, code: :unknown_refrigerant, message })
   }
 
-  :ok(report(Evidence(reading, chart, book.accuracy)))
+  :ok(report(book.rules, Evidence(reading, chart, book.accuracy)))
 }
 
-fn report(evidence: Evidence) -> Report {
+fn report(rules: Rules, evidence: Evidence) -> Report {
   Report {
     id: evidence.reading.id,
     chart: evidence.chart.name,
@@ -59,5 +64,8 @@ fn report(evidence: Evidence) -> Report {
     condenser_split_f: evidence.quantity(:condenser_split_f),
     evaporator_split_f: evidence.quantity(:evaporator_split_f),
     drier_drop_f: evidence.quantity(:drier_drop_f),
+    faults: rules.faults_that_are(:supported, evidence)
+      .map(fault => Diagnosis { name: fault.name, advice: fault.advice }),
+    undecided: rules.faults_that_are(:undecided, evidence).map(fault => fault.name),
   }
 }

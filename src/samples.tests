@@ -1,6 +1,8 @@
 // A made-up blend and gauges, whose numbers are easy to work out by hand.
+import json
 import ./chart { Chart }
 import ./reading { Accuracy, Reading }
+import ./rules { Rules }
 import ./units { Degrees }
 
 // The dew point is half the pressure, and the bubble point is 10 degrees below that.
@@ -31,3 +33,7 @@ pub fn margins(superheat: Int, subcooling: Int) -> Reading {
     liquid_line_f: Degrees(100 - subcooling),
   }
 }
+
+pub const rules_json: [u8] = embed "../handbook/rules.json"
+
+pub fn cooler_rules() -> Rules { json.decode_strict<Rules>(rules_json) }

@@ -1,0 +1,91 @@
+// The mechanic's fault rules, and which of them the evidence supports.
+import json { Json }
+import ./estimate { Estimate }
+import ./evidence { Evidence, Quantity }
+import ./units { Degrees }
+
+pub type Level = low | normal | high
+
+// Both ends count as normal.
+pub data NormalRange { min: Degrees, max: Degrees } where min <= max, "min can't be above max"
+
+// What a rule asks of one quantity.
+pub type Sign = low | normal | high | low_or_normal | normal_or_high
+
+pub table accepts(sign: Sign, level: Level) -> Bool {
+  :low or :low_or_normal   | :low                        => true
+  :normal or :low_or_normal or :normal_or_high | :normal => true
+  :high or :normal_or_high | :high                       => true
+  _                        | _                           => false
+}
+
+pub data PerQuantity<T> {
+  superheat_f: T,
+  subcooling_f: T,
+  condenser_split_f: T,
+  evaporator_split_f: T,
+  drier_drop_f: T,
+}
+
+pub fn PerQuantity.get(self, quantity: Quantity) -> read T {
+  match quantity {
+    :superheat_f => @superheat_f
+    :subcooling_f => @subcooling_f
+    :condenser_split_f => @condenser_split_f
+    :evaporator_split_f => @evaporator_split_f
+    :drier_drop_f => @drier_drop_f
+  }
+}
+
+// These sizes, and the number of faults, are limited so that any reply fits in one datagram.
+pub type FaultName = Text where 1 <= it.size <= 60, is_printable(it), "has to be one line of text"
+pub type Advice = Text where it.size <= 200, is_printable(it), "has to be one line of text"
+
+fn is_printable(text: Str) -> Bool { text.bytes.all(byte => byte >= ' ' and byte != 0x7f) }
+
+pub data Fault { name: FaultName, advice: Advice, when: PerQuantity<Sign?> }
+  where Quantity.all.any(quantity => when.get(quantity) is some(:low | :high)),
+    "needs a sign that's low or high"
+
+pub type Faults = List<Fault> where it.size <= 100
+
+pub data Rules is Json { normal: PerQuantity<NormalRange>, faults: Faults }
+
+pub type Verdict = supported | undecided | ruled_out
+
+fn NormalRange.could_be(self, level: Level, found: Estimate) -> Bool {
+  match level {
+    :low => not (found.low is some(low) and low >= @min)
+    :high => not (found.high is some(high) and high <= @max)
+    :normal =>
+      not (found.high is some(high) and high < @min) and not (found.low is some(low) and low > @max)
+  }
+}
+
+// A sign is decided only if gauge error can't change the answer.
+pub fn Rules.judge_sign(self, quantity: Quantity, sign: Sign, evidence: Evidence) -> Verdict {
+  :known(found) = evidence.quantity(quantity) else return :undecided
+  range = @normal.get(quantity)
+  could_hold = Level.all.any(level => range.could_be(level, found) and accepts(sign, level))
+  could_fail = Level.all.any(level => range.could_be(level, found) and not accepts(sign, level))
+  if not could_hold { :ruled_out } else if could_fail { :undecided } else { :supported }
+}
+
+// A fault needs all of its signs.
+pub fn Rules.judge(self, fault: Fault, evidence: Evidence) -> Verdict {
+  var verdict = Verdict.supported
+  for quantity in Quantity.all {
+    sign = fault.when.get(quantity) else continue
+    match @judge_sign(quantity, sign, evidence) {
+      :supported => {}
+      :undecided => verdict = :undecided
+      :ruled_out => return :ruled_out
+    }
+  }
+
+  verdict
+}
+
+pub fn Rules.faults_that_are(self, verdict: Verdict, evidence: Evidence) -> List<Fault> {
+  @faults.filter(fault => @judge(fault, evidence) == verdict)
+}
