@@ -73,6 +73,16 @@ pub fn Rules.judge_sign(self, quantity: Quantity, sign: Sign, evidence: Evidence
 
 // A fault needs all of its signs.
 pub fn Rules.judge(self, fault: Fault, evidence: Evidence) -> Verdict {
+  claim (result is :supported) == every quantity: Quantity {
+    if fault.when.get(quantity) is some(sign) {
+      @judge_sign(quantity, sign, evidence) is :supported
+    }
+  }
+
+  claim (result is :ruled_out) == any quantity: Quantity {
+    fault.when.get(quantity) is some(sign) and @judge_sign(quantity, sign, evidence) is :ruled_out
+  }
+
   var verdict = Verdict.supported
   for quantity in Quantity.all {
     sign = fault.when.get(quantity) else continue
@@ -87,5 +97,9 @@ pub fn Rules.judge(self, fault: Fault, evidence: Evidence) -> Verdict {
 }
 
 pub fn Rules.faults_that_are(self, verdict: Verdict, evidence: Evidence) -> List<Fault> {
+  claim every fault: Fault {
+    result.has(fault) == (@faults.has(fault) and @judge(fault, evidence) == verdict)
+  }
+
   @faults.filter(fault => @judge(fault, evidence) == verdict)
 }

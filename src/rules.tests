@@ -74,3 +74,9 @@ test "rules with a slip in them are refused" {
 
   panic("the rules were accepted")
 }
+
+test "each quantity gets the range that the file gives under its name" {
+  quantity = each(Quantity.all)
+  listed = json.parse(rules_json).at("normal").at(quantity.name).at("min").float()
+  expect F64(cooler_rules().normal.get(quantity).min) == listed
+}

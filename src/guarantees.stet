@@ -1,0 +1,173 @@
+// What a reply means for the real system behind the gauges. This states the physics a second time
+// on purpose: if it shared the code's arithmetic or its choice of table, it would share its
+// mistakes.
+import ./curve { Curve }
+import ./evidence { Evidence, Quantity }
+import ./rules { Fault, NormalRange, Rules, Sign }
+import ./units { Degrees, Pressure, Psi, Temperature }
+
+// The system as perfect instruments would find it.
+pub data Truth {
+  air: Pressure,
+  suction: Pressure,
+  liquid: Pressure,
+  dew_point: Temperature,
+  bubble_point: Temperature,
+  suction_line: Temperature,
+  liquid_line: Temperature,
+  drier_outlet: Temperature,
+  ambient: Temperature,
+  box: Temperature,
+}
+
+pub spec fn Truth.quantity(self, quantity: Quantity) -> Degrees {
+  match quantity {
+    :superheat_f => @suction_line - @dew_point
+    :subcooling_f => @bubble_point - @liquid_line
+    :condenser_split_f => @bubble_point - @ambient
+    :evaporator_split_f => @box - @dew_point
+    :drier_drop_f => @liquid_line - @drier_outlet
+  }
+}
+
+// Whether this system could have given the reading, with each source within its stated error.
+pub spec fn Truth.explains(self, evidence: Evidence) -> Bool {
+  shown = evidence.reading
+  error = evidence.accuracy
+  is_near_psi(evidence.air, @air, error.atmosphere_psi)
+    and is_near_psi(shown.suction_psig else @suction, @suction, error.suction_gauge_psi)
+    and is_near_psi(shown.liquid_psig else @liquid, @liquid, error.liquid_gauge_psi)
+    and is_near(shown.suction_line_f, @suction_line, error.pipe_clamp_f)
+    and is_near(shown.liquid_line_f, @liquid_line, error.pipe_clamp_f)
+    and is_near(shown.drier_outlet_f, @drier_outlet, error.pipe_clamp_f)
+    and is_near(shown.ambient_f, @ambient, error.air_probe_f)
+    and is_near(shown.box_f, @box, error.air_probe_f)
+    and fits_table(evidence.chart.dew, @suction + @air - 14.696, @dew_point, error.chart_f)
+    and fits_table(evidence.chart.bubble, @liquid + @air - 14.696, @bubble_point, error.chart_f)
+}
+
+spec fn is_near_psi(shown: Psi, actual: Psi, error: Psi) -> Bool {
+  -error <= shown - actual <= error
+}
+
+// What wasn't measured could be anything.
+spec fn is_near(shown: Temperature?, actual: Temperature, error: Degrees) -> Bool {
+  -error <= (shown else actual) - actual <= error
+}
+
+// Beyond a table's end, all that's known is that the temperature doesn't turn back.
+spec fn fits_table(line: Curve, pressure: Psi, actual: Temperature, error: Degrees) -> Bool {
+  first = line.points[0]
+  last = line.points[line.points.size - 1]
+  if pressure < first.pressure { return actual <= first.temperature + error }
+  if pressure > last.pressure { return actual >= last.temperature - error }
+  is_near(line.temperature_at(pressure), actual, error)
+}
+
+proof fn lookups_bound_the_truth(line: Curve, pressure: Psi, actual: Temperature, error: Degrees) {
+  require fits_table(line, pressure, actual, error)
+  claim every other: Psi {
+    if line.temperature_at(other) is some(found) {
+      (other > pressure or found - error <= actual)
+        and (other < pressure or actual <= found + error)
+    }
+  } by {
+    curve.higher_pressure_is_never_colder(line, min(other, pressure), max(other, pressure))
+  }
+}
+
+pub proof fn saturation_is_within_bounds(evidence: Evidence, truth: Truth) {
+  require truth.explains(evidence)
+  claim if evidence.temperature(:suction_psig) is :known(found) { found.allows(truth.dew_point) }
+  claim if evidence.temperature(:liquid_psig) is :known(found) { found.allows(truth.bubble_point) }
+
+  offset = truth.air - 14.696
+  error = evidence.accuracy.chart_f
+  lookups_bound_the_truth(evidence.chart.dew, truth.suction + offset, truth.dew_point, error)
+  lookups_bound_the_truth(evidence.chart.bubble, truth.liquid + offset, truth.bubble_point, error)
+}
+
+pub proof fn quantity_is_within_bounds(evidence: Evidence, truth: Truth, quantity: Quantity) {
+  require truth.explains(evidence)
+  claim if evidence.quantity(quantity) is :known(found) { found.allows(truth.quantity(quantity)) }
+
+  saturation_is_within_bounds(evidence, truth)
+}
+
+pub proof fn vapor_uses_the_dew_table(evidence: Evidence, gauge: Pressure, pipe: Temperature) {
+  require evidence.reading.suction_psig == gauge, evidence.reading.suction_line_f == pipe
+  claim if evidence.chart.dew.temperature_at(gauge + evidence.air - 14.696) is some(dew_point) {
+    evidence.quantity(:superheat_f) is :known(found) and found.value == pipe - dew_point
+  } else {
+    evidence.quantity(:superheat_f) is :off_chart
+  }
+}
+
+pub proof fn liquid_uses_the_bubble_table(evidence: Evidence, gauge: Pressure, pipe: Temperature) {
+  require evidence.reading.liquid_psig == gauge, evidence.reading.liquid_line_f == pipe
+  claim if evidence.chart.bubble.temperature_at(gauge + evidence.air - 14.696) is some(bubble) {
+    evidence.quantity(:subcooling_f) is :known(found) and found.value == bubble - pipe
+  } else {
+    evidence.quantity(:subcooling_f) is :off_chart
+  }
+}
+
+pub spec fn shows(amount: Degrees, sign: Sign, normal: NormalRange) -> Bool {
+  match sign {
+    :low => amount < normal.min
+    :normal => normal.min <= amount <= normal.max
+    :high => amount > normal.max
+    :low_or_normal => amount <= normal.max
+    :normal_or_high => amount >= normal.min
+  }
+}
+
+pub spec fn Truth.has(self, fault: Fault, rules: Rules) -> Bool {
+  every quantity: Quantity {
+    if fault.when.get(quantity) is some(sign) {
+      shows(@quantity(quantity), sign, rules.normal.get(quantity))
+    }
+  }
+}
+
+// Gauge error can't be why a fault is asserted, or why it's ruled out.
+pub proof fn verdict_is_true(rules: Rules, fault: Fault, evidence: Evidence, truth: Truth) {
+  require truth.explains(evidence)
+  claim if rules.judge(fault, evidence) is :supported { truth.has(fault, rules) }
+  claim if rules.judge(fault, evidence) is :ruled_out { not truth.has(fault, rules) }
+
+  prove every quantity: Quantity {
+    if evidence.quantity(quantity) is :known(found) { found.allows(truth.quantity(quantity)) }
+  } by {
+    quantity_is_within_bounds(evidence, truth, quantity)
+  }
+}
+
+// Whatever the rules say, nobody is sent to repair a system that may be running normally.
+pub proof fn healthy_system_is_never_blamed(rules: Rules, evidence: Evidence, truth: Truth) {
+  require truth.explains(evidence)
+  require every quantity: Quantity {
+    shows(truth.quantity(quantity), :normal, rules.normal.get(quantity))
+  }
+
+  claim rules.faults_that_are(:supported, evidence).is_empty()
+
+  prove every fault in rules.faults { rules.judge(fault, evidence) is not :supported } by {
+    verdict_is_true(rules, fault, evidence, truth)
+  }
+}
+
+// Caution doesn't hide a fault whose signs show at both ends of their bounds.
+pub proof fn clear_fault_is_asserted(rules: Rules, fault: Fault, evidence: Evidence) {
+  require every quantity: Quantity {
+    if fault.when.get(quantity) is some(sign) {
+      evidence.quantity(quantity) is :known(found)
+        and found.low is some(low)
+        and shows(low, sign, rules.normal.get(quantity))
+        and found.high is some(high)
+        and shows(high, sign, rules.normal.get(quantity))
+    }
+  }
+
+  claim rules.judge(fault, evidence) is :supported
+}
