@@ -21,6 +21,8 @@ pub fn Estimate.minus(self, other: Estimate) -> Estimate {
   }
 }
 
+pub fn Estimate.width(self) -> Degrees? { difference(@high, @low) }
+
 fn difference(a: Degrees?, b: Degrees?) -> Degrees? { (try a) - (try b) }
 
 expect around(50, 1).minus(around(40, 0.5)) == around(10, 1.5)

@@ -189,3 +189,13 @@ test "a fault is asserted only once gauge error can't explain it" {
       .contains(`"faults":[],"undecided":["low charge",`)
   })
 }
+
+test "a reply ends with the next measurement, unless there's nothing left to decide" {
+  healthy = `"suction_psig":49.6,"suction_line_f":42,"liquid_psig":225.5,"liquid_line_f":90`
+  with_server(() => {
+    expect measure(healthy).ends_with(
+      `"next":{"action":"measure","measurement":"ambient_f","bears_on":["dirty condenser"]}}`
+    )
+    expect measure(healthy + `,"ambient_f":78`).ends_with(`"faults":[],"undecided":[]}`)
+  })
+}

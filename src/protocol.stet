@@ -2,6 +2,7 @@
 import json { Json }
 import ./evidence { Evidence, Finding }
 import ./handbook { Handbook }
+import ./next_step { Step }
 import ./reading { Reading }
 import ./rules { Advice, FaultName, Rules }
 import ./units { Psi }
@@ -22,6 +23,7 @@ data Report {
   drier_drop_f: Finding,
   faults: List<Diagnosis>,
   undecided: List<FaultName>,
+  next: Step?,
 }
 
 data Diagnosis { name: FaultName, advice: Advice }
@@ -67,5 +69,6 @@ fn report(rules: Rules, evidence: Evidence) -> Report {
     faults: rules.faults_that_are(:supported, evidence)
       .map(fault => Diagnosis { name: fault.name, advice: fault.advice }),
     undecided: rules.faults_that_are(:undecided, evidence).map(fault => fault.name),
+    next: next_step.choose(rules, evidence),
   }
 }

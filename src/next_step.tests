@@ -1,0 +1,60 @@
+import ./reading { Reading }
+import ./samples { blend, cooler_rules, gauges, margins, unmeasured }
+import ./units { Degrees, Psi }
+
+fn step_after(sent: Reading) -> Text {
+  step = choose(cooler_rules(), Evidence(sent, blend(), gauges)) else return "nothing"
+  "{step.action.name} {step.measurement.name}: {step.bears_on.map(name => "{name}").join(", ")}"
+}
+
+test "following the steps leads from no readings to a diagnosis" {
+  var sent = unmeasured()
+  expect step_after(sent).starts_with("measure suction_psig:")
+  sent.suction_psig = 50
+  expect step_after(sent).starts_with("measure suction_line_f:")
+  sent.suction_line_f = 55
+  expect step_after(sent).starts_with("measure liquid_psig:")
+  sent.liquid_psig = 220
+  expect step_after(sent).starts_with("measure liquid_line_f:")
+  sent.liquid_line_f = 90
+  expect step_after(sent) == "measure drier_outlet_f: clogged drier, expansion valve underfeeding"
+  sent.drier_outlet_f = 82
+  expect step_after(sent) == "measure ambient_f: dirty condenser"
+  sent.ambient_f = 78
+  expect step_after(sent) == "nothing"
+}
+
+test "a close call asks for the less certain measurement, once nothing is missing" {
+  expect step_after(margins(5, 10)).starts_with("measure box_f:")
+  expect step_after(Reading { ..margins(30, 4), ambient_f: 78, drier_outlet_f: 96 })
+    == "refine liquid_psig: low charge, expansion valve underfeeding"
+  expect step_after(Reading { ..margins(2, 10), ambient_f: 78, box_f: 45 })
+    == "refine box_f: expansion valve overfeeding, low evaporator airflow"
+}
+
+test "a pressure beyond the chart is rechecked before anything else" {
+  expect step_after(Reading { ..unmeasured(), liquid_psig: 400 })
+    .starts_with("recheck liquid_psig:")
+}
+
+test "a margin that's negative beyond gauge error is rechecked" {
+  expect step_after(margins(-3, 10)).starts_with("recheck suction_psig:")
+  expect step_after(margins(12, -3)).starts_with("recheck liquid_psig:")
+  expect step_after(margins(-2, -2)).starts_with("measure")
+}
+
+test "an undecided fault always leaves a step to take" (psig: [u8?; 2], degrees: [u8?; 5]) {
+  sent = Reading {
+    ..unmeasured(),
+    suction_psig: psig[0].map(n => Psi(n)),
+    liquid_psig: psig[1].map(n => Psi(n)),
+    suction_line_f: degrees[0].map(n => Degrees(n)),
+    liquid_line_f: degrees[1].map(n => Degrees(n)),
+    ambient_f: degrees[2].map(n => Degrees(n)),
+    box_f: degrees[3].map(n => Degrees(n)),
+    drier_outlet_f: degrees[4].map(n => Degrees(n)),
+  }
+
+  undecided = cooler_rules().faults_that_are(:undecided, Evidence(sent, blend(), gauges))
+  expect undecided.is_empty() or step_after(sent) != "nothing"
+}
