@@ -1,0 +1,70 @@
+// Runs the built server on real sockets, with a huge chart and the longest reply that rules allow.
+import exec
+import io
+import json
+import net
+import settings
+import tasks
+
+const rows = 100_000
+
+fn write_handbook() {
+  io.make_folders("book/charts")
+  var chart = "temp_f,bubble_psig,dew_psig\n"
+  for row in 0..rows {
+    chart.add("{hundredths(row)},{hundredths(row + 500)},{hundredths(row)}\n")
+  }
+
+  io.save("book/charts/huge.csv", chart)
+
+  io.save(
+    "book/accuracy.json",
+    `{"suction_gauge_psi":0,"liquid_gauge_psi":0,"atmosphere_psi":0,`
+      + `"pipe_clamp_f":0,"air_probe_f":0,"chart_f":0}`,
+  )
+
+  // A quote takes two bytes in JSON.
+  (name, advice) = (json.quote(`"`.repeat(60)), json.quote(`"`.repeat(200)))
+  fault = `{"when":{"superheat_f":"high"},"name":` + name + `,"advice":` + advice + "}"
+  normal = ["superheat", "subcooling", "condenser_split", "evaporator_split", "drier_drop"].map(
+    quantity => json.quote("{quantity}_f") + `:{"min":0,"max":0}`
+  )
+  faults = List.filled(100, fault)
+  io.save(
+    "book/rules.json",
+    `{"normal":{` + normal.join(",") + `},"faults":[` + faults.join(",") + "]}",
+  )
+}
+
+fn hundredths(count: Int) -> Text { "{count / 100}.{(count % 100).zero_pad(2)}" }
+
+fn check_row(port: net.Port, row: Int) {
+  :ok(socket) = Udp.connect("127.0.0.1", port) else panic("no socket")
+  request = `{"refrigerant":"huge","altitude_ft":0,"suction_line_f":1000,"suction_psig":`
+    + "{hundredths(row)}}"
+  if Udp.write(socket, request.pad_end(8192)) is not :sent { panic("the request wasn't sent") }
+
+  var bytes = List<u8>()
+  :ok(_, _) =
+    tasks.limit_waits(20s, () => Udp.receive(socket, edit bytes, 65_536)) else panic("no reply")
+  if not bytes.contains(`"dew_point_f":{"status":"known","value":` + "{hundredths(row)},") {
+    panic("a listed point didn't come back")
+  }
+
+  if bytes.utf8_lossy().count(`"advice"`) != 100 { panic("a fault is missing") }
+}
+
+fn main() {
+  write_handbook()
+  program = Env.get("PROGRAM") else panic("PROGRAM isn't set")
+  port = settings.port("PORT") else panic("PORT isn't set")
+  command = exec.any_program(program, ["--listen", "127.0.0.1:{port}", "--handbook", "book"])
+  :started(server) = exec.start(command, exec.Start { output: :pipe, error: :inherit })
+    else panic("the server didn't start")
+  if Exec.stream(server, :output)?.next() is none { panic("the server didn't start") }
+
+  // These run from the first row to the last.
+  _ = tasks.map_index(370, max_tasks: 8, i => check_row(port, i * (rows - 1) / 369))
+
+  if exec.stop(server, :term, 10s) is not :exited(0) { panic("the server didn't stop cleanly") }
+}
