@@ -1,8 +1,8 @@
 // The pressure of the open air, by the International Standard Atmosphere.
-import ./units { Psi }
+import ./units { Feet, Psi }
 
-// In feet. The formula holds only in the atmosphere's lowest layer.
-pub type Altitude = Int where -16_000 <= it <= 36_000
+// The formula holds only in the atmosphere's lowest layer.
+pub type Altitude = Feet where -16_000 <= it <= 36_000
 pub type AirPressure = Psi where 0 <= it <= 30
 
 pub const sea_level: AirPressure = 14.696

@@ -7,5 +7,7 @@ test pressure_at {
 }
 
 test "the air never gets thicker on the way up" {
-  for altitude in -16_000..36_000 { expect pressure_at(altitude + 1) <= pressure_at(altitude) }
+  for altitude in -16_000..36_000 {
+    expect pressure_at(Feet(altitude + 1)) <= pressure_at(Feet(altitude))
+  }
 }

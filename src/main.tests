@@ -199,3 +199,9 @@ test "a reply ends with the next measurement, unless there's nothing left to dec
     expect measure(healthy + `,"ambient_f":78`).ends_with(`"faults":[],"undecided":[]}`)
   })
 }
+
+test "an altitude may have a fraction" {
+  with_server(() => {
+    expect send(bare_request.replace("5000", each("5000.0", "4999.75"))) == send(bare_request)
+  })
+}

@@ -2,6 +2,7 @@
 
 pub type Psi = Decimal(3)
 pub type Degrees = Decimal(2)  // Fahrenheit
+pub type Feet = Decimal(2)
 
 // What a gauge may send or a chart may list. Both reach far beyond any refrigeration system.
 pub type Pressure = Psi where -30 <= it <= 10_000
