@@ -65,6 +65,7 @@ fn main() -> u8 {
 
   _serving = serving.begin()
   socket = net.listen_udp(options.listen.host, options.listen.port)
-  Console.line("listening on {options.listen}")
+  port = LocalPort.of_socket(socket) else panic("an open UDP socket has a port")
+  Console.line("listening on {options.listen.line_with_port(port)}")
   tasks.cancel_when(() => serve(socket, book), () => { _ = Signal.wait_for_term() })
 }

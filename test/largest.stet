@@ -3,7 +3,6 @@ import exec
 import io
 import json
 import net
-import settings
 import tasks
 
 const rows = 100_000
@@ -54,14 +53,19 @@ fn check_row(port: net.Port, row: Int) {
   if bytes.utf8_lossy().count(`"advice"`) != 100 { panic("a fault is missing") }
 }
 
+fn port_in(greeting: [u8]) -> net.Port? {
+  digits = try greeting.trim().strip_prefix("listening on 127.0.0.1:")
+  net.Port.of(try digits.to_int())
+}
+
 fn main() {
   write_handbook()
   program = Env.get("PROGRAM") else panic("PROGRAM isn't set")
-  port = settings.port("PORT") else panic("PORT isn't set")
-  command = exec.any_program(program, ["--listen", "127.0.0.1:{port}", "--handbook", "book"])
+  command = exec.any_program(program, ["--listen", "127.0.0.1:0", "--handbook", "book"])
   :started(server) = exec.start(command, exec.Start { output: :pipe, error: :inherit })
     else panic("the server didn't start")
-  if Exec.stream(server, :output)?.next() is none { panic("the server didn't start") }
+  greeting = Exec.stream(server, :output)?.next() else panic("the server didn't start")
+  port = port_in(greeting) else panic("the server didn't name its port")
 
   // These run from the first row to the last.
   _ = tasks.map_index(370, max_tasks: 8, i => check_row(port, i * (rows - 1) / 369))
