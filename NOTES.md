@@ -15,3 +15,19 @@
 4. If my gauges are as good as I said, the true margin is inside the range that I'm given.
 5. I'm never told of a fault when gauge error could put the reading within its normal range.
 6. When the readings show a fault whatever the gauge error, I'm told of it.
+
+## Other rules
+- Both ends of a normal range count as normal.
+- A refrigerant's name matches whatever its case, hyphens and spaces. Two charts can't share a name.
+- A chart's rows may be in any order. Each column needs two points or more, its pressure has to rise
+  with the temperature, and no row's dew pressure may be above its bubble pressure.
+- Hidden files in charts/, and those that don't end in .csv, are ignored.
+- A pressure beyond its chart supports no fault and rules none out. The other margin is still given.
+- A negative margin is reported as it is, and the fault rules still apply to it.
+- Pressures run from −30 to 10,000 psig, temperatures from −459.67 to 1,000 °F, and altitudes from
+  −16,000 to 36,000 feet. A number outside those or with too many places is refused and never rounded,
+  and so is an unknown field. A null measurement counts as not taken.
+- A datagram gets no reply if it's over 8,192 bytes, repeats a name, or isn't a JSON object with a
+  `refrigerant`.
+- A public address gets no reply, even a global IPv6 one on the same Wi-Fi. Carrier-grade NAT and
+  other reserved ranges count as private. There's no sign-in, since a request changes nothing.
