@@ -2,7 +2,7 @@
 // on purpose: if it shared the code's arithmetic or its choice of table, it would share its
 // mistakes.
 import ./curve { Curve }
-import ./evidence { Evidence, Quantity }
+import ./evidence { Evidence, Finding, Quantity }
 import ./rules { Fault, NormalRange, Rules, Sign }
 import ./units { Degrees, Pressure, Psi, Temperature }
 
@@ -157,17 +157,34 @@ pub proof fn healthy_system_is_never_blamed(rules: Rules, evidence: Evidence, tr
   }
 }
 
+pub spec fn shows_clearly(finding: Finding, sign: Sign, normal: NormalRange) -> Bool {
+  :known(found) = finding else return false
+  (some(low), some(high)) = (found.low, found.high) else return false
+  shows(low, sign, normal) and shows(high, sign, normal)
+}
+
+proof fn clear_sign_is_supported(rules: Rules, quantity: Quantity, sign: Sign, evidence: Evidence) {
+  require shows_clearly(evidence.quantity(quantity), sign, rules.normal.get(quantity))
+  claim rules.judge_sign(quantity, sign, evidence) is :supported
+}
+
 // Caution doesn't hide a fault whose signs show at both ends of their bounds.
 pub proof fn clear_fault_is_asserted(rules: Rules, fault: Fault, evidence: Evidence) {
   require every quantity: Quantity {
     if fault.when.get(quantity) is some(sign) {
-      evidence.quantity(quantity) is :known(found)
-        and found.low is some(low)
-        and shows(low, sign, rules.normal.get(quantity))
-        and found.high is some(high)
-        and shows(high, sign, rules.normal.get(quantity))
+      shows_clearly(evidence.quantity(quantity), sign, rules.normal.get(quantity))
     }
   }
 
   claim rules.judge(fault, evidence) is :supported
+
+  prove every quantity: Quantity {
+    if fault.when.get(quantity) is some(sign) {
+      rules.judge_sign(quantity, sign, evidence) is :supported
+    }
+  } by {
+    if fault.when.get(quantity) is some(asked) {
+      clear_sign_is_supported(rules, quantity, asked, evidence)
+    }
+  }
 }
