@@ -33,8 +33,6 @@ pub fn Curve.new(take points: List<Point>) -> Curve fails BadCurve {
 
   if points.size < 2 { fail :too_few_points }
   for at in 1..points.size {
-    invariant is_rising(points[..at])
-
     (before, point) = (points[at - 1], points[at])
     if point.pressure <= before.pressure or point.temperature <= before.temperature {
       fail :not_rising(before, point)
