@@ -21,6 +21,13 @@ data Options is cli.Cli {
 
 data Datagram { sender: net.Peer, bytes: List<u8> }
 
+// Nothing is ever sent to the internet, whichever function sends it.
+claim before Udp.reply(_, to, _) {
+  to.endpoint() is some(peer) and peer.address.scope() is not :public | :multicast
+}
+
+claim never uses network except [net.listen_udp, LocalPort.of_socket, Udp.receive, Udp.reply]
+
 // A sender's address can be forged, and a reply is larger than its request. Answering the internet
 // would let anyone flood a stranger from this laptop.
 fn is_local(address: addr.Addr) -> Bool {
@@ -31,6 +38,21 @@ fn is_local(address: addr.Addr) -> Bool {
 }
 
 fn handle_datagram(socket: net.Socket, book: Handbook, datagram: Datagram) {
+  // All that's sent is the reply to this datagram, once, and to its sender.
+  claim Udp.reply.calls.size <= 1
+  claim before Udp.reply(_, to, bytes) {
+    to == datagram.sender
+      and protocol.reply_to(book, datagram.bytes) is some(text)
+      and bytes == text.bytes
+  }
+
+  // A gauge on this laptop or its network isn't ignored.
+  claim if datagram.sender.endpoint() is some(peer)
+      and peer.address.scope() is :loopback | :private | :link_local | :special
+      and protocol.reply_to(book, datagram.bytes) is not none {
+    Udp.reply called
+  }
+
   sender = datagram.sender.endpoint() else return
   if not is_local(sender.address) { return }
 

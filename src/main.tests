@@ -1,4 +1,5 @@
 // These tests run the real main on a simulated network and clock.
+import fake_net
 import json
 import server/scenarios {
   checkpoint, run_command, send_sigterm, udp_connect_to, write_bytes, write_file,
@@ -82,16 +83,55 @@ test "gauges that send at once each get their own reply" {
   })
 }
 
-fn is_answered(sender: Str) -> Bool { is_local(addr.parse(sender) else panic("that's an address")) }
+// Sends a reading from any address, and gives the server time to answer. The simulated network has
+// no route back to it, so look for the reply in `Udp.reply.calls`.
+fn send_from(sender: Str) {
+  fake_net.at(sender)
+  :ok(socket) = Udp.connect("127.0.0.1", 8090) else panic("no socket")
+  expect Udp.write(socket, bare_request) is :sent
+  _ = tasks.sleep(1s)
+}
+
+fn is_answered(sender: Str) -> Bool {
+  with_server(() => send_from(sender))
+  not Udp.reply.calls.is_empty()
+}
 
 test is_answered {
   "127.0.0.1"       => true
   "192.168.4.2"     => true
   "::ffff:10.0.0.9" => true
   "fe80::1"         => true
+  "100.64.0.1"      => true
   "8.8.8.8"         => false
+  "2606:4700::1111" => false
+  "0.0.0.0"         => false
   "::ffff:8.8.8.8"  => false
   "224.0.0.1"       => false
+}
+
+test "a reply that can't be sent is logged, and the next one still goes" {
+  with_server(() => {
+    since = checkpoint()
+    Udp.reply.answer_next(each(:refused, :timed_out))
+    expect send(bare_request) == ""
+    expect since.was_logged("couldn't send a reply")
+    expect send(bare_request) != ""
+  })
+}
+
+test "the server outlasts a refused receive, and exits with 1 if its socket closes" {
+  with_server(() => {
+    since = checkpoint()
+    Udp.receive.answer_next(:refused)
+    for _ in 0..3 { send_from("127.0.0.1") }
+
+    expect Udp.reply.calls.size == 3 and since.exit_codes() == []
+
+    Udp.receive.answer_next(:closed)
+    send_from("127.0.0.1")
+    expect since.exit_codes() == [1]
+  })
 }
 
 test "SIGTERM stops the server at once" {
