@@ -6,7 +6,21 @@ import ./chart { Chart }
 import ./reading { Accuracy }
 import ./rules { Rules }
 
-pub data Handbook { charts: List<Chart>, accuracy: Accuracy, rules: Rules }
+pub type Handbook { pub readonly charts: List<Chart>, pub accuracy: Accuracy, pub rules: Rules }
+  claim have_different_names(@charts)
+
+spec fn have_different_names(charts: [Chart]) -> Bool {
+  every j in 0..charts.size {
+    every i in 0..j { spelling(charts[i].name) != spelling(charts[j].name) }
+  }
+}
+
+// What's left of a name without its case, hyphens and spaces.
+pub spec fn spelling(name: [u8]) -> [u8] {
+  without(without(name.map(byte => byte.lower_ascii()), '-'), ' ')
+}
+
+spec fn without(text: [u8], unwanted: u8) -> [u8] { text.filter(byte => byte != unwanted) }
 
 pub data BadFile { name: Text, reason: LogLine }
 
@@ -23,15 +37,47 @@ pub fn load(folder: Path) -> Handbook {
 }
 
 pub fn Handbook.chart_for(self, refrigerant: Str) -> read Chart? {
+  // A refrigerant is never read from another one's chart, and its own is always found.
+  claim if result is some(found) {
+    @charts.has(found) and spelling(found.name) == spelling(refrigerant)
+  }
+
+  claim every listed in @charts {
+    if spelling(listed.name) == spelling(refrigerant) { result == listed }
+  }
+
   @charts.first_where(each => is_same_name(each.name, refrigerant))
 }
 
 // Gauges write R-404A as R404A or r 404a, too.
 fn is_same_name(a: Str, b: Str) -> Bool { name_key(a) == name_key(b) }
 
-fn name_key(name: Str) -> Text { name.lower_ascii().replace("-", "").replace(" ", "") }
+fn name_key(name: Str) -> Text {
+  claim result.bytes == spelling(name)
+
+  proof replacing_with_nothing_removes(name.lower_ascii(), "-")
+  proof replacing_with_nothing_removes(name.lower_ascii().bytes.replace("-", ""), " ")
+  name.lower_ascii().replace("-", "").replace(" ", "")
+}
+
+proof fn replacing_with_nothing_removes(text: [u8], part: [u8]) {
+  require part.size == 1
+  claim text.replace(part, "") == without(text, part[0])
+  decreases text.size
+
+  if text.find_bytes(part) is some(at) {
+    replacing_with_nothing_removes(text[at + 1..], part)
+    prove every i in 0..at { text[i] != part[0] }
+    prove text == text[..at] + [part[0]] + text[at + 1..]
+    prove without(text[..at], part[0]) == text[..at]
+  } else {
+    prove every byte in text { byte != part[0] }
+  }
+}
 
 fn load_charts(folder: Path) -> List<Chart> {
+  claim if succeeds { have_different_names(result) }
+
   var charts = List<Chart>()
   for name in io.list_names(folder) {
     refrigerant = refrigerant_of(name) else continue

@@ -9,6 +9,8 @@ import ./samples { rules_json }
 with scenarios
 
 const blend_chart: [u8] = embed "../handbook/charts/R-407C.csv"
+const near_azeotrope_chart: [u8] = embed "../handbook/charts/R-404A.csv"
+const pure_chart: [u8] = embed "../handbook/charts/R-134a.csv"
 const accuracy: [u8] = embed "../handbook/accuracy.json"
 
 fn with_server(autostart: Bool = true, scenario: fn()) {
@@ -19,6 +21,8 @@ fn with_server(autostart: Bool = true, scenario: fn()) {
     files: [
       ("book/rules.json", rules_json),
       ("book/accuracy.json", accuracy),
+      ("book/charts/R-134a.csv", pure_chart),
+      ("book/charts/R-404A.csv", near_azeotrope_chart),
       ("book/charts/R-407C.csv", blend_chart),
       ("book/charts/._R-407C.csv", "not a chart"),
       ("book/charts/sources.txt", "not a chart"),
@@ -155,6 +159,24 @@ test "a refrigerant's name may differ in case, hyphens and spaces, and in nothin
   })
 }
 
+test "every row of each refrigerant's own chart comes back exactly" {
+  (name, sheet) =
+    each(("R-134a", pure_chart), ("R-404A", near_azeotrope_chart), ("R-407C", blend_chart))
+  with_server(() => {
+    for row in sheet.utf8_lossy().lines()[1..] {
+      [degrees, bubble, dew] = row.split(',').list()[..] else panic("a row has three cells")
+      reply = send(
+        "\{\"refrigerant\":\"{name}\",\"altitude_ft\":0,"
+          + "\"suction_psig\":{dew},\"liquid_psig\":{bubble}}"
+      )
+      expect reply.starts_with(`{"status":"ok","chart":` + json.quote(name))
+      for point in [`"dew_point_f"`, `"bubble_point_f"`] {
+        expect reply.contains(point + `:{"status":"known","value":` + "{degrees}.00,")
+      }
+    }
+  })
+}
+
 // Returns what the server says as it refuses to start with this file in its handbook.
 fn complaint_about(file: Str, contents: Str) -> Text {
   var complaint = ""
@@ -173,6 +195,13 @@ test "the server doesn't start with a bad chart" {
     == `"R-22.csv": dew_psig doesn't rise from 24.000 at 0.00 F to 3.280 at 10.00 F`
   expect complaint_about("charts/r407c.CSV", "")
     == `"r407c.CSV": there's already a chart for R-407C`
+}
+
+test "the server doesn't start without a chart" {
+  scenarios.run(main, autostart: false, files: [("book/charts/sources.txt", "none yet")], () => {
+    outcome = run_command("--listen 127.0.0.1:8090 --handbook book")
+    expect outcome.exit_code == 2 and outcome.stderr.contains("has no .csv file")
+  })
 }
 
 test "the server doesn't start with an error that's negative or left out" {
