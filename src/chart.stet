@@ -25,7 +25,29 @@ pub BadChart is Shown {
 }
 
 pub fn parse(name: Str, text: Str) -> Chart {
-  rows = csv.decode<Row>(text, ',', csv.RecordOptions { trim_cells: true })
+  from_rows(name, csv.decode<Row>(text, ',', csv.RecordOptions { trim_cells: true }))
+}
+
+fn from_rows(name: Str, rows: [Row]) -> Chart {
+  claim if succeeds { result.name == name }
+
+  // Each table has all of its own column's points, and no others.
+  claim if succeeds {
+    every point: Point {
+      result.dew.points.has(point) == any row in rows {
+        row.dew_psig == point.pressure and row.temp_f == point.temperature
+      }
+    }
+  }
+
+  claim if succeeds {
+    every point: Point {
+      result.bubble.points.has(point) == any row in rows {
+        row.bubble_psig == point.pressure and row.temp_f == point.temperature
+      }
+    }
+  }
+
   for row in rows {
     if row.bubble_psig is some(bubble) and row.dew_psig is some(dew) and dew > bubble {
       fail BadChart.swapped_columns(row.temp_f)

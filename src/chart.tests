@@ -21,3 +21,14 @@ test "a chart with a slip in it is refused" {
   expect parse_rows("40,80.2,63.2\n50,97.9,7B.8") fails csv.RecordError { line: 3, .. }
   expect parse_rows("40.001,80.2,63.2\n50,97.9,78.8") fails csv.RecordError { line: 2, .. }
 }
+
+fn complaint_about(rows: Str) -> Text {
+  _ = parse_rows(rows) catch e { return "{e}" }
+  "none"
+}
+
+test complaint_about {
+  "40,80.2,63.2\n50,,78.8"       => "bubble_psig needs at least two points"
+  "40,63.2,63.201\n50,97.9,78.8" => "dew_psig is above bubble_psig at 40.00 F: are the columns swapped?"
+  "40,63.2,63.2\n50,97.9,78.8"   => "none"
+}

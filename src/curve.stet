@@ -71,15 +71,23 @@ fn Curve.first_not_below(self, pressure: Psi) -> Int {
   @points.partition_point(point => point.pressure < pressure)
 }
 
-// Rounds to the nearest hundredth of a degree.
 fn interpolate(below: Point, above: Point, pressure: Psi) -> Temperature {
   require below.pressure < pressure <= above.pressure, below.temperature < above.temperature
   claim below.temperature <= result <= above.temperature
+  claim is_nearest_to_line(below, above, pressure, result)
 
   rise = (above.temperature - below.temperature).units
   run = (above.pressure - below.pressure).units
   along = (pressure - below.pressure).units
   below.temperature + Degrees.units((rise * along + run / 2) / run)
+}
+
+// Whether the straight line from a to b passes within half a hundredth of a degree of this point.
+spec fn is_nearest_to_line(a: Point, b: Point, pressure: Psi, temperature: Degrees) -> Bool {
+  span = b.pressure.units - a.pressure.units
+  on_line = a.temperature.units * (b.pressure.units - pressure.units)
+    + b.temperature.units * (pressure.units - a.pressure.units)
+  -span <= 2 * (temperature.units * span - on_line) <= span
 }
 
 // This is why the two ends of a gauge's error bound every temperature between them.
