@@ -94,6 +94,26 @@ pub proof fn quantity_is_within_bounds(evidence: Evidence, truth: Truth, quantit
   saturation_is_within_bounds(evidence, truth)
 }
 
+// The value that takes the gauges at their word is between the bounds, so those never cross.
+pub proof fn value_is_within_bounds(evidence: Evidence, quantity: Quantity) {
+  claim if evidence.quantity(quantity) is :known(found) { found.allows(found.value) }
+
+  lookups_never_fall(evidence.chart.dew)
+  lookups_never_fall(evidence.chart.bubble)
+}
+
+proof fn lookups_never_fall(line: Curve) {
+  claim every lower: Psi {
+    every higher: Psi {
+      if line.temperature_at(lower) is some(a) and line.temperature_at(higher) is some(b) {
+        lower > higher or a <= b
+      }
+    }
+  } by {
+    curve.higher_pressure_is_never_colder(line, min(lower, higher), max(lower, higher))
+  }
+}
+
 pub proof fn vapor_uses_the_dew_table(evidence: Evidence, gauge: Pressure, pipe: Temperature) {
   require evidence.reading.suction_psig == gauge, evidence.reading.suction_line_f == pipe
   claim if evidence.chart.dew.temperature_at(gauge + evidence.air - 14.696) is some(dew_point) {
@@ -157,18 +177,26 @@ pub proof fn healthy_system_is_never_blamed(rules: Rules, evidence: Evidence, tr
   }
 }
 
+// A sign needs only the bounds that face the levels that it rules out.
 pub spec fn shows_clearly(finding: Finding, sign: Sign, normal: NormalRange) -> Bool {
   :known(found) = finding else return false
-  (some(low), some(high)) = (found.low, found.high) else return false
-  shows(low, sign, normal) and shows(high, sign, normal)
+  holds_at_low = found.low is some(low) and shows(low, sign, normal)
+  holds_at_high = found.high is some(high) and shows(high, sign, normal)
+  match sign {
+    :low | :low_or_normal => holds_at_high
+    :normal => holds_at_low and holds_at_high
+    :high | :normal_or_high => holds_at_low
+  }
 }
 
 proof fn clear_sign_is_supported(rules: Rules, quantity: Quantity, sign: Sign, evidence: Evidence) {
   require shows_clearly(evidence.quantity(quantity), sign, rules.normal.get(quantity))
   claim rules.judge_sign(quantity, sign, evidence) is :supported
+
+  value_is_within_bounds(evidence, quantity)
 }
 
-// Caution doesn't hide a fault whose signs show at both ends of their bounds.
+// Caution doesn't hide a fault whose signs show throughout their bounds, even at a table's end.
 pub proof fn clear_fault_is_asserted(rules: Rules, fault: Fault, evidence: Evidence) {
   require every quantity: Quantity {
     if fault.when.get(quantity) is some(sign) {

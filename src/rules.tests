@@ -59,6 +59,20 @@ test "a missing bound could be anything" {
   expect names(:supported, Reading { ..sent, suction_psig: 1.5 }) == ["low evaporator airflow"]
 }
 
+test "at a table's end, the bound that's left can still decide" {
+  // The true pressure may be below the table, which could only raise the superheat.
+  starved = Reading { ..margins(0, 2), suction_psig: 0, suction_line_f: 22.01 }
+  expect names(:supported, starved) == ["low charge"]
+  expect names(:supported, Reading { ..starved, suction_line_f: 22 }) == []
+  expect names(:ruled_out, starved).has("low evaporator airflow")
+
+  // It may be above the table, which could only lower the superheat.
+  flooded = Reading { ..unmeasured(), suction_psig: 300, suction_line_f: 153.99, box_f: 150 }
+  expect names(:supported, flooded) == ["expansion valve overfeeding"]
+  expect names(:supported, Reading { ..flooded, suction_line_f: 154 }) == []
+  expect names(:ruled_out, flooded).has("low charge")
+}
+
 test "rules with a slip in them are refused" {
   (right, wrong, complaint) = each(
     (`"min": 6`, `"min": 21`, "min can't be above max"),
