@@ -6,18 +6,18 @@ import ./evidence { Evidence, Finding, Quantity }
 import ./rules { Fault, NormalRange, Rules, Sign }
 import ./units { Degrees, Pressure, Psi, Temperature }
 
-// The system as perfect instruments would find it.
-pub data Truth {
-  air: Pressure,
-  suction: Pressure,
-  liquid: Pressure,
-  dew_point: Temperature,
-  bubble_point: Temperature,
-  suction_line: Temperature,
-  liquid_line: Temperature,
-  drier_outlet: Temperature,
-  ambient: Temperature,
-  box: Temperature,
+// The system as perfect instruments would find it. It needn't be within what a gauge may send.
+pub spec data Truth {
+  air: Psi,
+  suction: Psi,
+  liquid: Psi,
+  dew_point: Degrees,
+  bubble_point: Degrees,
+  suction_line: Degrees,
+  liquid_line: Degrees,
+  drier_outlet: Degrees,
+  ambient: Degrees,
+  box: Degrees,
 }
 
 pub spec fn Truth.quantity(self, quantity: Quantity) -> Degrees {
@@ -51,12 +51,12 @@ spec fn is_near_psi(shown: Psi, actual: Psi, error: Psi) -> Bool {
 }
 
 // What wasn't measured could be anything.
-spec fn is_near(shown: Temperature?, actual: Temperature, error: Degrees) -> Bool {
+spec fn is_near(shown: Temperature?, actual: Degrees, error: Degrees) -> Bool {
   -error <= (shown else actual) - actual <= error
 }
 
 // Beyond a table's end, all that's known is that the temperature doesn't turn back.
-spec fn fits_table(line: Curve, pressure: Psi, actual: Temperature, error: Degrees) -> Bool {
+spec fn fits_table(line: Curve, pressure: Psi, actual: Degrees, error: Degrees) -> Bool {
   first = line.points[0]
   last = line.points[line.points.size - 1]
   if pressure < first.pressure { return actual <= first.temperature + error }
@@ -64,7 +64,7 @@ spec fn fits_table(line: Curve, pressure: Psi, actual: Temperature, error: Degre
   is_near(line.temperature_at(pressure), actual, error)
 }
 
-proof fn lookups_bound_the_truth(line: Curve, pressure: Psi, actual: Temperature, error: Degrees) {
+proof fn lookups_bound_the_truth(line: Curve, pressure: Psi, actual: Degrees, error: Degrees) {
   require fits_table(line, pressure, actual, error)
   claim every other: Psi {
     if line.temperature_at(other) is some(found) {

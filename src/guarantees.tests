@@ -1,8 +1,7 @@
 import ./samples { blend, gauges, margins }
 
-// The proofs would say nothing if no system could explain a reading.
-test "a system with every error at its worst explains the reading, and reaches the bounds" {
-  worst = Truth {
+spec fn worst() -> Truth {
+  Truth {
     air: 15.196,
     suction: 51,
     liquid: 222,
@@ -14,13 +13,15 @@ test "a system with every error at its worst explains the reading, and reaches t
     ambient: 75,
     box: 38,
   }
+}
 
+// The proofs would say nothing if no system could explain a reading.
+test "a system with every error at its worst explains the reading, and reaches the bounds" {
   (sent, chart) = (margins(12, 8), blend())
   seen = Evidence(sent, chart, gauges)
-  claim worst.explains(seen)
-  claim not Truth { ..worst, dew_point: 26.01 }.explains(seen)
-  expect seen.quantity(:superheat_f) is :known(superheat)
-    and superheat.low == worst.suction_line - worst.dew_point
-  expect seen.quantity(:subcooling_f) is :known(subcooling)
-    and subcooling.high == worst.bubble_point - worst.liquid_line
+  claim worst().explains(seen)
+  claim not Truth { ..worst(), dew_point: 26.01 }.explains(seen)
+  claim worst().quantity(:superheat_f) == 10 and worst().quantity(:subcooling_f) == 10.5
+  expect seen.quantity(:superheat_f) is :known(superheat) and superheat.low == 10
+  expect seen.quantity(:subcooling_f) is :known(subcooling) and subcooling.high == 10.5
 }
