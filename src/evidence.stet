@@ -22,6 +22,9 @@ pub Finding is Json { tag = :member("status") }
 pub data Evidence { reading: read Reading, chart: read Chart, accuracy: Accuracy, air: AirPressure }
 
 pub fn Evidence.new(reading: Reading, chart: Chart, accuracy: Accuracy) -> Evidence {
+  claim result.reading == reading and result.chart == chart and result.accuracy == accuracy
+  claim result.air == atmosphere.pressure_at(reading.altitude_ft)
+
   Evidence { reading, chart, accuracy, air: atmosphere.pressure_at(reading.altitude_ft) }
 }
 

@@ -259,6 +259,31 @@ test "a fault is asserted only once gauge error can't explain it" {
   })
 }
 
+test "each of the handbook's faults can reach the gauge" {
+  // These are the superheat, subcooling, condenser split, evaporator split and drier drop.
+  (fault, margins) = each(
+    ("low charge", [30, 1, 22, 12, 0]),
+    ("overcharge or air in the system", [12, 25, 40, 12, 0]),
+    ("dirty condenser", [12, 10, 40, 12, 0]),
+    ("clogged drier", [30, 10, 22, 12, 8]),
+    ("expansion valve underfeeding", [30, 10, 22, 12, 0]),
+    ("expansion valve overfeeding", [2, 10, 22, 12, 0]),
+    ("low evaporator airflow", [2, 10, 22, 30, 0]),
+  )
+  [superheat, subcooling, condenser, evaporator, drier] = margins
+
+  // At these pressures, it boils at 30 degrees and condenses at 100.
+  fields = `"suction_psig":49.6,"liquid_psig":225.5`
+    + ",\"suction_line_f\":{30 + superheat},\"liquid_line_f\":{100 - subcooling}"
+    + ",\"ambient_f\":{100 - condenser},\"box_f\":{30 + evaporator}"
+    + ",\"drier_outlet_f\":{100 - subcooling - drier}"
+  with_server(() => {
+    reply = json.parse(measure(fields))
+    expect reply.at("faults").items().map(found => found.at("name").text()) == [fault]
+    expect reply.at("undecided").json() == "[]"
+  })
+}
+
 test "a reply ends with the next measurement, unless there's nothing left to decide" {
   healthy = `"suction_psig":49.6,"suction_line_f":42,"liquid_psig":225.5,"liquid_line_f":90`
   with_server(() => {

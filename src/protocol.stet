@@ -1,16 +1,16 @@
 // Turns a request's datagram into its reply. Each is one JSON object.
 import json { Json }
-import ./evidence { Evidence, Finding }
+import ./evidence { Evidence, Finding, Quantity }
 import ./handbook { Handbook }
 import ./next_step { Step }
 import ./reading { Reading }
 import ./rules { Advice, FaultName, Rules }
 import ./units { Psi }
 
-type Reply = ok(Report) | error(Refusal)
-Reply is Json { tag = :member("status") }
+pub type Reply = ok(Report) | error(Refusal)
+pub Reply is Json { tag = :member("status") }
 
-data Report {
+pub data Report {
   id: Int?,
   chart: Text,
   atmosphere_psia: Psi,
@@ -26,35 +26,78 @@ data Report {
   next: Step?,
 }
 
-data Diagnosis { name: FaultName, advice: Advice }
+pub spec fn Report.quantity(self, quantity: Quantity) -> Finding {
+  match quantity {
+    :superheat_f => @superheat_f
+    :subcooling_f => @subcooling_f
+    :condenser_split_f => @condenser_split_f
+    :evaporator_split_f => @evaporator_split_f
+    :drier_drop_f => @drier_drop_f
+  }
+}
 
-data Refusal { id: Int?, code: RefusalCode, message: Text }
-type RefusalCode = bad_request | unknown_refrigerant
+pub data Diagnosis { name: FaultName, advice: Advice }
+
+pub data Refusal { id: Int?, code: RefusalCode, message: Text }
+pub type RefusalCode = bad_request | unknown_refrigerant
 
 // Returns none unless the datagram is a request, which is an object with a "refrigerant". No reply
 // may have that member, or two servers could answer each other forever.
 pub fn reply_to(book: Handbook, datagram: [u8]) -> Text? {
-  request = json.parse(datagram) catch _ { return none }
-  if not request.at("refrigerant").has_value() { return none }
+  // A reading of a known refrigerant always gets its own report, and nothing else gets a report.
+  claim if json.decode_strict<Reading>(datagram) returns reading {
+    result is some(text)
+      and if book.chart_for(reading.refrigerant) is some(chart) {
+        json.try_decode<Reply>(text) is some(:ok(sent))
+          and sent == report(book.rules, Evidence(reading, chart, book.accuracy))
+      } else {
+        json.try_decode<Reply>(text) is some(:error(refusal))
+          and refusal.code is :unknown_refrigerant
+          and refusal.id == reading.id
+      }
+  } else if result is some(text) {
+    json.try_decode<Reply>(text) is some(:error(refusal)) and refusal.code is :bad_request
+  }
 
-  id = request.at("id").as_int()
-  "{json.encode(answer(book, id, datagram))}\n"
+  reply = try answer(book, datagram)
+  "{json.encode(reply)}\n"
 }
 
-fn answer(book: Handbook, id: Int?, request: [u8]) -> Reply {
-  reading = json.decode_strict<Reading>(request) catch e {
+fn answer(book: Handbook, datagram: [u8]) -> Reply? {
+  reading = json.decode_strict<Reading>(datagram) catch e {
+    request = json.parse(datagram) catch _ { return none }
+    if not request.at("refrigerant").has_value() { return none }
+
+    id = request.at("id").as_int()
     return :error(Refusal { id, code: :bad_request, message: e.public_message() })
   }
 
   chart = book.chart_for(reading.refrigerant) else {
     message = "The handbook has no chart for {reading.refrigerant}."
-    return :error(Refusal { id, code: :unknown_refrigerant, message })
+    return :error(Refusal { id: reading.id, code: :unknown_refrigerant, message })
   }
 
   :ok(report(book.rules, Evidence(reading, chart, book.accuracy)))
 }
 
-fn report(rules: Rules, evidence: Evidence) -> Report {
+pub fn report(rules: Rules, evidence: Evidence) -> Report {
+  claim result.id == evidence.reading.id and result.chart == evidence.chart.name
+  claim result.atmosphere_psia == evidence.air
+  claim result.dew_point_f == evidence.temperature(:suction_psig)
+  claim result.bubble_point_f == evidence.temperature(:liquid_psig)
+  claim every quantity: Quantity { result.quantity(quantity) == evidence.quantity(quantity) }
+
+  // Each fault is listed under its verdict, in the handbook's order.
+  claim result.faults
+    == rules.faults
+      .filter(fault => rules.judge(fault, evidence) is :supported)
+      .map(fault => Diagnosis { name: fault.name, advice: fault.advice })
+  claim result.undecided
+    == rules.faults
+      .filter(fault => rules.judge(fault, evidence) is :undecided)
+      .map(fault => fault.name)
+  claim result.next == next_step.choose(rules, evidence)
+
   Report {
     id: evidence.reading.id,
     chart: evidence.chart.name,
