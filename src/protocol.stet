@@ -1,5 +1,6 @@
 // Turns a request's datagram into its reply. Each is one JSON object.
 import json { Json }
+import ./atmosphere
 import ./evidence { Evidence, Finding, Quantity }
 import ./handbook { Handbook }
 import ./next_step { Step }
@@ -44,6 +45,8 @@ pub type RefusalCode = bad_request | unknown_refrigerant
 // Returns none unless the datagram is a request, which is an object with a "refrigerant". No reply
 // may have that member, or two servers could answer each other forever.
 pub fn reply_to(book: Handbook, datagram: [u8]) -> Text? {
+  claim never panics except [atmosphere.pressure_at]
+
   // A reading of a known refrigerant always gets its own report, and nothing else gets a report.
   claim if json.decode_strict<Reading>(datagram) returns reading {
     result is some(text)

@@ -6,17 +6,19 @@ import ./guarantees { Truth, shows }
 import ./rules { Fault, NormalRange, Rules, Sign }
 import ./units { Degrees, Pressure, Psi, Temperature }
 
-// A fault is asserted if every system that could have given the reading has it. The one exception
-// is a fault that rests on a pressure beyond its chart.
-pub proof fn certain_fault_is_asserted(rules: Rules, fault: Fault, evidence: Evidence) {
-  require every truth: Truth {
+// Whether every system that could have given the reading has this fault. A pressure that's beyond
+// its chart supports nothing, however far beyond it is.
+pub spec fn is_certain(rules: Rules, fault: Fault, evidence: Evidence) -> Bool {
+  every truth: Truth {
     if truth.explains(evidence) { truth.has(fault, rules) }
   }
+    and every quantity: Quantity {
+      fault.when.get(quantity) is none or evidence.quantity(quantity) is not :off_chart
+    }
+}
 
-  require every quantity: Quantity {
-    fault.when.get(quantity) is none or evidence.quantity(quantity) is not :off_chart
-  }
-
+pub proof fn certain_fault_is_asserted(rules: Rules, fault: Fault, evidence: Evidence) {
+  require is_certain(rules, fault, evidence)
   claim rules.judge(fault, evidence) is :supported
 
   prove every quantity: Quantity {
