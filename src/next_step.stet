@@ -16,17 +16,103 @@ pub data Step is Json { action: Action, measurement: Measurement, bears_on: List
 
 // Of the steps with the most pressing action, returns the first that bears on the most faults.
 pub fn choose(rules: Rules, evidence: Evidence) -> Step? {
+  // The mechanic is never left with an undecided fault and nothing to do.
+  claim if result is none { rules.faults_that_are(:undecided, evidence).is_empty() }
+
+  // He isn't asked to take what he already has, or to refine what he hasn't.
+  claim if result is some(step) {
+    (step.action is :measure) == (evidence.temperature(step.measurement) is :not_measured)
+  }
+
+  // Only a recheck can bear on nothing, and a step never names a fault that's been decided.
+  claim if result is some(step) {
+    (step.action is :recheck or not step.bears_on.is_empty()) and every name in step.bears_on {
+      any fault in rules.faults {
+        fault.name == name and rules.judge(fault, evidence) is :undecided
+      }
+    }
+  }
+
+  // A pressure that's beyond its chart comes before all else.
+  claim every measurement: Measurement {
+    if evidence.temperature(measurement) is :off_chart {
+      result is some(step) and step.action is :recheck
+    }
+  }
+
+  // No other step is more pressing, or is as pressing and bears on more faults.
+  claim every measurement: Measurement {
+    if step_for(measurement, rules.faults_that_are(:undecided, evidence), rules, evidence)
+        is some(other) {
+      result is some(step)
+        and (Int(step.action) < Int(other.action)
+          or step.action == other.action and step.bears_on.size >= other.bears_on.size)
+    }
+  }
+
   undecided = rules.faults_that_are(:undecided, evidence)
-  var steps = List<Step>()
-  for measurement in Measurement.all {
-    action = action_for(measurement, evidence)
-    waiting = undecided.filter(fault => is_waiting_for(measurement, fault, rules, evidence))
-    if action is :recheck or not waiting.is_empty() {
-      steps.push(Step { action, measurement, bears_on: waiting.map(fault => fault.name) })
+  steps =
+    Measurement.all.filter_map(measurement => step_for(measurement, undecided, rules, evidence))
+  prove every measurement: Measurement {
+    if step_for(measurement, undecided, rules, evidence) is some(step) { steps.has(step) }
+  }
+
+  prove if not undecided.is_empty() { not steps.is_empty() } by {
+    prove undecided.has(undecided[0])
+    undecided_fault_waits_for_something(undecided[0], rules, evidence)
+  }
+
+  prove every fault in undecided {
+    rules.faults.has(fault) and rules.judge(fault, evidence) is :undecided
+  } by {
+    prove undecided.has(fault)
+  }
+
+  prove every step in steps {
+    every name in step.bears_on {
+      any fault in undecided { fault.name == name }
     }
   }
 
   steps.min_by(step => (Int(step.action), -step.bears_on.size))
+}
+
+// Returns none if this measurement looks right and wouldn't help to decide a fault.
+fn step_for(
+  measurement: Measurement,
+  undecided: [Fault],
+  rules: Rules,
+  evidence: Evidence,
+) -> Step? {
+  claim (result is not none)
+    == (action_for(measurement, evidence) is :recheck
+      or any fault in undecided { is_waiting_for(measurement, fault, rules, evidence) })
+  claim if result is some(step) {
+    step.measurement == measurement
+      and step.action == action_for(measurement, evidence)
+      and (step.action is :recheck or not step.bears_on.is_empty())
+      and every name in step.bears_on {
+        any fault in undecided { fault.name == name }
+      }
+  }
+
+  action = action_for(measurement, evidence)
+  waiting = undecided.filter(fault => is_waiting_for(measurement, fault, rules, evidence))
+  if action is not :recheck and waiting.is_empty() { return none }
+  Step { action, measurement, bears_on: waiting.map(fault => fault.name) }
+}
+
+proof fn undecided_fault_waits_for_something(fault: Fault, rules: Rules, evidence: Evidence) {
+  require rules.judge(fault, evidence) is :undecided
+  claim any measurement: Measurement { is_waiting_for(measurement, fault, rules, evidence) }
+
+  prove every quantity: Quantity {
+    if fault.when.get(quantity) is some(sign)
+        and rules.judge_sign(quantity, sign, evidence) is :undecided {
+      is_waiting_for(quantity.warmer, fault, rules, evidence)
+        or is_waiting_for(quantity.colder, fault, rules, evidence)
+    }
+  }
 }
 
 fn action_for(measurement: Measurement, evidence: Evidence) -> Action {
