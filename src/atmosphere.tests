@@ -4,6 +4,8 @@ test pressure_at {
   0      => 14.696
   5000   => 12.228
   10_000 => 10.107
+  20_000 => 6.753
+  30_000 => 4.364
 }
 
 test "the air never gets thicker on the way up" {

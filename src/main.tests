@@ -66,6 +66,7 @@ test "only requests are answered, so the server never answers a reply" {
     expect send([0, 1, 0xff]) == ""
     expect send(send(bare_request)) == ""
     expect send(send(`{"refrigerant":1}`)) == ""
+    expect send(send(bare_request.replace("R-407C", "R-1"))) == ""
     expect send(bare_request) != ""
   })
 }
@@ -297,5 +298,73 @@ test "a reply ends with the next measurement, unless there's nothing left to dec
 test "an altitude may have a fraction" {
   with_server(() => {
     expect send(bare_request.replace("5000", each("5000.0", "4999.75"))) == send(bare_request)
+  })
+}
+
+fn status_with(field: Str, value: Str) -> Text {
+  var status = ""
+  with_server(() => {
+    altitude = if field == "altitude_ft" { "" } else { `"altitude_ft":0,` }
+    reply = send(`{"refrigerant":"R-407C",` + altitude + "{json.quote(field)}:{value}}")
+    status = json.parse(reply).at("status").text()
+  })
+
+  status
+}
+
+test "a pressure outside its range, or with too many places, is refused" {
+  (value, status) = each(
+    ("-30", "ok"),
+    ("-30.001", "error"),
+    ("10000", "ok"),
+    ("10000.001", "error"),
+    ("50.001", "ok"),
+    ("50.0001", "error"),
+    ("1e30", "error"),
+  )
+  expect status_with(each("suction_psig", "liquid_psig"), value) == status
+}
+
+test "a temperature outside its range, or with too many places, is refused" {
+  field = each("suction_line_f", "liquid_line_f", "drier_outlet_f", "ambient_f", "box_f")
+  (value, status) = each(
+    ("-459.67", "ok"),
+    ("-459.68", "error"),
+    ("1000", "ok"),
+    ("1000.01", "error"),
+    ("50.001", "error"),
+  )
+  expect status_with(field, value) == status
+}
+
+test "an altitude outside its range, or with too many places, is refused" {
+  (value, status) = each(
+    ("-16000", "ok"),
+    ("-16000.01", "error"),
+    ("36000", "ok"),
+    ("36000.01", "error"),
+    ("0.001", "error"),
+    ("null", "error"),
+  )
+  expect status_with("altitude_ft", value) == status
+}
+
+test "a null measurement counts as not taken" {
+  with_server(() => {
+    expect measure(`"suction_psig":49.6,"suction_line_f":null`) == measure(`"suction_psig":49.6`)
+  })
+}
+
+test "a datagram that repeats a name gets no reply" {
+  with_server(() => {
+    expect measure(`"suction_psig":49.6,` + each(`"suction_psig":49.6`, `"altitude_ft":0`)) == ""
+  })
+}
+
+test "a negative margin is reported as it is, and the fault rules still apply" {
+  with_server(() => {
+    reply = measure(`"suction_psig":49.6,"suction_line_f":20,"box_f":42`)
+    expect reply.contains(`"superheat_f":{"status":"known","value":-10.00,`)
+    expect reply.contains(`"faults":[{"name":"expansion valve overfeeding",`)
   })
 }

@@ -94,3 +94,25 @@ test "each quantity gets the range that the file gives under its name" {
   listed = json.parse(rules_json).at("normal").at(quantity.name).at("min").float()
   expect F64(cooler_rules().normal.get(quantity).min) == listed
 }
+
+fn are_accepted(count: Int, name_size: Int, advice_size: Int) -> Bool {
+  (normal, _) = rules_json.cut_bytes(`"faults"`)
+  fault = `{"when":{"superheat_f":"high"},"name":"`
+    + "n".repeat(name_size)
+    + `","advice":"`
+    + "a".repeat(advice_size)
+    + `"}`
+  text = normal.utf8_lossy() + `"faults":[` + List.filled(count, fault).join(",") + "]}"
+  _ = json.decode_strict<Rules>(text) catch _ { return false }
+  true
+}
+
+// Past these limits, test/largest.stet wouldn't show that a reply fits in a datagram.
+test are_accepted {
+  100, 60, 200 => true
+  101, 60, 200 => false
+  100, 61, 200 => false
+  100, 60, 201 => false
+  1, 0, 0      => false
+  0, 1, 0      => true
+}
