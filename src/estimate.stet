@@ -29,3 +29,5 @@ expect around(50, 1).minus(around(40, 0.5)) == around(10, 1.5)
 
 expect around(50, 1).minus(Estimate { value: 40, low: 39, high: none })
   == Estimate { value: 10, low: none, high: 12 }
+
+expect Estimate { value: 40, low: 39, high: 42 }.width() == 3

@@ -1,9 +1,9 @@
-import ./reading { Reading }
+import ./reading { Accuracy, Reading }
 import ./samples { blend, cooler_rules, gauges, margins, unmeasured }
 import ./units { Degrees, Psi }
 
-fn step_after(sent: Reading) -> Text {
-  step = choose(cooler_rules(), Evidence(sent, blend(), gauges)) else return "nothing"
+fn step_after(sent: Reading, accuracy: Accuracy = gauges) -> Text {
+  step = choose(cooler_rules(), Evidence(sent, blend(), accuracy)) else return "nothing"
   "{step.action.name} {step.measurement.name}: {step.bears_on.map(name => "{name}").join(", ")}"
 }
 
@@ -32,6 +32,35 @@ test "a close call asks for the less certain measurement, once nothing is missin
     == "refine box_f: expansion valve overfeeding, low evaporator airflow"
 }
 
+test "the less certain measurement is the one with the wider range, or with a bound missing" {
+  // Superheat is too close to call in each of these, and nothing else is left to decide.
+  starved = Reading { ..margins(20, 2), ambient_f: 78 }
+  coarse_gauge = Accuracy { ..gauges, suction_gauge_psi: 1.04 }
+  coarse_clamp = Accuracy { ..gauges, pipe_clamp_f: 1.01 }
+  expect step_after(starved, coarse_gauge) == "refine suction_psig: low charge"
+  expect step_after(starved, coarse_clamp) == "refine suction_line_f: low charge"
+
+  // On a tie, it's the warmer one.
+  expect step_after(starved) == "refine suction_line_f: low charge"
+
+  // At a table's end, the pressure is less certain than even a coarse clamp.
+  at_dew_end = Reading { ..starved, suction_psig: 0, suction_line_f: 20 }
+  expect step_after(at_dew_end, coarse_clamp) == "refine suction_psig: low charge"
+  at_bubble_end = Reading { ..margins(12, 0), liquid_psig: 20, liquid_line_f: -10, ambient_f: -40 }
+  expect step_after(at_bubble_end, coarse_clamp) == "refine liquid_psig: dirty condenser"
+}
+
+test "a step names every fault that waits for it" {
+  expect step_after(unmeasured())
+    == "measure suction_psig: low charge, clogged drier, expansion valve underfeeding, "
+      + "expansion valve overfeeding, low evaporator airflow"
+}
+
+test "a fault that lacks one measurement isn't waiting for the other" {
+  expect step_after(margins(-3, 10)) == "recheck suction_psig: "
+  expect step_after(margins(12, -3)) == "recheck liquid_psig: "
+}
+
 test "a pressure beyond the chart is rechecked before anything else" {
   expect step_after(Reading { ..unmeasured(), liquid_psig: 400 })
     .starts_with("recheck liquid_psig:")
@@ -41,6 +70,8 @@ test "a margin that's negative beyond gauge error is rechecked" {
   expect step_after(margins(-3, 10)).starts_with("recheck suction_psig:")
   expect step_after(margins(12, -3)).starts_with("recheck liquid_psig:")
   expect step_after(margins(-2, -2)).starts_with("measure")
+  expect step_after(Reading { ..margins(0, 10), suction_line_f: 22.99 })
+    .starts_with("recheck suction_psig:")
 }
 
 test "an undecided fault always leaves a step to take" (psig: [u8?; 2], degrees: [u8?; 5]) {
