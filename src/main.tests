@@ -2,7 +2,7 @@
 import fake_net
 import json
 import server/scenarios {
-  checkpoint, run_command, send_sigterm, udp_connect_to, write_bytes, write_file,
+  checkpoint, run_command, send_sigterm, start, udp_connect_to, write_bytes, write_file,
 }
 import ./samples { rules_json }
 
@@ -43,6 +43,14 @@ test "a reading is answered with its id and the air's pressure" {
   with_server(() => {
     expect send(bare_request)
       .starts_with(`{"status":"ok","id":7,"chart":"R-407C","atmosphere_psia":12.228`)
+  })
+}
+
+test "a reply is one whole line" {
+  with_server(() => {
+    udp_connect_to("gauge", 8090)
+    reply = write_bytes("gauge", each(bare_request, `{"refrigerant":1}`), 1s).bytes()
+    expect reply.find('\n') == reply.size - 1
   })
 }
 
@@ -174,6 +182,21 @@ test "every row of each refrigerant's own chart comes back exactly" {
       for point in [`"dew_point_f"`, `"bubble_point_f"`] {
         expect reply.contains(point + `:{"status":"known","value":` + "{degrees}.00,")
       }
+    }
+  })
+}
+
+test "every chart in a large handbook is loaded, under all of its file's name" {
+  with_server(autostart: false, () => {
+    for n in 0..60 {
+      write_file("book/charts/mix.{n}.csv", "temp_f,bubble_psig,dew_psig\n{n},0,0\n99,1,1")
+    }
+
+    start(["--listen", "127.0.0.1:8090", "--handbook", "book"])
+    _ = tasks.sleep(10s)  // `start` doesn't wait for a UDP port to open.
+    for n in 0..60 {
+      expect send(`{"refrigerant":"mix.` + "{n}" + `","altitude_ft":0,"suction_psig":0}`)
+        .contains(`"dew_point_f":{"status":"known","value":` + "{n}.00}")
     }
   })
 }

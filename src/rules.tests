@@ -80,6 +80,7 @@ test "rules with a slip in them are refused" {
     (`"superheat_f": "low"`, `"superheat_f": "normal"`, "needs a sign that's low or high"),
     (`"subcooling_f": "low"`, `"subcoolng_f": "low"`, "subcoolng_f"),
     ("low charge", `low\ncharge`, "one line"),
+    ("filter drier", `filter\u007fdrier`, "one line"),
   )
   _ = json.decode_strict<Rules>(rules_json.replace(right, wrong)) catch e {
     expect "{e}".contains(complaint)
