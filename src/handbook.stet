@@ -56,6 +56,8 @@ fn name_key(name: Str) -> Text {
   claim result.bytes == spelling(name)
 
   proof replacing_with_nothing_removes(name.lower_ascii(), "-")
+
+  // The spaces go in the same way.
   proof replacing_with_nothing_removes(name.lower_ascii().bytes.replace("-", ""), " ")
   name.lower_ascii().replace("-", "").replace(" ", "")
 }
@@ -67,11 +69,7 @@ proof fn replacing_with_nothing_removes(text: [u8], part: [u8]) {
 
   if text.find_bytes(part) is some(at) {
     replacing_with_nothing_removes(text[at + 1..], part)
-    prove every i in 0..at { text[i] != part[0] }
-    prove text == text[..at] + [part[0]] + text[at + 1..]
     prove without(text[..at], part[0]) == text[..at]
-  } else {
-    prove every byte in text { byte != part[0] }
   }
 }
 

@@ -64,8 +64,6 @@ pub fn choose(rules: Rules, evidence: Evidence) -> Step? {
 
   prove every fault in undecided {
     rules.faults.has(fault) and rules.judge(fault, evidence) is :undecided
-  } by {
-    prove undecided.has(fault)
   }
 
   prove every step in steps {
