@@ -132,6 +132,50 @@ pub proof fn liquid_uses_the_bubble_table(evidence: Evidence, gauge: Pressure, p
   }
 }
 
+// A dew or bubble point is its own table's answer, even if no pipe has been measured.
+pub proof fn saturation_is_looked_up(evidence: Evidence) {
+  spec shown = evidence.reading
+  spec chart = evidence.chart
+  claim is_looked_up(
+    evidence.temperature(:suction_psig),
+    chart.dew,
+    shown.suction_psig,
+    evidence.air,
+  )
+  claim is_looked_up(
+    evidence.temperature(:liquid_psig),
+    chart.bubble,
+    shown.liquid_psig,
+    evidence.air,
+  )
+}
+
+spec fn is_looked_up(finding: Finding, line: Curve, shown: Pressure?, air: Psi) -> Bool {
+  gauge = shown else return finding is :not_measured
+  if is_beyond(line, gauge, air) { return finding is :off_chart }
+  finding is :known(found) and line.temperature_at(gauge + air - 14.696) == found.value
+}
+
+spec fn is_beyond(line: Curve, shown: Pressure?, air: Psi) -> Bool {
+  gauge = shown else return false
+  not (line.points[0].pressure
+    <= gauge + air - 14.696
+    <= line.points[line.points.size - 1].pressure)
+}
+
+pub spec fn is_beyond_chart(evidence: Evidence, quantity: Quantity) -> Bool {
+  (shown, chart) = (evidence.reading, evidence.chart)
+  match quantity {
+    :superheat_f | :evaporator_split_f => is_beyond(chart.dew, shown.suction_psig, evidence.air)
+    :subcooling_f | :condenser_split_f => is_beyond(chart.bubble, shown.liquid_psig, evidence.air)
+    :drier_drop_f => false
+  }
+}
+
+pub proof fn off_chart_means_beyond_the_table(evidence: Evidence, quantity: Quantity) {
+  claim (evidence.quantity(quantity) is :off_chart) == is_beyond_chart(evidence, quantity)
+}
+
 pub spec fn shows(amount: Degrees, sign: Sign, normal: NormalRange) -> Bool {
   match sign {
     :low => amount < normal.min

@@ -1,4 +1,4 @@
-// The rules in NOTES.md, from the bytes that a gauge sends to the text that it gets back.
+// Rules 4 to 6 of NOTES.md, from the bytes that a gauge sends to the text that it gets back.
 import json
 import ./atmosphere
 import ./chart { Chart }

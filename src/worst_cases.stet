@@ -13,7 +13,7 @@ pub spec fn is_certain(rules: Rules, fault: Fault, evidence: Evidence) -> Bool {
     if truth.explains(evidence) { truth.has(fault, rules) }
   }
     and every quantity: Quantity {
-      fault.when.get(quantity) is none or evidence.quantity(quantity) is not :off_chart
+      fault.when.get(quantity) is none or not guarantees.is_beyond_chart(evidence, quantity)
     }
 }
 
@@ -27,6 +27,7 @@ pub proof fn certain_fault_is_asserted(rules: Rules, fault: Fault, evidence: Evi
     }
   } by {
     if fault.when.get(quantity) is some(asked) {
+      guarantees.off_chart_means_beyond_the_table(evidence, quantity)
       certain_sign_is_clear(evidence, quantity, asked, rules.normal.get(quantity))
     }
   }
