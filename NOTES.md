@@ -7,6 +7,9 @@
   printed charts are, and the gauges to be zeroed in the open air at the job.
 - **What makes a measurement the most useful?** It's taken to be the one that bears on the most
   faults that are still undecided.
+- **Does rule 6 reach beyond a chart?** A liquid pressure above the chart's last row means a bubble
+  point at least about that hot, which could show a high condenser split. Today it supports no fault,
+  and the mechanic is asked to recheck it, since SPEC.md says that nothing is extrapolated.
 
 ## Rules that must always hold
 1. My vapor readings always use the dew table, and my liquid readings the bubble table.
@@ -23,6 +26,8 @@
   with the temperature, and no row's dew pressure may be above its bubble pressure.
 - Hidden files in charts/, and those that don't end in .csv, are ignored.
 - A pressure beyond its chart supports no fault and rules none out. The other margin is still given.
+- For a close call, `refine` names the measurement with the wider range, or the one that's subtracted
+  from on a tie. A range with a bound missing is the widest.
 - A negative margin is reported as it is, and the fault rules still apply to it.
 - Pressures run from −30 to 10,000 psig, temperatures from −459.67 to 1,000 °F, and altitudes from
   −16,000 to 36,000 feet. A number outside those or with too many places is refused and never rounded,

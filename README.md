@@ -79,15 +79,49 @@ with 2 and the reason if a file is wrong.
   to be `low` or `high`. Its name can have 60 bytes, and its advice 200.
 
 ## What's proved, and what's tested
-Proved, in src/curve.stet, src/rules.stet and src/guarantees.stet:
-- Superheat uses the dew table, and subcooling the bubble table.
-- A table answers every pressure from its first point to its last, and no other. A listed point
-  comes back exactly. That's of the pressure once it has been corrected for altitude.
-- If the instruments, the air's pressure and the chart are within accuracy.json, then each true
-  quantity is within its bounds, a fault that's asserted really has all of its signs, and one that's
-  ruled out really lacks one. So a system that could be wholly normal never gets a fault.
-- A fault is asserted whenever all of its signs hold at both of their bounds.
+### Proved
+For any handbook that loads, and any datagram:
+- **The right chart.** A reading is looked up in the chart that has its refrigerant's name, and no two
+  charts share one. A valid reading always gets a report, or `unknown_refrigerant` if there's no such
+  chart. Nothing else gets a report. (src/handbook.stet, src/protocol.stet)
+- **The right table.** The dew table has exactly the points in the dew column, and the bubble table
+  those in the bubble column. Vapor is looked up in the first, and liquid in the second.
+  (src/chart.stet, src/guarantees.stet)
+- **No extrapolation.** A table answers every pressure from its first point to its last, and any other
+  is `off_chart`. A listed point comes back exactly, and one between rows is on the straight line, to
+  the nearest 0.01 °F. That's of the pressure once it has been corrected for altitude.
+  (src/curve.stet, src/guarantees.stet)
+- **The reply is true.** If the instruments, the air's pressure and the chart are within accuracy.json,
+  then each true quantity is within the reply's bounds, and a fault that it asserts really has all of
+  its signs. A fault that the system really has is listed, if only as undecided. So a system that
+  could be wholly normal never gets a fault. (src/reply_guarantees.stet, src/guarantees.stet)
+- **It's no more cautious than it has to be.** Errors within accuracy.json can reach each bound of the
+  five quantities, and a bound is left out only where there's no limit. If every system that could
+  have given the readings has a fault, the reply asserts it. The one exception is a fault with a sign
+  that needs an `off_chart` pressure. (src/worst_cases.stet, src/reply_guarantees.stet)
+- **There's a next step** whenever a fault is undecided. It says `measure` exactly when its measurement
+  is missing, names only undecided faults, and is a `recheck` if a pressure is beyond its chart.
+  (src/next_step.stet)
+- **Nothing is sent to a public or multicast address.** A datagram that's been received gets at most one
+  reply, which goes to its sender, and a local sender's reply is always handed to the socket.
+  (src/main.stet)
+- **No datagram makes the arithmetic overflow,** or makes working out its reply panic, apart from in the
+  altitude formula. (src/protocol.stet)
 
-Only tested: the air's pressure at an altitude, the straight line between rows, that the bounds are
-no wider than they need to be, the choice of the next measurement, reading the handbook and requests,
-writing replies, and the network. Overflow is checked at run time, where it would lose only one reply.
+### Where the proofs stop
+They start from a chart's rows and the rules as those were read, and from what the JSON library makes
+of a datagram. They end at the reply's text, as that library reads it back. They take the air's
+pressure from the altitude formula, and each address's kind from Stet's library. Nothing can show that
+your charts or accuracy.json are right.
+
+Only tested:
+- The altitude formula, against the published standard atmosphere.
+- Finding and reading the handbook's files, refusing bad ones, and matching each name in rules.json to
+  its quantity.
+- The names and limits of the JSON fields, and whether a bad datagram gets an error or silence.
+- Which measurement a fault is waiting for, and rechecking a negative margin. Given those, `next` is
+  proved to be the most pressing step that bears on the most faults.
+- That the longest reply fits in a datagram, receiving, and stopping.
+
+Checked at run time: the limits on a request's and a handbook's values as they're read, and that the
+altitude formula gives 0 to 30 psi. A failure of that last one would lose only one reply.
