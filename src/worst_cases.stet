@@ -27,7 +27,6 @@ pub proof fn certain_fault_is_asserted(rules: Rules, fault: Fault, evidence: Evi
     }
   } by {
     if fault.when.get(quantity) is some(asked) {
-      guarantees.off_chart_means_beyond_the_table(evidence, quantity)
       certain_sign_is_clear(evidence, quantity, asked, rules.normal.get(quantity))
     }
   }
