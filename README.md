@@ -102,9 +102,8 @@ For any handbook that loads, and any datagram:
 - **There's a next step** whenever a fault is undecided. It says `measure` exactly when its measurement
   is missing, names only undecided faults, and is a `recheck` if a pressure is beyond its chart.
   (src/next_step.stet)
-- **Nothing is sent to a public or multicast address.** A datagram that's been received gets at most one
-  reply, which goes to its sender, and a local sender's reply is always handed to the socket.
-  (src/main.stet)
+- **Nothing is sent to a public or multicast address.** Handling a datagram sends at most one reply, to
+  its sender, and a local sender's reply is always handed to the socket. (src/main.stet)
 - **No datagram makes the arithmetic overflow,** or makes working out its reply panic, apart from in the
   altitude formula. (src/protocol.stet)
 
@@ -121,7 +120,7 @@ Only tested:
 - The names and limits of the JSON fields, and whether a bad datagram gets an error or silence.
 - Which measurement a fault is waiting for, and rechecking a negative margin. Given those, `next` is
   proved to be the most pressing step that bears on the most faults.
-- That the longest reply fits in a datagram, receiving, and stopping.
+- That each datagram is received and handled once, that the longest reply fits in one, and stopping.
 
 Checked at run time: the limits on a request's and a handbook's values as they're read, and that the
 altitude formula gives 0 to 30 psi. A failure of that last one would lose only one reply.
