@@ -202,11 +202,11 @@ test "every chart in a large handbook is loaded, under all of its file's name" {
 }
 
 // Returns what the server says as it refuses to start with this file in its handbook.
-fn complaint_about(file: Str, contents: Str) -> Text {
+fn complaint_about(file: Str, contents: Str, environment: Str = "") -> Text {
   var complaint = ""
   with_server(autostart: false, () => {
     write_file("book/{file}", contents)
-    outcome = run_command("--listen 127.0.0.1:8090 --handbook book")
+    outcome = run_command("{environment} --listen 127.0.0.1:8090 --handbook book")
     expect outcome.exit_code == 2 and outcome.stdout == ""
     complaint = outcome.stderr.trim().trim_prefix("cooler-gauge: ")
   })
@@ -233,6 +233,19 @@ test "the server doesn't start with an error that's negative or left out" {
     contents = accuracy.utf8_lossy().replace(`"pipe_clamp_f": 1,`, wrong)
     expect complaint_about("accuracy.json", contents).contains("pipe_clamp_f")
   }
+}
+
+test "the server doesn't start with a misspelled name, whatever its environment says" {
+  (file, contents, culprit) = each(
+    (
+      "rules.json",
+      rules_json.replace(`"subcooling_f": "low"`, `"subcoolng_f": "low"`),
+      "subcoolng",
+    ),
+    ("accuracy.json", accuracy.replace(`"chart_f"`, `"chart_ff": 3, "chart_f"`), "chart_ff"),
+  )
+  complaint = complaint_about(file, contents.utf8_lossy(), each("", "STET_UNKNOWN_KEYS=warn"))
+  expect complaint.contains(file) and complaint.contains(culprit)
 }
 
 // Sends these measurements of R-407C at sea level.
