@@ -1,6 +1,6 @@
 // The mechanic's own reference data, which is read from a folder when the server starts.
 import io
-import settings
+import json { Json }
 import system
 import ./chart { Chart }
 import ./reading { Accuracy }
@@ -31,8 +31,8 @@ pub BadFile is Shown {
 pub fn load(folder: Path) -> Handbook {
   Handbook {
     charts: load_charts("{folder}/charts"),
-    accuracy: settings.json_file<Accuracy>("{folder}/accuracy.json"),
-    rules: settings.json_file<Rules>("{folder}/rules.json"),
+    accuracy: load_json<Accuracy>(folder, "accuracy.json"),
+    rules: load_json<Rules>(folder, "rules.json"),
   }
 }
 
@@ -71,6 +71,13 @@ proof fn replacing_with_nothing_removes(text: [u8], part: [u8]) {
     replacing_with_nothing_removes(text[at + 1..], part)
     prove without(text[..at], part[0]) == text[..at]
   }
+}
+
+// An unknown name is always refused, since a rule that lost a misspelled sign would blame a system
+// that hasn't the fault. `settings.json_file` lets the environment turn that off.
+fn load_json<T: Json + Owned>(folder: Path, name: Str) -> T {
+  contents = io.read("{folder}/{name}")
+  json.decode_strict<T>(contents) catch e { fail BadFile { name, reason: "{e}" } }
 }
 
 fn load_charts(folder: Path) -> List<Chart> {
