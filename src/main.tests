@@ -248,6 +248,12 @@ test "the server doesn't start with a misspelled name, whatever its environment 
   expect complaint.contains(file) and complaint.contains(culprit)
 }
 
+test "the server doesn't start with two faults of one name" {
+  contents = rules_json.utf8_lossy().replace("dirty condenser", "low charge")
+  expect complaint_about("rules.json", contents)
+    == `"rules.json": "faults": can't have two with the same name`
+}
+
 // Sends these measurements of R-407C at sea level.
 fn measure(fields: Str) -> Text {
   send(`{"refrigerant":"R-407C","altitude_ft":0,` + fields + "}")
