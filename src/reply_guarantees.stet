@@ -24,12 +24,14 @@ pub proof fn reply_keeps_the_rules(book: Handbook, datagram: [u8], named: Chart)
         decoded is some(:ok(sent))
           and is_true(sent, book.rules, evidence)
           and is_complete(sent, book.rules, evidence)
+          and is_unambiguous(sent)
       }
   }
 
   prove every evidence: Evidence {
     is_true(protocol.report(book.rules, evidence), book.rules, evidence)
       and is_complete(protocol.report(book.rules, evidence), book.rules, evidence)
+      and is_unambiguous(protocol.report(book.rules, evidence))
   } by {
     report_keeps_the_rules(book.rules, evidence)
   }
@@ -68,6 +70,13 @@ spec fn is_complete(sent: Report, rules: Rules, evidence: Evidence) -> Bool {
   }
 }
 
+// The mechanic knows a fault only by its name, so no name is listed twice or has two verdicts.
+spec fn is_unambiguous(sent: Report) -> Bool {
+  sent.faults.all_distinct(told => told.name)
+    and sent.undecided.all_distinct(name => name)
+    and every told in sent.faults { not sent.undecided.has(told.name) }
+}
+
 spec fn diagnosis_of(fault: Fault) -> Diagnosis {
   Diagnosis { name: fault.name, advice: fault.advice }
 }
@@ -91,6 +100,8 @@ proof fn report_keeps_the_rules(rules: Rules, evidence: Evidence) {
       worst_cases.certain_fault_is_asserted(rules, fault, evidence)
     }
   }
+
+  claim is_unambiguous(sent)
 }
 
 proof fn report_describes(rules: Rules, evidence: Evidence, truth: Truth) {
