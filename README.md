@@ -76,7 +76,8 @@ with 2 and the reason if a file is wrong.
   so raise it if they're over 10 °F apart.
 - **rules.json** has each quantity's normal range, and up to 100 faults. A fault's `when` asks for
   quantities to be `low`, `normal`, `high`, `low_or_normal` or `normal_or_high`, and at least one has
-  to be `low` or `high`. Its name can have 60 bytes, and its advice 200.
+  to be `low` or `high`. Its name can have 60 bytes, and its advice 200. No two faults can have the
+  same name, so number them if one fault has two sets of signs.
 
 ## What's proved, and what's tested
 ### Proved
@@ -94,7 +95,8 @@ For any handbook that loads, and any datagram:
 - **The reply is true.** If the instruments, the air's pressure and the chart are within accuracy.json,
   then each true quantity is within the reply's bounds, and a fault that it asserts really has all of
   its signs. A fault that the system really has is listed, if only as undecided. So a system that
-  could be wholly normal never gets a fault. (src/reply_guarantees.stet, src/guarantees.stet)
+  could be wholly normal never gets a fault. No name is listed twice, or as both a fault and
+  undecided. (src/reply_guarantees.stet, src/guarantees.stet)
 - **It's no more cautious than it has to be.** Errors within accuracy.json can reach each bound of the
   five quantities, and a bound is left out only where there's no limit. If every system that could
   have given the readings has a fault, the reply asserts it. The one exception is a fault with a sign

@@ -47,7 +47,18 @@ pub data Fault { name: FaultName, advice: Advice, when: PerQuantity<Sign?> }
   where Quantity.all.any(quantity => when.get(quantity) is some(:low | :high)),
     "needs a sign that's low or high"
 
-pub type Faults = List<Fault> where it.size <= 100
+pub type Faults = List<Fault>
+  where it.size <= 100, have_different_names(it), "can't have two with the same name"
+
+fn have_different_names(faults: [Fault]) -> Bool {
+  claim result == faults.all_distinct(fault => fault.name)
+
+  for at, fault in faults {
+    if faults[..at].any(earlier => earlier.name == fault.name) { return false }
+  }
+
+  true
+}
 
 pub data Rules is Json { normal: PerQuantity<NormalRange>, faults: Faults }
 

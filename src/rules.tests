@@ -98,12 +98,16 @@ test "each quantity gets the range that the file gives under its name" {
 
 fn are_accepted(count: Int, name_size: Int, advice_size: Int) -> Bool {
   (normal, _) = rules_json.cut_bytes(`"faults"`)
-  fault = `{"when":{"superheat_f":"high"},"name":"`
-    + "n".repeat(name_size)
-    + `","advice":"`
-    + "a".repeat(advice_size)
-    + `"}`
-  text = normal.utf8_lossy() + `"faults":[` + List.filled(count, fault).join(",") + "]}"
+  faults = List.filled_by(count, i => {
+    name = "{i}".pad_start(name_size).first_bytes(name_size)
+    `{"when":{"superheat_f":"high"},"name":"`
+      + name
+      + `","advice":"`
+      + "a".repeat(advice_size)
+      + `"}`
+  })
+
+  text = normal.utf8_lossy() + `"faults":[` + faults.join(",") + "]}"
   _ = json.decode_strict<Rules>(text) catch _ { return false }
   true
 }

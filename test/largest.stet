@@ -22,17 +22,25 @@ fn write_handbook() {
       + `"pipe_clamp_f":0,"air_probe_f":0,"chart_f":0}`,
   )
 
-  // A quote takes two bytes in JSON.
-  (name, advice) = (json.quote(`"`.repeat(60)), json.quote(`"`.repeat(200)))
-  fault = `{"when":{"superheat_f":"high"},"name":` + name + `,"advice":` + advice + "}"
   normal = ["superheat", "subcooling", "condenser_split", "evaporator_split", "drier_drop"].map(
     quantity => json.quote("{quantity}_f") + `:{"min":0,"max":0}`
   )
-  faults = List.filled(100, fault)
+  faults = List.filled_by(100, i => longest_fault(i))
   io.save(
     "book/rules.json",
     `{"normal":{` + normal.join(",") + `},"faults":[` + faults.join(",") + "]}",
   )
+}
+
+// A quote or a backslash takes two bytes in JSON. The name spells the number in binary with them.
+fn longest_fault(number: Int) -> Text {
+  name = number.to_radix(2, 60).replace("0", `"`).replace("1", "\\")
+  advice = `"`.repeat(200)
+  `{"when":{"superheat_f":"high"},"name":`
+    + json.quote(name)
+    + `,"advice":`
+    + json.quote(advice)
+    + "}"
 }
 
 fn hundredths(count: Int) -> Text { "{count / 100}.{(count % 100).zero_pad(2)}" }
