@@ -22,6 +22,15 @@ test "a chart with a slip in it is refused" {
   expect parse_rows("40.001,80.2,63.2\n50,97.9,78.8") fails csv.RecordError { line: 2, .. }
 }
 
+test "swapped columns are refused even if no row has both" {
+  // This is how a chart that's printed by pressure has to be typed in.
+  by_pressure = "28.9,,63.2\n40,63.2,\n39.9,,80\n50.7,80,"
+  expect parse_rows(by_pressure) fails BadChart.swapped_columns(28.9)
+
+  one_cell_to_a_row = "40,63.2,\n40,,80.2\n50,78.8,\n50,,97.9"
+  expect parse_rows(one_cell_to_a_row) fails BadChart.swapped_columns(40)
+}
+
 fn complaint_about(rows: Str) -> Text {
   _ = parse_rows(rows) catch e { return "{e}" }
   "none"
