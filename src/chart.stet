@@ -48,6 +48,8 @@ fn from_rows(name: Str, rows: [Row]) -> Chart {
     }
   }
 
+  claim if succeeds { are_in_order(result.bubble, result.dew) }
+
   for row in rows {
     if row.bubble_psig is some(bubble) and row.dew_psig is some(dew) and dew > bubble {
       fail BadChart.swapped_columns(row.temp_f)
@@ -57,6 +59,18 @@ fn from_rows(name: Str, rows: [Row]) -> Chart {
   bubble = column(rows, row => row.bubble_psig) catch e { fail BadChart.bad_bubble(e) }
   dew = column(rows, row => row.dew_psig) catch e { fail BadChart.bad_dew(e) }
   Chart { name, bubble, dew }
+}
+
+// Nothing finishes boiling before it starts, and more pressure only makes it finish warmer. The two
+// tables may share a point, as a pure refrigerant's do.
+spec fn are_in_order(bubble: Curve, dew: Curve) -> Bool {
+  every finish in dew.points {
+    every start in bubble.points {
+      if finish.pressure >= start.pressure and finish != start {
+        finish.temperature > start.temperature
+      }
+    }
+  }
 }
 
 fn column(rows: [Row], cell: fn(Row) -> Pressure?) -> Curve {
