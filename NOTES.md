@@ -23,7 +23,8 @@
 - Both ends of a normal range count as normal.
 - A refrigerant's name matches whatever its case, hyphens and spaces. Two charts can't share a name.
 - A chart's rows may be in any order. Each column needs two points or more, its pressure has to rise
-  with the temperature, and no row's dew pressure may be above its bubble pressure.
+  with the temperature, and no dew point may be colder than a bubble point at the same pressure or
+  less, or as cold as one at less. That goes for points on different rows too.
 - Hidden files in charts/, and those that don't end in .csv, are ignored.
 - A pressure beyond its chart supports no fault and rules none out. The other margin is still given.
 - For a close call, `refine` names the measurement with the wider range, or the one that's subtracted

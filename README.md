@@ -86,7 +86,8 @@ For any handbook that loads, and any datagram:
   charts share one. A valid reading always gets a report, or `unknown_refrigerant` if there's no such
   chart. Nothing else gets a report. (src/handbook.stet, src/protocol.stet)
 - **The right table.** The dew table has exactly the points in the dew column, and the bubble table
-  those in the bubble column. Vapor is looked up in the first, and liquid in the second.
+  those in the bubble column. Vapor is looked up in the first, and liquid in the second. A chart
+  doesn't load if it lists a dew point that's colder than a bubble point at the same pressure or less.
   (src/chart.stet, src/guarantees.stet)
 - **No extrapolation.** A table answers every pressure from its first point to its last, and any other
   is `off_chart`. A listed point comes back exactly, and one between rows is on the straight line, to

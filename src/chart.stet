@@ -50,14 +50,12 @@ fn from_rows(name: Str, rows: [Row]) -> Chart {
 
   claim if succeeds { are_in_order(result.bubble, result.dew) }
 
-  for row in rows {
-    if row.bubble_psig is some(bubble) and row.dew_psig is some(dew) and dew > bubble {
-      fail BadChart.swapped_columns(row.temp_f)
-    }
-  }
-
   bubble = column(rows, row => row.bubble_psig) catch e { fail BadChart.bad_bubble(e) }
   dew = column(rows, row => row.dew_psig) catch e { fail BadChart.bad_dew(e) }
+  if misplaced_dew_point(bubble, dew) is some(point) {
+    fail BadChart.swapped_columns(point.temperature)
+  }
+
   Chart { name, bubble, dew }
 }
 
@@ -71,6 +69,20 @@ spec fn are_in_order(bubble: Curve, dew: Curve) -> Bool {
       }
     }
   }
+}
+
+// This compares only listed points, since the straight lines between them are approximate.
+fn misplaced_dew_point(bubble: Curve, dew: Curve) -> Point? {
+  claim (result is none) == are_in_order(bubble, dew)
+
+  for finish in dew.points {
+    // Of the bubble points at this pressure or less, the last is the warmest.
+    count = bubble.points.partition_point(point => point.pressure <= finish.pressure)
+    start = bubble.points.get(count - 1) else continue
+    if start != finish and start.temperature >= finish.temperature { return finish }
+  }
+
+  none
 }
 
 fn column(rows: [Row], cell: fn(Row) -> Pressure?) -> Curve {

@@ -31,6 +31,15 @@ test "swapped columns are refused even if no row has both" {
   expect parse_rows(one_cell_to_a_row) fails BadChart.swapped_columns(40)
 }
 
+test "a chart may have one cell to a row" {
+  blend = parse_rows("28.9,63.2,\n40,,63.2\n39.9,80,\n50.7,,80")
+  expect blend.dew.points.map(point => point.temperature) == [40, 50.7]
+
+  // These are all on one curve, so the straight lines between them cross.
+  pure = parse_rows("0,6.5,6.5\n20,18.4,\n30,,26.1\n40,35,35")
+  expect pure.bubble.points.size == 3 and pure.dew.points.size == 3
+}
+
 fn complaint_about(rows: Str) -> Text {
   _ = parse_rows(rows) catch e { return "{e}" }
   "none"
