@@ -67,6 +67,14 @@ test "a bad request is told which field is wrong" {
   })
 }
 
+test "a gauge with no refrigerant chosen is told so" {
+  with_server(() => {
+    reply = send(`{"id":7,"refrigerant":null,"altitude_ft":0}`)
+    expect reply.starts_with(`{"status":"error","id":7,"code":"bad_request"`)
+    expect reply.contains("refrigerant")
+  })
+}
+
 test "only requests are answered, so the server never answers a reply" {
   with_server(() => {
     for noise in ["hello", "[1]", `{}`, `{"refrigerant":`] { expect send(noise) == "" }
