@@ -4,6 +4,7 @@ import json
 import server/scenarios {
   checkpoint, run_command, send_sigterm, start, udp_connect_to, write_bytes, write_file,
 }
+import ./reading { Measurement }
 import ./samples { rules_json }
 
 with scenarios
@@ -72,6 +73,20 @@ test "a gauge with no refrigerant chosen is told so" {
     reply = send(`{"id":7,"refrigerant":null,"altitude_ft":0}`)
     expect reply.starts_with(`{"status":"error","id":7,"code":"bad_request"`)
     expect reply.contains("refrigerant")
+  })
+}
+
+test "a request is answered with its id, whatever a field holds" (value: json.Tree) {
+  if not value.is_within(8000, 90) { return }
+
+  field =
+    each(["refrigerant", "altitude_ft"] + Measurement.all.map(measurement => measurement.name))
+  var request = json.parse(bare_request).root().tree()
+  expect request.put(field, value)
+  with_server(() => {
+    reply = send(request.json())
+    expect reply.starts_with(`{"status":"ok","id":7,`)
+      or reply.starts_with(`{"status":"error","id":7,`)
   })
 }
 
