@@ -34,6 +34,6 @@
   −16,000 to 36,000 feet. A number outside those or with too many places is refused and never rounded,
   and so is an unknown field. A null measurement counts as not taken.
 - A datagram gets no reply if it's over 8,192 bytes, repeats a name, or isn't a JSON object with a
-  `refrigerant`.
+  `refrigerant`. If that's there but null, it gets an error.
 - A public address gets no reply, even a global IPv6 one on the same Wi-Fi. Carrier-grade NAT and
   other reserved ranges count as private. There's no sign-in, since a request changes nothing.

@@ -69,7 +69,7 @@ pub fn reply_to(book: Handbook, datagram: [u8]) -> Text? {
 fn answer(book: Handbook, datagram: [u8]) -> Reply? {
   reading = json.decode_strict<Reading>(datagram) catch e {
     request = json.parse(datagram) catch _ { return none }
-    if not request.at("refrigerant").has_value() { return none }
+    if request.root().get("refrigerant") is none { return none }
 
     id = request.at("id").as_int()
     return :error(Refusal { id, code: :bad_request, message: e.public_message() })
