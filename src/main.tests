@@ -76,13 +76,20 @@ test "a gauge with no refrigerant chosen is told so" {
   })
 }
 
-test "a request is answered with its id, whatever a field holds" (value: json.Tree) {
-  if not value.is_within(8000, 90) { return }
-
+test "a request is answered with its id, whatever a field holds" (number: Int, text: Text) {
+  value = each(
+    "null",
+    "false",
+    "{number}",
+    "0.5e{number}",
+    json.quote(text.first_bytes(500)),
+    "[{number},null]",
+    `{"id":` + "{number}}",
+  )
   field =
     each(["refrigerant", "altitude_ft"] + Measurement.all.map(measurement => measurement.name))
   var request = json.parse(bare_request).root().tree()
-  expect request.put(field, value)
+  expect request.put(field, json.parse(value).root().tree())
   with_server(() => {
     reply = send(request.json())
     expect reply.starts_with(`{"status":"ok","id":7,`)
