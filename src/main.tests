@@ -109,6 +109,24 @@ test "only requests are answered, so the server never answers a reply" {
   })
 }
 
+test "every byte of a datagram is handled as it was sent" {
+  with_server(() => {
+    book = handbook.load("book")
+    for byte in 0..=255 {
+      // These put it in a name, between members, in a number and after a character's first byte.
+      for (before, after) in [
+        (`{"refrigerant":"R-407C`.bytes, `","altitude_ft":0}`),
+        (`{"refrigerant":"R-407C",`.bytes, `"altitude_ft":0}`),
+        (`{"refrigerant":"R-407C","altitude_ft":1`.bytes, "0}"),
+        (`{"refrigerant":"é`.bytes[..17], `","altitude_ft":0}`),
+      ] {
+        datagram = concat([before, [u8(byte)], after])
+        expect send(datagram) == (protocol.reply_to(book, datagram) else "").trim()
+      }
+    }
+  })
+}
+
 test "a datagram over the size limit is dropped" {
   with_server(() => {
     expect send(bare_request.pad_end(8193)) == ""
