@@ -10,6 +10,19 @@
 - **Does rule 6 reach beyond a chart?** A liquid pressure above the chart's last row means a bubble
   point at least about that hot, which could show a high condenser split. Today it supports no fault,
   and the mechanic is asked to recheck it, since SPEC.md says that nothing is extrapolated.
+- **Should a wide gap in a chart be read across?** It is today, with no more error allowed than
+  `chart_f`. With R-404A's dew cells blank from 10 to 30 °F, a normal superheat of 19.9 °F reads as
+  20.24 to 25.16, which can assert a low charge. Such a chart could be refused, or the gap be off it.
+- **Should an impossible margin support a fault?** A subcooling of −30 °F, as from the wrong
+  refrigerant, counts as low, so "low charge" can come with the `recheck`. It could be held undecided.
+- **May one fault have two sets of signs?** Two faults of one name are refused. They could be taken as
+  alternatives, and reported once.
+- **What should a close call at a table's end ask for?** It's `refine`, though at the last point it
+  takes a longer chart, and no better gauge would help.
+- **Should a reading be refused for extra places, and ignored for having no `refrigerant`?** Both are
+  today, so a gauge that sends 30.399999618530273 gets an error every time. It could be rounded.
+- **Should reserved addresses be answered?** They are, for the sake of carrier-grade NAT. But those in
+  2001::/32 are Teredo tunnels to the internet, which matters if the server listens on IPv6.
 
 ## Rules that must always hold
 1. My vapor readings always use the dew table, and my liquid readings the bubble table.
@@ -18,6 +31,7 @@
 4. If my gauges are as good as I said, the true margin is inside the range that I'm given.
 5. I'm never told of a fault when gauge error could put the reading within its normal range.
 6. When the readings show a fault whatever the gauge error, I'm told of it.
+7. A reply lists a fault only once, so I'm never told both that I have it and that it's undecided.
 
 ## Other rules
 - Both ends of a normal range count as normal.
@@ -25,6 +39,8 @@
 - A chart's rows may be in any order. Each column needs two points or more, its pressure has to rise
   with the temperature, and no dew point may be colder than a bubble point at the same pressure or
   less, or as cold as one at less. That goes for points on different rows too.
+- An unknown name in rules.json or accuracy.json stops the server from starting. A null sign counts as
+  left out.
 - Hidden files in charts/, and those that don't end in .csv, are ignored.
 - A pressure beyond its chart supports no fault and rules none out. The other margin is still given.
 - For a close call, `refine` names the measurement with the wider range, or the one that's subtracted

@@ -30,7 +30,8 @@ The reply is one line, which is wrapped here:
 ## Requests
 A request is one JSON object in one datagram. It needs `refrigerant` and `altitude_ft`, and may have
 a whole number `id`, which the reply repeats. The server remembers nothing, so send every measurement
-that you have so far, and send again if no reply comes. Only loopback and private networks are answered.
+that you have so far, and send again if no reply comes. Only loopback, private and reserved
+addresses are answered. `:4040` listens on IPv4, and `[::]:4040` on IPv6 as well.
 
 | Measurement | Where it's taken |
 |-|-|
@@ -72,8 +73,8 @@ with 2 and the reason if a file is wrong.
   pure refrigerant, repeat the pressure. Leave a cell blank where your chart has no figure. Write a
   vacuum as negative psig: 1 inHg is −0.491.
 - **accuracy.json** has the most that each instrument can be off by. `atmosphere_psi` allows for the
-  weather and a wrong altitude. `chart_f` allows for drawing straight lines between a chart's rows,
-  so raise it if they're over 10 °F apart.
+  weather and a wrong altitude. `chart_f` allows for drawing straight lines between a chart's points,
+  so raise it if those in either column are over 10 °F apart, as they may be around a blank cell.
 - **rules.json** has each quantity's normal range, and up to 100 faults. A fault's `when` asks for
   quantities to be `low`, `normal`, `high`, `low_or_normal` or `normal_or_high`, and at least one has
   to be `low` or `high`. Its name can have 60 bytes, and its advice 200. No two faults can have the
@@ -88,7 +89,7 @@ For any handbook that loads, and any datagram:
 - **The right table.** The dew table has exactly the points in the dew column, and the bubble table
   those in the bubble column. Vapor is looked up in the first, and liquid in the second. A chart
   doesn't load if it lists a dew point that's colder than a bubble point at the same pressure or less.
-  (src/chart.stet, src/guarantees.stet)
+  That finds swapped columns only where they overlap. (src/chart.stet, src/guarantees.stet)
 - **No extrapolation.** A table answers every pressure from its first point to its last, and any other
   is `off_chart`. A listed point comes back exactly, and one between rows is on the straight line, to
   the nearest 0.01 °F. That's of the pressure once it has been corrected for altitude.
@@ -98,7 +99,7 @@ For any handbook that loads, and any datagram:
   its signs. A fault that the system really has is listed, if only as undecided. So a system that
   could be wholly normal never gets a fault. No name is listed twice, or as both a fault and
   undecided. (src/reply_guarantees.stet, src/guarantees.stet)
-- **It's no more cautious than it has to be.** Errors within accuracy.json can reach each bound of the
+- **Caution hides no certain fault.** Errors within accuracy.json can reach each bound of the
   five quantities, and a bound is left out only where there's no limit. If every system that could
   have given the readings has a fault, the reply asserts it. The one exception is a fault with a sign
   that needs an `off_chart` pressure. (src/worst_cases.stet, src/reply_guarantees.stet)
@@ -120,10 +121,12 @@ Only tested:
 - The altitude formula, against the published standard atmosphere.
 - Finding and reading the handbook's files, refusing bad ones, and matching each name in rules.json to
   its quantity.
+- That a fault which the readings rule out is left out of `undecided`.
 - The names and limits of the JSON fields, and whether a bad datagram gets an error or silence.
 - Which measurement a fault is waiting for, and rechecking a negative margin. Given those, `next` is
   proved to be the most pressing step that bears on the most faults.
-- That each datagram is received and handled once, that the longest reply fits in one, and stopping.
+- That each datagram is received unchanged and handled once, that the longest reply fits in one, and
+  stopping.
 
 Checked at run time: the limits on a request's and a handbook's values as they're read, and that the
 altitude formula gives 0 to 30 psi. A failure of that last one would lose only one reply.

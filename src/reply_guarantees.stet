@@ -1,4 +1,4 @@
-// Rules 4 to 6 of NOTES.md, from the bytes that a gauge sends to the text that it gets back.
+// Rules 4 to 7 of NOTES.md, from the bytes that a gauge sends to the text that it gets back.
 import json
 import ./atmosphere
 import ./chart { Chart }
@@ -70,7 +70,7 @@ spec fn is_complete(sent: Report, rules: Rules, evidence: Evidence) -> Bool {
   }
 }
 
-// The mechanic knows a fault only by its name, so no name is listed twice or has two verdicts.
+// Rule 7: a fault is known only by its name, so no name is listed twice or has two verdicts.
 spec fn is_unambiguous(sent: Report) -> Bool {
   sent.faults.all_distinct(told => told.name)
     and sent.undecided.all_distinct(name => name)
