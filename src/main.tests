@@ -269,6 +269,20 @@ test "the server doesn't start with a bad chart" {
     == `"r407c.CSV": there's already a chart for R-407C`
 }
 
+// Returns R-404A's chart with no dew point at these temperatures.
+fn without_dew_points(blanks: [Str]) -> Text {
+  rows = near_azeotrope_chart.utf8_lossy().lines().map(row => {
+    if blanks.has(row.cut(',').0) { "{row.cut_last(',').0}," } else { "{row}" }
+  })
+
+  rows.join("\n")
+}
+
+test "the server doesn't start with a gap in a chart" {
+  expect complaint_about("charts/R-404A.csv", without_dew_points(["10", "20", "30"]))
+    == `"R-404A": dew_psig steps from 0.00 F to 40.00 F, which is wider than chart_step_f`
+}
+
 test "the server doesn't start without a chart" {
   scenarios.run(main, autostart: false, files: [("book/charts/sources.txt", "none yet")], () => {
     outcome = run_command("--listen 127.0.0.1:8090 --handbook book")
