@@ -1,11 +1,15 @@
 // A refrigerant's pressure-temperature chart, which is read from CSV.
 import csv
 import ./curve { BadCurve, Curve, Point }
-import ./units { Pressure, Temperature }
+import ./units { Degrees, Pressure, Temperature }
 
 // The pressures are in psig at sea level. A blend starts to boil at its bubble point and finishes
 // at its dew point. For a pure refrigerant, the two are the same.
 pub data Chart { name: Text, bubble: Curve, dew: Curve }
+
+pub spec fn Chart.has_no_gap(self, widest_step: Degrees) -> Bool {
+  @bubble.has_no_gap(widest_step) and @dew.has_no_gap(widest_step)
+}
 
 // A cell may be blank, since many printed charts give only dew points when it's cold and only
 // bubble points when it's warm.

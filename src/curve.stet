@@ -42,6 +42,12 @@ pub fn Curve.new(take points: List<Point>) -> Curve fails BadCurve {
   Curve { points }
 }
 
+pub spec fn Curve.has_no_gap(self, widest_step: Degrees) -> Bool {
+  every i in 1..@points.size {
+    @points[i].temperature - @points[i - 1].temperature <= widest_step
+  }
+}
+
 pub fn Curve.temperature_at(self, pressure: Psi) -> Temperature? {
   // Every pressure within the table has an answer, and nothing is extrapolated.
   claim (result is not none)

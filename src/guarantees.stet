@@ -3,6 +3,7 @@
 // mistakes.
 import ./curve { Curve }
 import ./evidence { Evidence, Finding, Quantity }
+import ./handbook { Handbook }
 import ./rules { Fault, NormalRange, Rules, Sign }
 import ./units { Degrees, Pressure, Psi, Temperature }
 
@@ -174,6 +175,20 @@ pub spec fn is_beyond_chart(evidence: Evidence, quantity: Quantity) -> Bool {
 
 pub proof fn off_chart_means_beyond_the_table(evidence: Evidence, quantity: Quantity) {
   claim (evidence.quantity(quantity) is :off_chart) == is_beyond_chart(evidence, quantity)
+}
+
+// No temperature is read across a wider step than the mechanic allowed.
+pub proof fn no_lookup_crosses_a_gap(book: Handbook, line: Curve, pressure: Psi) {
+  require any listed in book.charts { line == listed.dew or line == listed.bubble }
+  claim if line.temperature_at(pressure) is some(found) {
+    any below in line.points {
+      any above in line.points {
+        below.pressure <= pressure <= above.pressure
+          and below.temperature <= found <= above.temperature
+          and above.temperature - below.temperature <= book.accuracy.chart_step_f
+      }
+    }
+  }
 }
 
 pub spec fn shows(amount: Degrees, sign: Sign, normal: NormalRange) -> Bool {

@@ -6,8 +6,13 @@ import ./chart { Chart }
 import ./reading { Accuracy }
 import ./rules { Rules }
 
-pub type Handbook { pub readonly charts: List<Chart>, pub accuracy: Accuracy, pub rules: Rules }
+pub type Handbook {
+  pub readonly charts: List<Chart>,
+  pub readonly accuracy: Accuracy,
+  pub rules: Rules,
+}
   claim have_different_names(@charts)
+  claim every listed in @charts { listed.has_no_gap(@accuracy.chart_step_f) }
 
 spec fn have_different_names(charts: [Chart]) -> Bool {
   every j in 0..charts.size {

@@ -1,7 +1,7 @@
 // What the gauges send, and how far they can be trusted.
 import json { Json }
 import ./atmosphere { Altitude }
-import ./units { Pressure, Temperature }
+import ./units { Degrees, Pressure, Temperature }
 
 // A measurement is none until the mechanic has taken it.
 pub data Reading is Json {
@@ -29,6 +29,7 @@ pub type Measurement =
 
 pub type PressureError = Pressure where it >= 0
 pub type TemperatureError = Temperature where it >= 0
+pub type ChartStep = Degrees where it > 0
 
 // The most that each source can be off by, in either direction.
 pub data Accuracy is Json {
@@ -37,5 +38,6 @@ pub data Accuracy is Json {
   atmosphere_psi: PressureError,  // from the weather, or a wrong altitude
   pipe_clamp_f: TemperatureError,
   air_probe_f: TemperatureError,
-  chart_f: TemperatureError,  // from a chart's rounding, and the straight lines between its rows
+  chart_f: TemperatureError,     // from a chart's rounding, and the straight lines between its rows
+  chart_step_f: ChartStep = 10,  // the widest step between neighboring points that chart_f covers
 }
