@@ -10,9 +10,6 @@
 - **Does rule 6 reach beyond a chart?** A liquid pressure above the chart's last row means a bubble
   point at least about that hot, which could show a high condenser split. Today it supports no fault,
   and the mechanic is asked to recheck it, since SPEC.md says that nothing is extrapolated.
-- **Should a wide gap in a chart be read across?** It is today, with no more error allowed than
-  `chart_f`. With R-404A's dew cells blank from 10 to 30 °F, a normal superheat of 19.9 °F reads as
-  20.24 to 25.16, which can assert a low charge. Such a chart could be refused, or the gap be off it.
 - **Should an impossible margin support a fault?** A subcooling of −30 °F, as from the wrong
   refrigerant, counts as low, so "low charge" can come with the `recheck`. It could be held undecided.
 - **May one fault have two sets of signs?** Two faults of one name are refused. They could be taken as
@@ -32,6 +29,7 @@
 5. I'm never told of a fault when gauge error could put the reading within its normal range.
 6. When the readings show a fault whatever the gauge error, I'm told of it.
 7. A reply lists a fault only once, so I'm never told both that I have it and that it's undecided.
+8. I never get a temperature read across a wider step than I allowed.
 
 ## Other rules
 - Both ends of a normal range count as normal.

@@ -73,8 +73,10 @@ with 2 and the reason if a file is wrong.
   pure refrigerant, repeat the pressure. Leave a cell blank where your chart has no figure. Write a
   vacuum as negative psig: 1 inHg is −0.491.
 - **accuracy.json** has the most that each instrument can be off by. `atmosphere_psi` allows for the
-  weather and a wrong altitude. `chart_f` allows for drawing straight lines between a chart's points,
-  so raise it if those in either column are over 10 °F apart, as they may be around a blank cell.
+  weather and a wrong altitude. `chart_f` allows for drawing straight lines between a chart's points.
+  `chart_step_f` is the widest step between neighboring points that `chart_f` covers. It has to be
+  above 0, and is 10 if it's left out. A chart with a wider step in either column is refused, so fill
+  in its gap, or raise both figures. Blank cells beyond a column's first or last point are no gap.
 - **rules.json** has each quantity's normal range, and up to 100 faults. A fault's `when` asks for
   quantities to be `low`, `normal`, `high`, `low_or_normal` or `normal_or_high`, and at least one has
   to be `low` or `high`. Its name can have 60 bytes, and its advice 200. No two faults can have the
@@ -94,6 +96,8 @@ For any handbook that loads, and any datagram:
   is `off_chart`. A listed point comes back exactly, and one between rows is on the straight line, to
   the nearest 0.01 °F. That's of the pressure once it has been corrected for altitude.
   (src/curve.stet, src/guarantees.stet)
+- **No reading across a gap.** Every temperature that's looked up lies between listed points that are
+  at most `chart_step_f` apart. (src/handbook.stet, src/guarantees.stet)
 - **The reply is true.** If the instruments, the air's pressure and the chart are within accuracy.json,
   then each true quantity is within the reply's bounds, and a fault that it asserts really has all of
   its signs. A fault that the system really has is listed, if only as undecided. So a system that

@@ -48,6 +48,18 @@ pub spec fn Curve.has_no_gap(self, widest_step: Degrees) -> Bool {
   }
 }
 
+// Returns the first two neighbors that are more than `widest_step` apart.
+pub fn Curve.first_gap(self, widest_step: Degrees) -> (Point, Point)? {
+  claim (result is none) == @has_no_gap(widest_step)
+
+  for at in 1..@points.size {
+    (before, point) = (@points[at - 1], @points[at])
+    if point.temperature - before.temperature > widest_step { return (before, point) }
+  }
+
+  none
+}
+
 pub fn Curve.temperature_at(self, pressure: Psi) -> Temperature? {
   // Every pressure within the table has an answer, and nothing is extrapolated.
   claim (result is not none)

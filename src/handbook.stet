@@ -3,7 +3,8 @@ import io
 import json { Json }
 import system
 import ./chart { Chart }
-import ./reading { Accuracy }
+import ./curve { Curve }
+import ./reading { Accuracy, ChartStep }
 import ./rules { Rules }
 
 pub type Handbook {
@@ -34,11 +35,22 @@ pub BadFile is Shown {
 }
 
 pub fn load(folder: Path) -> Handbook {
-  Handbook {
-    charts: load_charts("{folder}/charts"),
-    accuracy: load_json<Accuracy>(folder, "accuracy.json"),
-    rules: load_json<Rules>(folder, "rules.json"),
+  charts = load_charts("{folder}/charts")
+  accuracy = load_json<Accuracy>(folder, "accuracy.json")
+  rules = load_json<Rules>(folder, "rules.json")
+  for listed in charts {
+    refuse_gap(listed.name, "bubble_psig", listed.bubble, accuracy.chart_step_f)
+    refuse_gap(listed.name, "dew_psig", listed.dew, accuracy.chart_step_f)
   }
+
+  Handbook { charts, accuracy, rules }
+}
+
+// A straight line across a gap can be off by more than `chart_f`, which could give a false fault.
+fn refuse_gap(name: Str, column: LogLine, line: Curve, widest_step: ChartStep) {
+  (before, after) = line.first_gap(widest_step) else return
+  gap: LogLine = "from {before.temperature} F to {after.temperature} F"
+  fail BadFile { name, reason: "{column} steps {gap}, which is wider than chart_step_f" }
 }
 
 pub fn Handbook.chart_for(self, refrigerant: Str) -> read Chart? {

@@ -237,11 +237,10 @@ test "every row of each refrigerant's own chart comes back exactly" {
 test "every chart in a large handbook is loaded, under all of its file's name" {
   with_server(autostart: false, () => {
     for n in 0..60 {
-      write_file("book/charts/mix.{n}.csv", "temp_f,bubble_psig,dew_psig\n{n},0,0\n99,1,1")
+      write_file("book/charts/mix.{n}.csv", "temp_f,bubble_psig,dew_psig\n{n},0,0\n{n + 10},1,1")
     }
 
-    start(["--listen", "127.0.0.1:8090", "--handbook", "book"])
-    _ = tasks.sleep(10s)  // `start` doesn't wait for a UDP port to open.
+    expect_to_start()
     for n in 0..60 {
       expect send(`{"refrigerant":"mix.` + "{n}" + `","altitude_ft":0,"suction_psig":0}`)
         .contains(`"dew_point_f":{"status":"known","value":` + "{n}.00}")
@@ -281,6 +280,50 @@ fn without_dew_points(blanks: [Str]) -> Text {
 test "the server doesn't start with a gap in a chart" {
   expect complaint_about("charts/R-404A.csv", without_dew_points(["10", "20", "30"]))
     == `"R-404A": dew_psig steps from 0.00 F to 40.00 F, which is wider than chart_step_f`
+}
+
+test "a gap is found in either column, at either end" {
+  (rows, gap) = each(
+    ("0,5,0\n10,,1\n20,7,2\n30,8,3", "bubble_psig steps from 0.00 F to 20.00 F"),
+    ("20.01,,2\n0,5,0\n10,6,1", "dew_psig steps from 10.00 F to 20.01 F"),
+  )
+  expect complaint_about("charts/R-717.csv", "temp_f,bubble_psig,dew_psig\n{rows}")
+    .starts_with(`"R-717": ` + gap)
+}
+
+fn accuracy_with_step(step: Str) -> Text {
+  accuracy.utf8_lossy().replace(`"chart_f"`, `"chart_step_f": ` + step + `, "chart_f"`)
+}
+
+fn expect_to_start() {
+  start(["--listen", "127.0.0.1:8090", "--handbook", "book"])
+  _ = tasks.sleep(10s)  // `start` doesn't wait for a UDP port to open.
+  expect send(bare_request).starts_with(`{"status":"ok"`)
+}
+
+test "a step may be as wide as chart_step_f, and no wider" {
+  with_server(autostart: false, () => {
+    write_file("book/charts/R-404A.csv", without_dew_points(["10", "20", "30"]))
+    write_file("book/accuracy.json", accuracy_with_step("39.99"))
+    outcome = run_command("--listen 127.0.0.1:8090 --handbook book")
+    expect outcome.exit_code == 2 and outcome.stderr.contains("from 0.00 F to 40.00 F")
+
+    write_file("book/accuracy.json", accuracy_with_step("40"))
+    expect_to_start()
+  })
+}
+
+test "blank cells beyond a column's ends are no gap" {
+  blanks = each(["-40", "-30"], ["130", "140"])
+  with_server(autostart: false, () => {
+    write_file("book/charts/R-404A.csv", without_dew_points(blanks))
+    expect_to_start()
+  })
+}
+
+test "the server doesn't start with a chart_step_f that isn't above 0" {
+  expect complaint_about("accuracy.json", accuracy_with_step(each("0", "-10", "null")))
+    .starts_with(`"accuracy.json": "chart_step_f"`)
 }
 
 test "the server doesn't start without a chart" {
