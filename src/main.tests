@@ -515,3 +515,58 @@ test "a negative margin is reported as it is, and the fault rules still apply" {
     expect reply.contains(`"faults":[{"name":"expansion valve overfeeding",`)
   })
 }
+
+// Sends as many measurements as there are numbers, in the order that Measurement lists them.
+fn send_numbers(refrigerant: Str, numbers: Str) -> Text {
+  var request = json.object().put("refrigerant", refrigerant).put("altitude_ft", 0)
+  for at, number in numbers.words().list() {
+    request = request.raw(Measurement.all[at].name, number)
+  }
+
+  send(request.finish())
+}
+
+// How a reply ends if it decides nothing until this pressure has been rechecked.
+fn all_waiting_for(pressure: Str) -> Text {
+  names = json.encode(samples.cooler_rules().faults.map(fault => fault.name))
+  next = json.object().put("action", "recheck").put("measurement", pressure).raw("bears_on", names)
+  "\"faults\":[],\"undecided\":{names},\"next\":{next.finish()}}"
+}
+
+test "a healthy cooler that's sent as the wrong refrigerant gets no diagnosis" {
+  healthy = "62 35 204.5 81 70 37 80.5"
+  with_server(() => {
+    expect send_numbers("R-404A", healthy).ends_with(`"faults":[],"undecided":[]}`)
+
+    reply = send_numbers("R-134a", healthy)
+    expect reply.contains(
+      `"superheat_f":{"status":"known","value":-28.36,"low":-30.78,"high":-25.94}`
+    )
+    expect reply.contains(`"subcooling_f":{"status":"known","value":50.90,`)
+    expect reply.ends_with(all_waiting_for("suction_psig"))
+  })
+}
+
+test "swapped hoses get no diagnosis" {
+  with_server(() => {
+    reply = send_numbers("R-404A", "236.8 35 62 91 78 37 90.5")
+    expect reply.contains(`"superheat_f":{"status":"known","value":-65.61,`)
+    expect reply.contains(`"subcooling_f":{"status":"known","value":-67.17,`)
+    expect reply.ends_with(all_waiting_for("suction_psig"))
+  })
+}
+
+test "a margin is impossible only once its high is below -15" {
+  with_server(() => {
+    at_limit = send_numbers("R-407C", "27.9 45 194.1 107.16")
+    expect at_limit.contains(`"high":-15.00}`)
+      and at_limit.contains(`"faults":[{"name":"low charge",`)
+    expect at_limit.ends_with(
+      `"undecided":["dirty condenser"],`
+        + `"next":{"action":"recheck","measurement":"liquid_psig","bears_on":[]}}`
+    )
+
+    beyond = send_numbers("R-407C", "27.9 45 194.1 107.17")
+    expect beyond.contains(`"high":-15.01}`) and beyond.ends_with(all_waiting_for("liquid_psig"))
+  })
+}
