@@ -191,6 +191,11 @@ pub proof fn no_lookup_crosses_a_gap(book: Handbook, line: Curve, pressure: Psi)
   }
 }
 
+// Whether no running system could have this superheat or subcooling.
+pub spec fn is_impossible(margin: Finding) -> Bool {
+  margin is :known(found) and found.high is some(high) and high < -15
+}
+
 pub spec fn shows(amount: Degrees, sign: Sign, normal: NormalRange) -> Bool {
   match sign {
     :low => amount < normal.min

@@ -1,12 +1,12 @@
-// Rules 4 to 7 of NOTES.md, from the bytes that a gauge sends to the text that it gets back.
+// Rules 4 to 7 and 9 of NOTES.md, from the bytes that a gauge sends to the text that it gets back.
 import json
 import ./atmosphere
 import ./chart { Chart }
 import ./evidence { Evidence, Finding, Quantity }
-import ./guarantees { Truth }
+import ./guarantees { Truth, is_impossible }
 import ./handbook { Handbook, spelling }
 import ./protocol { Diagnosis, Reply, Report }
-import ./reading { Reading }
+import ./reading { Measurement, Reading }
 import ./rules { Fault, Rules }
 import ./units { Degrees }
 import ./worst_cases
@@ -25,6 +25,7 @@ pub proof fn reply_keeps_the_rules(book: Handbook, datagram: [u8], named: Chart)
           and is_true(sent, book.rules, evidence)
           and is_complete(sent, book.rules, evidence)
           and is_unambiguous(sent)
+          and doubts_the_impossible(sent, book.rules)
       }
   }
 
@@ -32,6 +33,7 @@ pub proof fn reply_keeps_the_rules(book: Handbook, datagram: [u8], named: Chart)
     is_true(protocol.report(book.rules, evidence), book.rules, evidence)
       and is_complete(protocol.report(book.rules, evidence), book.rules, evidence)
       and is_unambiguous(protocol.report(book.rules, evidence))
+      and doubts_the_impossible(protocol.report(book.rules, evidence), book.rules)
   } by {
     report_keeps_the_rules(book.rules, evidence)
   }
@@ -77,6 +79,20 @@ spec fn is_unambiguous(sent: Report) -> Bool {
     and every told in sent.faults { not sent.undecided.has(told.name) }
 }
 
+// Rule 9: a report that shows an impossible margin decides nothing until that's been rechecked.
+spec fn doubts_the_impossible(sent: Report, rules: Rules) -> Bool {
+  names = rules.faults.map(fault => fault.name)
+  suspect: Measurement = if is_impossible(sent.superheat_f) { :suction_psig } else { :liquid_psig }
+  if not is_impossible(sent.superheat_f) and not is_impossible(sent.subcooling_f) { return true }
+
+  sent.faults.is_empty()
+    and sent.undecided == names
+    and sent.next is some(step)
+    and step.action is :recheck
+    and step.measurement == suspect
+    and step.bears_on == names
+}
+
 spec fn diagnosis_of(fault: Fault) -> Diagnosis {
   Diagnosis { name: fault.name, advice: fault.advice }
 }
@@ -102,6 +118,7 @@ proof fn report_keeps_the_rules(rules: Rules, evidence: Evidence) {
   }
 
   claim is_unambiguous(sent)
+  claim doubts_the_impossible(sent, rules)
 }
 
 proof fn report_describes(rules: Rules, evidence: Evidence, truth: Truth) {
