@@ -10,8 +10,6 @@
 - **Does rule 6 reach beyond a chart?** A liquid pressure above the chart's last row means a bubble
   point at least about that hot, which could show a high condenser split. Today it supports no fault,
   and the mechanic is asked to recheck it, since SPEC.md says that nothing is extrapolated.
-- **Should an impossible margin support a fault?** A subcooling of −30 °F, as from the wrong
-  refrigerant, counts as low, so "low charge" can come with the `recheck`. It could be held undecided.
 - **May one fault have two sets of signs?** Two faults of one name are refused. They could be taken as
   alternatives, and reported once.
 - **What should a close call at a table's end ask for?** It's `refine`, though at the last point it
@@ -27,9 +25,11 @@
 3. A point that my table lists comes back exactly.
 4. If my gauges are as good as I said, the true margin is inside the range that I'm given.
 5. I'm never told of a fault when gauge error could put the reading within its normal range.
-6. When the readings show a fault whatever the gauge error, I'm told of it.
+6. When the readings show a fault whatever the gauge error, I'm told of it, unless the reading is
+   impossible or the fault needs a pressure that's beyond its chart.
 7. A reply lists a fault only once, so I'm never told both that I have it and that it's undecided.
 8. I never get a temperature read across a wider step than I allowed.
+9. An impossible reading never tells me of a fault, and never rules one out.
 
 ## Other rules
 - Both ends of a normal range count as normal.
@@ -43,7 +43,7 @@
 - A pressure beyond its chart supports no fault and rules none out. The other margin is still given.
 - For a close call, `refine` names the measurement with the wider range, or the one that's subtracted
   from on a tie. A range with a bound missing is the widest.
-- A negative margin is reported as it is, and the fault rules still apply to it.
+- A negative margin is reported as it is, and the fault rules apply to it unless it's impossible.
 - Pressures run from −30 to 10,000 psig, temperatures from −459.67 to 1,000 °F, and altitudes from
   −16,000 to 36,000 feet. A number outside those or with too many places is refused and never rounded,
   and so is an unknown field. A null measurement counts as not taken.

@@ -64,6 +64,12 @@ the first of these actions that applies. It's left out if none does.
 2. `measure`: it hasn't been taken.
 3. `refine`: it's too close to call, so use a more accurate instrument.
 
+A reading is **impossible** if the `high` of its superheat or subcooling is below −15 °F, as can happen
+with the wrong refrigerant's name or swapped hoses. Exactly −15 isn't impossible, and nor is a missing
+`high`. The numbers are still reported, but `faults` is empty and every fault is `undecided`. `next` is
+then a `recheck` of that margin's pressure (the suction, if both are impossible), and bears on them
+all. **A similar refrigerant's name can still go unnoticed,** and give a false fault.
+
 ## Your handbook
 **The folder handbook/ is only a sample. Its charts haven't been checked against a manufacturer's,
 so put in your own before a real job.** The server reads the folder once, as it starts, and exits
@@ -105,8 +111,12 @@ For any handbook that loads, and any datagram:
   undecided. (src/reply_guarantees.stet, src/guarantees.stet)
 - **Caution hides no certain fault.** Errors within accuracy.json can reach each bound of the
   five quantities, and a bound is left out only where there's no limit. If every system that could
-  have given the readings has a fault, the reply asserts it. The one exception is a fault with a sign
-  that needs an `off_chart` pressure. (src/worst_cases.stet, src/reply_guarantees.stet)
+  have given the readings has a fault, the reply asserts it. The exceptions are an impossible reading,
+  and a fault with a sign that needs an `off_chart` pressure. (src/worst_cases.stet,
+  src/reply_guarantees.stet)
+- **No diagnosis from an impossible reading.** Its reply asserts no fault, lists them all as undecided,
+  and asks for a `recheck` of that margin's pressure, which bears on them all.
+  (src/reply_guarantees.stet)
 - **There's a next step** whenever a fault is undecided. It says `measure` exactly when its measurement
   is missing, names only undecided faults, and is a `recheck` if a pressure is beyond its chart.
   (src/next_step.stet)
@@ -127,8 +137,8 @@ Only tested:
   its quantity.
 - That a fault which the readings rule out is left out of `undecided`.
 - The names and limits of the JSON fields, and whether a bad datagram gets an error or silence.
-- Which measurement a fault is waiting for, and rechecking a negative margin. Given those, `next` is
-  proved to be the most pressing step that bears on the most faults.
+- Which measurement a fault is waiting for, and rechecking a negative margin that isn't impossible.
+  Given those, `next` is proved to be the most pressing step that bears on the most faults.
 - That each datagram is received unchanged and handled once, that the longest reply fits in one, and
   stopping.
 

@@ -5,7 +5,7 @@ import ./chart { Chart }
 import ./curve { Curve }
 import ./estimate { Estimate }
 import ./reading { Accuracy, Measurement, PressureError, Reading, TemperatureError }
-import ./units { Pressure, Temperature }
+import ./units { Degrees, Pressure, Temperature }
 
 // Each is one temperature less another. A pressure stands for its saturation temperature.
 pub table Quantity   | warmer: Measurement | colder: Measurement {
@@ -46,6 +46,29 @@ pub fn Evidence.temperature(self, measurement: Measurement) -> Finding {
     :ambient_f => probe(@reading.ambient_f, @accuracy.air_probe_f)
     :box_f => probe(@reading.box_f, @accuracy.air_probe_f)
   }
+}
+
+// A blend that's still boiling can truly show a negative margin, but none below this.
+const lowest_possible_margin: Degrees = -15
+
+// Returns the pressure whose margin no system could have, or the suction if both have one. The
+// usual cause is the wrong refrigerant's name or swapped hoses, which spoil the other side's
+// numbers too.
+pub fn Evidence.impossible_pressure(self) -> Measurement? {
+  if @has_margin_below(:suction_psig, lowest_possible_margin) { return :suction_psig }
+  if @has_margin_below(:liquid_psig, lowest_possible_margin) { return :liquid_psig }
+  none
+}
+
+// Whether this is a pressure whose superheat or subcooling is under `limit`, beyond gauge error.
+pub fn Evidence.has_margin_below(self, measurement: Measurement, limit: Degrees) -> Bool {
+  margin: Quantity = match measurement {
+    :suction_psig => :superheat_f
+    :liquid_psig => :subcooling_f
+    else => return false
+  }
+
+  @quantity(margin) is :known(found) and found.high is some(high) and high < limit
 }
 
 fn probe(shown: Temperature?, error: TemperatureError) -> Finding {

@@ -196,6 +196,11 @@ pub spec fn is_impossible(margin: Finding) -> Bool {
   margin is :known(found) and found.high is some(high) and high < -15
 }
 
+pub spec fn has_possible_margins(evidence: Evidence) -> Bool {
+  not is_impossible(evidence.quantity(:superheat_f))
+    and not is_impossible(evidence.quantity(:subcooling_f))
+}
+
 pub spec fn shows(amount: Degrees, sign: Sign, normal: NormalRange) -> Bool {
   match sign {
     :low => amount < normal.min
@@ -262,6 +267,7 @@ proof fn clear_sign_is_supported(rules: Rules, quantity: Quantity, sign: Sign, e
 
 // Caution doesn't hide a fault whose signs show throughout their bounds, even at a table's end.
 pub proof fn clear_fault_is_asserted(rules: Rules, fault: Fault, evidence: Evidence) {
+  require has_possible_margins(evidence)
   require every quantity: Quantity {
     if fault.when.get(quantity) is some(sign) {
       shows_clearly(evidence.quantity(quantity), sign, rules.normal.get(quantity))

@@ -570,3 +570,11 @@ test "a margin is impossible only once its high is below -15" {
     expect beyond.contains(`"high":-15.01}`) and beyond.ends_with(all_waiting_for("liquid_psig"))
   })
 }
+
+test "an impossible margin is rechecked first, whatever is wrong on the other side" {
+  // The suction is beyond the chart, or its superheat is a little negative, or it wasn't measured.
+  suction = each("400 45", "49.6 20", "null null")
+  with_server(() => {
+    expect send_numbers("R-407C", "{suction} 194.1 120").ends_with(all_waiting_for("liquid_psig"))
+  })
+}

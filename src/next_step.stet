@@ -14,7 +14,8 @@ pub type Action =
 // `bears_on` names the undecided faults that are waiting for this measurement.
 pub data Step is Json { action: Action, measurement: Measurement, bears_on: List<FaultName> }
 
-// Of the steps with the most pressing action, returns the first that bears on the most faults.
+// Every fault waits for an impossible reading to be rechecked. Otherwise, of the steps with the
+// most pressing action, this returns the first that bears on the most faults.
 pub fn choose(rules: Rules, evidence: Evidence) -> Step? {
   // The mechanic is never left with an undecided fault and nothing to do.
   claim if result is none { rules.faults_that_are(:undecided, evidence).is_empty() }
@@ -51,6 +52,10 @@ pub fn choose(rules: Rules, evidence: Evidence) -> Step? {
   }
 
   undecided = rules.faults_that_are(:undecided, evidence)
+  if evidence.impossible_pressure() is some(measurement) {
+    return Step { action: :recheck, measurement, bears_on: undecided.map(fault => fault.name) }
+  }
+
   steps =
     Measurement.all.filter_map(measurement => step_for(measurement, undecided, rules, evidence))
   prove every measurement: Measurement {
@@ -101,7 +106,7 @@ fn step_for(
 }
 
 proof fn undecided_fault_waits_for_something(fault: Fault, rules: Rules, evidence: Evidence) {
-  require rules.judge(fault, evidence) is :undecided
+  require rules.judge(fault, evidence) is :undecided, evidence.impossible_pressure() is none
   claim any measurement: Measurement { is_waiting_for(measurement, fault, rules, evidence) }
 
   prove every quantity: Quantity {
@@ -117,20 +122,9 @@ fn action_for(measurement: Measurement, evidence: Evidence) -> Action {
   match evidence.temperature(measurement) {
     :off_chart => :recheck
     :not_measured => :measure
-    :known(_) => if has_impossible_margin(measurement, evidence) { :recheck } else { :refine }
+    // Vapor shouldn't be colder than its dew point, nor liquid warmer than its bubble point.
+    :known(_) => if evidence.has_margin_below(measurement, 0) { :recheck } else { :refine }
   }
-}
-
-// Vapor can't be colder than its dew point, nor liquid warmer than its bubble point. The usual
-// cause is a gauge that's set to the wrong refrigerant, or is on the wrong port.
-fn has_impossible_margin(measurement: Measurement, evidence: Evidence) -> Bool {
-  margin: Quantity = match measurement {
-    :suction_psig => :superheat_f
-    :liquid_psig => :subcooling_f
-    else => return false
-  }
-
-  evidence.quantity(margin) is :known(found) and found.high is some(high) and high < 0
 }
 
 fn is_waiting_for(

@@ -82,17 +82,22 @@ pub fn Rules.judge_sign(self, quantity: Quantity, sign: Sign, evidence: Evidence
   if not could_hold { :ruled_out } else if could_fail { :undecided } else { :supported }
 }
 
-// A fault needs all of its signs.
+// A fault needs all of its signs. An impossible reading decides nothing.
 pub fn Rules.judge(self, fault: Fault, evidence: Evidence) -> Verdict {
-  claim (result is :supported) == every quantity: Quantity {
-    if fault.when.get(quantity) is some(sign) {
-      @judge_sign(quantity, sign, evidence) is :supported
-    }
-  }
+  spec is_possible = evidence.impossible_pressure() is none
+  claim (result is :supported)
+    == (is_possible and every quantity: Quantity {
+      if fault.when.get(quantity) is some(sign) {
+        @judge_sign(quantity, sign, evidence) is :supported
+      }
+    })
 
-  claim (result is :ruled_out) == any quantity: Quantity {
-    fault.when.get(quantity) is some(sign) and @judge_sign(quantity, sign, evidence) is :ruled_out
-  }
+  claim (result is :ruled_out)
+    == (is_possible and any quantity: Quantity {
+      fault.when.get(quantity) is some(sign) and @judge_sign(quantity, sign, evidence) is :ruled_out
+    })
+
+  if evidence.impossible_pressure() is not none { return :undecided }
 
   var verdict = Verdict.supported
   for quantity in Quantity.all {

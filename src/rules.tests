@@ -73,6 +73,15 @@ test "at a table's end, the bound that's left can still decide" {
   expect names(:ruled_out, flooded).has("low charge")
 }
 
+test "a superheat whose high is -15, or is missing, isn't impossible" {
+  flooded = Reading { ..margins(-17, 10), box_f: 37 }
+  expect names(:supported, flooded) == ["expansion valve overfeeding"]
+  expect names(:undecided, Reading { ..flooded, suction_line_f: 7.99 }).size == 7
+
+  at_dew_end = Reading { ..flooded, suction_psig: 0, suction_line_f: -40, ambient_f: 60 }
+  expect names(:supported, at_dew_end) == ["dirty condenser"]
+}
+
 test "rules with a slip in them are refused" {
   (right, wrong, complaint) = each(
     (`"min": 6`, `"min": 21`, "min can't be above max"),

@@ -7,7 +7,7 @@ import ./rules { Fault, NormalRange, Rules, Sign }
 import ./units { Degrees, Pressure, Psi, Temperature }
 
 // Whether every system that could have given the reading has this fault. A pressure that's beyond
-// its chart supports nothing, however far beyond it is.
+// its chart supports nothing, however far beyond it is, and nor does an impossible reading.
 pub spec fn is_certain(rules: Rules, fault: Fault, evidence: Evidence) -> Bool {
   every truth: Truth {
     if truth.explains(evidence) { truth.has(fault, rules) }
@@ -15,6 +15,7 @@ pub spec fn is_certain(rules: Rules, fault: Fault, evidence: Evidence) -> Bool {
     and every quantity: Quantity {
       fault.when.get(quantity) is none or not guarantees.is_beyond_chart(evidence, quantity)
     }
+    and guarantees.has_possible_margins(evidence)
 }
 
 pub proof fn certain_fault_is_asserted(rules: Rules, fault: Fault, evidence: Evidence) {
