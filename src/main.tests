@@ -578,3 +578,28 @@ test "an impossible margin is rechecked first, whatever is wrong on the other si
     expect send_numbers("R-407C", "{suction} 194.1 120").ends_with(all_waiting_for("liquid_psig"))
   })
 }
+
+test "a gauge's floats get the reply of their rounded form" {
+  with_server(() => {
+    reply = send_numbers("R-407C", "30.399999618530273 45.099998")
+    expect reply == send_numbers("R-407C", "30.4 45.1")
+    expect reply.contains(`"superheat_f":{"status":"known","value":32.60,"low":29.80,"high":35.40}`)
+  })
+}
+
+test "an exact half goes away from zero, by the digits as they were sent" {
+  (numbers, superheat) = each(
+    ("27.9 45.005", "35.01"),
+    ("27.9 45.00499999999999999999", "35.00"),
+    ("6.5 -5.005", "14.99"),
+  )
+  with_server(() => {
+    expect send_numbers("R-407C", numbers)
+      .contains(`"superheat_f":{"status":"known","value":` + superheat)
+  })
+}
+
+test "the limits apply after rounding" {
+  (value, status) = each(("1000.004", "ok"), ("1000.005", "error"))
+  expect status_with("suction_line_f", value) == status
+}
