@@ -1,4 +1,5 @@
 // These tests run the real main on a simulated network and clock.
+import decimal
 import fake_net
 import json
 import server/scenarios {
@@ -602,4 +603,39 @@ test "an exact half goes away from zero, by the digits as they were sent" {
 test "the limits apply after rounding" {
   (value, status) = each(("1000.004", "ok"), ("1000.005", "error"))
   expect status_with("suction_line_f", value) == status
+}
+
+// A number is drawn as a count of its last allowed place, and an error with 15 more places.
+const half = 500_000_000_000_000
+type Count = Int where it >= 1
+type RoundingError = Int where -half <= it < half
+
+test "any number within half a place of another gets that one's reply" (
+  count: Count,
+  is_negative: Bool,
+  drawn: RoundingError,
+  measurement: Measurement?,
+) {
+  field = measurement?.name else "altitude_ft"
+  places = if field.ends_with("_psig") { 3 } else { 2 }
+  sign = if is_negative { -1 } else { 1 }
+  rounded = decimal.text(i128(count) * sign, places).without_trailing_zeros()
+  altitude = if measurement is none { "" } else { `"altitude_ft": 0, ` }
+  before = `{"id": 7, "refrigerant": "R-407C", ` + "{altitude}{json.quote(field)}: "
+  with_server(() => {
+    for error in [-half, drawn, half - 1] {
+      digits = (i128(count) * 2 * half + error) * sign
+      exact = decimal.text(digits, places + 15)
+
+      // With an unknown name, both get the same error.
+      for after in [" }", `, "unknown": 1}`] {
+        expected = send(before + rounded + after)
+        expect expected != ""
+        expect send(before + exact + after) == expected
+        expect send("{before}{digits}e-{places + 15}{after}") == expected
+        expect send(before + json.quote(exact) + after)
+          == send(before + json.quote(rounded) + after)
+      }
+    }
+  })
 }
