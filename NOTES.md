@@ -14,8 +14,7 @@
   alternatives, and reported once.
 - **What should a close call at a table's end ask for?** It's `refine`, though at the last point it
   takes a longer chart, and no better gauge would help.
-- **Should a reading be refused for extra places, and ignored for having no `refrigerant`?** Both are
-  today, so a gauge that sends 30.399999618530273 gets an error every time. It could be rounded.
+- **Should a reading be ignored for having no `refrigerant`?** It is today.
 - **Should reserved addresses be answered?** They are, for the sake of carrier-grade NAT. But those in
   2001::/32 are Teredo tunnels to the internet, which matters if the server listens on IPv6.
 
@@ -30,6 +29,7 @@
 7. A reply lists a fault only once, so I'm never told both that I have it and that it's undecided.
 8. I never get a temperature read across a wider step than I allowed.
 9. An impossible reading never tells me of a fault, and never rules one out.
+10. A request with extra places gets the same reply as its rounded form.
 
 ## Other rules
 - Both ends of a normal range count as normal.
@@ -45,8 +45,10 @@
   from on a tie. A range with a bound missing is the widest.
 - A negative margin is reported as it is, and the fault rules apply to it unless it's impossible.
 - Pressures run from −30 to 10,000 psig, temperatures from −459.67 to 1,000 °F, and altitudes from
-  −16,000 to 36,000 feet. A number outside those or with too many places is refused and never rounded,
-  and so is an unknown field. A null measurement counts as not taken.
+  −16,000 to 36,000 feet. A number that's outside those once it's rounded is refused, and so is an
+  unknown field. A null measurement counts as not taken.
+- A measurement or an altitude may be in quotes if it has no exponent, and is rounded there too.
+- If an error's message gives a column, that's counted in the request's rounded form.
 - A datagram gets no reply if it's over 8,192 bytes, repeats a name, or isn't a JSON object with a
   `refrigerant`. If that's there but null, it gets an error.
 - A public address gets no reply, even a global IPv6 one on the same Wi-Fi. Carrier-grade NAT and

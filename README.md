@@ -40,8 +40,10 @@ addresses are answered. `:4040` listens on IPv4, and `[::]:4040` on IPv6 as well
 | `drier_outlet_f` | The liquid line, after the drier |
 | `ambient_f`, `box_f` | The air going into the condenser, and into the evaporator |
 
-Pressures may have three decimal places, and other numbers two. A request that can't be used gets
-`"status":"error"`, with a `message` and a `code` of `bad_request` or `unknown_refrigerant`.
+Pressures are rounded to three decimal places, and temperatures and the altitude to two. That's to the
+nearest, going by the digits as they were sent, and an exact half goes away from zero. The rounded
+number is the reading. A request that can't be used gets `"status":"error"`, with a `message` and a
+`code` of `bad_request` or `unknown_refrigerant`.
 
 ## Replies
 | Quantity | What it is |
@@ -73,12 +75,13 @@ all. **A similar refrigerant's name can still go unnoticed,** and give a false f
 ## Your handbook
 **The folder handbook/ is only a sample. Its charts haven't been checked against a manufacturer's,
 so put in your own before a real job.** The server reads the folder once, as it starts, and exits
-with 2 and the reason if a file is wrong.
+with 2 and the reason if a file is wrong. A number with extra places is refused here, and never rounded.
 
 - **charts/NAME.csv** has the columns `temp_f`, `bubble_psig` and `dew_psig`, for sea level. For a
   pure refrigerant, repeat the pressure. Leave a cell blank where your chart has no figure. Write a
   vacuum as negative psig: 1 inHg is −0.491.
-- **accuracy.json** has the most that each instrument can be off by. `atmosphere_psi` allows for the
+- **accuracy.json** has the most that each instrument can be off by. Its figures include the
+  rounding of a request, which is up to 0.0005 psi or 0.005 °F. `atmosphere_psi` allows for the
   weather and a wrong altitude. `chart_f` allows for drawing straight lines between a chart's points.
   `chart_step_f` is the widest step between neighboring points that `chart_f` covers. It has to be
   above 0, and is 10 if it's left out. A chart with a wider step in either column is refused, so fill
@@ -127,14 +130,16 @@ For any handbook that loads, and any datagram:
 
 ### Where the proofs stop
 They start from a chart's rows and the rules as those were read, and from what the JSON library makes
-of a datagram. They end at the reply's text, as that library reads it back. They take the air's
-pressure from the altitude formula, and each address's kind from Stet's library. Nothing can show that
-your charts or accuracy.json are right.
+of a datagram once it's been rounded. They end at the reply's text, as that library reads it back. They
+take the air's pressure from the altitude formula, and each address's kind from Stet's library. Nothing
+can show that your charts, accuracy.json or the refrigerant's name are right.
 
 Only tested:
 - The altitude formula, against the published standard atmosphere.
 - Finding and reading the handbook's files, refusing bad ones, and matching each name in rules.json to
   its quantity.
+- Rounding a request's extra places, and that it then gets the reply of its rounded form. A reading
+  that needs no rounding is proved to be taken as it was sent.
 - That a fault which the readings rule out is left out of `undecided`.
 - The names and limits of the JSON fields, and whether a bad datagram gets an error or silence.
 - Which measurement a fault is waiting for, and rechecking a negative margin that isn't impossible.

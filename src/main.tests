@@ -460,38 +460,42 @@ fn status_with(field: Str, value: Str) -> Text {
   status
 }
 
-test "a pressure outside its range, or with too many places, is refused" {
+test "a pressure is refused only outside its range" {
   (value, status) = each(
     ("-30", "ok"),
     ("-30.001", "error"),
     ("10000", "ok"),
     ("10000.001", "error"),
     ("50.001", "ok"),
-    ("50.0001", "error"),
+    ("50.0001", "ok"),
+    ("-30.0004", "ok"),
+    ("-30.0005", "error"),
     ("1e30", "error"),
   )
   expect status_with(each("suction_psig", "liquid_psig"), value) == status
 }
 
-test "a temperature outside its range, or with too many places, is refused" {
+test "a temperature is refused only outside its range" {
   field = each("suction_line_f", "liquid_line_f", "drier_outlet_f", "ambient_f", "box_f")
   (value, status) = each(
     ("-459.67", "ok"),
     ("-459.68", "error"),
     ("1000", "ok"),
     ("1000.01", "error"),
-    ("50.001", "error"),
+    ("50.001", "ok"),
   )
   expect status_with(field, value) == status
 }
 
-test "an altitude outside its range, or with too many places, is refused" {
+test "an altitude is refused if it's null or outside its range" {
   (value, status) = each(
     ("-16000", "ok"),
     ("-16000.01", "error"),
     ("36000", "ok"),
     ("36000.01", "error"),
-    ("0.001", "error"),
+    ("0.001", "ok"),
+    ("36000.004", "ok"),
+    ("36000.005", "error"),
     ("null", "error"),
   )
   expect status_with("altitude_ft", value) == status
@@ -603,6 +607,23 @@ test "an exact half goes away from zero, by the digits as they were sent" {
 test "the limits apply after rounding" {
   (value, status) = each(("1000.004", "ok"), ("1000.005", "error"))
   expect status_with("suction_line_f", value) == status
+}
+
+test "an id is never rounded" {
+  expect status_with("id", each("7.001", "7.5", "7.000")) == "error"
+}
+
+test "a handbook's numbers are never rounded" {
+  (file, contents) = each(
+    ("accuracy.json", accuracy_with_step("10.001")),
+    ("rules.json", rules_json.utf8_lossy().replace(`"min": 6`, `"min": 6.001`)),
+    ("charts/R-22.csv", "temp_f,bubble_psig,dew_psig\n0.001,24,24\n10,32.8,32.8"),
+  )
+  expect complaint_about(file, contents).contains("at most 2 ")
+}
+
+test "rounding doesn't make a request of a datagram that isn't JSON" {
+  with_server(() => { expect measure(`"box_f":1.001,"ambient_f":1.999.5`) == "" })
 }
 
 // A number is drawn as a count of its last allowed place, and an error with 15 more places.

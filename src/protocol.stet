@@ -48,7 +48,7 @@ pub fn reply_to(book: Handbook, datagram: [u8]) -> Text? {
   claim never panics except [atmosphere.pressure_at]
 
   // A reading of a known refrigerant always gets its own report, and nothing else gets a report.
-  claim if json.decode_strict<Reading>(datagram) returns reading {
+  claim if Reading.parse(datagram) returns reading {
     result is some(text)
       and if book.chart_for(reading.refrigerant) is some(chart) {
         json.try_decode<Reply>(text) is some(:ok(sent))
@@ -67,7 +67,7 @@ pub fn reply_to(book: Handbook, datagram: [u8]) -> Text? {
 }
 
 fn answer(book: Handbook, datagram: [u8]) -> Reply? {
-  reading = json.decode_strict<Reading>(datagram) catch e {
+  reading = Reading.parse(datagram) catch e {
     request = json.parse(datagram) catch _ { return none }
     if request.root().get("refrigerant") is none { return none }
 

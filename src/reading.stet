@@ -1,7 +1,9 @@
 // What the gauges send, and how far they can be trusted.
+import decimal { Places }
 import json { Json }
 import ./atmosphere { Altitude }
-import ./units { Degrees, Pressure, Temperature }
+import ./rounding
+import ./units { Degrees, Feet, Pressure, Psi, Temperature }
 
 // A measurement is none until the mechanic has taken it.
 pub data Reading is Json {
@@ -26,6 +28,24 @@ pub type Measurement =
   | ambient_f
   | box_f
   | drier_outlet_f
+
+// Extra places in the measurements and the altitude are rounded off before their limits apply.
+pub fn Reading.parse(datagram: [u8]) -> Reading {
+  // A reading that needs no rounding is taken as it was sent.
+  claim if json.decode_strict<Reading>(datagram) returns sent { succeeds and result == sent }
+
+  json.decode_strict<Reading>(datagram) catch _ {
+    json.decode_strict<Reading>(rounding.round_members(datagram, places_for))
+  }
+}
+
+fn places_for(field: Str) -> Places? {
+  if field == "altitude_ft" { return Feet.places }
+  match try Measurement.from_name(field) {
+    :suction_psig | :liquid_psig => Psi.places
+    :suction_line_f | :liquid_line_f | :ambient_f | :box_f | :drier_outlet_f => Degrees.places
+  }
+}
 
 pub type PressureError = Pressure where it >= 0
 pub type TemperatureError = Temperature where it >= 0

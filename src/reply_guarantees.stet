@@ -14,7 +14,7 @@ import ./worst_cases
 // Whichever of the handbook's charts the reading names, that's the one that its reply is true of.
 pub proof fn reply_keeps_the_rules(book: Handbook, datagram: [u8], named: Chart) {
   require book.charts.has(named)
-  claim if json.decode_strict<Reading>(datagram) returns reading
+  claim if Reading.parse(datagram) returns reading
       and spelling(reading.refrigerant) == spelling(named.name)
       and atmosphere.pressure_at(reading.altitude_ft) returns air
       and protocol.reply_to(book, datagram) returns reply {
