@@ -160,16 +160,23 @@ fn is_answered(sender: Str) -> Bool {
 }
 
 test is_answered {
-  "127.0.0.1"       => true
-  "192.168.4.2"     => true
-  "::ffff:10.0.0.9" => true
-  "fe80::1"         => true
-  "100.64.0.1"      => true
-  "8.8.8.8"         => false
-  "2606:4700::1111" => false
-  "0.0.0.0"         => false
-  "::ffff:8.8.8.8"  => false
-  "224.0.0.1"       => false
+  "127.0.0.1"           => true
+  "192.168.4.2"         => true
+  "::ffff:10.0.0.9"     => true
+  "fe80::1"             => true
+  "100.64.0.1"          => true
+  "fd00::1"             => true
+  "2001:2::1"           => true
+  "2001:1::"            => true
+  "2001:db8::1"         => true
+  "2001:0:1::1"         => false
+  "2001::"              => false
+  "2001:0:ffff:ffff::1" => false
+  "8.8.8.8"             => false
+  "2606:4700::1111"     => false
+  "0.0.0.0"             => false
+  "::ffff:8.8.8.8"      => false
+  "224.0.0.1"           => false
 }
 
 test "a reply that can't be sent is logged, and the next one still goes" {
