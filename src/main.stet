@@ -23,7 +23,14 @@ data Datagram { sender: net.Peer, bytes: List<u8> }
 
 // Nothing is ever sent to the internet, whichever function sends it.
 claim before Udp.reply(_, to, _) {
-  to.endpoint() is some(peer) and peer.address.scope() is not :public | :multicast
+  to.endpoint() is some(peer)
+    and peer.address.scope() is not :public | :multicast
+    and not is_teredo(peer.address)
+}
+
+// Whether its first 32 bits are 2001:0000.
+spec fn is_teredo(address: addr.Addr) -> Bool {
+  address is :v6(high, _) and high >> 32 == 0x2001_0000
 }
 
 claim never uses network except [net.listen_udp, LocalPort.of_socket, Udp.receive, Udp.reply]
