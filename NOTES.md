@@ -15,8 +15,6 @@
 - **What should a close call at a table's end ask for?** It's `refine`, though at the last point it
   takes a longer chart, and no better gauge would help.
 - **Should a reading be ignored for having no `refrigerant`?** It is today.
-- **Should reserved addresses be answered?** They are, for the sake of carrier-grade NAT. But those in
-  2001::/32 are Teredo tunnels to the internet, which matters if the server listens on IPv6.
 
 ## Rules that must always hold
 1. My vapor readings always use the dew table, and my liquid readings the bubble table.
@@ -52,4 +50,5 @@
 - A datagram gets no reply if it's over 8,192 bytes, repeats a name, or isn't a JSON object with a
   `refrigerant`. If that's there but null, it gets an error.
 - A public address gets no reply, even a global IPv6 one on the same Wi-Fi. Carrier-grade NAT and
-  other reserved ranges count as private. There's no sign-in, since a request changes nothing.
+  other reserved ranges count as private, apart from Teredo's. There's no sign-in, since a request
+  changes nothing.

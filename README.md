@@ -31,7 +31,8 @@ The reply is one line, which is wrapped here:
 A request is one JSON object in one datagram. It needs `refrigerant` and `altitude_ft`, and may have
 a whole number `id`, which the reply repeats. The server remembers nothing, so send every measurement
 that you have so far, and send again if no reply comes. Only loopback, private and reserved
-addresses are answered. `:4040` listens on IPv4, and `[::]:4040` on IPv6 as well.
+addresses are answered, and not Teredo's (2001::/32), which are tunnels to the internet. `:4040`
+listens on IPv4, and `[::]:4040` on IPv6 as well.
 
 | Measurement | Where it's taken |
 |-|-|
@@ -123,8 +124,8 @@ For any handbook that loads, and any datagram:
 - **There's a next step** whenever a fault is undecided. It says `measure` exactly when its measurement
   is missing, names only undecided faults, and is a `recheck` if a pressure is beyond its chart.
   (src/next_step.stet)
-- **Nothing is sent to a public or multicast address.** Handling a datagram sends at most one reply, to
-  its sender, and a local sender's reply is always handed to the socket. (src/main.stet)
+- **Nothing is sent to a public, multicast or Teredo address.** Handling a datagram sends at most one
+  reply, to its sender, and a local sender's reply is always handed to the socket. (src/main.stet)
 - **No datagram makes the arithmetic overflow,** or makes working out its reply panic, apart from in the
   altitude formula. (src/protocol.stet)
 

@@ -39,7 +39,9 @@ claim never uses network except [net.listen_udp, LocalPort.of_socket, Udp.receiv
 // would let anyone flood a stranger from this laptop.
 fn is_local(address: addr.Addr) -> Bool {
   match address.scope() {
-    :loopback | :private | :link_local | :special => true
+    :loopback | :private | :link_local => true
+    // Of the reserved ranges, 2001::/32 is Teredo's, whose tunnels lead to the internet.
+    :special => address is not :v6(0x2001_0000_0000_0000..=0x2001_0000_ffff_ffff, _)
     :public | :multicast | :unspecified => false
   }
 }
@@ -56,6 +58,7 @@ fn handle_datagram(socket: net.Socket, book: Handbook, datagram: Datagram) {
   // A gauge on this laptop or its network isn't ignored.
   claim if datagram.sender.endpoint() is some(peer)
       and peer.address.scope() is :loopback | :private | :link_local | :special
+      and not is_teredo(peer.address)
       and protocol.reply_to(book, datagram.bytes) is not none {
     Udp.reply called
   }
