@@ -1,20 +1,7 @@
 # Notes
 
 ## Open questions
-- **What do the gauges really send?** SPEC.md gives no format and no units. The server takes one
-  JSON object in each datagram, in psig, °F and feet, and each field's name ends with its unit.
-- **What are the mechanic's tables measured against?** They're taken to be in psig at sea level, as
-  printed charts are, and the gauges to be zeroed in the open air at the job.
-- **What makes a measurement the most useful?** It's taken to be the one that bears on the most
-  faults that are still undecided.
-- **Does rule 6 reach beyond a chart?** A liquid pressure above the chart's last row means a bubble
-  point at least about that hot, which could show a high condenser split. Today it supports no fault,
-  and the mechanic is asked to recheck it, since SPEC.md says that nothing is extrapolated.
-- **May one fault have two sets of signs?** Two faults of one name are refused. They could be taken as
-  alternatives, and reported once.
-- **What should a close call at a table's end ask for?** It's `refine`, though at the last point it
-  takes a longer chart, and no better gauge would help.
-- **Should a reading be ignored for having no `refrigerant`?** It is today.
+None.
 
 ## Rules that must always hold
 1. My vapor readings always use the dew table, and my liquid readings the bubble table.
@@ -30,6 +17,7 @@
 10. A request with extra places gets the same reply as its rounded form.
 
 ## Other rules
+- Gauges are taken to be zeroed in the open air at the job.
 - Both ends of a normal range count as normal.
 - A refrigerant's name matches whatever its case, hyphens and spaces. Two charts can't share a name.
 - A chart's rows may be in any order. Each column needs two points or more, its pressure has to rise

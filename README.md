@@ -65,7 +65,8 @@ the first of these actions that applies. It's left out if none does.
 1. `recheck`: the pressure is beyond the chart, or its margin is negative beyond gauge error. Check
    the refrigerant's name too.
 2. `measure`: it hasn't been taken.
-3. `refine`: it's too close to call, so use a more accurate instrument.
+3. `refine`: it's too close to call, so use a more accurate instrument. At a table's end, where a bound
+   is left out, it takes a longer chart instead.
 
 A reading is **impossible** if the `high` of its superheat or subcooling is below −15 °F, as can happen
 with the wrong refrigerant's name or swapped hoses. Exactly −15 isn't impossible, and nor is a missing
