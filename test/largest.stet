@@ -47,9 +47,13 @@ fn hundredths(count: Int) -> Text { "{count / 100}.{(count % 100).zero_pad(2)}" 
 
 fn check_row(port: net.Port, row: Int) {
   :ok(socket) = Udp.connect("127.0.0.1", port) else panic("no socket")
-  request = `{"refrigerant":"huge","altitude_ft":0,"suction_line_f":1000,"suction_psig":`
-    + "{hundredths(row)}}"
-  if Udp.write(socket, request.pad_end(8192)) is not :sent { panic("the request wasn't sent") }
+
+  // The rest of the datagram is filled with digits, which all carry as they're rounded to 1000.
+  start = `{"refrigerant":"huge","altitude_ft":0,"suction_psig":`
+    + "{hundredths(row)},"
+    + `"suction_line_f":999.`
+  request = start.pad_end(8191, '9') + "}"
+  if Udp.write(socket, request) is not :sent { panic("the request wasn't sent") }
 
   var bytes = List<u8>()
   :ok(_, _) =
