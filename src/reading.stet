@@ -34,10 +34,16 @@ pub fn Reading.parse(datagram: [u8]) -> Reading {
   // A reading that needs no rounding is taken as it was sent.
   claim if json.decode_strict<Reading>(datagram) returns sent { succeeds and result == sent }
 
-  json.decode_strict<Reading>(datagram) catch _ {
-    json.decode_strict<Reading>(rounding.round_members(datagram, places_for))
+  // Nothing else is taken, unless rounding alone makes it a reading.
+  claim if succeeds {
+    json.decode_strict<Reading>(datagram) returns _
+      or json.decode_strict<Reading>(rounded(datagram)) returns found and result == found
   }
+
+  json.decode_strict<Reading>(datagram) catch _ { json.decode_strict<Reading>(rounded(datagram)) }
 }
+
+fn rounded(datagram: [u8]) -> List<u8> { rounding.round_members(datagram, places_for) }
 
 fn places_for(field: Str) -> Places? {
   if field == "altitude_ft" { return Feet.places }
