@@ -10,7 +10,7 @@ None.
 4. If my gauges are as good as I said, the true margin is inside the range that I'm given.
 5. I'm never told of a fault when gauge error could put the reading within its normal range.
 6. When the readings show a fault whatever the gauge error, I'm told of it, unless the reading is
-   impossible or the fault needs a pressure that's beyond its chart.
+   impossible.
 7. A reply lists a fault only once, so I'm never told both that I have it and that it's undecided.
 8. I never get a temperature read across a wider step than I allowed.
 9. An impossible reading never tells me of a fault, and never rules one out.
