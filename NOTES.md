@@ -10,11 +10,15 @@ None.
 4. If my gauges are as good as I said, the true margin is inside the range that I'm given.
 5. I'm never told of a fault when gauge error could put the reading within its normal range.
 6. When the readings show a fault whatever the gauge error, I'm told of it, unless the reading is
-   impossible.
+   impossible, stopped or settling, or is in a run with a counted sample that's impossible.
 7. A reply lists a fault only once, so I'm never told both that I have it and that it's undecided.
 8. I never get a temperature read across a wider step than I allowed.
 9. An impossible reading never tells me of a fault, and never rules one out.
 10. A request with extra places gets the same reply as its rounded form.
+11. A run tells me of a fault only if a counted sample shows it whatever the gauge error, and never
+    drops one that a counted sample could have.
+12. A stopped or settling reading never tells me of a fault, and never rules one out.
+13. Every counted sample's true margin is inside the run's range.
 
 ## Other rules
 - Gauges are taken to be zeroed in the open air at the job.
@@ -24,19 +28,23 @@ None.
   with the temperature, and no dew point may be colder than a bubble point at the same pressure or
   less, or as cold as one at less. That goes for points on different rows too.
 - An unknown name in rules.json or accuracy.json stops the server from starting. A null sign counts as
-  left out.
+  left out, but a null `stopped_psi`, `settle_s` or `steady_f` is refused.
 - Hidden files in charts/, and those that don't end in .csv, are ignored.
 - A pressure beyond its chart supports no fault and rules none out. The other margin is still given.
 - For a close call, `refine` names the measurement with the wider range, or the one that's subtracted
   from on a tie. A range with a bound missing is the widest.
-- A negative margin is reported as it is, and the fault rules apply to it unless it's impossible.
+- A negative margin is reported as it is, and the fault rules apply to it unless the reading is
+  impossible, stopped or settling.
+- `stopped_psi` goes by the pressures as they were sent, whichever is higher, with no gauge error.
+- A quantity that's `off_chart` for a run is still `unsteady` if two of its other samples show that.
+- `at_s` and `settle_s` are written as an `id` is, so 60.0 and "60" are refused.
 - Pressures run from −30 to 10,000 psig, temperatures from −459.67 to 1,000 °F, and altitudes from
   −16,000 to 36,000 feet. A number that's outside those once it's rounded is refused, and so is an
   unknown field. A null measurement counts as not taken.
 - A measurement or an altitude may be in quotes if it has no exponent, and is rounded there too.
 - If an error's message gives a column, that's counted in the request's rounded form.
-- A datagram gets no reply if it's over 8,192 bytes, repeats a name, or isn't a JSON object with a
-  `refrigerant`. If that's there but null, it gets an error.
+- A datagram gets no reply if it's over 8,192 bytes, repeats a name (even within a sample), or isn't a
+  JSON object with a `refrigerant`. If that's there but null, it gets an error.
 - A public address gets no reply, even a global IPv6 one on the same Wi-Fi. Carrier-grade NAT and
   other reserved ranges count as private, apart from Teredo's. There's no sign-in, since a request
   changes nothing.
