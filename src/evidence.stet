@@ -4,7 +4,7 @@ import ./atmosphere { AirPressure }
 import ./chart { Chart }
 import ./curve { Curve }
 import ./estimate { Estimate }
-import ./reading { Accuracy, Measurement, PressureError, Reading, TemperatureError }
+import ./reading { Accuracy, Measurement, PressureError, Reading, Sample, TemperatureError }
 import ./units { Degrees, Pressure, Temperature }
 
 // Each is one temperature less another. A pressure stands for its saturation temperature.
@@ -19,13 +19,17 @@ pub table Quantity   | warmer: Measurement | colder: Measurement {
 pub type Finding = known(Estimate) | not_measured | off_chart
 pub Finding is Json { tag = :member("status") }
 
-pub data Evidence { reading: read Reading, chart: read Chart, accuracy: Accuracy, air: AirPressure }
+pub data Evidence { reading: Reading, chart: read Chart, accuracy: Accuracy, air: AirPressure }
 
 pub fn Evidence.new(reading: Reading, chart: Chart, accuracy: Accuracy) -> Evidence {
   claim result.reading == reading and result.chart == chart and result.accuracy == accuracy
   claim result.air == atmosphere.pressure_at(reading.altitude_ft)
 
   Evidence { reading, chart, accuracy, air: atmosphere.pressure_at(reading.altitude_ft) }
+}
+
+pub fn Evidence.at(self, sample: Sample) -> Evidence {
+  Evidence { reading: @reading.at(sample), chart: @chart, accuracy: @accuracy, air: @air }
 }
 
 pub fn Evidence.quantity(self, quantity: Quantity) -> Finding {

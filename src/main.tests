@@ -367,6 +367,16 @@ test "the server doesn't start with two faults of one name" {
     == `"rules.json": "faults": can't have two with the same name`
 }
 
+fn rules_with(setting: Str, value: Str) -> Text {
+  rules_json.utf8_lossy().replace(`"faults"`, "{json.quote(setting)}: {value}, " + `"faults"`)
+}
+
+test "the server doesn't start with a setting that's negative, null or has extra places" {
+  (setting, extra_places) = each(("stopped_psi", "15.0001"), ("settle_s", "1.5"))
+  expect complaint_about("rules.json", rules_with(setting, each("-1", "null", extra_places)))
+    .starts_with(`"rules.json": ` + json.quote(setting))
+}
+
 // Sends these measurements of R-407C at sea level.
 fn measure(fields: Str) -> Text {
   send(`{"refrigerant":"R-407C","altitude_ft":0,` + fields + "}")

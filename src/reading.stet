@@ -19,6 +19,36 @@ pub data Reading is Json {
   drier_outlet_f: Temperature? = none,
 }
 
+// What was measured at one time during a run.
+pub data Sample {
+  at_s: SampleTime,
+  suction_psig: Pressure? = none,
+  suction_line_f: Temperature? = none,
+  liquid_psig: Pressure? = none,
+  liquid_line_f: Temperature? = none,
+  ambient_f: Temperature? = none,
+  box_f: Temperature? = none,
+  drier_outlet_f: Temperature? = none,
+}
+
+pub type SampleTime = Int where 0 <= it <= 86_400
+
+// Returns the single reading that a sample stands for, with what was measured only once filled in.
+pub fn Reading.at(self, sample: Sample) -> Reading {
+  Reading {
+    id: @id,
+    refrigerant: @refrigerant,
+    altitude_ft: @altitude_ft,
+    suction_psig: sample.suction_psig else @suction_psig,
+    suction_line_f: sample.suction_line_f else @suction_line_f,
+    liquid_psig: sample.liquid_psig else @liquid_psig,
+    liquid_line_f: sample.liquid_line_f else @liquid_line_f,
+    ambient_f: sample.ambient_f else @ambient_f,
+    box_f: sample.box_f else @box_f,
+    drier_outlet_f: sample.drier_outlet_f else @drier_outlet_f,
+  }
+}
+
 // Each is named for its field of a Reading, so a reply can say which field to send.
 pub type Measurement =
   | suction_psig

@@ -2,7 +2,7 @@
 import json { Json }
 import ./estimate { Estimate }
 import ./evidence { Evidence, Quantity }
-import ./units { Degrees }
+import ./units { Degrees, Psi }
 
 pub type Level = low | normal | high
 
@@ -60,7 +60,24 @@ fn have_different_names(faults: [Fault]) -> Bool {
   true
 }
 
-pub data Rules is Json { normal: PerQuantity<NormalRange>, faults: Faults }
+pub type PressureGap = Psi where it >= 0
+pub type Seconds = Int where it >= 0
+
+pub data Rules is Json {
+  normal: PerQuantity<NormalRange>,
+  faults: Faults,
+  stopped_psi: PressureGap = 15,  // how close the two pressures are while the compressor is off
+  settle_s: Seconds = 300,        // how long after a stop the readings still mean nothing
+}
+
+// A pressure that's beyond its chart needs a recheck, so it's no sign of a stop.
+pub fn Rules.is_stopped(self, evidence: Evidence) -> Bool {
+  suction = evidence.reading.suction_psig else return false
+  liquid = evidence.reading.liquid_psig else return false
+  (liquid - suction).abs() <= @stopped_psi
+    and evidence.temperature(:suction_psig) is :known(_)
+    and evidence.temperature(:liquid_psig) is :known(_)
+}
 
 pub type Verdict = supported | undecided | ruled_out
 
