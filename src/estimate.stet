@@ -23,6 +23,24 @@ pub fn Estimate.minus(self, other: Estimate) -> Estimate {
 
 pub fn Estimate.width(self) -> Degrees? { difference(@high, @low) }
 
+// Whether this is more than `gap` above the other, beyond gauge error.
+pub fn Estimate.is_above(self, other: Estimate, gap: Degrees) -> Bool {
+  difference(@low, other.high) is some(least) and least > gap
+}
+
+// Returns the mean of their values, with bounds that take in all of theirs.
+pub fn covering(estimates: [Estimate]) -> Estimate {
+  require not estimates.is_empty()
+
+  lows = estimates.filter_map(each => each.low)
+  highs = estimates.filter_map(each => each.high)
+  Estimate {
+    value: estimates.sum(each => each.value).div(estimates.size, :half_up),
+    low: if lows.size == estimates.size { lows.min() } else { none },
+    high: if highs.size == estimates.size { highs.max() } else { none },
+  }
+}
+
 fn difference(a: Degrees?, b: Degrees?) -> Degrees? { (try a) - (try b) }
 
 expect around(50, 1).minus(around(40, 0.5)) == around(10, 1.5)
@@ -31,3 +49,12 @@ expect around(50, 1).minus(Estimate { value: 40, low: 39, high: none })
   == Estimate { value: 10, low: none, high: 12 }
 
 expect Estimate { value: 40, low: 39, high: 42 }.width() == 3
+
+expect covering([around(10, 1), around(20.01, 12)])
+  == Estimate { value: 15.01, low: 8.01, high: 32.01 }
+
+expect covering([around(0, 1), around(-0.01, 1)]).value == -0.01
+expect covering([around(0, 1), around(0, 1), around(0.01, 1)]).value == 0
+
+expect covering([around(50, 1), Estimate { value: 40, low: 39, high: none }])
+  == Estimate { value: 45, low: 39, high: none }

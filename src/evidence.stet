@@ -19,6 +19,10 @@ pub table Quantity   | warmer: Measurement | colder: Measurement {
 pub type Finding = known(Estimate) | not_measured | off_chart
 pub Finding is Json { tag = :member("status") }
 
+pub fn Finding.estimate(self) -> Estimate? {
+  if self is :known(found) { found } else { none }
+}
+
 pub data Evidence { reading: Reading, chart: read Chart, accuracy: Accuracy, air: AirPressure }
 
 pub fn Evidence.new(reading: Reading, chart: Chart, accuracy: Accuracy) -> Evidence {

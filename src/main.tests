@@ -372,7 +372,8 @@ fn rules_with(setting: Str, value: Str) -> Text {
 }
 
 test "the server doesn't start with a setting that's negative, null or has extra places" {
-  (setting, extra_places) = each(("stopped_psi", "15.0001"), ("settle_s", "1.5"))
+  (setting, extra_places) =
+    each(("stopped_psi", "15.0001"), ("settle_s", "1.5"), ("steady_f", "5.001"))
   expect complaint_about("rules.json", rules_with(setting, each("-1", "null", extra_places)))
     .starts_with(`"rules.json": ` + json.quote(setting))
 }

@@ -61,6 +61,7 @@ fn have_different_names(faults: [Fault]) -> Bool {
 }
 
 pub type PressureGap = Psi where it >= 0
+pub type TemperatureGap = Degrees where it >= 0
 pub type Seconds = Int where it >= 0
 
 pub data Rules is Json {
@@ -68,6 +69,7 @@ pub data Rules is Json {
   faults: Faults,
   stopped_psi: PressureGap = 15,  // how close the two pressures are while the compressor is off
   settle_s: Seconds = 300,        // how long after a stop the readings still mean nothing
+  steady_f: TemperatureGap = 5,   // how far a quantity may move during a run, beyond gauge error
 }
 
 // A pressure that's beyond its chart needs a recheck, so it's no sign of a stop.

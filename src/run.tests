@@ -1,3 +1,4 @@
+import ./estimate { Estimate, around }
 import ./reading { Reading, SampleTime }
 import ./samples { blend, cooler_rules, gauges, margins, unmeasured }
 import ./units { Pressure }
@@ -37,4 +38,53 @@ test phases {
   [0], [1, 299, 300]             => (1, 2, 1)
   [0, 200], [100, 300, 499, 500] => (2, 3, 1)
   [0, 400], [300, 401, 86_400]   => (2, 1, 2)
+}
+
+// Calls `check` with a run of these suction pressures, a minute apart. The vapor is at 40 degrees,
+// and the system is stopped at 220 psig.
+fn with_suctions(pressures: [Pressure], check: fn(Run)) {
+  (sent, chart) = (Reading { ..margins(15, 10), suction_psig: none }, blend())
+  taken = List.filled_by(pressures.size, i => Sample { at_s: 60 * i, suction_psig: pressures[i] })
+  check(Run(cooler_rules(), Evidence(sent, chart, gauges), taken))
+}
+
+test "the numbers cover the counted samples, and no others" {
+  with_suctions([50, 60, 220, 10], run => {
+    expect run.temperature(:suction_psig) == :known(around(27.5, 3.5))
+    expect run.quantity(:superheat_f) == :known(around(12.5, 4.5))
+    expect run.quantity(:evaporator_split_f) == :not_measured
+    expect run.unsteady(cooler_rules()) == []
+  })
+}
+
+test "if no sample counts, the numbers are the last one's" {
+  with_suctions([220, 10, 50], run => {
+    expect run.temperature(:suction_psig) == :known(around(25, 1))
+    expect run.quantity(:superheat_f) == :known(around(15, 2))
+    expect run.unsteady(cooler_rules()) == []
+  })
+}
+
+test "one sample beyond the chart puts the run there, but the others can still be unsteady" {
+  with_suctions([50, -1, 10], run => {
+    expect run.quantity(each(:superheat_f, :evaporator_split_f)) == :off_chart
+    expect run.quantity(:subcooling_f) == :known(around(10, 2.5))
+    expect run.unsteady(cooler_rules()) == [:superheat_f]
+  })
+}
+
+fn is_unsteady(first: Pressure, second: Pressure) -> Bool {
+  var found = false
+  with_suctions([first, second], run => found = run.unsteady(cooler_rules()) == [:superheat_f])
+  found
+}
+
+// Superheat is good to 2, and has no high at 0 psig.
+test is_unsteady {
+  50, 68    => false
+  50, 68.02 => true
+  68.02, 50 => true
+  0, 18     => false
+  0, 18.02  => true
+  0, 0      => false
 }
