@@ -2,13 +2,14 @@
 import ./estimate { Estimate }
 import ./evidence { Evidence, Finding, Quantity }
 import ./reading { Measurement, Sample }
-import ./rules { Rules }
+import ./rules { Fault, Rules }
 
 pub type Run {
   pub readonly stopped: Size,
   pub readonly settling: Size,
   pub readonly counted: List<Evidence>,
   pub readonly last: Evidence,
+  pub readonly impossible_pressure: Measurement?,  // in the first counted sample that has one
 }
 
 // `request` has the measurements that hold for every sample.
@@ -18,17 +19,22 @@ pub fn Run.new(rules: Rules, request: Evidence, samples: [Sample]) -> Run {
   stops = samples.filter(sample => rules.is_stopped(request.at(sample)))
   running = samples.filter(sample => not rules.is_stopped(request.at(sample)))
   settled = running.filter(sample => not stops.any(stop => is_soon_after(sample, stop, rules)))
+  counted = settled.map(sample => request.at(sample))
+  impossible_pressure = counted.filter_map(sample => sample.impossible_pressure()).first()
   Run {
     stopped: stops.size,
     settling: running.size - settled.size,
-    counted: settled.map(sample => request.at(sample)),
+    counted,
     last: request.at(samples[samples.size - 1]),
+    impossible_pressure,
   }
 }
 
 fn is_soon_after(sample: Sample, stop: Sample, rules: Rules) -> Bool {
   0 < sample.at_s - stop.at_s < rules.settle_s
 }
+
+pub fn Run.can_decide(self) -> Bool { not @counted.is_empty() and @impossible_pressure is none }
 
 pub fn Run.temperature(self, measurement: Measurement) -> Finding {
   if @counted.is_empty() { return @last.temperature(measurement) }
@@ -48,8 +54,33 @@ fn combine(findings: [Finding]) -> Finding {
 
 // Returns the quantities that moved by more than `steady_f`, beyond gauge error.
 pub fn Run.unsteady(self, rules: Rules) -> List<Quantity> {
+  if not @can_decide() { return [] }
   Quantity.all.filter(quantity => {
     found = @counted.filter_map(sample => sample.quantity(quantity).estimate())
     found.any(one => found.any(another => one.is_above(another, rules.steady_f)))
   })
+}
+
+// A fault is at_times if some of the counted samples support it, and not all.
+pub type Outcome = throughout | at_times | undecided | ruled_out
+
+pub fn Run.judge(self, fault: Fault, rules: Rules) -> Outcome {
+  if not @can_decide() { return :undecided }
+
+  verdicts = @counted.map(sample => rules.judge(fault, sample))
+  if verdicts.all(verdict => verdict is :supported) { return :throughout }
+  if verdicts.has(:supported) { return :at_times }
+  if verdicts.has(:undecided) { :undecided } else { :ruled_out }
+}
+
+pub fn Run.faults_that_are(self, outcome: Outcome, rules: Rules) -> List<Fault> {
+  claim every fault: Fault {
+    result.has(fault) == (rules.faults.has(fault) and @judge(fault, rules) == outcome)
+  }
+
+  rules.faults.filter(fault => @judge(fault, rules) == outcome)
+}
+
+pub fn Run.times_shown(self, fault: Fault, rules: Rules) -> Int {
+  @counted.count(sample => rules.judge(fault, sample) is :supported)
 }

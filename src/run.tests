@@ -88,3 +88,32 @@ test is_unsteady {
   0, 18.02  => true
   0, 0      => false
 }
+
+// Superheat is high at 20 psig, too close to call at 40, normal at 50 and impossible at 150.
+fn judge_high_superheat(pressures: [Pressure]) -> (Outcome, Int) {
+  var fault = copy cooler_rules().faults[0], found = (Outcome.undecided, 0)
+  fault.when.subcooling_f = none
+  with_suctions(pressures, run => {
+    found = (run.judge(fault, cooler_rules()), run.times_shown(fault, cooler_rules()))
+  })
+
+  found
+}
+
+test judge_high_superheat {
+  [20, 20]       => (:throughout, 2)
+  [20, 40]       => (:at_times, 1)
+  [20, 50, 20]   => (:at_times, 2)
+  [50, 40]       => (:undecided, 0)
+  [50, 50]       => (:ruled_out, 0)
+  [20, 150]      => (:undecided, 1)
+  [50, 150]      => (:undecided, 0)
+  [220, 20]      => (:undecided, 0)
+  [220, 50]      => (:undecided, 0)
+  [20, 220, 150] => (:throughout, 1)
+  [50, 220, 20]  => (:ruled_out, 0)
+}
+
+test "nothing is unsteady in a run with an impossible sample" {
+  with_suctions([20, 50, 150], run => { expect run.unsteady(cooler_rules()) == [] })
+}
