@@ -549,10 +549,10 @@ fn send_numbers(refrigerant: Str, numbers: Str) -> Text {
   send(request.finish())
 }
 
-// How a reply ends if it decides nothing until this pressure has been rechecked.
-fn all_waiting_for(pressure: Str) -> Text {
+// How a reply ends if it decides nothing until this has been done about a pressure.
+fn all_waiting_for(pressure: Str, action: Str = "recheck") -> Text {
   names = json.encode(samples.cooler_rules().faults.map(fault => fault.name))
-  next = json.object().put("action", "recheck").put("measurement", pressure).raw("bears_on", names)
+  next = json.object().put("action", action).put("measurement", pressure).raw("bears_on", names)
   "\"faults\":[],\"undecided\":{names},\"next\":{next.finish()}}"
 }
 
@@ -599,6 +599,33 @@ test "an impossible margin is rechecked first, whatever is wrong on the other si
   suction = each("400 45", "49.6 20", "null null")
   with_server(() => {
     expect send_numbers("R-407C", "{suction} 194.1 120").ends_with(all_waiting_for("liquid_psig"))
+  })
+}
+
+test "a stopped system keeps its numbers, and gets no diagnosis" {
+  with_server(() => {
+    reply = send_numbers("R-404A", "148 70 {each(148, 163)} 70 70 70 70")
+    expect reply.contains(`"superheat_f":{"status":"known","value":-0.23,"low":-2.17,"high":1.74}`)
+    expect reply.ends_with(all_waiting_for("suction_psig", "wait"))
+    expect send_numbers("R-404A", "148 70 163.001 70 70 70 70")
+      .contains(`"faults":[{"name":"expansion valve overfeeding",`)
+  })
+}
+
+test "a stopped system is waited for, even if its reading is impossible" {
+  with_server(() => {
+    reply = send_numbers("R-404A", "81 40 81 78 78 37 90.5")
+    expect json.parse(reply).at("subcooling_f").at("high").float() < -15.0
+    expect reply.ends_with(all_waiting_for("suction_psig", "wait"))
+  })
+}
+
+test "stopped_psi says how close a stopped system's pressures are" {
+  with_server(autostart: false, () => {
+    write_file("book/rules.json", rules_with("stopped_psi", "0"))
+    expect_to_start()
+    expect send_numbers("R-404A", "148 70 148").contains(`"action":"wait"`)
+    expect send_numbers("R-404A", "148 70 148.001").contains(`"action":"measure"`)
   })
 }
 

@@ -4,9 +4,11 @@ import ./estimate { Estimate }
 import ./evidence { Evidence, Quantity }
 import ./reading { Measurement }
 import ./rules { Fault, FaultName, Rules }
+import ./run { Run }
 
 // The most pressing comes first.
 pub type Action =
+  | wait     // The system is stopped, or hasn't settled since.
   | recheck  // The reading can't be right, or the chart doesn't reach it.
   | measure  // It hasn't been taken yet.
   | refine   // It's too close to call, and needs a more accurate instrument.
@@ -14,61 +16,66 @@ pub type Action =
 // `bears_on` names the undecided faults that are waiting for this measurement.
 pub data Step is Json { action: Action, measurement: Measurement, bears_on: List<FaultName> }
 
-// Every fault waits for an impossible reading to be rechecked. Otherwise, of the steps with the
-// most pressing action, this returns the first that bears on the most faults.
-pub fn choose(rules: Rules, evidence: Evidence) -> Step? {
+// Every fault waits for a sample that counts, and for an impossible one to be rechecked. Otherwise,
+// of the steps with the most pressing action, this returns the first that bears on the most faults.
+pub fn choose(rules: Rules, run: Run) -> Step? {
   // The mechanic is never left with an undecided fault and nothing to do.
-  claim if result is none { rules.faults_that_are(:undecided, evidence).is_empty() }
+  claim if result is none { run.faults_that_are(:undecided, rules).is_empty() }
 
   // He isn't asked to take what he already has, or to refine what he hasn't.
   claim if result is some(step) {
-    (step.action is :measure) == (evidence.temperature(step.measurement) is :not_measured)
+    (step.action is :measure) == (run.temperature(step.measurement) is :not_measured)
   }
 
-  // Only a recheck can bear on nothing, and a step never names a fault that's been decided.
+  // He's told to wait exactly when no sample counts.
+  claim (result is some(step) and step.action is :wait) == run.counted.is_empty()
+
+  // Only a wait or a recheck can bear on nothing, and no step names a fault that's been decided.
   claim if result is some(step) {
-    (step.action is :recheck or not step.bears_on.is_empty()) and every name in step.bears_on {
-      any fault in rules.faults {
-        fault.name == name and rules.judge(fault, evidence) is :undecided
+    (step.action is :wait | :recheck or not step.bears_on.is_empty())
+      and every name in step.bears_on {
+        any fault in rules.faults { fault.name == name and run.judge(fault, rules) is :undecided }
       }
-    }
   }
 
-  // A pressure that's beyond its chart comes before all else.
+  // A pressure that's beyond its chart in a counted sample comes before all else.
   claim every measurement: Measurement {
-    if evidence.temperature(measurement) is :off_chart {
+    if any sample in run.counted { sample.temperature(measurement) is :off_chart } {
       result is some(step) and step.action is :recheck
     }
   }
 
   // No other step is more pressing, or is as pressing and bears on more faults.
   claim every measurement: Measurement {
-    if step_for(measurement, rules.faults_that_are(:undecided, evidence), rules, evidence)
-        is some(other) {
+    if step_for(measurement, run.faults_that_are(:undecided, rules), rules, run) is some(other) {
       result is some(step)
         and (Int(step.action) < Int(other.action)
           or step.action == other.action and step.bears_on.size >= other.bears_on.size)
     }
   }
 
-  undecided = rules.faults_that_are(:undecided, evidence)
-  if evidence.impossible_pressure() is some(measurement) {
+  undecided = run.faults_that_are(:undecided, rules)
+  if run.counted.is_empty() {
+    bears_on = undecided.map(fault => fault.name)
+    return Step { action: :wait, measurement: :suction_psig, bears_on }
+  }
+
+  if run.impossible_pressure is some(measurement) {
     return Step { action: :recheck, measurement, bears_on: undecided.map(fault => fault.name) }
   }
 
-  steps =
-    Measurement.all.filter_map(measurement => step_for(measurement, undecided, rules, evidence))
+  steps = Measurement.all.filter_map(measurement => step_for(measurement, undecided, rules, run))
   prove every measurement: Measurement {
-    if step_for(measurement, undecided, rules, evidence) is some(step) { steps.has(step) }
+    if step_for(measurement, undecided, rules, run) is some(step) { steps.has(step) }
   }
 
   prove if not undecided.is_empty() { not steps.is_empty() } by {
     prove undecided.has(undecided[0])
-    undecided_fault_waits_for_something(undecided[0], rules, evidence)
+    undecided_fault_waits_for_something(undecided[0], rules, run)
   }
 
   prove every fault in undecided {
-    rules.faults.has(fault) and rules.judge(fault, evidence) is :undecided
+    rules.faults.has(fault) and run.judge(fault, rules) is :undecided
   }
 
   prove every step in steps {
@@ -81,53 +88,62 @@ pub fn choose(rules: Rules, evidence: Evidence) -> Step? {
 }
 
 // Returns none if this measurement looks right and wouldn't help to decide a fault.
-fn step_for(
-  measurement: Measurement,
-  undecided: [Fault],
-  rules: Rules,
-  evidence: Evidence,
-) -> Step? {
+fn step_for(measurement: Measurement, undecided: [Fault], rules: Rules, run: Run) -> Step? {
   claim (result is not none)
-    == (action_for(measurement, evidence) is :recheck
-      or any fault in undecided { is_waiting_for(measurement, fault, rules, evidence) })
+    == (action_for(measurement, run) is :recheck
+      or any fault in undecided { is_waiting_for(measurement, fault, rules, run) })
   claim if result is some(step) {
     step.measurement == measurement
-      and step.action == action_for(measurement, evidence)
+      and step.action == action_for(measurement, run)
       and (step.action is :recheck or not step.bears_on.is_empty())
       and every name in step.bears_on {
         any fault in undecided { fault.name == name }
       }
   }
 
-  action = action_for(measurement, evidence)
-  waiting = undecided.filter(fault => is_waiting_for(measurement, fault, rules, evidence))
+  action = action_for(measurement, run)
+  waiting = undecided.filter(fault => is_waiting_for(measurement, fault, rules, run))
   if action is not :recheck and waiting.is_empty() { return none }
   Step { action, measurement, bears_on: waiting.map(fault => fault.name) }
 }
 
-proof fn undecided_fault_waits_for_something(fault: Fault, rules: Rules, evidence: Evidence) {
-  require rules.judge(fault, evidence) is :undecided, evidence.impossible_pressure() is none
-  claim any measurement: Measurement { is_waiting_for(measurement, fault, rules, evidence) }
+proof fn undecided_fault_waits_for_something(fault: Fault, rules: Rules, run: Run) {
+  require run.judge(fault, rules) is :undecided, run.can_decide()
+  claim any measurement: Measurement { is_waiting_for(measurement, fault, rules, run) }
 
-  prove every quantity: Quantity {
-    if fault.when.get(quantity) is some(sign)
-        and rules.judge_sign(quantity, sign, evidence) is :undecided {
-      is_waiting_for(quantity.warmer, fault, rules, evidence)
-        or is_waiting_for(quantity.colder, fault, rules, evidence)
+  prove every sample in run.counted {
+    every quantity: Quantity {
+      if fault.when.get(quantity) is some(sign)
+          and rules.judge_sign(quantity, sign, sample) is :undecided {
+        has_sign_waiting_for(quantity.warmer, fault, rules, sample)
+          or has_sign_waiting_for(quantity.colder, fault, rules, sample)
+      }
     }
   }
 }
 
-fn action_for(measurement: Measurement, evidence: Evidence) -> Action {
-  match evidence.temperature(measurement) {
+fn action_for(measurement: Measurement, run: Run) -> Action {
+  match run.temperature(measurement) {
     :off_chart => :recheck
     :not_measured => :measure
     // Vapor shouldn't be colder than its dew point, nor liquid warmer than its bubble point.
-    :known(_) => if evidence.has_margin_below(measurement, 0) { :recheck } else { :refine }
+    :known(_) => if run.counted.any(sample => sample.has_margin_below(measurement, 0)) {
+      :recheck
+    } else {
+      :refine
+    }
   }
 }
 
-fn is_waiting_for(
+// A sample that has ruled the fault out leaves it nothing to wait for.
+fn is_waiting_for(measurement: Measurement, fault: Fault, rules: Rules, run: Run) -> Bool {
+  run.counted.any(sample => {
+    has_sign_waiting_for(measurement, fault, rules, sample)
+      and rules.judge(fault, sample) is :undecided
+  })
+}
+
+fn has_sign_waiting_for(
   measurement: Measurement,
   fault: Fault,
   rules: Rules,

@@ -1,9 +1,14 @@
-import ./reading { Accuracy, Reading }
+import ./reading { Accuracy, Reading, Sample }
 import ./samples { blend, cooler_rules, gauges, margins, unmeasured }
 import ./units { Degrees, Psi }
 
 fn step_after(sent: Reading, accuracy: Accuracy = gauges) -> Text {
-  step = choose(cooler_rules(), Evidence(sent, blend(), accuracy)) else return "nothing"
+  step_after_run(sent, [Sample { at_s: 0 }], accuracy)
+}
+
+fn step_after_run(sent: Reading, taken: [Sample], accuracy: Accuracy = gauges) -> Text {
+  (rules, chart) = (cooler_rules(), blend())
+  step = choose(rules, Run(rules, Evidence(sent, chart, accuracy), taken)) else return "nothing"
   "{step.action.name} {step.measurement.name}: {step.bears_on.map(name => "{name}").join(", ")}"
 }
 
@@ -72,6 +77,35 @@ test "a margin that's negative beyond gauge error is rechecked" {
   expect step_after(margins(-2, -2)).starts_with("measure")
   expect step_after(Reading { ..margins(0, 10), suction_line_f: 22.99 })
     .starts_with("recheck suction_psig:")
+}
+
+test "a margin that's negative in one sample is rechecked, though the mean is normal" {
+  taken = [Sample { at_s: 0, suction_line_f: 45 }, Sample { at_s: 1, suction_line_f: 22 }]
+  expect step_after_run(Reading { ..margins(0, 10), suction_line_f: none }, taken)
+    == "recheck suction_psig: "
+}
+
+test "a fault doesn't wait for a close call in a sample that rules it out" {
+  // The first sample's subcooling is too close to call, but its superheat rules out a low charge.
+  // In the second, it's the superheat that's too close to call.
+  sent = Reading { ..unmeasured(), suction_psig: 50, liquid_psig: 220, ambient_f: 78 }
+  taken = [
+    Sample { at_s: 0, suction_line_f: 37, liquid_line_f: 95 },
+    Sample { at_s: 1, suction_line_f: 45, liquid_line_f: 98 },
+  ]
+  (rules, chart) = (cooler_rules(), blend())
+  run = Run(rules, Evidence(sent, chart, gauges), taken)
+  expect Measurement.all.filter(one => is_waiting_for(one, rules.faults[0], rules, run))
+    == [:suction_line_f]
+}
+
+test "the first impossible sample is the one that's rechecked" {
+  sent = Reading { ..unmeasured(), suction_psig: 50, liquid_psig: 220 }
+  taken = [
+    Sample { at_s: 0, suction_line_f: 37, liquid_line_f: 130 },
+    Sample { at_s: 1, suction_line_f: 0, liquid_line_f: 90 },
+  ]
+  expect step_after_run(sent, taken).starts_with("recheck liquid_psig: low charge, overcharge")
 }
 
 test "an undecided fault always leaves a step to take" (psig: [u8?; 2], degrees: [u8?; 5]) {

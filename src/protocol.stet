@@ -4,8 +4,9 @@ import ./atmosphere
 import ./evidence { Evidence, Finding, Quantity }
 import ./handbook { Handbook }
 import ./next_step { Step }
-import ./reading { Reading }
+import ./reading { Reading, Sample }
 import ./rules { Advice, FaultName, Rules }
+import ./run { Run }
 import ./units { Psi }
 
 pub type Reply = ok(Report) | error(Refusal)
@@ -84,37 +85,39 @@ fn answer(book: Handbook, datagram: [u8]) -> Reply? {
 }
 
 pub fn report(rules: Rules, evidence: Evidence) -> Report {
+  spec judged = Run(rules, evidence, [Sample { at_s: 0 }])
   claim result.id == evidence.reading.id and result.chart == evidence.chart.name
   claim result.atmosphere_psia == evidence.air
-  claim result.dew_point_f == evidence.temperature(:suction_psig)
-  claim result.bubble_point_f == evidence.temperature(:liquid_psig)
-  claim every quantity: Quantity { result.quantity(quantity) == evidence.quantity(quantity) }
+  claim result.dew_point_f == judged.temperature(:suction_psig)
+  claim result.bubble_point_f == judged.temperature(:liquid_psig)
+  claim every quantity: Quantity { result.quantity(quantity) == judged.quantity(quantity) }
 
   // Each fault is listed under its verdict, in the handbook's order.
   claim result.faults
     == rules.faults
-      .filter(fault => rules.judge(fault, evidence) is :supported)
+      .filter(fault => judged.judge(fault, rules) is :throughout)
       .map(fault => Diagnosis { name: fault.name, advice: fault.advice })
   claim result.undecided
     == rules.faults
-      .filter(fault => rules.judge(fault, evidence) is :undecided)
+      .filter(fault => judged.judge(fault, rules) is :undecided)
       .map(fault => fault.name)
-  claim result.next == next_step.choose(rules, evidence)
+  claim result.next == next_step.choose(rules, judged)
 
+  run = Run(rules, evidence, [Sample { at_s: 0 }])
   Report {
     id: evidence.reading.id,
     chart: evidence.chart.name,
     atmosphere_psia: evidence.air,
-    dew_point_f: evidence.temperature(:suction_psig),
-    bubble_point_f: evidence.temperature(:liquid_psig),
-    superheat_f: evidence.quantity(:superheat_f),
-    subcooling_f: evidence.quantity(:subcooling_f),
-    condenser_split_f: evidence.quantity(:condenser_split_f),
-    evaporator_split_f: evidence.quantity(:evaporator_split_f),
-    drier_drop_f: evidence.quantity(:drier_drop_f),
-    faults: rules.faults_that_are(:supported, evidence)
+    dew_point_f: run.temperature(:suction_psig),
+    bubble_point_f: run.temperature(:liquid_psig),
+    superheat_f: run.quantity(:superheat_f),
+    subcooling_f: run.quantity(:subcooling_f),
+    condenser_split_f: run.quantity(:condenser_split_f),
+    evaporator_split_f: run.quantity(:evaporator_split_f),
+    drier_drop_f: run.quantity(:drier_drop_f),
+    faults: run.faults_that_are(:throughout, rules)
       .map(fault => Diagnosis { name: fault.name, advice: fault.advice }),
-    undecided: rules.faults_that_are(:undecided, evidence).map(fault => fault.name),
-    next: next_step.choose(rules, evidence),
+    undecided: run.faults_that_are(:undecided, rules).map(fault => fault.name),
+    next: next_step.choose(rules, run),
   }
 }
