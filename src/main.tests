@@ -87,8 +87,9 @@ test "a request is answered with its id, whatever a field holds" (number: Int, t
     "[{number},null]",
     `{"id":` + "{number}}",
   )
-  field =
-    each(["refrigerant", "altitude_ft"] + Measurement.all.map(measurement => measurement.name))
+  field = each(
+    ["refrigerant", "altitude_ft", "samples"] + Measurement.all.map(measurement => measurement.name)
+  )
   var request = json.parse(bare_request).root().tree()
   expect request.put(field, json.parse(value).root().tree())
   with_server(() => {
@@ -703,5 +704,279 @@ test "any number within half a place of another gets that one's reply" (
           == send(before + json.quote(rounded) + after)
       }
     }
+  })
+}
+
+const healthy_cooler: List<(Text, Text)> = [
+  ("suction_psig", "62"),
+  ("suction_line_f", "35"),
+  ("liquid_psig", "236.8"),
+  ("liquid_line_f", "91"),
+  ("ambient_f", "78"),
+  ("box_f", "37"),
+  ("drier_outlet_f", "90.5"),
+]
+
+// Sends a run of R-404A. What `fields` doesn't mention is sent outside the list, as it is in a
+// healthy cooler.
+fn send_run(fields: Str) -> Text {
+  var request = `{"id":7,"refrigerant":"R-404A","altitude_ft":0,`
+  for (name, value) in healthy_cooler {
+    if not fields.contains(name) { request.add("{json.quote(name)}:{value},") }
+  }
+
+  send("{request}{fields}}")
+}
+
+// Returns the member for samples of one measurement, a minute apart.
+fn series(name: Str, numbers: Str) -> Text {
+  values = numbers.words().list()
+  taken = List.filled_by(
+    values.size,
+    i => json.object().put("at_s", 60 * i).raw(name, values[i]).finish(),
+  )
+  `"samples":[` + taken.join(",") + "]"
+}
+
+fn known(name: Str, value: Str, low: Str, high: Str) -> Text {
+  "{json.quote(name)}:\{\"status\":\"known\",\"value\":{value},\"low\":{low},\"high\":{high}}"
+}
+
+const underfeeding = `{"name":"expansion valve underfeeding",`
+  + `"advice":"Check the valve's inlet screen and power head."`
+
+const overfeeding = `{"name":"expansion valve overfeeding",`
+  + `"advice":"Check that the sensing bulb is tight and insulated."`
+
+// How a run's reply ends if it decides nothing.
+fn run_waiting_for(pressure: Str, action: Str) -> Text {
+  `"unsteady":[],`
+    + all_waiting_for(pressure, action).replace(`"undecided"`, `"at_times":[],"undecided"`)
+}
+
+test "a hunting valve is unsteady, and has both of its faults at times" {
+  with_server(() => {
+    reply = send_run(series("suction_line_f", "27 35 50 51"))
+    expect reply.contains(`"stopped":0,"settling":0,"counted":4,`)
+    expect reply.contains(known("superheat_f", "15.96", "-0.19", "28.61"))
+    expect reply.ends_with(
+      `"unsteady":["superheat_f"],"faults":[],"at_times":[`
+        + underfeeding
+        + `,"samples":2},`
+        + overfeeding
+        + `,"samples":1}],"undecided":[]}`
+    )
+  })
+}
+
+test "a fault that every sample shows is asserted" {
+  with_server(() => {
+    reply = send_run(series("suction_line_f", "50 52 51"))
+    expect reply.contains(known("superheat_f", "26.21", "22.81", "29.61"))
+    expect reply.contains(known("subcooling_f", "9.00", "6.86", "11.07"))
+    expect reply.ends_with(
+      `"unsteady":[],"faults":[` + underfeeding + `}],"at_times":[],"undecided":[]}`
+    )
+  })
+}
+
+test "a close call leaves a fault undecided only if no sample shows it" {
+  with_server(() => {
+    expect send_run(series("suction_line_f", "50 45"))
+      .ends_with(`"faults":[],"at_times":[` + underfeeding + `,"samples":1}],"undecided":[]}`)
+    expect send_run(series("suction_line_f", "35 45")).ends_with(
+      `"faults":[],"at_times":[],"undecided":["expansion valve underfeeding"],"next":`
+        + `{"action":"refine","measurement":"suction_psig","bears_on":["expansion valve underfeeding"]}}`
+    )
+  })
+}
+
+test "a run asks for a measurement that's neither inside nor outside its list" {
+  names = `["clogged drier","expansion valve underfeeding"]`
+  with_server(() => {
+    expect send_run(series("suction_line_f", "50 52") + `,"drier_outlet_f":null`).ends_with(
+      `"faults":[],"at_times":[],"undecided":`
+        + names
+        + `,"next":{"action":"measure","measurement":"drier_outlet_f","bears_on":`
+        + "{names}}}"
+    )
+  })
+}
+
+test "a quantity is unsteady only once it has moved by more than steady_f, beyond gauge error" {
+  with_server(() => {
+    at_limit = send_run(series("suction_line_f", "33 42.8"))
+    expect at_limit.contains(known("superheat_f", "13.11", "5.81", "20.41"))
+    expect at_limit.contains(`"unsteady":[],`)
+
+    beyond = send_run(series("suction_line_f", "33 42.81"))
+    expect beyond.contains(known("superheat_f", "13.12", "5.81", "20.42"))
+    expect beyond.contains(`"unsteady":["superheat_f"],`)
+  })
+}
+
+test "steady_f says how far a quantity may move" {
+  with_server(autostart: false, () => {
+    write_file("book/rules.json", rules_with("steady_f", "0"))
+    expect_to_start()
+    expect send_run(series("suction_line_f", "33 37.8")).contains(`"unsteady":[],`)
+    expect send_run(series("suction_line_f", "33 37.81")).contains(`"unsteady":["superheat_f"],`)
+  })
+}
+
+test "a mean's exact half goes away from zero" {
+  with_server(() => {
+    expect send_run(series("suction_line_f", "24.79 24.78"))
+      .contains(known("superheat_f", "-0.01", "-2.41", "2.40"))
+  })
+}
+
+// Returns the member for these samples of a cooler that's stopped at 60 seconds.
+fn cycle(times: [Int]) -> Text {
+  taken = [
+    (0, `"suction_psig":62,"suction_line_f":35,"liquid_psig":236.8,"liquid_line_f":91`),
+    (60, `"suction_psig":81,"suction_line_f":40,"liquid_psig":81,"liquid_line_f":78`),
+    (359, `"suction_psig":62,"suction_line_f":50,"liquid_psig":236.8,"liquid_line_f":91`),
+    (360, `"suction_psig":62,"suction_line_f":36,"liquid_psig":236.8,"liquid_line_f":91`),
+  ]
+  chosen = taken.filter(sample => times.has(sample.0))
+  `"samples":[` + chosen.map(((at_s, fields)) => `{"at_s":` + "{at_s},{fields}}").join(",") + "]"
+}
+
+test "a stopped sample doesn't count, and nor does one that's settling" {
+  with_server(() => {
+    reply = send_run(cycle([0, 60, 359, 360]))
+    expect reply.contains(`"stopped":1,"settling":1,"counted":2,`)
+    expect reply.contains(known("superheat_f", "10.71", "7.81", "13.61"))
+    expect reply.ends_with(`"unsteady":[],"faults":[],"at_times":[],"undecided":[]}`)
+  })
+}
+
+test "nothing is settling if settle_s is 0" {
+  with_server(autostart: false, () => {
+    write_file("book/rules.json", rules_with("settle_s", "0"))
+    expect_to_start()
+    reply = send_run(cycle([0, 60, 359, 360]))
+    expect reply.contains(`"stopped":1,"settling":0,"counted":3,`)
+    expect reply.contains(known("superheat_f", "15.54", "7.81", "27.61"))
+    expect reply.contains(
+      `"unsteady":["superheat_f"],"faults":[],"at_times":[` + underfeeding + `,"samples":1}],`
+    )
+  })
+}
+
+test "a run in which no sample counts has the last one's numbers, and is waited for" {
+  with_server(() => {
+    reply = send_run(cycle([60, 359]))
+    expect reply.contains(`"stopped":1,"settling":1,"counted":0,`)
+    expect reply.contains(known("superheat_f", "25.21", "22.81", "27.61"))
+    expect reply.ends_with(run_waiting_for("suction_psig", "wait"))
+  })
+}
+
+test "a single reading has none of a run's fields, even with null samples" {
+  numbers = each("62 35 236.8 91", "148 70 148 70 70 70 70")
+  with_server(() => {
+    reply = json.parse(send_numbers("R-404A", numbers))
+    expect reply.at("status").text() == "ok"
+    for name in ["stopped", "settling", "counted", "unsteady", "at_times"] {
+      expect reply.root().get(name) is none
+    }
+
+    expect measure(`"suction_psig":49.6,"samples":null`) == measure(`"suction_psig":49.6`)
+  })
+}
+
+test "one impossible sample leaves a run with no diagnosis" {
+  with_server(() => {
+    reply = send_run(`"suction_line_f":50,` + series("liquid_line_f", "91 120"))
+    expect reply.contains(known("subcooling_f", "-5.50", "-22.14", "11.07"))
+    expect reply.ends_with(run_waiting_for("liquid_psig", "recheck"))
+  })
+}
+
+test "a sample beyond the chart is rechecked, and the others still show their faults" {
+  names = `["expansion valve overfeeding","low evaporator airflow"]`
+  with_server(() => {
+    reply = send_run(`"suction_line_f":50,` + series("suction_psig", "62 2"))
+    expect reply.contains(`"dew_point_f":{"status":"off_chart"}`)
+    expect reply.contains(`"superheat_f":{"status":"off_chart"}`)
+    expect reply.ends_with(
+      `"faults":[],"at_times":[`
+        + underfeeding
+        + `,"samples":1}],"undecided":`
+        + names
+        + `,"next":{"action":"recheck","measurement":"suction_psig","bears_on":`
+        + "{names}}}"
+    )
+  })
+}
+
+test "a run lacks a bound that any sample lacks" {
+  with_server(() => {
+    reply = send_run(series("suction_psig", "62 5"))
+    expect reply.contains(`"superheat_f":{"status":"known","value":41.95,"low":7.81}`)
+    expect reply.contains(`"unsteady":["superheat_f","evaporator_split_f"],`)
+  })
+}
+
+test "a run that breaks a rule is refused, and told why" {
+  (fields, complaint) = each(
+    (`"samples":[]`, "1 to 60"),
+    (series("box_f", "37 ".repeat(61)), "1 to 60"),
+    (`"samples":[{"at_s":0},{"at_s":0}]`, "later"),
+    (`"samples":[{"at_s":0},{"at_s":2},{"at_s":1}]`, "later"),
+    (`"samples":[{"box_f":37}]`, "at_s"),
+    (`"samples":[{"at_s":null}]`, "at_s"),
+    (`"samples":[{"at_s":1.5}]`, "at_s"),
+    (`"samples":[{"at_s":60.0}]`, "at_s"),
+    (`"samples":[{"at_s":"60"}]`, "at_s"),
+    (`"samples":[{"at_s":-1}]`, "at_s"),
+    (`"samples":[{"at_s":86401}]`, "at_s"),
+    (`"samples":[{"at_s":0,"altitude_ft":0}]`, "altitude_ft"),
+    (`"samples":[{"at_s":0,"samples":[{"at_s":0}]}]`, "samples[0].samples"),
+    (`"samples":[null]`, "samples[0]"),
+    (series("box_f", "37 1000.01"), "box_f"),
+    (series("liquid_psig", "-30.001"), "liquid_psig"),
+  )
+  with_server(() => {
+    reply = send_run(fields)
+    expect reply.starts_with(`{"status":"error","id":7,"code":"bad_request"`)
+    expect reply.contains(complaint)
+  })
+}
+
+test "a measurement is in every sample or in none, and isn't outside the list too" {
+  name = each(Measurement.all).name
+  (fields, complaint) = each(
+    (`"samples":[{"at_s":0,"NAME":37},{"at_s":1}]`, "same measurements"),
+    (series("NAME", "37 37 null"), "same measurements"),
+    (series("NAME", "null 37"), "same measurements"),
+    (`"NAME":37,` + series("NAME", "37 37"), "both inside and outside"),
+  )
+  with_server(() => {
+    reply = send_run(fields.replace("NAME", name))
+    expect reply.starts_with(`{"status":"error","id":7,"code":"bad_request"`)
+    expect reply.contains(complaint)
+  })
+}
+
+test "a run may have 60 samples, last a day, and have nulls on either side" {
+  (fields, count) = each(
+    (series("box_f", "37 ".repeat(60)), 60),
+    (`"samples":[{"at_s":0},{"at_s":86400}]`, 2),
+    (`"box_f":null,` + series("box_f", "37"), 1),
+    (`"box_f":37,` + series("box_f", "null"), 1),
+  )
+  with_server(() => {
+    reply = json.parse(send_run(fields))
+    expect reply.at("counted").int() == count
+    expect reply.at("evaporator_split_f").at("value").float() == 12.21
+  })
+}
+
+test "a sample that repeats a name gets no reply" {
+  with_server(() => {
+    expect send_run(`"samples":[{"at_s":0,"box_f":37,"box_f":37}]`) == ""
   })
 }

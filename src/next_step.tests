@@ -3,12 +3,8 @@ import ./samples { blend, cooler_rules, gauges, margins, unmeasured }
 import ./units { Degrees, Psi }
 
 fn step_after(sent: Reading, accuracy: Accuracy = gauges) -> Text {
-  step_after_run(sent, [Sample { at_s: 0 }], accuracy)
-}
-
-fn step_after_run(sent: Reading, taken: [Sample], accuracy: Accuracy = gauges) -> Text {
   (rules, chart) = (cooler_rules(), blend())
-  step = choose(rules, Run(rules, Evidence(sent, chart, accuracy), taken)) else return "nothing"
+  step = choose(rules, Run(rules, Evidence(sent, chart, accuracy))) else return "nothing"
   "{step.action.name} {step.measurement.name}: {step.bears_on.map(name => "{name}").join(", ")}"
 }
 
@@ -80,8 +76,11 @@ test "a margin that's negative beyond gauge error is rechecked" {
 }
 
 test "a margin that's negative in one sample is rechecked, though the mean is normal" {
-  taken = [Sample { at_s: 0, suction_line_f: 45 }, Sample { at_s: 1, suction_line_f: 22 }]
-  expect step_after_run(Reading { ..margins(0, 10), suction_line_f: none }, taken)
+  taken: List<Sample> = [
+    Sample { at_s: 0, suction_line_f: 45 },
+    Sample { at_s: 1, suction_line_f: 22 },
+  ]
+  expect step_after(Reading { ..margins(0, 10), suction_line_f: none, samples: taken })
     == "recheck suction_psig: "
 }
 
@@ -89,23 +88,24 @@ test "a fault doesn't wait for a close call in a sample that rules it out" {
   // The first sample's subcooling is too close to call, but its superheat rules out a low charge.
   // In the second, it's the superheat that's too close to call.
   sent = Reading { ..unmeasured(), suction_psig: 50, liquid_psig: 220, ambient_f: 78 }
-  taken = [
+  taken: List<Sample> = [
     Sample { at_s: 0, suction_line_f: 37, liquid_line_f: 95 },
     Sample { at_s: 1, suction_line_f: 45, liquid_line_f: 98 },
   ]
   (rules, chart) = (cooler_rules(), blend())
-  run = Run(rules, Evidence(sent, chart, gauges), taken)
+  run = Run(rules, Evidence(Reading { ..sent, samples: taken }, chart, gauges))
   expect Measurement.all.filter(one => is_waiting_for(one, rules.faults[0], rules, run))
     == [:suction_line_f]
 }
 
 test "the first impossible sample is the one that's rechecked" {
   sent = Reading { ..unmeasured(), suction_psig: 50, liquid_psig: 220 }
-  taken = [
+  taken: List<Sample> = [
     Sample { at_s: 0, suction_line_f: 37, liquid_line_f: 130 },
     Sample { at_s: 1, suction_line_f: 0, liquid_line_f: 90 },
   ]
-  expect step_after_run(sent, taken).starts_with("recheck liquid_psig: low charge, overcharge")
+  expect step_after(Reading { ..sent, samples: taken })
+    .starts_with("recheck liquid_psig: low charge, overcharge")
 }
 
 test "an undecided fault always leaves a step to take" (psig: [u8?; 2], degrees: [u8?; 5]) {

@@ -4,7 +4,7 @@ import ./atmosphere
 import ./evidence { Evidence, Finding, Quantity }
 import ./handbook { Handbook }
 import ./next_step { Step }
-import ./reading { Reading, Sample }
+import ./reading { Reading }
 import ./rules { Advice, FaultName, Rules }
 import ./run { Run }
 import ./units { Psi }
@@ -12,10 +12,14 @@ import ./units { Psi }
 pub type Reply = ok(Report) | error(Refusal)
 pub Reply is Json { tag = :member("status") }
 
+// Only a run's report has the three counts, `unsteady` and `at_times`.
 pub data Report {
   id: Int?,
   chart: Text,
   atmosphere_psia: Psi,
+  stopped: Int?,
+  settling: Int?,
+  counted: Int?,
   dew_point_f: Finding,
   bubble_point_f: Finding,
   superheat_f: Finding,
@@ -23,7 +27,9 @@ pub data Report {
   condenser_split_f: Finding,
   evaporator_split_f: Finding,
   drier_drop_f: Finding,
+  unsteady: List<Quantity>?,
   faults: List<Diagnosis>,
+  at_times: List<Intermittent>?,
   undecided: List<FaultName>,
   next: Step?,
 }
@@ -39,6 +45,9 @@ pub spec fn Report.quantity(self, quantity: Quantity) -> Finding {
 }
 
 pub data Diagnosis { name: FaultName, advice: Advice }
+
+// `samples` is how many of the counted samples assert it.
+pub data Intermittent { name: FaultName, advice: Advice, samples: Int }
 
 pub data Refusal { id: Int?, code: RefusalCode, message: Text }
 pub type RefusalCode = bad_request | unknown_refrigerant
@@ -85,7 +94,7 @@ fn answer(book: Handbook, datagram: [u8]) -> Reply? {
 }
 
 pub fn report(rules: Rules, evidence: Evidence) -> Report {
-  spec judged = Run(rules, evidence, [Sample { at_s: 0 }])
+  spec judged = Run(rules, evidence)
   claim result.id == evidence.reading.id and result.chart == evidence.chart.name
   claim result.atmosphere_psia == evidence.air
   claim result.dew_point_f == judged.temperature(:suction_psig)
@@ -103,11 +112,15 @@ pub fn report(rules: Rules, evidence: Evidence) -> Report {
       .map(fault => fault.name)
   claim result.next == next_step.choose(rules, judged)
 
-  run = Run(rules, evidence, [Sample { at_s: 0 }])
+  run = Run(rules, evidence)
+  is_run = evidence.reading.samples is not none
   Report {
     id: evidence.reading.id,
     chart: evidence.chart.name,
     atmosphere_psia: evidence.air,
+    stopped: if is_run { run.stopped } else { none },
+    settling: if is_run { run.settling } else { none },
+    counted: if is_run { run.counted.size } else { none },
     dew_point_f: run.temperature(:suction_psig),
     bubble_point_f: run.temperature(:liquid_psig),
     superheat_f: run.quantity(:superheat_f),
@@ -115,9 +128,17 @@ pub fn report(rules: Rules, evidence: Evidence) -> Report {
     condenser_split_f: run.quantity(:condenser_split_f),
     evaporator_split_f: run.quantity(:evaporator_split_f),
     drier_drop_f: run.quantity(:drier_drop_f),
+    unsteady: if is_run { run.unsteady(rules) } else { none },
     faults: run.faults_that_are(:throughout, rules)
       .map(fault => Diagnosis { name: fault.name, advice: fault.advice }),
+    at_times: if is_run { intermittent_faults(rules, run) } else { none },
     undecided: run.faults_that_are(:undecided, rules).map(fault => fault.name),
     next: next_step.choose(rules, run),
   }
+}
+
+fn intermittent_faults(rules: Rules, run: Run) -> List<Intermittent> {
+  run.faults_that_are(:at_times, rules).map(fault => {
+    Intermittent { name: fault.name, advice: fault.advice, samples: run.times_shown(fault, rules) }
+  })
 }

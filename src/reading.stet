@@ -17,7 +17,18 @@ pub data Reading is Json {
   ambient_f: Temperature? = none,  // the air going into the condenser
   box_f: Temperature? = none,      // the air going into the evaporator
   drier_outlet_f: Temperature? = none,
+  samples: Samples? = none,  // With these it's a run, and the measurements above hold for them all.
 }
+  where not has_overlap(samples, Sample {
+    at_s: 0,
+    suction_psig,
+    suction_line_f,
+    liquid_psig,
+    liquid_line_f,
+    ambient_f,
+    box_f,
+    drier_outlet_f,
+  }), "a measurement can't be both inside and outside the samples"
 
 // What was measured at one time during a run.
 pub data Sample {
@@ -32,6 +43,36 @@ pub data Sample {
 }
 
 pub type SampleTime = Int where 0 <= it <= 86_400
+
+pub type Samples = List<Sample>
+  where 1 <= it.size <= 60, "must have 1 to 60 samples",
+    are_in_order(it), "each at_s must be later than the one before",
+    have_same_measurements(it), "must all have the same measurements"
+
+fn are_in_order(samples: [Sample]) -> Bool {
+  every i in 1..samples.size { samples[i - 1].at_s < samples[i].at_s }
+}
+
+fn have_same_measurements(samples: [Sample]) -> Bool {
+  samples.all(sample => Measurement.all.all(name => sample.has(name) == samples[0].has(name)))
+}
+
+fn has_overlap(samples: Samples?, outside: Sample) -> Bool {
+  inside = samples else return false
+  Measurement.all.any(name => outside.has(name) and inside[0].has(name))
+}
+
+fn Sample.has(self, measurement: Measurement) -> Bool {
+  match measurement {
+    :suction_psig => @suction_psig is not none
+    :suction_line_f => @suction_line_f is not none
+    :liquid_psig => @liquid_psig is not none
+    :liquid_line_f => @liquid_line_f is not none
+    :ambient_f => @ambient_f is not none
+    :box_f => @box_f is not none
+    :drier_outlet_f => @drier_outlet_f is not none
+  }
+}
 
 // Returns the single reading that a sample stands for, with what was measured only once filled in.
 pub fn Reading.at(self, sample: Sample) -> Reading {

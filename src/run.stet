@@ -12,10 +12,9 @@ pub type Run {
   pub readonly impossible_pressure: Measurement?,  // in the first counted sample that has one
 }
 
-// `request` has the measurements that hold for every sample.
-pub fn Run.new(rules: Rules, request: Evidence, samples: [Sample]) -> Run {
-  require not samples.is_empty()
-
+// A single reading is a run of one sample, whose measurements are all outside the list.
+pub fn Run.new(rules: Rules, request: Evidence) -> Run {
+  samples = request.reading.samples else [Sample { at_s: 0 }]
   stops = samples.filter(sample => rules.is_stopped(request.at(sample)))
   running = samples.filter(sample => not rules.is_stopped(request.at(sample)))
   settled = running.filter(sample => not stops.any(stop => is_soon_after(sample, stop, rules)))

@@ -5,7 +5,7 @@ import ./units { Pressure }
 
 fn is_stopped(suction_psig: Pressure?, liquid_psig: Pressure?) -> Bool {
   (sent, chart) = (Reading { ..unmeasured(), suction_psig, liquid_psig }, blend())
-  Run(cooler_rules(), Evidence(sent, chart, gauges), [Sample { at_s: 0 }]).stopped == 1
+  Run(cooler_rules(), Evidence(sent, chart, gauges)).stopped == 1
 }
 
 // The dew table runs from 0 to 300 psig, and the bubble table from 20 to 320.
@@ -24,10 +24,11 @@ test is_stopped {
 
 // Returns how many samples are stopped, settling and counted.
 fn phases(stopped_at: [SampleTime], running_at: [SampleTime]) -> (Int, Int, Int) {
-  (sent, chart) = (Reading { ..margins(12, 10), liquid_psig: none }, blend())
   taken = stopped_at.map(at_s => Sample { at_s, liquid_psig: 50 })
     + running_at.map(at_s => Sample { at_s, liquid_psig: 220 })
-  run = Run(cooler_rules(), Evidence(sent, chart, gauges), taken.sorted_by(sample => sample.at_s))
+  in_order = taken.sorted_by(sample => sample.at_s)
+  (sent, chart) = (Reading { ..margins(12, 10), liquid_psig: none, samples: in_order }, blend())
+  run = Run(cooler_rules(), Evidence(sent, chart, gauges))
   (run.stopped, run.settling, run.counted.size)
 }
 
@@ -43,9 +44,9 @@ test phases {
 // Calls `check` with a run of these suction pressures, a minute apart. The vapor is at 40 degrees,
 // and the system is stopped at 220 psig.
 fn with_suctions(pressures: [Pressure], check: fn(Run)) {
-  (sent, chart) = (Reading { ..margins(15, 10), suction_psig: none }, blend())
   taken = List.filled_by(pressures.size, i => Sample { at_s: 60 * i, suction_psig: pressures[i] })
-  check(Run(cooler_rules(), Evidence(sent, chart, gauges), taken))
+  (sent, chart) = (Reading { ..margins(15, 10), suction_psig: none, samples: taken }, blend())
+  check(Run(cooler_rules(), Evidence(sent, chart, gauges)))
 }
 
 test "the numbers cover the counted samples, and no others" {
