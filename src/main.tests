@@ -688,14 +688,22 @@ test "any number within half a place of another gets that one's reply" (
   sign = if is_negative { -1 } else { 1 }
   rounded = decimal.text(i128(count) * sign, places).without_trailing_zeros()
   altitude = if measurement is none { "" } else { `"altitude_ft": 0, ` }
-  before = `{"id": 7, "refrigerant": "R-407C", ` + "{altitude}{json.quote(field)}: "
+
+  // A measurement is sent alone, and then as a run's sample.
+  (open, close) = if measurement is none {
+    ("", "")
+  } else {
+    each(("", ""), (`"samples": [ {"at_s": 0, `, "} ]"))
+  }
+
+  before = `{"id": 7, "refrigerant": "R-407C", ` + "{altitude}{open}{json.quote(field)}: "
   with_server(() => {
     for error in [-half, drawn, half - 1] {
       digits = (i128(count) * 2 * half + error) * sign
       exact = decimal.text(digits, places + 15)
 
       // With an unknown name, both get the same error.
-      for after in [" }", `, "unknown": 1}`] {
+      for after in ["{close} }", close + `, "unknown": 1}`] {
         expected = send(before + rounded + after)
         expect expected != ""
         expect send(before + exact + after) == expected
@@ -812,6 +820,7 @@ test "a quantity is unsteady only once it has moved by more than steady_f, beyon
     beyond = send_run(series("suction_line_f", "33 42.81"))
     expect beyond.contains(known("superheat_f", "13.12", "5.81", "20.42"))
     expect beyond.contains(`"unsteady":["superheat_f"],`)
+    expect send_run(series("suction_line_f", "33 42.805")) == beyond
   })
 }
 
@@ -978,5 +987,12 @@ test "a run may have 60 samples, last a day, and have nulls on either side" {
 test "a sample that repeats a name gets no reply" {
   with_server(() => {
     expect send_run(`"samples":[{"at_s":0,"box_f":37,"box_f":37}]`) == ""
+  })
+}
+
+test "a sample's limits apply after rounding" {
+  with_server(() => {
+    expect send_run(series("box_f", "37.001 1000.004")) == send_run(series("box_f", "37 1000"))
+    expect send_run(series("box_f", "37.001 1000.005")).contains(`"code":"bad_request"`)
   })
 }

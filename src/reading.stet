@@ -114,7 +114,7 @@ pub fn Reading.parse(datagram: [u8]) -> Reading {
   json.decode_strict<Reading>(datagram) catch _ { json.decode_strict<Reading>(rounded(datagram)) }
 }
 
-fn rounded(datagram: [u8]) -> List<u8> { rounding.round_members(datagram, places_for) }
+fn rounded(datagram: [u8]) -> List<u8> { rounding.round_members(datagram, "samples", places_for) }
 
 fn places_for(field: Str) -> Places? {
   if field == "altitude_ft" { return Feet.places }

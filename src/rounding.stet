@@ -3,26 +3,50 @@
 import decimal { Places }
 import json
 
-// Rounds each member of an object that `places_for` gives places to, and leaves every other byte as
-// it is. Fails if the text isn't JSON, which rounding could otherwise mend, as in 1.999.5.
-pub fn round_members(source: [u8], places_for: fn(Str) -> Places?) -> List<u8> {
+// Rounds each member that `places_for` gives places to, in an object and in the objects of its list
+// `nested`, and leaves every other byte as it is. Fails if the text isn't JSON, which rounding
+// could otherwise mend, as in 1.999.5.
+pub fn round_members(source: [u8], nested: Str, places_for: fn(Str) -> Places?) -> List<u8> {
   _ = json.parse(source)
-  text = source.utf8_lossy()
-  var members = json.Parts.of(text.trim_prefix("\u{feff}"))
-  var rounded = List<u8>(), copied = 0
-  while members.next_member() is some((name, value)) {
-    invariant 0 <= copied <= text.size - members.bytes_left()
+  replace_members(source.utf8_lossy(), (name, value) => {
+    if name == nested { return round_items(value, places_for) }
+    round_value(value, try places_for(name))
+  })
+}
 
-    places = places_for(name) else continue
-    replacement = round_value(value, places) else continue
-    end = text.size - members.bytes_left()
-    rounded.extend(text.bytes[copied..end - value.size])
-    rounded.extend(replacement)
+// Returns none unless this is a list.
+fn round_items(list: Str, places_for: fn(Str) -> Places?) -> Text? {
+  if not list.starts_with("[") { return none }
+
+  var items = json.Parts.of(list)
+  var rounded = List<u8>(), copied = 0
+  while items.next_item() is some(item) {
+    if not item.starts_with("\{") { continue }
+    end = list.size - items.bytes_left()
+    rounded.extend(list.bytes[copied..end - item.size])
+    rounded.extend(replace_members(item, (name, value) => round_value(value, try places_for(name))))
     copied = end
   }
 
-  rounded.extend(text.bytes[copied..])
-  rounded
+  rounded.extend(list.bytes[copied..])
+  rounded.utf8_lossy()
+}
+
+fn replace_members(text: Str, replacement_for: fn(Str, Str) -> Text?) -> List<u8> {
+  var members = json.Parts.of(text.trim_prefix("\u{feff}"))
+  var replaced = List<u8>(), copied = 0
+  while members.next_member() is some((name, value)) {
+    invariant 0 <= copied <= text.size - members.bytes_left()
+
+    replacement = replacement_for(name, value) else continue
+    end = text.size - members.bytes_left()
+    replaced.extend(text.bytes[copied..end - value.size])
+    replaced.extend(replacement)
+    copied = end
+  }
+
+  replaced.extend(text.bytes[copied..])
+  replaced
 }
 
 // The JSON library reads a Decimal from quotes too, if it's a number with no exponent.

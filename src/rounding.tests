@@ -29,6 +29,19 @@ test "only the chosen members change, however the object is laid out" {
   mark = each("", "\u{feff}")
   layout = ` { "é\"a\":1.005" : 1.005, "b":{"a":1.005},"\u0061" : FIRST , "a2":SECOND} `
   sent = "{mark}{layout}".replace("FIRST", "1.005").replace("SECOND", "2.00001")
-  expect round_members(sent, name => if name.starts_with("a") { 2 } else { none }).utf8_lossy()
+  expect round_members(sent, "list", name => if name.starts_with("a") { 2 } else { none })
+      .utf8_lossy()
     == "{mark}{layout}".replace("FIRST", "1.01").replace("SECOND", "2")
+}
+
+test "only the objects in the chosen list change, however that's laid out" {
+  layout = each(
+    `{"list" : [ {"a" : N } ,\n{}, 1.005, [{"a":1.005}], "{\"a\":1.005}",{"b":1.005,"a":N}] ,"a":N}`,
+    `{"other":[{"a":1.005}],"\u006cist":[{"list":[{"a":1.005}],"a":N}]}`,
+    `{"list":{"a":1.005},"a":N}`,
+    `{"list":[ ],"a":N}`,
+  ).replace(`\n`, "\n")
+  sent = layout.replace("N", "1.005")
+  expect round_members(sent, "list", name => if name == "a" { 2 } else { none }).utf8_lossy()
+    == layout.replace("N", "1.01")
 }
