@@ -36,13 +36,19 @@ fn is_soon_after(sample: Sample, stop: Sample, rules: Rules) -> Bool {
 pub fn Run.can_decide(self) -> Bool { not @counted.is_empty() and @impossible_pressure is none }
 
 pub fn Run.temperature(self, measurement: Measurement) -> Finding {
-  if @counted.is_empty() { return @last.temperature(measurement) }
-  combine(@counted.map(sample => sample.temperature(measurement)))
+  match @counted[..] {
+    [] => @last.temperature(measurement)
+    [only] => only.temperature(measurement)
+    else => combine(@counted.map(sample => sample.temperature(measurement)))
+  }
 }
 
 pub fn Run.quantity(self, quantity: Quantity) -> Finding {
-  if @counted.is_empty() { return @last.quantity(quantity) }
-  combine(@counted.map(sample => sample.quantity(quantity)))
+  match @counted[..] {
+    [] => @last.quantity(quantity)
+    [only] => only.quantity(quantity)
+    else => combine(@counted.map(sample => sample.quantity(quantity)))
+  }
 }
 
 fn combine(findings: [Finding]) -> Finding {
@@ -66,10 +72,15 @@ pub type Outcome = throughout | at_times | undecided | ruled_out
 pub fn Run.judge(self, fault: Fault, rules: Rules) -> Outcome {
   if not @can_decide() { return :undecided }
 
-  verdicts = @counted.map(sample => rules.judge(fault, sample))
-  if verdicts.all(verdict => verdict is :supported) { return :throughout }
-  if verdicts.has(:supported) { return :at_times }
-  if verdicts.has(:undecided) { :undecided } else { :ruled_out }
+  var always_shown = true, ever_shown = false, ever_undecided = false
+  for sample in @counted {
+    verdict = rules.judge(fault, sample)
+    if verdict is :supported { ever_shown = true } else { always_shown = false }
+    if verdict is :undecided { ever_undecided = true }
+  }
+
+  if always_shown { return :throughout }
+  if ever_shown { :at_times } else if ever_undecided { :undecided } else { :ruled_out }
 }
 
 pub fn Run.faults_that_are(self, outcome: Outcome, rules: Rules) -> List<Fault> {
