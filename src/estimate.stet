@@ -1,9 +1,12 @@
 // A temperature, or a difference of two, and how far gauge error could move it.
 import ./units { Degrees }
 
+// This has room for any two temperatures and their errors, and keeps a run's sums from overflowing.
+pub type Amount = Degrees where -4000 <= it <= 4000
+
 // `value` takes the gauges at their word. The truth is between `low` and `high`, which are the
 // worst cases. A bound is none if finding it would mean extrapolating a table.
-pub data Estimate { value: Degrees, low: Degrees?, high: Degrees? }
+pub data Estimate { value: Amount, low: Amount?, high: Amount? }
 
 pub spec fn Estimate.allows(self, actual: Degrees) -> Bool {
   (@low else actual) <= actual <= (@high else actual)
@@ -31,6 +34,18 @@ pub fn Estimate.is_above(self, other: Estimate, gap: Degrees) -> Bool {
 // Returns the mean of their values, with bounds that take in all of theirs.
 pub fn covering(estimates: [Estimate]) -> Estimate {
   require not estimates.is_empty()
+  claim is_rounded_mean(result.value.units, estimates.sum(each => each.value.units), estimates.size)
+  claim match result.low {
+    some(least) => every each in estimates { each.low is some(low) and least <= low }
+      and any each in estimates { each.low == least }
+    none => any each in estimates { each.low is none }
+  }
+
+  claim match result.high {
+    some(greatest) => every each in estimates { each.high is some(high) and high <= greatest }
+      and any each in estimates { each.high == greatest }
+    none => any each in estimates { each.high is none }
+  }
 
   lows = estimates.filter_map(each => each.low)
   highs = estimates.filter_map(each => each.high)
@@ -39,6 +54,12 @@ pub fn covering(estimates: [Estimate]) -> Estimate {
     low: if lows.size == estimates.size { lows.min() } else { none },
     high: if highs.size == estimates.size { highs.max() } else { none },
   }
+}
+
+// It's the nearest whole number, and an exact half goes away from zero.
+spec fn is_rounded_mean(mean: Int, total: Int, count: Int) -> Bool {
+  excess = 2 * (mean * count - total)
+  if total >= 0 { -count < excess <= count } else { -count <= excess < count }
 }
 
 fn difference(a: Degrees?, b: Degrees?) -> Degrees? { (try a) - (try b) }

@@ -201,6 +201,19 @@ pub spec fn has_possible_margins(evidence: Evidence) -> Bool {
     and not is_impossible(evidence.quantity(:subcooling_f))
 }
 
+pub spec fn is_stopped(rules: Rules, evidence: Evidence) -> Bool {
+  (shown, chart) = (evidence.reading, evidence.chart)
+  shown.suction_psig is some(suction)
+    and shown.liquid_psig is some(liquid)
+    and not is_beyond(chart.dew, suction, evidence.air)
+    and not is_beyond(chart.bubble, liquid, evidence.air)
+    and -rules.stopped_psi <= liquid - suction <= rules.stopped_psi
+}
+
+pub proof fn stops_are_seen(rules: Rules, evidence: Evidence) {
+  claim rules.is_stopped(evidence) == is_stopped(rules, evidence)
+}
+
 pub spec fn shows(amount: Degrees, sign: Sign, normal: NormalRange) -> Bool {
   match sign {
     :low => amount < normal.min
@@ -239,9 +252,7 @@ pub proof fn healthy_system_is_never_blamed(rules: Rules, evidence: Evidence, tr
     shows(truth.quantity(quantity), :normal, rules.normal.get(quantity))
   }
 
-  claim rules.faults_that_are(:supported, evidence).is_empty()
-
-  prove every fault in rules.faults { rules.judge(fault, evidence) is not :supported } by {
+  claim every fault in rules.faults { rules.judge(fault, evidence) is not :supported } by {
     verdict_is_true(rules, fault, evidence, truth)
   }
 }

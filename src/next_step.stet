@@ -30,6 +30,17 @@ pub fn choose(rules: Rules, run: Run) -> Step? {
   // He's told to wait exactly when no sample counts.
   claim (result is some(step) and step.action is :wait) == run.counted.is_empty()
 
+  // If nothing can be decided, every fault waits for the reason to be put right.
+  claim if not run.can_decide() {
+    result is some(step)
+      and step.bears_on == rules.faults.map(fault => fault.name)
+      and if run.impossible_pressure is some(suspect) {
+        step.action is :recheck and step.measurement == suspect
+      } else {
+        step.action is :wait and step.measurement is :suction_psig
+      }
+  }
+
   // Only a wait or a recheck can bear on nothing, and no step names a fault that's been decided.
   claim if result is some(step) {
     (step.action is :wait | :recheck or not step.bears_on.is_empty())
@@ -81,6 +92,13 @@ pub fn choose(rules: Rules, run: Run) -> Step? {
   prove every step in steps {
     every name in step.bears_on {
       any fault in undecided { fault.name == name }
+    }
+  }
+
+  prove every step in steps { step.action is not :wait }
+  prove every measurement: Measurement {
+    if any sample in run.counted { sample.temperature(measurement) is :off_chart } {
+      action_for(measurement, run) is :recheck
     }
   }
 

@@ -120,6 +120,7 @@ test "an undecided fault always leaves a step to take" (psig: [u8?; 2], degrees:
     drier_outlet_f: degrees[4].map(n => Degrees(n)),
   }
 
-  undecided = cooler_rules().faults_that_are(:undecided, Evidence(sent, blend(), gauges))
+  rules = cooler_rules()
+  undecided = Run(rules, Evidence(sent, blend(), gauges)).faults_that_are(:undecided, rules)
   expect undecided.is_empty() or step_after(sent) != "nothing"
 }

@@ -5,7 +5,7 @@ import ./evidence { Evidence, Finding, Quantity }
 import ./handbook { Handbook }
 import ./next_step { Step }
 import ./reading { Reading }
-import ./rules { Advice, FaultName, Rules }
+import ./rules { Advice, Fault, FaultName, Rules }
 import ./run { Run }
 import ./units { Psi }
 
@@ -42,6 +42,14 @@ pub spec fn Report.quantity(self, quantity: Quantity) -> Finding {
     :evaporator_split_f => @evaporator_split_f
     :drier_drop_f => @drier_drop_f
   }
+}
+
+pub spec fn Report.has_no_run_fields(self) -> Bool {
+  @stopped is none
+    and @settling is none
+    and @counted is none
+    and @unsteady is none
+    and @at_times is none
 }
 
 pub data Diagnosis { name: FaultName, advice: Advice }
@@ -112,6 +120,16 @@ pub fn report(rules: Rules, evidence: Evidence) -> Report {
       .map(fault => fault.name)
   claim result.next == next_step.choose(rules, judged)
 
+  claim if evidence.reading.samples is none {
+    result.has_no_run_fields()
+  } else {
+    result.stopped == judged.stopped
+      and result.settling == judged.settling
+      and result.counted == judged.counted.size
+      and result.unsteady == judged.unsteady(rules)
+      and result.at_times == intermittent_faults(rules, judged)
+  }
+
   run = Run(rules, evidence)
   is_run = evidence.reading.samples is not none
   Report {
@@ -137,8 +155,21 @@ pub fn report(rules: Rules, evidence: Evidence) -> Report {
   }
 }
 
-fn intermittent_faults(rules: Rules, run: Run) -> List<Intermittent> {
-  run.faults_that_are(:at_times, rules).map(fault => {
-    Intermittent { name: fault.name, advice: fault.advice, samples: run.times_shown(fault, rules) }
-  })
+pub fn intermittent_faults(rules: Rules, run: Run) -> List<Intermittent> {
+  claim result.all_distinct(told => told.name)
+  claim every told in result {
+    any fault in rules.faults {
+      run.judge(fault, rules) is :at_times and told == as_intermittent(fault, rules, run)
+    }
+  }
+
+  claim every fault in rules.faults {
+    if run.judge(fault, rules) is :at_times { result.has(as_intermittent(fault, rules, run)) }
+  }
+
+  run.faults_that_are(:at_times, rules).map(fault => as_intermittent(fault, rules, run))
+}
+
+pub fn as_intermittent(fault: Fault, rules: Rules, run: Run) -> Intermittent {
+  Intermittent { name: fault.name, advice: fault.advice, samples: run.times_shown(fault, rules) }
 }

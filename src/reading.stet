@@ -44,8 +44,10 @@ pub data Sample {
 
 pub type SampleTime = Int where 0 <= it <= 86_400
 
+pub const max_samples = 60
+
 pub type Samples = List<Sample>
-  where 1 <= it.size <= 60, "must have 1 to 60 samples",
+  where 1 <= it.size <= max_samples, "must have 1 to 60 samples",
     are_in_order(it), "each at_s must be later than the one before",
     have_same_measurements(it), "must all have the same measurements"
 

@@ -1,13 +1,16 @@
-// Rules 4 to 7 and 9 of NOTES.md, from the bytes that a gauge sends to the text that it gets back.
+// Rules 4 to 7, 9 and 12 of NOTES.md, from the bytes that a gauge sends to the text that it gets
+// back.
 import json
 import ./atmosphere
 import ./chart { Chart }
 import ./evidence { Evidence, Finding, Quantity }
-import ./guarantees { Truth, is_impossible }
+import ./guarantees { Truth, is_impossible, is_stopped }
 import ./handbook { Handbook, spelling }
+import ./next_step { Action }
 import ./protocol { Diagnosis, Reply, Report }
 import ./reading { Measurement, Reading }
 import ./rules { Fault, Rules }
+import ./run { Run }
 import ./units { Degrees }
 import ./worst_cases
 
@@ -21,22 +24,36 @@ pub proof fn reply_keeps_the_rules(book: Handbook, datagram: [u8], named: Chart)
     evidence = Evidence { reading, chart: named, accuracy: book.accuracy, air }
     reply is some(text)
       and if json.try_decode<Reply>(text) returns decoded {
-        decoded is some(:ok(sent))
-          and is_true(sent, book.rules, evidence)
-          and is_complete(sent, book.rules, evidence)
-          and is_unambiguous(sent)
-          and doubts_the_impossible(sent, book.rules)
+        decoded is some(:ok(sent)) and keeps_the_rules(sent, book.rules, evidence)
       }
   }
 
   prove every evidence: Evidence {
-    is_true(protocol.report(book.rules, evidence), book.rules, evidence)
-      and is_complete(protocol.report(book.rules, evidence), book.rules, evidence)
-      and is_unambiguous(protocol.report(book.rules, evidence))
-      and doubts_the_impossible(protocol.report(book.rules, evidence), book.rules)
+    keeps_the_rules(protocol.report(book.rules, evidence), book.rules, evidence)
   } by {
-    report_keeps_the_rules(book.rules, evidence)
+    if evidence.reading.samples is none { report_keeps_the_rules(book.rules, evidence) }
   }
+}
+
+spec fn keeps_the_rules(sent: Report, rules: Rules, evidence: Evidence) -> Bool {
+  if evidence.reading.samples is not none { return true }
+
+  has_the_numbers_of(sent, evidence)
+    and is_true(sent, rules, evidence)
+    and is_unambiguous(sent)
+    and sent.has_no_run_fields()
+    and if is_stopped(rules, evidence) {
+      decides_nothing(sent, rules, :wait, :suction_psig)
+    } else {
+      is_complete(sent, rules, evidence) and doubts_the_impossible(sent, rules)
+    }
+}
+
+// So what src/guarantees.stet and src/worst_cases.stet show of these numbers holds of the report.
+pub spec fn has_the_numbers_of(sent: Report, evidence: Evidence) -> Bool {
+  sent.dew_point_f == evidence.temperature(:suction_psig)
+    and sent.bubble_point_f == evidence.temperature(:liquid_psig)
+    and every quantity: Quantity { sent.quantity(quantity) == evidence.quantity(quantity) }
 }
 
 // Rules 4 and 5: what the report says holds for every system that could have given the reading.
@@ -73,23 +90,39 @@ spec fn is_complete(sent: Report, rules: Rules, evidence: Evidence) -> Bool {
 }
 
 // Rule 7: a fault is known only by its name, so no name is listed twice or has two verdicts.
-spec fn is_unambiguous(sent: Report) -> Bool {
+pub spec fn is_unambiguous(sent: Report) -> Bool {
   sent.faults.all_distinct(told => told.name)
     and sent.undecided.all_distinct(name => name)
     and every told in sent.faults { not sent.undecided.has(told.name) }
+    and if sent.at_times is some(intermittent) {
+      intermittent.all_distinct(told => told.name) and every told in intermittent {
+        not sent.undecided.has(told.name) and every other in sent.faults { other.name != told.name }
+      }
+    }
 }
 
 // Rule 9: a report that shows an impossible margin decides nothing until that's been rechecked.
 spec fn doubts_the_impossible(sent: Report, rules: Rules) -> Bool {
-  names = rules.faults.map(fault => fault.name)
   suspect: Measurement = if is_impossible(sent.superheat_f) { :suction_psig } else { :liquid_psig }
   if not is_impossible(sent.superheat_f) and not is_impossible(sent.subcooling_f) { return true }
+  decides_nothing(sent, rules, :recheck, suspect)
+}
 
+// Every fault is undecided, and is waiting for this step.
+pub spec fn decides_nothing(
+  sent: Report,
+  rules: Rules,
+  action: Action,
+  measurement: Measurement,
+) -> Bool {
+  names = rules.faults.map(fault => fault.name)
   sent.faults.is_empty()
+    and (if sent.at_times is some(intermittent) { intermittent.is_empty() })
+    and (if sent.unsteady is some(quantities) { quantities.is_empty() })
     and sent.undecided == names
     and sent.next is some(step)
-    and step.action is :recheck
-    and step.measurement == suspect
+    and step.action == action
+    and step.measurement == measurement
     and step.bears_on == names
 }
 
@@ -98,7 +131,10 @@ spec fn diagnosis_of(fault: Fault) -> Diagnosis {
 }
 
 proof fn report_keeps_the_rules(rules: Rules, evidence: Evidence) {
+  require evidence.reading.samples is none
+
   spec sent = protocol.report(rules, evidence)
+  claim has_the_numbers_of(sent, evidence) and sent.has_no_run_fields()
   claim is_true(sent, rules, evidence) by {
     prove every truth: Truth {
       if truth.explains(evidence) { describes(sent, rules, truth) }
@@ -107,7 +143,7 @@ proof fn report_keeps_the_rules(rules: Rules, evidence: Evidence) {
     }
   }
 
-  claim is_complete(sent, rules, evidence) by {
+  claim if not is_stopped(rules, evidence) { is_complete(sent, rules, evidence) } by {
     prove every fault in rules.faults {
       if worst_cases.is_certain(rules, fault, evidence) {
         rules.judge(fault, evidence) is :supported
@@ -118,13 +154,86 @@ proof fn report_keeps_the_rules(rules: Rules, evidence: Evidence) {
   }
 
   claim is_unambiguous(sent)
-  claim doubts_the_impossible(sent, rules)
+  claim if is_stopped(rules, evidence) { decides_nothing(sent, rules, :wait, :suction_psig) }
+  claim if not is_stopped(rules, evidence) { doubts_the_impossible(sent, rules) }
+
+  reading_is_a_run_of_one(rules, evidence)
+  report_is_unambiguous(rules, evidence)
+  undecidable_run_decides_nothing(rules, evidence)
+}
+
+pub proof fn report_is_unambiguous(rules: Rules, request: Evidence) {
+  spec sent = protocol.report(rules, request)
+  spec run = Run(rules, request)
+  claim is_unambiguous(sent)
+
+  prove every one in rules.faults {
+    every other in rules.faults {
+      if one.name == other.name { one == other }
+    }
+  }
+
+  prove sent.faults.all_distinct(told => told.name)
+  prove sent.undecided.all_distinct(name => name)
+  prove every told in sent.faults {
+    any fault in rules.faults {
+      fault.name == told.name and run.judge(fault, rules) is :throughout
+    }
+  }
+
+  prove every name in sent.undecided {
+    any fault in rules.faults { fault.name == name and run.judge(fault, rules) is :undecided }
+  }
+}
+
+pub proof fn undecidable_run_decides_nothing(rules: Rules, request: Evidence) {
+  spec sent = protocol.report(rules, request)
+  spec run = Run(rules, request)
+  claim if run.counted.is_empty() { decides_nothing(sent, rules, :wait, :suction_psig) }
+  claim if run.impossible_pressure is some(suspect) {
+    decides_nothing(sent, rules, :recheck, suspect)
+  }
+
+  if not run.can_decide() {
+    prove every fault in rules.faults { run.judge(fault, rules) is :undecided }
+    prove sent.faults.is_empty()
+    prove sent.undecided == rules.faults.map(fault => fault.name)
+    prove protocol.intermittent_faults(rules, run).is_empty()
+    prove run.unsteady(rules).is_empty()
+  }
+}
+
+proof fn reading_is_a_run_of_one(rules: Rules, evidence: Evidence) {
+  require evidence.reading.samples is none
+
+  spec run = Run(rules, evidence)
+  claim run.last == evidence
+  claim if is_stopped(rules, evidence) { run.counted.is_empty() } else { run.counted == [evidence] }
+  claim if not is_stopped(rules, evidence) {
+    run.impossible_pressure == evidence.impossible_pressure()
+  }
+
+  claim every fault: Fault {
+    run.judge(fault, rules)
+      == if is_stopped(rules, evidence) {
+        :undecided
+      } else {
+        match rules.judge(fault, evidence) {
+          :supported => :throughout
+          :undecided => :undecided
+          :ruled_out => :ruled_out
+        }
+      }
+  }
+
+  guarantees.stops_are_seen(rules, evidence)
 }
 
 proof fn report_describes(rules: Rules, evidence: Evidence, truth: Truth) {
-  require truth.explains(evidence)
+  require evidence.reading.samples is none, truth.explains(evidence)
   claim describes(protocol.report(rules, evidence), rules, truth)
 
+  reading_is_a_run_of_one(rules, evidence)
   guarantees.saturation_is_within_bounds(evidence, truth)
   prove every quantity: Quantity {
     contains(evidence.quantity(quantity), truth.quantity(quantity))

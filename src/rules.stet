@@ -130,11 +130,3 @@ pub fn Rules.judge(self, fault: Fault, evidence: Evidence) -> Verdict {
 
   verdict
 }
-
-pub fn Rules.faults_that_are(self, verdict: Verdict, evidence: Evidence) -> List<Fault> {
-  claim every fault: Fault {
-    result.has(fault) == (@faults.has(fault) and @judge(fault, evidence) == verdict)
-  }
-
-  @faults.filter(fault => @judge(fault, evidence) == verdict)
-}

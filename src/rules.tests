@@ -30,8 +30,9 @@ test judge_superheat {
 }
 
 fn names(verdict: Verdict, sent: Reading) -> List<Text> {
-  cooler_rules()
-    .faults_that_are(verdict, Evidence(sent, blend(), gauges))
+  rules = cooler_rules()
+  rules.faults
+    .filter(fault => rules.judge(fault, Evidence(sent, blend(), gauges)) == verdict)
     .map(fault => "{fault.name}")
 }
 

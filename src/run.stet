@@ -1,7 +1,7 @@
 // Several minutes of samples, and what they show together.
 import ./estimate { Estimate }
 import ./evidence { Evidence, Finding, Quantity }
-import ./reading { Measurement, Sample }
+import ./reading { Measurement, Sample, max_samples }
 import ./rules { Fault, Rules }
 
 pub type Run {
@@ -11,6 +11,18 @@ pub type Run {
   pub readonly last: Evidence,
   pub readonly impossible_pressure: Measurement?,  // in the first counted sample that has one
 }
+  claim @counted.size <= max_samples
+  claim @impossible_pressure
+    == @counted
+      .first_where(sample => sample.impossible_pressure() is not none)
+      ?.impossible_pressure()
+  claim every sample in @counted {
+    every measurement: Measurement {
+      (sample.temperature(measurement) is :not_measured)
+        == (@last.temperature(measurement) is :not_measured)
+    }
+  }
+  claim if @counted.is_empty() { @last.temperature(:suction_psig) is not :not_measured }
 
 // A single reading is a run of one sample, whose measurements are all outside the list.
 pub fn Run.new(rules: Rules, request: Evidence) -> Run {
@@ -19,7 +31,8 @@ pub fn Run.new(rules: Rules, request: Evidence) -> Run {
   running = samples.filter(sample => not rules.is_stopped(request.at(sample)))
   settled = running.filter(sample => not stops.any(stop => is_soon_after(sample, stop, rules)))
   counted = settled.map(sample => request.at(sample))
-  impossible_pressure = counted.filter_map(sample => sample.impossible_pressure()).first()
+  impossible_pressure =
+    counted.first_where(sample => sample.impossible_pressure() is not none)?.impossible_pressure()
   Run {
     stopped: stops.size,
     settling: running.size - settled.size,
@@ -52,8 +65,15 @@ pub fn Run.quantity(self, quantity: Quantity) -> Finding {
 }
 
 fn combine(findings: [Finding]) -> Finding {
+  claim (result is :off_chart) == findings.has(:off_chart)
+  claim (result is :known(_)) == every finding in findings { finding is :known(_) }
+  claim if result is :known(whole) {
+    whole == estimate.covering(findings.filter_map(finding => finding.estimate()))
+  }
+
   if findings.has(:off_chart) { return :off_chart }
   if findings.has(:not_measured) { return :not_measured }
+  prove if not findings.is_empty() { findings[0].estimate() is not none }
   :known(estimate.covering(findings.filter_map(finding => finding.estimate())))
 }
 
@@ -70,10 +90,23 @@ pub fn Run.unsteady(self, rules: Rules) -> List<Quantity> {
 pub type Outcome = throughout | at_times | undecided | ruled_out
 
 pub fn Run.judge(self, fault: Fault, rules: Rules) -> Outcome {
+  claim (result is :throughout)
+    == (@can_decide() and every sample in @counted { rules.judge(fault, sample) is :supported })
+  claim (result is :throughout | :at_times)
+    == (@can_decide() and any sample in @counted { rules.judge(fault, sample) is :supported })
+  claim (result is :ruled_out)
+    == (@can_decide() and every sample in @counted { rules.judge(fault, sample) is :ruled_out })
+
   if not @can_decide() { return :undecided }
 
   var always_shown = true, ever_shown = false, ever_undecided = false
-  for sample in @counted {
+  for at, sample in @counted {
+    invariant always_shown
+      == every done in @counted[..at] { rules.judge(fault, done) is :supported }
+    invariant ever_shown == any done in @counted[..at] { rules.judge(fault, done) is :supported }
+    invariant ever_undecided
+      == any done in @counted[..at] { rules.judge(fault, done) is :undecided }
+
     verdict = rules.judge(fault, sample)
     if verdict is :supported { ever_shown = true } else { always_shown = false }
     if verdict is :undecided { ever_undecided = true }
