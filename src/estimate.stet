@@ -34,18 +34,7 @@ pub fn Estimate.is_above(self, other: Estimate, gap: Degrees) -> Bool {
 // Returns the mean of their values, with bounds that take in all of theirs.
 pub fn covering(estimates: [Estimate]) -> Estimate {
   require not estimates.is_empty()
-  claim is_rounded_mean(result.value.units, estimates.sum(each => each.value.units), estimates.size)
-  claim match result.low {
-    some(least) => every each in estimates { each.low is some(low) and least <= low }
-      and any each in estimates { each.low == least }
-    none => any each in estimates { each.low is none }
-  }
-
-  claim match result.high {
-    some(greatest) => every each in estimates { each.high is some(high) and high <= greatest }
-      and any each in estimates { each.high == greatest }
-    none => any each in estimates { each.high is none }
-  }
+  claim result.covers(estimates)
 
   lows = estimates.filter_map(each => each.low)
   highs = estimates.filter_map(each => each.high)
@@ -54,6 +43,20 @@ pub fn covering(estimates: [Estimate]) -> Estimate {
     low: if lows.size == estimates.size { lows.min() } else { none },
     high: if highs.size == estimates.size { highs.max() } else { none },
   }
+}
+
+pub spec fn Estimate.covers(self, parts: [Estimate]) -> Bool {
+  is_rounded_mean(@value.units, parts.sum(part => part.value.units), parts.size)
+    and match @low {
+      some(least) => every part in parts { part.low is some(low) and least <= low }
+        and any part in parts { part.low == least }
+      none => any part in parts { part.low is none }
+    }
+    and match @high {
+      some(greatest) => every part in parts { part.high is some(high) and high <= greatest }
+        and any part in parts { part.high == greatest }
+      none => any part in parts { part.high is none }
+    }
 }
 
 // It's the nearest whole number, and an exact half goes away from zero.

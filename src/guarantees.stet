@@ -4,6 +4,7 @@
 import ./curve { Curve }
 import ./evidence { Evidence, Finding, Quantity }
 import ./handbook { Handbook }
+import ./reading { Sample }
 import ./rules { Fault, NormalRange, Rules, Sign }
 import ./units { Degrees, Pressure, Psi, Temperature }
 
@@ -212,6 +213,24 @@ pub spec fn is_stopped(rules: Rules, evidence: Evidence) -> Bool {
 
 pub proof fn stops_are_seen(rules: Rules, evidence: Evidence) {
   claim rules.is_stopped(evidence) == is_stopped(rules, evidence)
+}
+
+pub spec fn count_stopped(samples: [Sample], rules: Rules, request: Evidence) -> Int {
+  samples.count(sample => is_stopped(rules, request.at(sample)))
+}
+
+pub spec fn counted_samples(samples: [Sample], rules: Rules, request: Evidence) -> [Evidence] {
+  samples
+    .filter(sample => counts(sample, samples, rules, request))
+    .map(sample => request.at(sample))
+}
+
+pub spec fn counts(sample: Sample, samples: [Sample], rules: Rules, request: Evidence) -> Bool {
+  not is_stopped(rules, request.at(sample)) and every earlier in samples {
+    if earlier.at_s < sample.at_s and is_stopped(rules, request.at(earlier)) {
+      sample.at_s >= earlier.at_s + rules.settle_s
+    }
+  }
 }
 
 pub spec fn shows(amount: Degrees, sign: Sign, normal: NormalRange) -> Bool {

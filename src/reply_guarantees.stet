@@ -11,6 +11,7 @@ import ./protocol { Diagnosis, Reply, Report }
 import ./reading { Measurement, Reading }
 import ./rules { Fault, Rules }
 import ./run { Run }
+import ./run_guarantees
 import ./units { Degrees }
 import ./worst_cases
 
@@ -31,12 +32,17 @@ pub proof fn reply_keeps_the_rules(book: Handbook, datagram: [u8], named: Chart)
   prove every evidence: Evidence {
     keeps_the_rules(protocol.report(book.rules, evidence), book.rules, evidence)
   } by {
-    if evidence.reading.samples is none { report_keeps_the_rules(book.rules, evidence) }
+    match evidence.reading.samples {
+      some(samples) => run_guarantees.report_keeps_the_rules(book.rules, evidence, samples)
+      none => report_keeps_the_rules(book.rules, evidence)
+    }
   }
 }
 
 spec fn keeps_the_rules(sent: Report, rules: Rules, evidence: Evidence) -> Bool {
-  if evidence.reading.samples is not none { return true }
+  if evidence.reading.samples is some(samples) {
+    return run_guarantees.keeps_the_rules(sent, rules, evidence, samples)
+  }
 
   has_the_numbers_of(sent, evidence)
     and is_true(sent, rules, evidence)
@@ -63,7 +69,7 @@ spec fn is_true(sent: Report, rules: Rules, evidence: Evidence) -> Bool {
   }
 }
 
-spec fn describes(sent: Report, rules: Rules, truth: Truth) -> Bool {
+pub spec fn describes(sent: Report, rules: Rules, truth: Truth) -> Bool {
   contains(sent.dew_point_f, truth.dew_point)
     and contains(sent.bubble_point_f, truth.bubble_point)
     and every quantity: Quantity { contains(sent.quantity(quantity), truth.quantity(quantity)) }
@@ -72,12 +78,19 @@ spec fn describes(sent: Report, rules: Rules, truth: Truth) -> Bool {
     }
     and every fault in rules.faults {
       if truth.has(fault, rules) {
-        sent.faults.has(diagnosis_of(fault)) or sent.undecided.has(fault.name)
+        sent.faults.has(diagnosis_of(fault))
+          or is_at_times(sent, fault)
+          or sent.undecided.has(fault.name)
       }
     }
 }
 
-spec fn contains(finding: Finding, actual: Degrees) -> Bool {
+pub spec fn is_at_times(sent: Report, fault: Fault) -> Bool {
+  sent.at_times is some(intermittent)
+    and any told in intermittent { told.name == fault.name and told.advice == fault.advice }
+}
+
+pub spec fn contains(finding: Finding, actual: Degrees) -> Bool {
   :known(found) = finding else return true
   found.allows(actual)
 }
@@ -126,7 +139,7 @@ pub spec fn decides_nothing(
     and step.bears_on == names
 }
 
-spec fn diagnosis_of(fault: Fault) -> Diagnosis {
+pub spec fn diagnosis_of(fault: Fault) -> Diagnosis {
   Diagnosis { name: fault.name, advice: fault.advice }
 }
 
@@ -249,5 +262,16 @@ proof fn report_describes(rules: Rules, evidence: Evidence, truth: Truth) {
     }
   } by {
     guarantees.verdict_is_true(rules, fault, evidence, truth)
+  }
+
+  spec sent = protocol.report(rules, evidence)
+  spec run = Run(rules, evidence)
+  prove has_the_numbers_of(sent, evidence)
+  prove every fault in rules.faults {
+    if truth.has(fault, rules) {
+      run.judge(fault, rules) is :throughout | :undecided
+    } else {
+      run.judge(fault, rules) is not :throughout
+    }
   }
 }

@@ -1,12 +1,13 @@
 // Several minutes of samples, and what they show together.
 import ./estimate { Estimate }
 import ./evidence { Evidence, Finding, Quantity }
-import ./reading { Measurement, Sample, max_samples }
+import ./guarantees
+import ./reading { Measurement, Sample, Samples, max_samples }
 import ./rules { Fault, Rules }
 
 pub type Run {
-  pub readonly stopped: Size,
-  pub readonly settling: Size,
+  pub readonly stopped: Int,
+  pub readonly settling: Int,
   pub readonly counted: List<Evidence>,
   pub readonly last: Evidence,
   pub readonly impossible_pressure: Measurement?,  // in the first counted sample that has one
@@ -16,30 +17,68 @@ pub type Run {
     == @counted
       .first_where(sample => sample.impossible_pressure() is not none)
       ?.impossible_pressure()
-  claim every sample in @counted {
-    every measurement: Measurement {
-      (sample.temperature(measurement) is :not_measured)
-        == (@last.temperature(measurement) is :not_measured)
-    }
-  }
+  claim every sample in @counted { have_same_measurements(sample, @last) }
   claim if @counted.is_empty() { @last.temperature(:suction_psig) is not :not_measured }
 
 // A single reading is a run of one sample, whose measurements are all outside the list.
 pub fn Run.new(rules: Rules, request: Evidence) -> Run {
+  claim if request.reading.samples is some(listed) {
+    result.counted == guarantees.counted_samples(listed, rules, request)
+      and result.stopped == guarantees.count_stopped(listed, rules, request)
+      and result.stopped + result.settling + result.counted.size == listed.size
+      and result.last == request.at(listed[listed.size - 1])
+  }
+
   samples = request.reading.samples else [Sample { at_s: 0 }]
   stops = samples.filter(sample => rules.is_stopped(request.at(sample)))
-  running = samples.filter(sample => not rules.is_stopped(request.at(sample)))
-  settled = running.filter(sample => not stops.any(stop => is_soon_after(sample, stop, rules)))
+  settled = samples.filter(sample => {
+    not rules.is_stopped(request.at(sample))
+      and not stops.any(stop => is_soon_after(sample, stop, rules))
+  })
+
+  prove every sample in samples {
+    rules.is_stopped(request.at(sample)) == guarantees.is_stopped(rules, request.at(sample))
+  } by {
+    guarantees.stops_are_seen(rules, request.at(sample))
+  }
+
+  prove stops.size == guarantees.count_stopped(samples, rules, request)
+  prove every sample in samples {
+    guarantees.counts(sample, samples, rules, request)
+      == (not rules.is_stopped(request.at(sample))
+        and not stops.any(stop => is_soon_after(sample, stop, rules)))
+  }
+
+  prove settled == samples.filter(sample => guarantees.counts(sample, samples, rules, request))
   counted = settled.map(sample => request.at(sample))
   impossible_pressure =
     counted.first_where(sample => sample.impossible_pressure() is not none)?.impossible_pressure()
+  last = request.at(samples[samples.size - 1])
+  prove every sample in samples { have_same_measurements(request.at(sample), last) } by {
+    if request.reading.samples is some(listed) {
+      samples_match(request, listed, sample, samples[samples.size - 1])
+    }
+  }
+
+  prove every sample in counted { have_same_measurements(sample, last) }
   Run {
     stopped: stops.size,
-    settling: running.size - settled.size,
+    settling: samples.size - stops.size - settled.size,
     counted,
-    last: request.at(samples[samples.size - 1]),
+    last,
     impossible_pressure,
   }
+}
+
+spec fn have_same_measurements(a: Evidence, b: Evidence) -> Bool {
+  every measurement: Measurement {
+    (a.temperature(measurement) is :not_measured) == (b.temperature(measurement) is :not_measured)
+  }
+}
+
+proof fn samples_match(request: Evidence, samples: Samples, a: Sample, b: Sample) {
+  require samples.has(a), samples.has(b)
+  claim have_same_measurements(request.at(a), request.at(b))
 }
 
 fn is_soon_after(sample: Sample, stop: Sample, rules: Rules) -> Bool {
@@ -49,6 +88,8 @@ fn is_soon_after(sample: Sample, stop: Sample, rules: Rules) -> Bool {
 pub fn Run.can_decide(self) -> Bool { not @counted.is_empty() and @impossible_pressure is none }
 
 pub fn Run.temperature(self, measurement: Measurement) -> Finding {
+  claim @counted.is_empty() or sums_up(result, temperatures(@counted, measurement))
+
   match @counted[..] {
     [] => @last.temperature(measurement)
     [only] => only.temperature(measurement)
@@ -57,6 +98,8 @@ pub fn Run.temperature(self, measurement: Measurement) -> Finding {
 }
 
 pub fn Run.quantity(self, quantity: Quantity) -> Finding {
+  claim @counted.is_empty() or sums_up(result, quantities(@counted, quantity))
+
   match @counted[..] {
     [] => @last.quantity(quantity)
     [only] => only.quantity(quantity)
@@ -64,12 +107,23 @@ pub fn Run.quantity(self, quantity: Quantity) -> Finding {
   }
 }
 
+// A number is off_chart if any sample's is. If they all have it, it covers theirs.
+pub spec fn sums_up(whole: Finding, parts: [Finding]) -> Bool {
+  (whole is :off_chart) == parts.has(:off_chart)
+    and (whole is :known(_)) == every part in parts { part is :known(_) }
+    and if whole is :known(found) { found.covers(parts.filter_map(part => part.estimate())) }
+}
+
+pub spec fn temperatures(samples: [Evidence], measurement: Measurement) -> [Finding] {
+  samples.map(sample => sample.temperature(measurement))
+}
+
+pub spec fn quantities(samples: [Evidence], quantity: Quantity) -> [Finding] {
+  samples.map(sample => sample.quantity(quantity))
+}
+
 fn combine(findings: [Finding]) -> Finding {
-  claim (result is :off_chart) == findings.has(:off_chart)
-  claim (result is :known(_)) == every finding in findings { finding is :known(_) }
-  claim if result is :known(whole) {
-    whole == estimate.covering(findings.filter_map(finding => finding.estimate()))
-  }
+  claim sums_up(result, findings)
 
   if findings.has(:off_chart) { return :off_chart }
   if findings.has(:not_measured) { return :not_measured }
