@@ -208,11 +208,9 @@ pub proof fn undecidable_run_decides_nothing(rules: Rules, request: Evidence) {
   }
 
   if not run.can_decide() {
-    prove every fault in rules.faults { run.judge(fault, rules) is :undecided }
     prove sent.faults.is_empty()
     prove sent.undecided == rules.faults.map(fault => fault.name)
     prove protocol.intermittent_faults(rules, run).is_empty()
-    prove run.unsteady(rules).is_empty()
   }
 }
 

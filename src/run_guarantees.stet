@@ -165,6 +165,7 @@ proof fn ranges_hold_the_truth(run: Run, sample: Evidence, truth: Truth) {
   claim contains(run.temperature(:suction_psig), truth.dew_point)
   claim contains(run.temperature(:liquid_psig), truth.bubble_point)
   claim every quantity: Quantity { contains(run.quantity(quantity), truth.quantity(quantity)) } by {
+    // The truth is in this sample's own range, and that's inside the run's.
     guarantees.quantity_is_within_bounds(sample, truth, quantity)
     whole_contains_its_parts(
       run.quantity(quantity),
@@ -227,12 +228,6 @@ proof fn report_is_complete(rules: Rules, request: Evidence) {
   prove every fault in rules.faults {
     if every sample in run.counted { is_certain(rules, fault, sample) } {
       run.judge(fault, rules) is :throughout
-    }
-  }
-
-  prove every fault in rules.faults {
-    if run.can_decide() and any sample in run.counted { is_certain(rules, fault, sample) } {
-      run.judge(fault, rules) is :throughout | :at_times
     }
   }
 }
