@@ -45,24 +45,39 @@ fn longest_fault(number: Int) -> Text {
 
 fn hundredths(count: Int) -> Text { "{count / 100}.{(count % 100).zero_pad(2)}" }
 
-fn check_row(port: net.Port, row: Int) {
+fn ask(port: net.Port, request: Str) -> List<u8> {
   :ok(socket) = Udp.connect("127.0.0.1", port) else panic("no socket")
-
-  // The rest of the datagram is filled with digits, which all carry as they're rounded to 1000.
-  start = `{"refrigerant":"huge","altitude_ft":0,"suction_psig":`
-    + "{hundredths(row)},"
-    + `"suction_line_f":999.`
-  request = start.pad_end(8191, '9') + "}"
   if Udp.write(socket, request) is not :sent { panic("the request wasn't sent") }
 
   var bytes = List<u8>()
   :ok(_, _) =
     tasks.limit_waits(20s, () => Udp.receive(socket, edit bytes, 65_536)) else panic("no reply")
+  bytes
+}
+
+fn check_row(port: net.Port, row: Int) {
+  // The rest of the datagram is filled with digits, which all carry as they're rounded to 1000.
+  start = `{"refrigerant":"huge","altitude_ft":0,"suction_psig":`
+    + "{hundredths(row)},"
+    + `"suction_line_f":999.`
+  bytes = ask(port, start.pad_end(8191, '9') + "}")
   if not bytes.contains(`"dew_point_f":{"status":"known","value":` + "{hundredths(row)},") {
     panic("a listed point didn't come back")
   }
 
   if bytes.utf8_lossy().count(`"advice"`) != 100 { panic("a fault is missing") }
+}
+
+// Superheat is normal in the first sample and high in the other 59, so every fault is at_times.
+fn check_longest_run(port: net.Port) {
+  var request = `{"refrigerant":"huge","altitude_ft":0,"suction_psig":0,"liquid_psig":500,`
+    + `"samples":[{"at_s":0,"suction_line_f":0}`
+  for i in 1..60 {
+    request.add(`,{"at_s":` + "{i}" + `,"suction_line_f":999.` + "9".repeat(100) + "}")
+  }
+
+  reply = ask(port, "{request}]".pad_end(8191) + "}").utf8_lossy()
+  if reply.count(`"samples":59}`) != 100 { panic("a fault is missing from at_times") }
 }
 
 fn port_in(greeting: [u8]) -> net.Port? {
@@ -81,6 +96,7 @@ fn main() {
 
   // These run from the first row to the last.
   _ = tasks.map_index(370, max_tasks: 8, i => check_row(port, i * (rows - 1) / 369))
+  check_longest_run(port)
 
   if exec.stop(server, :term, 10s) is not :exited(0) { panic("the server didn't stop cleanly") }
 }
