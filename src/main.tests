@@ -996,3 +996,12 @@ test "a sample's limits apply after rounding" {
     expect send_run(series("box_f", "37.001 1000.005")).contains(`"code":"bad_request"`)
   })
 }
+
+test "a measurement means the same inside the list as outside it" {
+  (name, value) = each(healthy_cooler)
+  with_server(() => {
+    outside = send_run(`"samples":[{"at_s":0},{"at_s":60}]`)
+    expect outside.contains(`"counted":2,`) and not outside.contains("not_measured")
+    expect send_run(series(name, "{value} {value}")) == outside
+  })
+}
