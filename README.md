@@ -3,6 +3,7 @@
 A UDP server that does a refrigeration mechanic's table work. Gauges send it pressures, pipe
 temperatures, an altitude and a refrigerant's name. It replies with the superheat and subcooling,
 how far gauge error could move each, the faults that the evidence supports, and what to measure next.
+It can judge one reading, or a run of samples over several minutes.
 
     stet build
     tmp/main --listen :4040 --handbook handbook
@@ -62,10 +63,11 @@ error added up. A bound is left out if it would need a pressure beyond the chart
 ruled out. `next` is the measurement that the most undecided faults are waiting for, among those with
 the first of these actions that applies. It's left out if none does.
 
-1. `recheck`: the pressure is beyond the chart, or its margin is negative beyond gauge error. Check
+1. `wait`: the system is stopped, or hasn't settled since.
+2. `recheck`: the pressure is beyond the chart, or its margin is negative beyond gauge error. Check
    the refrigerant's name too.
-2. `measure`: it hasn't been taken.
-3. `refine`: it's too close to call, so use a more accurate instrument. At a table's end, where a bound
+3. `measure`: it hasn't been taken.
+4. `refine`: it's too close to call, so use a more accurate instrument. At a table's end, where a bound
    is left out, it takes a longer chart instead.
 
 A reading is **impossible** if the `high` of its superheat or subcooling is below −15 °F, as can happen
@@ -73,6 +75,64 @@ with the wrong refrigerant's name or swapped hoses. Exactly −15 isn't impossib
 `high`. The numbers are still reported, but `faults` is empty and every fault is `undecided`. `next` is
 then a `recheck` of that margin's pressure (the suction, if both are impossible), and bears on them
 all. **A similar refrigerant's name can still go unnoticed,** and give a false fault.
+
+A reading is **stopped** if both pressures are on their charts and differ by `stopped_psi` or less,
+even if it's also impossible. Its numbers are reported and every fault is `undecided`. `next` is then
+a `wait` on `suction_psig`, which bears on them all.
+
+## Runs
+A request may have `samples`, a list of 1 to 60. Each has `at_s`, whole seconds from 0 to 86,400 and
+later than the one before, and they all have the same measurements. One that you took only once goes
+outside the list, holds for every sample, and can't be inside too. This is a hunting valve, wrapped
+as its reply is:
+
+    {"id":2,"refrigerant":"R-404A","altitude_ft":0,"suction_psig":62,"liquid_psig":236.8,
+     "liquid_line_f":91,"ambient_f":78,"box_f":37,"drier_outlet_f":90.5,
+     "samples":[{"at_s":0,"suction_line_f":27},{"at_s":60,"suction_line_f":35},
+                {"at_s":120,"suction_line_f":50},{"at_s":180,"suction_line_f":51}]}
+
+    {"status":"ok","id":2,"chart":"R-404A","atmosphere_psia":14.696,
+     "stopped":0,"settling":0,"counted":4,
+     "dew_point_f":{"status":"known","value":24.79,"low":23.39,"high":26.19},
+     "bubble_point_f":{"status":"known","value":100.00,"low":98.86,"high":101.07},
+     "superheat_f":{"status":"known","value":15.96,"low":-0.19,"high":28.61},
+     "subcooling_f":{"status":"known","value":9.00,"low":6.86,"high":11.07},
+     "condenser_split_f":{"status":"known","value":22.00,"low":19.86,"high":24.07},
+     "evaporator_split_f":{"status":"known","value":12.21,"low":9.81,"high":14.61},
+     "drier_drop_f":{"status":"known","value":0.50,"low":-1.50,"high":2.50},
+     "unsteady":["superheat_f"],
+     "faults":[],
+     "at_times":[
+       {"name":"expansion valve underfeeding",
+        "advice":"Check the valve's inlet screen and power head.","samples":2},
+       {"name":"expansion valve overfeeding",
+        "advice":"Check that the sensing bulb is tight and insulated.","samples":1}],
+     "undecided":[]}
+
+A sample that isn't `stopped` is `settling` if it comes less than `settle_s` after one that is. The
+rest are `counted`, and each is judged as a single reading is. Only a run's reply has those three
+counts, `unsteady` and `at_times`.
+
+- **Numbers** cover the counted samples. `value` is their mean, with an exact half going away from
+  zero, `low` is their least and `high` their greatest. A bound is missing if any sample's is, and a
+  number is `off_chart` if any sample's is.
+- **`unsteady`** names each quantity for which one counted sample's `low` is more than `steady_f` above
+  another's `high`.
+- **A fault** is in `faults` if every counted sample asserts it, and in `at_times` if only some do,
+  with how many. It's left out if they all rule it out, and otherwise it's `undecided`.
+- **`next`** is chosen as above. A measurement needs a `recheck` if it does in any counted sample, and
+  an undecided fault waits for whatever it does in the samples that leave it undecided.
+- **Nothing is decided, or unsteady,** if a counted sample is impossible, and `next` is then the first
+  such sample's `recheck`. The same goes if no sample counts. Then the numbers are the last sample's,
+  and `next` is `wait`.
+
+The limits are these:
+- **A system that pumps down, or holds its pressures apart while it's off, isn't seen as stopped,** and
+  can get a false fault. So can one that stops during a run in which a pressure was taken only once,
+  or not at all.
+- **A start before the first sample isn't known,** so wait `settle_s` after one before you begin.
+- A run is one datagram, and gets no reply if that's over 8,192 bytes. 60 samples of all seven
+  measurements won't usually fit, so send fewer, or move those that hold still outside the list.
 
 ## Your handbook
 **The folder handbook/ is only a sample. Its charts haven't been checked against a manufacturer's,
@@ -91,11 +151,13 @@ with 2 and the reason if a file is wrong. A number with extra places is refused 
 - **rules.json** has each quantity's normal range, and up to 100 faults. A fault's `when` asks for
   quantities to be `low`, `normal`, `high`, `low_or_normal` or `normal_or_high`, and at least one has
   to be `low` or `high`. Its name can have 60 bytes, and its advice 200. No two faults can have the
-  same name, so number them if one fault has two sets of signs.
+  same name, so number them if one fault has two sets of signs. It may also have `stopped_psi` (15
+  if it's left out), `settle_s` (whole seconds, 300) and `steady_f` (5), and none can be negative.
 
 ## What's proved, and what's tested
 ### Proved
-For any handbook that loads, and any datagram:
+For any handbook that loads, and any datagram. What's said of a reading's reply is about a single
+reading, and runs have an item of their own.
 - **The right chart.** A reading is looked up in the chart that has its refrigerant's name, and no two
   charts share one. A valid reading always gets a report, or `unknown_refrigerant` if there's no such
   chart. Nothing else gets a report. (src/handbook.stet, src/protocol.stet)
@@ -116,15 +178,25 @@ For any handbook that loads, and any datagram:
   undecided. (src/reply_guarantees.stet, src/guarantees.stet)
 - **Caution hides no certain fault.** Errors within accuracy.json can reach each bound of the
   five quantities, and a bound is left out only where there's no limit. If every system that could
-  have given the readings has a fault, the reply asserts it. The exceptions are an impossible reading,
-  and a fault with a sign that needs an `off_chart` pressure. (src/worst_cases.stet,
+  have given the readings has a fault, the reply asserts it. The exceptions are an impossible or
+  stopped reading, and a fault with a sign that needs an `off_chart` pressure. (src/worst_cases.stet,
   src/reply_guarantees.stet)
 - **No diagnosis from an impossible reading.** Its reply asserts no fault, lists them all as undecided,
-  and asks for a `recheck` of that margin's pressure, which bears on them all.
-  (src/reply_guarantees.stet)
+  and asks for a `recheck` of that margin's pressure, which bears on them all. If it's also stopped,
+  it asks for a `wait`. (src/reply_guarantees.stet)
+- **No diagnosis from a stopped system.** A stopped reading, or a run in which no sample counts,
+  asserts no fault, lists them all as undecided, and asks for a `wait`. Nothing else gets one.
+  (src/reply_guarantees.stet, src/run_guarantees.stet, src/next_step.stet)
+- **A run's reply is true of its counted samples,** which are exactly those that are neither stopped
+  nor settling. Its numbers are their mean, least and greatest, and each one's true quantities are
+  within its bounds. A fault in `faults` is there in every counted sample whatever the gauge error, and
+  one in `at_times` in at least one. A fault that any of them could have is listed, and only once. One
+  that's certain in any of them is in `faults` or `at_times`, with the exceptions above, unless a
+  counted sample is impossible. Then nothing is decided, and the first such sample is rechecked.
+  (src/run_guarantees.stet)
 - **There's a next step** whenever a fault is undecided. It says `measure` exactly when its measurement
-  is missing, names only undecided faults, and is a `recheck` if a pressure is beyond its chart.
-  (src/next_step.stet)
+  is missing, names only undecided faults, and is a `recheck` if a pressure is beyond its chart (in a
+  run, a counted sample's). (src/next_step.stet)
 - **Nothing is sent to a public, multicast or Teredo address.** Handling a datagram sends at most one
   reply, to its sender, and a local sender's reply is always handed to the socket. (src/main.stet)
 - **No datagram makes the arithmetic overflow,** or makes working out its reply panic, apart from in the
@@ -142,10 +214,13 @@ Only tested:
   its quantity.
 - Rounding a request's extra places, and that it then gets the reply of its rounded form. A reading
   that needs no rounding is proved to be taken as it was sent.
+- Filling in each sample with the measurements from outside its list, and refusing a bad run.
+- Which quantities are `unsteady`, and the number of `samples` in `at_times`.
 - That a fault which the readings rule out is left out of `undecided`.
 - The names and limits of the JSON fields, and whether a bad datagram gets an error or silence.
-- Which measurement a fault is waiting for, and rechecking a negative margin that isn't impossible.
-  Given those, `next` is proved to be the most pressing step that bears on the most faults.
+- Which measurement a fault is waiting for, in a reading or a run, and rechecking a negative margin
+  that isn't impossible. Given those, `next` is proved to be the most pressing step that bears on the
+  most faults.
 - That each datagram is received unchanged and handled once, that the longest reply fits in one, and
   stopping.
 
