@@ -30,26 +30,7 @@ pub fn Run.new(rules: Rules, request: Evidence) -> Run {
   }
 
   samples = request.reading.samples else [Sample { at_s: 0 }]
-  stops = samples.filter(sample => rules.is_stopped(request.at(sample)))
-  settled = samples.filter(sample => {
-    not rules.is_stopped(request.at(sample))
-      and not stops.any(stop => is_soon_after(sample, stop, rules))
-  })
-
-  prove every sample in samples {
-    rules.is_stopped(request.at(sample)) == guarantees.is_stopped(rules, request.at(sample))
-  } by {
-    guarantees.stops_are_seen(rules, request.at(sample))
-  }
-
-  prove stops.size == guarantees.count_stopped(samples, rules, request)
-  prove every sample in samples {
-    guarantees.counts(sample, samples, rules, request)
-      == (not rules.is_stopped(request.at(sample))
-        and not stops.any(stop => is_soon_after(sample, stop, rules)))
-  }
-
-  prove settled == samples.filter(sample => guarantees.counts(sample, samples, rules, request))
+  (stopped, settled) = sort_out(samples, rules, request)
   counted = settled.map(sample => request.at(sample))
   impossible_pressure =
     counted.first_where(sample => sample.impossible_pressure() is not none)?.impossible_pressure()
@@ -62,12 +43,36 @@ pub fn Run.new(rules: Rules, request: Evidence) -> Run {
 
   prove every sample in counted { have_same_measurements(sample, last) }
   Run {
-    stopped: stops.size,
-    settling: samples.size - stops.size - settled.size,
+    stopped,
+    settling: samples.size - stopped - settled.size,
     counted,
     last,
     impossible_pressure,
   }
+}
+
+// Returns how many samples are stopped, and the samples that count.
+fn sort_out(samples: [Sample], rules: Rules, request: Evidence) -> (Size, List<Sample>) {
+  claim result.0 == guarantees.count_stopped(samples, rules, request)
+  claim result.1 == samples.filter(sample => guarantees.counts(sample, samples, rules, request))
+
+  stops = samples.filter(sample => rules.is_stopped(request.at(sample)))
+  prove every sample in samples {
+    rules.is_stopped(request.at(sample)) == guarantees.is_stopped(rules, request.at(sample))
+  } by {
+    guarantees.stops_are_seen(rules, request.at(sample))
+  }
+
+  prove every sample in samples {
+    is_settled(sample, stops, rules, request) == guarantees.counts(sample, samples, rules, request)
+  }
+
+  (stops.size, samples.filter(sample => is_settled(sample, stops, rules, request)))
+}
+
+fn is_settled(sample: Sample, stops: [Sample], rules: Rules, request: Evidence) -> Bool {
+  not rules.is_stopped(request.at(sample))
+    and not stops.any(stop => 0 < sample.at_s - stop.at_s < rules.settle_s)
 }
 
 spec fn have_same_measurements(a: Evidence, b: Evidence) -> Bool {
@@ -79,10 +84,6 @@ spec fn have_same_measurements(a: Evidence, b: Evidence) -> Bool {
 proof fn samples_match(request: Evidence, samples: Samples, a: Sample, b: Sample) {
   require samples.has(a), samples.has(b)
   claim have_same_measurements(request.at(a), request.at(b))
-}
-
-fn is_soon_after(sample: Sample, stop: Sample, rules: Rules) -> Bool {
-  0 < sample.at_s - stop.at_s < rules.settle_s
 }
 
 pub fn Run.can_decide(self) -> Bool { not @counted.is_empty() and @impossible_pressure is none }
