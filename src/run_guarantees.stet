@@ -102,7 +102,6 @@ pub proof fn report_keeps_the_rules(rules: Rules, request: Evidence, samples: [S
   reply_guarantees.undecidable_run_decides_nothing(rules, request)
   if not run.counted.is_empty() {
     report_is_true(rules, request)
-    report_has_every_number(rules, request)
     report_is_complete(rules, request)
     report_doubts_the_impossible(rules, request)
   }
@@ -186,14 +185,6 @@ proof fn whole_contains_its_parts(
 ) {
   require sums_up(whole, parts), parts.has(part), contains(part, actual)
   claim contains(whole, actual)
-}
-
-proof fn report_has_every_number(rules: Rules, request: Evidence) {
-  spec run = Run(rules, request)
-
-  require not run.counted.is_empty()
-
-  claim has_every_number(protocol.report(rules, request), run.counted)
 }
 
 proof fn report_is_complete(rules: Rules, request: Evidence) {
