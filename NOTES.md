@@ -1,7 +1,9 @@
 # Notes
 
 ## Open questions
-None.
+- Should a handbook be allowed a fault with an abnormal number's name, such as "high subcooling"? For
+  now it is, so that every handbook still loads. While that fault is undecided, rule 7 keeps the
+  abnormal number of the same name out of the reply. If it's ruled out, the number is listed.
 
 ## Rules that must always hold
 1. My vapor readings always use the dew table, and my liquid readings the bubble table.
@@ -9,18 +11,25 @@ None.
 3. A point that my table lists comes back exactly.
 4. If my gauges are as good as I said, the true margin is inside the range that I'm given.
 5. I'm never told of a fault when gauge error could put the reading within its normal range.
-6. When the readings show a fault whatever the gauge error, I'm told of it, unless the reading is
-   impossible, stopped or settling, or is in a run with a counted sample that's impossible.
+6. When the readings show one of my handbook's faults whatever the gauge error, I'm told of it, unless
+   the reading is impossible, stopped or settling, or is in a run with a counted sample that's
+   impossible.
 7. A reply lists a fault only once, so I'm never told both that I have it and that it's undecided.
 8. I never get a temperature read across a wider step than I allowed.
 9. An impossible reading never tells me of a fault, and never rules one out.
 10. A request with extra places gets the same reply as its rounded form.
 11. A run tells me of a fault only if a counted sample shows it whatever the gauge error, and never
-    drops one that a counted sample could have.
+    drops one of my handbook's that a counted sample could have.
 12. A stopped or settling reading never tells me of a fault, and never rules one out.
 13. Every counted sample's true margin is inside the run's range.
+14. A reply that tells me of one of my handbook's faults is just as it would be if abnormal numbers
+    were never listed.
+15. A system with everything in its normal range gets no fault.
 
 ## Other rules
+- If none of the handbook's faults is in `faults` or `at_times`, each quantity that's below or above
+  its normal range is listed as a fault of its own, an abnormal number. Rules 5, 7, 9, 11 and 12 hold
+  for these too. They're never in `undecided` or `bears_on`.
 - Gauges are taken to be zeroed in the open air at the job.
 - Both ends of a normal range count as normal.
 - A refrigerant's name matches whatever its case, hyphens and spaces. Two charts can't share a name.
