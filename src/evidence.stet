@@ -8,12 +8,12 @@ import ./reading { Accuracy, Measurement, PressureError, Reading, Sample, Temper
 import ./units { Degrees, Pressure, Temperature }
 
 // Each is one temperature less another. A pressure stands for its saturation temperature.
-pub table Quantity   | warmer: Measurement | colder: Measurement {
-  superheat_f        | :suction_line_f     | :suction_psig
-  subcooling_f       | :liquid_psig        | :liquid_line_f
-  condenser_split_f  | :liquid_psig        | :ambient_f
-  evaporator_split_f | :box_f              | :suction_psig
-  drier_drop_f       | :liquid_line_f      | :drier_outlet_f
+pub table Quantity   | warmer: Measurement | colder: Measurement | label: Str {
+  superheat_f        | :suction_line_f     | :suction_psig       | "superheat"
+  subcooling_f       | :liquid_psig        | :liquid_line_f      | "subcooling"
+  condenser_split_f  | :liquid_psig        | :ambient_f          | "condenser split"
+  evaporator_split_f | :box_f              | :suction_psig       | "evaporator split"
+  drier_drop_f       | :liquid_line_f      | :drier_outlet_f     | "drier drop"
 }
 
 pub type Finding = known(Estimate) | not_measured | off_chart

@@ -5,6 +5,7 @@ import json
 import server/scenarios {
   checkpoint, run_command, send_sigterm, start, udp_connect_to, write_bytes, write_file,
 }
+import ./evidence { Quantity }
 import ./reading { Measurement }
 import ./samples { rules_json }
 
@@ -423,7 +424,7 @@ test "a fault is asserted only once gauge error can't explain it" {
       `"faults":[{"name":"low charge","advice":"Find the leak before adding refrigerant."}],"undecided":[]`
     )
     expect measure(starved + `"liquid_line_f":86`)
-      .contains(`"faults":[],"undecided":["low charge",`)
+      .contains(`"faults":` + abnormal(["high superheat"]) + `,"undecided":["low charge",`)
   })
 }
 
@@ -725,8 +726,8 @@ const healthy_cooler: List<(Text, Text)> = [
   ("drier_outlet_f", "90.5"),
 ]
 
-// Sends a run of R-404A. What `fields` doesn't mention is sent outside the list, as it is in a
-// healthy cooler.
+// Sends a run of R-404A, or a single reading if `fields` has no samples. What `fields` doesn't
+// mention is sent outside the list, as it is in a healthy cooler.
 fn send_run(fields: Str) -> Text {
   var request = `{"id":7,"refrigerant":"R-404A","altitude_ft":0,`
   for (name, value) in healthy_cooler {
@@ -803,7 +804,9 @@ test "a run asks for a measurement that's neither inside nor outside its list" {
   names = `["clogged drier","expansion valve underfeeding"]`
   with_server(() => {
     expect send_run(series("suction_line_f", "50 52") + `,"drier_outlet_f":null`).ends_with(
-      `"faults":[],"at_times":[],"undecided":`
+      `"faults":`
+        + abnormal(["high superheat"])
+        + `,"at_times":[],"undecided":`
         + names
         + `,"next":{"action":"measure","measurement":"drier_outlet_f","bears_on":`
         + "{names}}}"
@@ -1003,5 +1006,127 @@ test "a measurement means the same inside the list as outside it" {
     outside = send_run(`"samples":[{"at_s":0},{"at_s":60}]`)
     expect outside.contains(`"counted":2,`) and not outside.contains("not_measured")
     expect send_run(series(name, "{value} {value}")) == outside
+  })
+}
+
+// Returns the list of these abnormal numbers, as `faults` has it.
+fn abnormal(names: [Str]) -> Text {
+  "[" + names.map(name => no_cause(name) + "}").join(",") + "]"
+}
+
+// Returns the list of these abnormal numbers and their samples, as `at_times` has it.
+fn abnormal_at_times(counts: [(Str, Int)]) -> Text {
+  "[" + counts.map(((name, count)) => no_cause(name) + ",\"samples\":{count}}").join(",") + "]"
+}
+
+fn no_cause(name: Str) -> Text {
+  `{"name":` + json.quote(name) + `,"advice":"Outside its normal range. No cause found."`
+}
+
+// How a reply ends if nothing is undecided.
+fn ending(faults: Str, at_times: Str? = none) -> Text {
+  run_only = if at_times is some(list) { ",\"at_times\":{list}" } else { "" }
+  "\"faults\":{faults}{run_only},\"undecided\":[]}"
+}
+
+test "a healthy cooler has no faults" {
+  with_server(() => { expect send_run(`"box_f":37`).ends_with(ending("[]")) })
+}
+
+test "an abnormal number is named when no fault matches" {
+  subcooled = `"liquid_line_f":77,"ambient_f":75,`
+  with_server(() => {
+    reply = send_run(subcooled + `"drier_outlet_f":77`)
+    expect reply.contains(`"subcooling_f":{"status":"known","value":23.00,`)
+    expect reply.ends_with(
+      ending(`[{"name":"high subcooling","advice":"Outside its normal range. No cause found."}]`)
+    )
+    expect send_run(subcooled + `"drier_outlet_f":67`)
+      .ends_with(ending(abnormal(["high subcooling", "high drier drop"])))
+    expect send_run(`"ambient_f":90`).ends_with(ending(abnormal(["low condenser split"])))
+    expect send_run(`"box_f":55`).ends_with(ending(abnormal(["high evaporator split"])))
+  })
+}
+
+test "no abnormal number is named once a cause is found, even if that's only at times" {
+  with_server(() => {
+    expect send_run(`"box_f":55,"suction_line_f":50`).ends_with(ending("[{underfeeding}}]"))
+    expect send_run(`"box_f":55,` + series("suction_line_f", "35 50"))
+      .ends_with(ending("[]", "[{underfeeding},\"samples\":1}]"))
+  })
+}
+
+test "an abnormal number is named while the handbook's faults are undecided" {
+  names = json.encode(samples.cooler_rules().faults[..5].map(fault => fault.name))
+  with_server(() => {
+    expect send_numbers("R-404A", "62 50").ends_with(
+      "\"faults\":{abnormal(["high superheat"])},\"undecided\":{names},"
+        + `"next":{"action":"measure","measurement":"liquid_psig","bears_on":`
+        + "{names}}}"
+    )
+  })
+}
+
+test "a run's abnormal number is in faults or at_times, as any fault is" {
+  with_server(() => {
+    expect send_run(series("drier_outlet_f", "81 80"))
+      .ends_with(ending(abnormal(["high drier drop"]), "[]"))
+    expect send_run(series("drier_outlet_f", "90.5 81 80"))
+      .ends_with(ending("[]", abnormal_at_times([("high drier drop", 2)])))
+    expect send_run(`"box_f":55,` + series("drier_outlet_f", "81 100 80")).ends_with(
+      ending(
+        abnormal(["high evaporator split"]),
+        abnormal_at_times([("low drier drop", 1), ("high drier drop", 2)]),
+      )
+    )
+  })
+}
+
+test "a number is abnormal only beyond gauge error, and a close call isn't undecided" {
+  // The drier drop is good to 2, and is normal from -3 to 3.
+  with_server(() => {
+    expect send_run(`"drier_outlet_f":` + each("86", "96")).ends_with(ending("[]"))
+    expect send_run(`"drier_outlet_f":85.99`).ends_with(ending(abnormal(["high drier drop"])))
+    expect send_run(`"drier_outlet_f":96.01`).ends_with(ending(abnormal(["low drier drop"])))
+  })
+}
+
+test "a sample beyond the chart adds no abnormal number, and the others still do" {
+  with_server(() => {
+    expect send_run(`"box_f":55,"suction_psig":2`).contains(`"faults":[],`)
+    expect send_run(`"box_f":55,` + series("suction_psig", "62 2"))
+      .contains("\"faults\":[],\"at_times\":{abnormal_at_times([("high evaporator split", 1)])},")
+  })
+}
+
+// Starts the server with a handbook that has no faults, and one normal range for every quantity.
+fn start_without_faults(range: Str) {
+  normal = Quantity.all.map(quantity => "{json.quote(quantity.name)}:{range}").join(",")
+  write_file("book/rules.json", `{"faults":[],"normal":{` + normal + "}}")
+  expect_to_start()
+}
+
+test "abnormal numbers follow the handbook's normal ranges, in the order of the quantities" {
+  (range, side) = each((`{"min":40,"max":50}`, "low"), (`{"min":-50,"max":-40}`, "high"))
+  names = ["superheat", "subcooling", "condenser split", "evaporator split", "drier drop"].map(
+    quantity => "{side} {quantity}"
+  )
+  with_server(autostart: false, () => {
+    start_without_faults(range)
+    expect send_run(`"box_f":37`).ends_with(ending(abnormal(names.map(name => name[..]))))
+  })
+}
+
+test "a stopped, settling or impossible reading has no abnormal number" {
+  fields = each(
+    `"liquid_psig":62`,
+    cycle([60, 359]),
+    `"liquid_line_f":120`,
+    series("liquid_line_f", "91 120"),
+  )
+  with_server(autostart: false, () => {
+    start_without_faults(`{"min":40,"max":50}`)
+    reply = send_run(fields)
+    expect reply.contains(`"faults":[],`) and not reply.contains("advice")
   })
 }

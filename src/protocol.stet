@@ -110,10 +110,8 @@ pub fn report(rules: Rules, evidence: Evidence) -> Report {
   claim every quantity: Quantity { result.quantity(quantity) == judged.quantity(quantity) }
 
   // Each fault is listed under its verdict, in the handbook's order.
-  claim result.faults
-    == rules.faults
-      .filter(fault => judged.judge(fault, rules) is :throughout)
-      .map(fault => Diagnosis { name: fault.name, advice: fault.advice })
+  claim result.faults == judged.faults_to_tell(rules).throughout
+    .map(fault => Diagnosis { name: fault.name, advice: fault.advice })
   claim result.undecided
     == rules.faults
       .filter(fault => judged.judge(fault, rules) is :undecided)
@@ -127,10 +125,12 @@ pub fn report(rules: Rules, evidence: Evidence) -> Report {
       and result.settling == judged.settling
       and result.counted == judged.counted.size
       and result.unsteady == judged.unsteady(rules)
-      and result.at_times == intermittent_faults(rules, judged)
+      and result.at_times
+        == intermittent_faults(judged.faults_to_tell(rules).at_times, rules, judged)
   }
 
   run = Run(rules, evidence)
+  shown = run.faults_to_tell(rules)
   is_run = evidence.reading.samples is not none
   Report {
     id: evidence.reading.id,
@@ -147,27 +147,22 @@ pub fn report(rules: Rules, evidence: Evidence) -> Report {
     evaporator_split_f: run.quantity(:evaporator_split_f),
     drier_drop_f: run.quantity(:drier_drop_f),
     unsteady: if is_run { run.unsteady(rules) } else { none },
-    faults: run.faults_that_are(:throughout, rules)
-      .map(fault => Diagnosis { name: fault.name, advice: fault.advice }),
-    at_times: if is_run { intermittent_faults(rules, run) } else { none },
+    faults: shown.throughout.map(fault => Diagnosis { name: fault.name, advice: fault.advice }),
+    at_times: if is_run { intermittent_faults(shown.at_times, rules, run) } else { none },
     undecided: run.faults_that_are(:undecided, rules).map(fault => fault.name),
     next: next_step.choose(rules, run),
   }
 }
 
-pub fn intermittent_faults(rules: Rules, run: Run) -> List<Intermittent> {
-  claim result.all_distinct(told => told.name)
+pub fn intermittent_faults(faults: [Fault], rules: Rules, run: Run) -> List<Intermittent> {
+  claim if faults.all_distinct(fault => fault.name) { result.all_distinct(told => told.name) }
   claim every told in result {
-    any fault in rules.faults {
-      run.judge(fault, rules) is :at_times and told == as_intermittent(fault, rules, run)
-    }
+    any fault in faults { told == as_intermittent(fault, rules, run) }
   }
 
-  claim every fault in rules.faults {
-    if run.judge(fault, rules) is :at_times { result.has(as_intermittent(fault, rules, run)) }
-  }
+  claim every fault in faults { result.has(as_intermittent(fault, rules, run)) }
 
-  run.faults_that_are(:at_times, rules).map(fault => as_intermittent(fault, rules, run))
+  faults.map(fault => as_intermittent(fault, rules, run))
 }
 
 pub fn as_intermittent(fault: Fault, rules: Rules, run: Run) -> Intermittent {

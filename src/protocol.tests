@@ -58,6 +58,26 @@ fn model_is_unsteady(findings: [Finding]) -> Bool {
   lows.max() is some(low) and highs.min() is some(high) and low > high + 5
 }
 
+// Returns each abnormal number's name, and how many samples show it beyond gauge error.
+fn model_abnormal_numbers(columns: [List<Finding>]) -> List<(Text, Int)> {
+  normal_ranges: List<(Text, Degrees, Degrees)> = [
+    ("superheat", 6, 20),
+    ("subcooling", 5, 15),
+    ("condenser split", 15, 30),
+    ("evaporator split", 7, 20),
+    ("drier drop", -3, 3),
+  ]
+
+  var counts = List<(Text, Int)>()
+  for at, (name, least, greatest) in normal_ranges {
+    found = columns[at].filter_map(finding => finding.estimate())
+    counts.push(("low {name}", found.count(one => one.high is some(high) and high < least)))
+    counts.push(("high {name}", found.count(one => one.low is some(low) and low > greatest)))
+  }
+
+  counts
+}
+
 test "a run's report follows from its samples' own" (first: Draw, rest: [Draw], has_drier: Bool) {
   outside = Reading {
     ..unmeasured(),
@@ -118,6 +138,17 @@ fn expect_run(sent: Report, singles: [Report], counted: [Report]) {
       intermittent.push(Intermittent { name: fault.name, advice: fault.advice, samples: times })
     } else if counted.any(single => single.undecided.has(fault.name)) {
       undecided.push(fault.name)
+    }
+  }
+
+  if faults.is_empty() and intermittent.is_empty() {
+    for (name, times) in model_abnormal_numbers(columns) {
+      advice = "Outside its normal range. No cause found."
+      if times == counted.size {
+        faults.push(Diagnosis { name, advice })
+      } else if times > 0 {
+        intermittent.push(Intermittent { name, advice, samples: times })
+      }
     }
   }
 

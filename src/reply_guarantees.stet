@@ -210,7 +210,7 @@ pub proof fn undecidable_run_decides_nothing(rules: Rules, request: Evidence) {
   if not run.can_decide() {
     prove sent.faults.is_empty()
     prove sent.undecided == rules.faults.map(fault => fault.name)
-    prove protocol.intermittent_faults(rules, run).is_empty()
+    prove run.faults_to_tell(rules).at_times.is_empty()
   }
 }
 

@@ -60,6 +60,26 @@ fn have_different_names(faults: [Fault]) -> Bool {
   true
 }
 
+// Each quantity's being low or high, as a fault of its own. They're in a reply's order.
+pub const abnormal_numbers: Faults = Quantity.all.flat_map(quantity => [
+  abnormal_number(quantity, :low),
+  abnormal_number(quantity, :high),
+])
+
+fn abnormal_number(quantity: Quantity, sign: Sign) -> Fault {
+  Fault {
+    name: "{sign.name} {quantity.label}",
+    advice: "Outside its normal range. No cause found.",
+    when: PerQuantity {
+      superheat_f: if quantity is :superheat_f { sign } else { none },
+      subcooling_f: if quantity is :subcooling_f { sign } else { none },
+      condenser_split_f: if quantity is :condenser_split_f { sign } else { none },
+      evaporator_split_f: if quantity is :evaporator_split_f { sign } else { none },
+      drier_drop_f: if quantity is :drier_drop_f { sign } else { none },
+    },
+  }
+}
+
 pub type PressureGap = Psi where it >= 0
 pub type TemperatureGap = Degrees where it >= 0
 pub type Seconds = Int where it >= 0

@@ -3,7 +3,7 @@ import ./estimate { Estimate }
 import ./evidence { Evidence, Finding, Quantity }
 import ./guarantees
 import ./reading { Measurement, Sample, Samples, max_samples }
-import ./rules { Fault, Rules }
+import ./rules { Fault, Rules, abnormal_numbers }
 
 pub type Run {
   pub readonly stopped: Int,
@@ -177,6 +177,28 @@ pub fn Run.faults_that_are(self, outcome: Outcome, rules: Rules) -> List<Fault> 
   }
 
   rules.faults.filter(fault => @judge(fault, rules) == outcome)
+}
+
+pub data ShownFaults { throughout: List<Fault>, at_times: List<Fault> }
+
+// Returns the handbook's faults that the run shows, or its abnormal numbers if there are none.
+pub fn Run.faults_to_tell(self, rules: Rules) -> ShownFaults {
+  causes = @shown_among(rules.faults, rules)
+  if not causes.throughout.is_empty() or not causes.at_times.is_empty() { return causes }
+  @shown_among(abnormal_numbers, rules)
+}
+
+fn Run.shown_among(self, faults: [Fault], rules: Rules) -> ShownFaults {
+  var shown = ShownFaults { throughout: [], at_times: [] }
+  for fault in faults {
+    match @judge(fault, rules) {
+      :throughout => shown.throughout.push(fault)
+      :at_times => shown.at_times.push(fault)
+      :undecided | :ruled_out => {}
+    }
+  }
+
+  shown
 }
 
 pub fn Run.times_shown(self, fault: Fault, rules: Rules) -> Int {
