@@ -1130,3 +1130,28 @@ test "a stopped, settling or impossible reading has no abnormal number" {
     expect reply.contains(`"faults":[],`) and not reply.contains("advice")
   })
 }
+
+test "an abnormal number gives way to an undecided fault of the same name" {
+  // That fault also needs a high condenser split, which is ruled out by 75 and shown by 60.
+  contents = rules_json.utf8_lossy().replace("overcharge or air in the system", "high subcooling")
+  subcooled = `"liquid_line_f":77,"drier_outlet_f":67,`
+  with_server(autostart: false, () => {
+    write_file("book/rules.json", contents)
+    expect_to_start()
+    expect send_run(subcooled + `"ambient_f":null`)
+      .contains(`"faults":` + abnormal(["high drier drop"]) + `,"undecided":["high subcooling"],`)
+    expect send_run(`"ambient_f":null,"drier_outlet_f":77,` + series("liquid_line_f", "77 77.5 86"))
+      .contains(
+        `"faults":[],"at_times":`
+          + abnormal_at_times([("high drier drop", 1)])
+          + `,"undecided":["high subcooling","dirty condenser"],`
+      )
+    expect send_run(subcooled + `"ambient_f":75`)
+      .ends_with(ending(abnormal(["high subcooling", "high drier drop"])))
+    expect send_run(subcooled + `"ambient_f":60`).ends_with(
+      ending(
+        `[{"name":"high subcooling","advice":"Check the standing pressure, and weigh the charge."}]`
+      )
+    )
+  })
+}

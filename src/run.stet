@@ -185,7 +185,12 @@ pub data ShownFaults { throughout: List<Fault>, at_times: List<Fault> }
 pub fn Run.faults_to_tell(self, rules: Rules) -> ShownFaults {
   causes = @shown_among(rules.faults, rules)
   if not causes.throughout.is_empty() or not causes.at_times.is_empty() { return causes }
-  @shown_among(abnormal_numbers, rules)
+  @shown_among(abnormal_numbers.filter(number => not @has_undecided(number.name, rules)), rules)
+}
+
+// The handbook may give a fault an abnormal number's name, and no reply may list a name twice.
+fn Run.has_undecided(self, name: Str, rules: Rules) -> Bool {
+  rules.faults.any(fault => fault.name == name and @judge(fault, rules) is :undecided)
 }
 
 fn Run.shown_among(self, faults: [Fault], rules: Rules) -> ShownFaults {
