@@ -251,6 +251,12 @@ pub spec fn Truth.has(self, fault: Fault, rules: Rules) -> Bool {
   }
 }
 
+pub spec fn Truth.is_healthy(self, rules: Rules) -> Bool {
+  every quantity: Quantity {
+    shows(@quantity(quantity), :normal, rules.normal.get(quantity))
+  }
+}
+
 // Gauge error can't be why a fault is asserted, or why it's ruled out.
 pub proof fn verdict_is_true(rules: Rules, fault: Fault, evidence: Evidence, truth: Truth) {
   require truth.explains(evidence)
@@ -267,11 +273,8 @@ pub proof fn verdict_is_true(rules: Rules, fault: Fault, evidence: Evidence, tru
 // Whatever the rules say, nobody is sent to repair a system that may be running normally.
 pub proof fn healthy_system_is_never_blamed(rules: Rules, evidence: Evidence, truth: Truth) {
   require truth.explains(evidence)
-  require every quantity: Quantity {
-    shows(truth.quantity(quantity), :normal, rules.normal.get(quantity))
-  }
-
-  claim every fault in rules.faults { rules.judge(fault, evidence) is not :supported } by {
+  require truth.is_healthy(rules)
+  claim every fault: Fault { rules.judge(fault, evidence) is not :supported } by {
     verdict_is_true(rules, fault, evidence, truth)
   }
 }

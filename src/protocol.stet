@@ -109,9 +109,12 @@ pub fn report(rules: Rules, evidence: Evidence) -> Report {
   claim result.bubble_point_f == judged.temperature(:liquid_psig)
   claim every quantity: Quantity { result.quantity(quantity) == judged.quantity(quantity) }
 
-  // Each fault is listed under its verdict, in the handbook's order.
-  claim result.faults == judged.faults_to_tell(rules).throughout
-    .map(fault => Diagnosis { name: fault.name, advice: fault.advice })
+  // Each fault is listed under its verdict, in the handbook's order. Abnormal numbers are
+  // candidates only if no cause is shown, and are never undecided.
+  claim result.faults
+    == judged.candidates(rules)
+      .filter(fault => judged.judge(fault, rules) is :throughout)
+      .map(fault => Diagnosis { name: fault.name, advice: fault.advice })
   claim result.undecided
     == rules.faults
       .filter(fault => judged.judge(fault, rules) is :undecided)

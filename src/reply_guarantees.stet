@@ -1,6 +1,7 @@
 // Rules 4 to 7, 9 and 12 of NOTES.md, from the bytes that a gauge sends to the text that it gets
 // back.
 import json
+import ./abnormal_guarantees
 import ./atmosphere
 import ./chart { Chart }
 import ./evidence { Evidence, Finding, Quantity }
@@ -9,8 +10,8 @@ import ./handbook { Handbook, spelling }
 import ./next_step { Action }
 import ./protocol { Diagnosis, Reply, Report }
 import ./reading { Measurement, Reading }
-import ./rules { Fault, Rules }
-import ./run { Run }
+import ./rules { Fault, Rules, abnormal_numbers }
+import ./run { Run, candidates_are_as_listed }
 import ./run_guarantees
 import ./units { Degrees }
 import ./worst_cases
@@ -51,7 +52,9 @@ spec fn keeps_the_rules(sent: Report, rules: Rules, evidence: Evidence) -> Bool 
     and if is_stopped(rules, evidence) {
       decides_nothing(sent, rules, :wait, :suction_psig)
     } else {
-      is_complete(sent, rules, evidence) and doubts_the_impossible(sent, rules)
+      is_complete(sent, rules, evidence)
+        and doubts_the_impossible(sent, rules)
+        and abnormal_guarantees.keeps_the_rules(sent, rules, [evidence])
     }
 }
 
@@ -74,7 +77,7 @@ pub spec fn describes(sent: Report, rules: Rules, truth: Truth) -> Bool {
     and contains(sent.bubble_point_f, truth.bubble_point)
     and every quantity: Quantity { contains(sent.quantity(quantity), truth.quantity(quantity)) }
     and every told in sent.faults {
-      any fault in rules.faults { told == diagnosis_of(fault) and truth.has(fault, rules) }
+      any fault in known_faults(rules) { told == diagnosis_of(fault) and truth.has(fault, rules) }
     }
     and every fault in rules.faults {
       if truth.has(fault, rules) {
@@ -83,6 +86,12 @@ pub spec fn describes(sent: Report, rules: Rules, truth: Truth) -> Bool {
           or sent.undecided.has(fault.name)
       }
     }
+}
+
+pub spec fn known_faults(rules: Rules) -> [Fault] {
+  opaque
+
+  rules.faults[..] + abnormal_numbers[..]
 }
 
 pub spec fn is_at_times(sent: Report, fault: Fault) -> Bool {
@@ -169,10 +178,131 @@ proof fn report_keeps_the_rules(rules: Rules, evidence: Evidence) {
   claim is_unambiguous(sent)
   claim if is_stopped(rules, evidence) { decides_nothing(sent, rules, :wait, :suction_psig) }
   claim if not is_stopped(rules, evidence) { doubts_the_impossible(sent, rules) }
+  claim if not is_stopped(rules, evidence) {
+    abnormal_guarantees.keeps_the_rules(sent, rules, [evidence])
+  }
 
+  abnormal_guarantees.report_keeps_the_rules(rules, evidence)
   reading_is_a_run_of_one(rules, evidence)
+  report_follows_the_verdicts(rules, evidence)
   report_is_unambiguous(rules, evidence)
   undecidable_run_decides_nothing(rules, evidence)
+}
+
+// These three say what's in each of a report's lists, for the proofs that don't need its order.
+pub proof fn faults_are_listed(rules: Rules, request: Evidence) {
+  spec sent = protocol.report(rules, request)
+  spec run = Run(rules, request)
+  claim sent.faults.all_distinct(told => told.name)
+  claim every told in sent.faults {
+    any fault in run.candidates(rules) {
+      told == diagnosis_of(fault) and run.judge(fault, rules) is :throughout
+    }
+  }
+
+  claim every fault in run.candidates(rules) {
+    if run.judge(fault, rules) is :throughout { sent.faults.has(diagnosis_of(fault)) }
+  }
+
+  prove run.candidates(rules).all_distinct(fault => fault.name) by {
+    candidates_are_as_listed(run, rules)
+  }
+
+  spec shown = run.candidates(rules).filter(fault => run.judge(fault, rules) is :throughout)
+  prove sent.faults == shown.map(fault => diagnosis_of(fault))
+  prove every fault in shown { sent.faults.has(diagnosis_of(fault)) }
+}
+
+pub proof fn at_times_are_listed(rules: Rules, request: Evidence) {
+  spec sent = protocol.report(rules, request)
+  spec run = Run(rules, request)
+  claim if sent.at_times is some(intermittent) { intermittent.all_distinct(told => told.name) }
+  claim if sent.at_times is some(intermittent) {
+    every told in intermittent {
+      any fault in run.candidates(rules) {
+        told.name == fault.name
+          and told.advice == fault.advice
+          and run.judge(fault, rules) is :at_times
+      }
+    }
+  }
+
+  claim every fault in run.candidates(rules) {
+    if run.judge(fault, rules) is :at_times { is_at_times(sent, fault) }
+  }
+
+  if request.reading.samples is none {
+    prove every fault: Fault { run.judge(fault, rules) is not :at_times } by {
+      reading_is_a_run_of_one(rules, request)
+    }
+  } else {
+    spec shown = run.faults_to_tell(rules).at_times
+    prove run.candidates(rules).all_distinct(fault => fault.name) by {
+      candidates_are_as_listed(run, rules)
+    }
+
+    prove shown.all_distinct(fault => fault.name)
+    prove every fault in shown {
+      run.candidates(rules).has(fault) and run.judge(fault, rules) is :at_times
+    }
+
+    prove every fault in run.candidates(rules) {
+      if run.judge(fault, rules) is :at_times { shown.has(fault) }
+    }
+
+    prove sent.at_times == protocol.intermittent_faults(shown, rules, run)
+    prove every fault in shown { is_at_times(sent, fault) }
+  }
+}
+
+pub proof fn undecided_are_listed(rules: Rules, request: Evidence) {
+  spec sent = protocol.report(rules, request)
+  spec run = Run(rules, request)
+  claim sent.undecided.all_distinct(name => name)
+  claim every name in sent.undecided {
+    any fault in rules.faults { fault.name == name and run.judge(fault, rules) is :undecided }
+  }
+
+  claim every fault in rules.faults {
+    if run.judge(fault, rules) is :undecided { sent.undecided.has(fault.name) }
+  }
+}
+
+// The report lists only what's known and is shown, and leaves out none of the handbook's faults
+// unless it's ruled out.
+pub proof fn report_follows_the_verdicts(rules: Rules, request: Evidence) {
+  spec sent = protocol.report(rules, request)
+  spec run = Run(rules, request)
+  claim every told in sent.faults {
+    any fault in known_faults(rules) {
+      told == diagnosis_of(fault) and run.judge(fault, rules) is :throughout
+    }
+  }
+
+  claim if sent.at_times is some(intermittent) {
+    every told in intermittent {
+      any fault in known_faults(rules) {
+        told.name == fault.name
+          and told.advice == fault.advice
+          and run.judge(fault, rules) is :at_times
+      }
+    }
+  }
+
+  claim every fault in rules.faults {
+    match run.judge(fault, rules) {
+      :throughout => sent.faults.has(diagnosis_of(fault))
+      :at_times => is_at_times(sent, fault)
+      :undecided => sent.undecided.has(fault.name)
+      :ruled_out => true
+    }
+  }
+
+  candidates_are_as_listed(run, rules)
+  prove every fault in run.candidates(rules) { known_faults(rules).has(fault) }
+  faults_are_listed(rules, request)
+  at_times_are_listed(rules, request)
+  undecided_are_listed(rules, request)
 }
 
 pub proof fn report_is_unambiguous(rules: Rules, request: Evidence) {
@@ -180,23 +310,22 @@ pub proof fn report_is_unambiguous(rules: Rules, request: Evidence) {
   spec run = Run(rules, request)
   claim is_unambiguous(sent)
 
-  prove every one in rules.faults {
-    every other in rules.faults {
+  candidates_are_as_listed(run, rules)
+  prove every one in run.candidates(rules) {
+    every other in run.candidates(rules) {
       if one.name == other.name { one == other }
     }
   }
 
-  prove sent.faults.all_distinct(told => told.name)
-  prove sent.undecided.all_distinct(name => name)
-  prove every told in sent.faults {
-    any fault in rules.faults {
-      fault.name == told.name and run.judge(fault, rules) is :throughout
+  prove every one in run.candidates(rules) {
+    every other in rules.faults {
+      if one.name == other.name and run.judge(other, rules) is :undecided { one == other }
     }
   }
 
-  prove every name in sent.undecided {
-    any fault in rules.faults { fault.name == name and run.judge(fault, rules) is :undecided }
-  }
+  faults_are_listed(rules, request)
+  at_times_are_listed(rules, request)
+  undecided_are_listed(rules, request)
 }
 
 pub proof fn undecidable_run_decides_nothing(rules: Rules, request: Evidence) {
@@ -244,6 +373,7 @@ proof fn report_describes(rules: Rules, evidence: Evidence, truth: Truth) {
   require evidence.reading.samples is none, truth.explains(evidence)
   claim describes(protocol.report(rules, evidence), rules, truth)
 
+  report_follows_the_verdicts(rules, evidence)
   reading_is_a_run_of_one(rules, evidence)
   guarantees.saturation_is_within_bounds(evidence, truth)
   prove every quantity: Quantity {
@@ -252,7 +382,7 @@ proof fn report_describes(rules: Rules, evidence: Evidence, truth: Truth) {
     guarantees.quantity_is_within_bounds(evidence, truth, quantity)
   }
 
-  prove every fault in rules.faults {
+  prove every fault: Fault {
     if truth.has(fault, rules) {
       rules.judge(fault, evidence) is not :ruled_out
     } else {
@@ -265,7 +395,7 @@ proof fn report_describes(rules: Rules, evidence: Evidence, truth: Truth) {
   spec sent = protocol.report(rules, evidence)
   spec run = Run(rules, evidence)
   prove has_the_numbers_of(sent, evidence)
-  prove every fault in rules.faults {
+  prove every fault: Fault {
     if truth.has(fault, rules) {
       run.judge(fault, rules) is :throughout | :undecided
     } else {

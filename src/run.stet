@@ -183,9 +183,54 @@ pub data ShownFaults { throughout: List<Fault>, at_times: List<Fault> }
 
 // Returns the handbook's faults that the run shows, or its abnormal numbers if there are none.
 pub fn Run.faults_to_tell(self, rules: Rules) -> ShownFaults {
+  claim result.throughout == @candidates(rules).filter(fault => @judge(fault, rules) is :throughout)
+  claim result.at_times == @candidates(rules).filter(fault => @judge(fault, rules) is :at_times)
+
   causes = @shown_among(rules.faults, rules)
-  if not causes.throughout.is_empty() or not causes.at_times.is_empty() { return causes }
+  has_cause = not causes.throughout.is_empty() or not causes.at_times.is_empty()
+  prove if not causes.throughout.is_empty() {
+    rules.faults.has(causes.throughout[0]) and @judge(causes.throughout[0], rules) is :throughout
+  }
+
+  prove if not causes.at_times.is_empty() {
+    rules.faults.has(causes.at_times[0]) and @judge(causes.at_times[0], rules) is :at_times
+  }
+
+  prove has_cause == @shows_a_cause(rules)
+  if has_cause { return causes }
   @shown_among(abnormal_numbers.filter(number => not @has_undecided(number.name, rules)), rules)
+}
+
+pub spec fn Run.shows_a_cause(self, rules: Rules) -> Bool {
+  any fault in rules.faults { @judge(fault, rules) is :throughout | :at_times }
+}
+
+pub spec fn Run.candidates(self, rules: Rules) -> [Fault] {
+  opaque
+
+  if @shows_a_cause(rules) { return rules.faults }
+  abnormal_numbers.filter(number => not @has_undecided(number.name, rules))
+}
+
+pub proof fn candidates_are_as_listed(run: Run, rules: Rules) {
+  spec candidates = run.candidates(rules)
+  claim candidates.all_distinct(fault => fault.name)
+  claim if run.shows_a_cause(rules) { candidates == rules.faults }
+  claim if not run.shows_a_cause(rules) {
+    every number in candidates {
+      abnormal_numbers.has(number) and every fault in rules.faults {
+        fault.name != number.name or run.judge(fault, rules) is not :undecided
+      }
+    }
+  }
+
+  claim if not run.shows_a_cause(rules) {
+    every number in abnormal_numbers {
+      candidates.has(number) or any fault in rules.faults {
+        fault.name == number.name and run.judge(fault, rules) is :undecided
+      }
+    }
+  }
 }
 
 // The handbook may give a fault an abnormal number's name, and no reply may list a name twice.
@@ -194,6 +239,9 @@ fn Run.has_undecided(self, name: Str, rules: Rules) -> Bool {
 }
 
 fn Run.shown_among(self, faults: [Fault], rules: Rules) -> ShownFaults {
+  claim result.throughout == faults.filter(fault => @judge(fault, rules) is :throughout)
+  claim result.at_times == faults.filter(fault => @judge(fault, rules) is :at_times)
+
   var shown = ShownFaults { throughout: [], at_times: [] }
   for fault in faults {
     match @judge(fault, rules) {

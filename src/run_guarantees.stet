@@ -1,10 +1,11 @@
 // Rules 11 to 13 of NOTES.md, and what rules 6, 7 and 9 mean for a run. src/reply_guarantees.stet
 // carries these to the bytes of a request and its reply.
+import ./abnormal_guarantees
 import ./evidence { Evidence, Finding, Quantity }
 import ./guarantees { Truth, count_stopped, counted_samples, has_possible_margins, is_impossible }
 import ./protocol { Intermittent, Report }
 import ./reading { Measurement, Sample }
-import ./reply_guarantees { contains, decides_nothing, describes, diagnosis_of }
+import ./reply_guarantees { contains, decides_nothing, describes, diagnosis_of, known_faults }
 import ./rules { Fault, Rules }
 import ./run { Run, quantities, sums_up, temperatures }
 import ./units { Degrees }
@@ -31,6 +32,7 @@ pub spec fn keeps_the_rules(
         and has_every_number(sent, counted)
         and is_complete(sent, rules, counted)
         and doubts_the_impossible(sent, rules, counted)
+        and abnormal_guarantees.keeps_the_rules(sent, rules, counted)
     }
 }
 
@@ -44,7 +46,7 @@ spec fn is_true(sent: Report, rules: Rules, counted: [Evidence]) -> Bool {
   }
     and sent.at_times is some(intermittent)
     and every told in intermittent {
-      any fault in rules.faults {
+      any fault in known_faults(rules) {
         told.name == fault.name
           and told.advice == fault.advice
           and any sample in counted { is_beyond_doubt(fault, rules, sample) }
@@ -104,6 +106,7 @@ pub proof fn report_keeps_the_rules(rules: Rules, request: Evidence, samples: [S
     report_is_true(rules, request)
     report_is_complete(rules, request)
     report_doubts_the_impossible(rules, request)
+    abnormal_guarantees.report_keeps_the_rules(rules, request)
   }
 }
 
@@ -114,6 +117,7 @@ proof fn report_is_true(rules: Rules, request: Evidence) {
   spec run = Run(rules, request)
   claim is_true(sent, rules, run.counted)
 
+  reply_guarantees.report_follows_the_verdicts(rules, request)
   prove every sample in run.counted {
     every truth: Truth {
       if truth.explains(sample) { describes(sent, rules, truth) }
@@ -122,7 +126,7 @@ proof fn report_is_true(rules: Rules, request: Evidence) {
     report_describes(rules, request, sample, truth)
   }
 
-  prove every fault in rules.faults {
+  prove every fault: Fault {
     every sample in run.counted {
       if rules.judge(fault, sample) is :supported { is_beyond_doubt(fault, rules, sample) }
     }
@@ -147,8 +151,9 @@ proof fn report_describes(rules: Rules, request: Evidence, sample: Evidence, tru
 
   claim describes(protocol.report(rules, request), rules, truth)
 
+  reply_guarantees.report_follows_the_verdicts(rules, request)
   ranges_hold_the_truth(run, sample, truth)
-  prove every fault in rules.faults {
+  prove every fault: Fault {
     if truth.has(fault, rules) {
       run.judge(fault, rules) is not :ruled_out
     } else {
@@ -194,6 +199,7 @@ proof fn report_is_complete(rules: Rules, request: Evidence) {
 
   claim is_complete(protocol.report(rules, request), rules, run.counted)
 
+  reply_guarantees.report_follows_the_verdicts(rules, request)
   prove every fault in rules.faults {
     every sample in run.counted {
       if is_certain(rules, fault, sample) { rules.judge(fault, sample) is :supported }
