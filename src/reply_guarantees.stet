@@ -299,7 +299,6 @@ pub proof fn report_follows_the_verdicts(rules: Rules, request: Evidence) {
   }
 
   candidates_are_as_listed(run, rules)
-  prove every fault in run.candidates(rules) { known_faults(rules).has(fault) }
   faults_are_listed(rules, request)
   at_times_are_listed(rules, request)
   undecided_are_listed(rules, request)
