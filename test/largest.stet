@@ -80,6 +80,24 @@ fn check_longest_run(port: net.Port) {
   if reply.count(`"samples":59}`) != 100 { panic("a fault is missing from at_times") }
 }
 
+// Superheat isn't measured, so every fault is undecided, and the other four swing from low to high.
+fn check_most_abnormal_run(port: net.Port) {
+  high = `"liquid_line_f":490,"ambient_f":0,"box_f":9,"drier_outlet_f":0`
+  low = `"liquid_line_f":500,"ambient_f":999,"box_f":-9,"drier_outlet_f":999`
+  samples = List.filled_by(60, i => `{"at_s":` + "{i},{if i % 2 == 0 { high } else { low }}}")
+  request = `{"refrigerant":"huge","altitude_ft":0,"suction_psig":0,"liquid_psig":500,"samples":[`
+    + samples.join(",")
+
+  reply = ask(port, "{request}]".pad_end(8191) + "}")
+  if reply.utf8_lossy().count(`No cause found.","samples":30}`) != 8 {
+    panic("an abnormal number is missing")
+  }
+
+  if json.parse(reply).at("undecided").items().count() != 100 {
+    panic("a fault is missing from undecided")
+  }
+}
+
 fn port_in(greeting: [u8]) -> net.Port? {
   digits = try greeting.trim().strip_prefix("listening on 127.0.0.1:")
   net.Port.of(try digits.to_int())
@@ -97,6 +115,7 @@ fn main() {
   // These run from the first row to the last.
   _ = tasks.map_index(370, max_tasks: 8, i => check_row(port, i * (rows - 1) / 369))
   check_longest_run(port)
+  check_most_abnormal_run(port)
 
   if exec.stop(server, :term, 10s) is not :exited(0) { panic("the server didn't stop cleanly") }
 }
