@@ -134,6 +134,8 @@ pub fn report(rules: Rules, evidence: Evidence) -> Report {
 
   run = Run(rules, evidence)
   shown = run.faults_to_tell(rules)
+  prove run.faults_that_are(:undecided, rules)
+    == rules.faults.filter(fault => run.judge(fault, rules) is :undecided)
   is_run = evidence.reading.samples is not none
   Report {
     id: evidence.reading.id,

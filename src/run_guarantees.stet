@@ -232,5 +232,12 @@ proof fn report_is_complete(rules: Rules, request: Evidence) {
 proof fn report_doubts_the_impossible(rules: Rules, request: Evidence) {
   claim doubts_the_impossible(protocol.report(rules, request), rules, Run(rules, request).counted)
 
+  spec run = Run(rules, request)
+  prove every sample in run.counted {
+    has_possible_margins(sample) == (sample.impossible_pressure() is none)
+  }
+
+  prove run.counted.first_where(sample => not has_possible_margins(sample))
+    == run.counted.first_where(sample => sample.impossible_pressure() is not none)
   reply_guarantees.undecidable_run_decides_nothing(rules, request)
 }
