@@ -80,6 +80,24 @@ A reading is **stopped** if both pressures are on their charts and differ by `st
 even if it's also impossible. Its numbers are reported and every fault is `undecided`. `next` is then
 a `wait` on `suction_psig`, which bears on them all.
 
+### Abnormal numbers
+If none of your handbook's faults is shown, each quantity that's outside its normal range is listed as
+a fault of its own, even while some of yours are `undecided`:
+
+    "faults":[{"name":"high subcooling","advice":"Outside its normal range. No cause found."}]
+
+The name is `low` or `high`, and then `superheat`, `subcooling`, `condenser split`, `evaporator split`
+or `drier drop`. They come in that order, with low before high, and the advice is always the same. They
+follow the normal ranges in rules.json, and aren't written there.
+
+- As with any fault, it has to hold from `low` to `high`. They're never in `undecided` or `bears_on`,
+  so **a number that's too close to call isn't mentioned.**
+- A quantity that's `not_measured` or `off_chart` in a reading adds nothing for that reading, and an
+  impossible, stopped or settling reading adds nothing at all.
+- A run gets them only if none of your faults is in `faults` or `at_times`. Each then goes in one of
+  those, as any fault does.
+- If one of your own faults has the same name and is `undecided`, the name is listed only there.
+
 ## Runs
 A request may have `samples`, a list of 1 to 60. Each has `at_s`, whole seconds from 0 to 86,400 and
 later than the one before, and they all have the same measurements. One that you took only once goes
@@ -173,27 +191,33 @@ reading, and runs have an item of their own.
   at most `chart_step_f` apart. (src/handbook.stet, src/guarantees.stet)
 - **The reply is true.** If the instruments, the air's pressure and the chart are within accuracy.json,
   then each true quantity is within the reply's bounds, and a fault that it asserts really has all of
-  its signs. A fault that the system really has is listed, if only as undecided. So a system that
+  its signs. A handbook fault that the system really has is listed, if only as undecided. A system that
   could be wholly normal never gets a fault. No name is listed twice, or as both a fault and
   undecided. (src/reply_guarantees.stet, src/guarantees.stet)
 - **Caution hides no certain fault.** Errors within accuracy.json can reach each bound of the
   five quantities, and a bound is left out only where there's no limit. If every system that could
-  have given the readings has a fault, the reply asserts it. The exceptions are an impossible or
-  stopped reading, and a fault with a sign that needs an `off_chart` pressure. (src/worst_cases.stet,
-  src/reply_guarantees.stet)
-- **No diagnosis from an impossible reading.** Its reply asserts no fault, lists them all as undecided,
-  and asks for a `recheck` of that margin's pressure, which bears on them all. If it's also stopped,
-  it asks for a `wait`. (src/reply_guarantees.stet)
+  have given the readings has a handbook fault, the reply asserts it. The exceptions are an impossible
+  or stopped reading, and a fault with a sign that needs an `off_chart` pressure.
+  (src/worst_cases.stet, src/reply_guarantees.stet)
+- **An abnormal number is named only if no cause is,** in a reading or a run. A reply that tells of a
+  handbook fault lists the handbook's faults alone, and `undecided` and `bears_on` only ever do.
+  Otherwise a number that's certainly low or high in a counted sample is named, with the exceptions
+  above, unless a counted sample is impossible or that name is undecided. One that's named really is
+  low or high, as its name says. There's no fault of either kind if every counted sample could be
+  wholly normal. (src/abnormal_guarantees.stet, src/protocol.stet, src/next_step.stet)
+- **No diagnosis from an impossible reading.** Its reply asserts no fault, lists all the handbook's as
+  undecided, and asks for a `recheck` of that margin's pressure, which bears on them all. If it's also
+  stopped, it asks for a `wait`. (src/reply_guarantees.stet)
 - **No diagnosis from a stopped system.** A stopped reading, or a run in which no sample counts,
-  asserts no fault, lists them all as undecided, and asks for a `wait`. Nothing else gets one.
-  (src/reply_guarantees.stet, src/run_guarantees.stet, src/next_step.stet)
+  asserts no fault, lists all the handbook's as undecided, and asks for a `wait`. Nothing else gets
+  one. (src/reply_guarantees.stet, src/run_guarantees.stet, src/next_step.stet)
 - **A run's reply is true of its counted samples,** which are exactly those that are neither stopped
   nor settling. Its numbers are their mean, least and greatest, and each one's true quantities are
   within its bounds. A fault in `faults` is there in every counted sample whatever the gauge error, and
-  one in `at_times` in at least one. A fault that any of them could have is listed, and only once. One
-  that's certain in any of them is in `faults` or `at_times`, with the exceptions above, unless a
-  counted sample is impossible. Then nothing is decided, and the first such sample is rechecked.
-  (src/run_guarantees.stet)
+  one in `at_times` in at least one. A handbook fault that any of them could have is listed, and no name
+  twice. One that's certain in any of them is in `faults` or `at_times`, with the exceptions above,
+  unless a counted sample is impossible. Then nothing is decided, and the first such sample is
+  rechecked. (src/run_guarantees.stet)
 - **There's a next step** whenever a fault is undecided. It says `measure` exactly when its measurement
   is missing, names only undecided faults, and is a `recheck` if a pressure is beyond its chart (in a
   run, a counted sample's). (src/next_step.stet)
@@ -215,7 +239,7 @@ Only tested:
 - Rounding a request's extra places, and that it then gets the reply of its rounded form. A reading
   that needs no rounding is proved to be taken as it was sent.
 - Filling in each sample with the measurements from outside its list, and refusing a bad run.
-- Which quantities are `unsteady`, and the number of `samples` in `at_times`.
+- Which quantities are `unsteady`, the order of `at_times`, and its numbers of `samples`.
 - That a fault which the readings rule out is left out of `undecided`.
 - The names and limits of the JSON fields, and whether a bad datagram gets an error or silence.
 - Which measurement a fault is waiting for, in a reading or a run, and rechecking a negative margin
