@@ -237,7 +237,5 @@ proof fn report_doubts_the_impossible(rules: Rules, request: Evidence) {
     has_possible_margins(sample) == (sample.impossible_pressure() is none)
   }
 
-  prove run.counted.first_where(sample => not has_possible_margins(sample))
-    == run.counted.first_where(sample => sample.impossible_pressure() is not none)
   reply_guarantees.undecidable_run_decides_nothing(rules, request)
 }
