@@ -148,6 +148,8 @@ The limits are these:
 - **A system that pumps down, or holds its pressures apart while it's off, isn't seen as stopped,** and
   can get a false fault. So can one that stops during a run in which a pressure was taken only once,
   or not at all.
+- **A stop isn't seen if either pressure is beyond its chart,** and that can give a false fault too. So
+  have both of a chart's columns cover the pressure of a system that's off.
 - **A start before the first sample isn't known,** so wait `settle_s` after one before you begin.
 - A run is one datagram, and gets no reply if that's over 8,192 bytes. 60 samples of all seven
   measurements won't usually fit, so send fewer, or move those that hold still outside the list.
@@ -174,8 +176,11 @@ with 2 and the reason if a file is wrong. A number with extra places is refused 
 
 ## What's proved, and what's tested
 ### Proved
-For any handbook that loads, and any datagram. What's said of a reading's reply is about a single
-reading, and runs have an item of their own.
+These hold for any handbook that loads, and any datagram. What they say of the real system holds only
+if the instruments, the air's pressure and the chart are within accuracy.json. A fault is **certain**
+if every system that could have given the readings has it.
+
+Charts:
 - **The right chart.** A reading is looked up in the chart that has its refrigerant's name, and no two
   charts share one. A valid reading always gets a report, or `unknown_refrigerant` if there's no such
   chart. Nothing else gets a report. (src/handbook.stet, src/protocol.stet)
@@ -189,38 +194,44 @@ reading, and runs have an item of their own.
   (src/curve.stet, src/guarantees.stet)
 - **No reading across a gap.** Every temperature that's looked up lies between listed points that are
   at most `chart_step_f` apart. (src/handbook.stet, src/guarantees.stet)
-- **The reply is true.** If the instruments, the air's pressure and the chart are within accuracy.json,
-  then each true quantity is within the reply's bounds, and a fault that it asserts really has all of
-  its signs. A handbook fault that the system really has is listed, if only as undecided. A system that
-  could be wholly normal never gets a fault. No name is listed twice, or as both a fault and
-  undecided. (src/reply_guarantees.stet, src/guarantees.stet)
-- **Caution hides no certain fault.** Errors within accuracy.json can reach each bound of the
-  five quantities, and a bound is left out only where there's no limit. If every system that could
-  have given the readings has a handbook fault, the reply asserts it. The exceptions are an impossible
-  or stopped reading, and a fault with a sign that needs an `off_chart` pressure.
-  (src/worst_cases.stet, src/reply_guarantees.stet)
-- **An abnormal number is named only if no cause is,** in a reading or a run. A reply that tells of a
-  handbook fault lists the handbook's faults alone, and `undecided` and `bears_on` only ever do.
-  Otherwise a number that's certainly low or high in a counted sample is named, with the exceptions
-  above, unless a counted sample is impossible or that name is undecided. One that's named really is
-  low or high, as its name says. There's no fault of either kind if every counted sample could be
-  wholly normal. (src/abnormal_guarantees.stet, src/protocol.stet, src/next_step.stet)
-- **No diagnosis from an impossible reading.** Its reply asserts no fault, lists all the handbook's as
-  undecided, and asks for a `recheck` of that margin's pressure, which bears on them all. If it's also
-  stopped, it asks for a `wait`. (src/reply_guarantees.stet)
-- **No diagnosis from a stopped system.** A stopped reading, or a run in which no sample counts,
-  asserts no fault, lists all the handbook's as undecided, and asks for a `wait`. Nothing else gets
-  one. (src/reply_guarantees.stet, src/run_guarantees.stet, src/next_step.stet)
-- **A run's reply is true of its counted samples,** which are exactly those that are neither stopped
-  nor settling. Its numbers are their mean, least and greatest, and each one's true quantities are
-  within its bounds. A fault in `faults` is there in every counted sample whatever the gauge error, and
-  one in `at_times` in at least one. A handbook fault that any of them could have is listed, and no name
-  twice. One that's certain in any of them is in `faults` or `at_times`, with the exceptions above,
-  unless a counted sample is impossible. Then nothing is decided, and the first such sample is
-  rechecked. (src/run_guarantees.stet)
-- **There's a next step** whenever a fault is undecided. It says `measure` exactly when its measurement
-  is missing, names only undecided faults, and is a `recheck` if a pressure is beyond its chart (in a
-  run, a counted sample's). (src/next_step.stet)
+
+A single reading:
+- **The reply is true.** Each true quantity is within its bounds, and a fault in `faults` is certain. A
+  handbook fault that the system really has is listed, if only as undecided. A system that could be
+  wholly normal gets no fault. No name is listed twice. (src/reply_guarantees.stet, src/guarantees.stet)
+- **The bounds are no wider than they need to be.** Gauge error can reach each bound of the five
+  quantities, and a bound is left out only where the chart sets no limit. (src/worst_cases.stet)
+- **A certain handbook fault is in `faults`,** unless the reading is impossible or stopped, or the fault
+  needs a pressure that's `off_chart`. (src/worst_cases.stet, src/reply_guarantees.stet)
+- **An impossible or stopped reading decides nothing.** It gets no fault, and all of the handbook's are
+  undecided. `next` is a `wait` if it's stopped, and otherwise a `recheck` of the impossible margin's
+  pressure. (src/reply_guarantees.stet)
+
+A run (src/run_guarantees.stet):
+- **The right samples count:** exactly those that are neither stopped nor settling.
+- **The reply is true of them.** Its numbers are their mean, least and greatest, and each one's true
+  quantities are within its bounds. A fault in `faults` is certain in all of them, and one in `at_times`
+  in at least one. A handbook fault that any of them could have is listed, and no name is listed twice.
+- **A handbook fault that's certain in a counted sample is in `faults` or `at_times`,** unless it needs
+  a pressure that's `off_chart` there, or any counted sample is impossible.
+- **Nothing is decided if no sample counts, or if a counted one is impossible.** `next` is then a
+  `wait`, or the first impossible sample's `recheck`.
+
+A reading or a run:
+- **An abnormal number is named only if no handbook fault is shown,** and is never in `undecided` or
+  `bears_on`. One that's named really is low or high, as its name says. (src/abnormal_guarantees.stet,
+  src/protocol.stet, src/next_step.stet)
+- **If no handbook fault is shown, a certain abnormal number is named.** It has the same exceptions as a
+  handbook fault, and is also left out if an undecided fault has its name.
+  (src/abnormal_guarantees.stet)
+- **There's no fault of either kind if every counted sample could be wholly normal.**
+  (src/abnormal_guarantees.stet)
+- **There's a next step whenever a fault is undecided,** and it bears only on undecided faults. It's a
+  `wait` exactly when the reading is stopped or no sample counts, and a `measure` exactly when its
+  measurement is missing. It's a `recheck` if a pressure is beyond its chart (in a run, a counted
+  sample's). That it's the most useful step is only tested. (src/next_step.stet)
+
+The server:
 - **Nothing is sent to a public, multicast or Teredo address.** Handling a datagram sends at most one
   reply, to its sender, and a local sender's reply is always handed to the socket. (src/main.stet)
 - **No datagram makes the arithmetic overflow,** or makes working out its reply panic, apart from in the
@@ -232,6 +243,9 @@ of a datagram once it's been rounded. They end at the reply's text, as that libr
 take the air's pressure from the altitude formula, and each address's kind from Stet's library. Nothing
 can show that your charts, accuracy.json or the refrigerant's name are right.
 
+"Stopped", "settling" and "impossible" mean only what they're defined as above. **A system that's off,
+or has its hoses swapped, can still get a fault** if its readings don't meet those definitions.
+
 Only tested:
 - The altitude formula, against the published standard atmosphere.
 - Finding and reading the handbook's files, refusing bad ones, and matching each name in rules.json to
@@ -242,9 +256,9 @@ Only tested:
 - Which quantities are `unsteady`, the order of `at_times`, and its numbers of `samples`.
 - That a fault which the readings rule out is left out of `undecided`.
 - The names and limits of the JSON fields, and whether a bad datagram gets an error or silence.
-- Which measurement a fault is waiting for, in a reading or a run, and rechecking a negative margin
-  that isn't impossible. Given those, `next` is proved to be the most pressing step that bears on the
-  most faults.
+- That `next` is the most useful step. That covers which measurement it names, which of the undecided
+  faults it bears on, and whether a margin that isn't impossible needs a `recheck`.
+- The `value` of the two splits and the drier drop. It's proved only to be within its bounds.
 - That each datagram is received unchanged and handled once, that the longest reply fits in one, and
   stopping.
 
