@@ -47,3 +47,52 @@ R-404A at altitude 0, and take what they don't give from a healthy cooler: `suct
 7. **A fault's name can hide an abnormal number,** which is the open question in NOTES.md. Add a fault
    "high subcooling" that also needs a high drier drop, and send `liquid_line_f` 77 and `ambient_f` 75
    with no `drier_outlet_f`. Subcooling is 23, `faults` is empty, and the name is only `undecided`.
+
+## 2027-01-08, a second review, at e770a9b
+**No bug found.** This one looked where the first didn't. On the built server:
+- 20,000 readings and runs that need rounding, with shuffled names, odd white space, quoted numbers and
+  byte-order marks. Each got the reply of its rounded form.
+- 100,000 damaged requests. Each got a reply exactly when another JSON parser found a request in it,
+  with the right `id`, and none panicked. Also 4,000 nested lists, an empty datagram, and huge `id`s.
+- Every 10 feet of altitude, which was within 0.001 psi of the standard atmosphere, and README.md's two
+  examples. These went over IPv6.
+- Handbooks with repeated names or columns, short and long rows, other encodings, odd file names, and 0
+  or 101 faults. Each loaded or was refused with its reason.
+- Floods of 1.2 million datagrams from changing ports, half of them 60 samples against 100 faults (11 ms
+  each). Memory stayed near 3 MB. SIGTERM during a flood, a restart, and a second server on its port.
+
+Twenty senders' addresses were tried on the simulated network. Public ones got no reply, even inside a
+6to4 or 64:ff9b::/96 address, but see case 14.
+
+### More for the owner to decide
+These also follow the rules as they're written. They use the same healthy cooler, worst first.
+
+8. **An ordinary stop can give a false fault, even in a run that sees it.** The pressures take time to
+   meet, and the samples from that time count. Here the compressor stops just after the first sample:
+
+       {"refrigerant":"R-404A","altitude_ft":0,"ambient_f":78,"box_f":37,"samples":[
+        {"at_s":0,"suction_psig":62,"suction_line_f":35,"liquid_psig":236.8,"liquid_line_f":91},
+        {"at_s":60,"suction_psig":75,"suction_line_f":36,"liquid_psig":175,"liquid_line_f":80},
+        {"at_s":120,"suction_psig":81,"suction_line_f":40,"liquid_psig":81,"liquid_line_f":78}]}
+
+   `stopped` is 1, `at_times` has "expansion valve overfeeding", and there's no `next`. Should the
+   samples just before a stop be left out too?
+9. **A very wrong name still gives "overcharge" until the suction line is measured.** Send R-134a for a
+   healthy R-404A cooler with `liquid_psig` 204.5, `liquid_line_f` and `drier_outlet_f` 81, `ambient_f`
+   70 and no `suction_line_f`. `faults` has "overcharge or air in the system", with no `recheck`, though
+   the evaporator split is −26.36. Should a split that far below zero be impossible?
+10. **A missing measurement can look like a healthy cooler.** With no `liquid_line_f` or
+    `drier_outlet_f`, there's no fault, nothing undecided and no `next`, though subcooling is
+    `not_measured`. Adding `liquid_line_f` 77 gives "high subcooling". Should `next` ask for it?
+11. **One mistyped digit in a chart can load, and give a false fault.** With 59.3 for 69.3 in R-404A's dew
+    column, `suction_line_f` 34 gets "expansion valve overfeeding" and no `next`. Superheat is 2.97, where
+    the right chart gives 9.21. Should a chart with such a kink get a warning?
+12. **A bad air probe is believed.** `ambient_f` 0, or 25.5 from a probe that's set to °C, gets "dirty
+    condenser" and no `next`. So does −196.6, with a condenser split of 296.6.
+13. **`refine` can name an instrument that can't settle the call.** With `suction_gauge_psi` 0.1 and
+    `pipe_clamp_f` 0.7, `suction_line_f` 45.9 gets `refine` of `suction_psig`. A perfect gauge leaves it
+    undecided, and a clamp of 0.2 decides it. Also, README.md's `refine` doesn't say that a better
+    instrument counts only once it's in accuracy.json and the server has been restarted.
+14. **Teredo's isn't the only reserved range that can lead to the internet.** 64:ff9b:1::808:808 is
+    answered. On a network that uses that local NAT64 prefix, it stands for a public IPv4 address, so a
+    forged sender could aim replies at a stranger. This was seen only in simulation.
