@@ -604,6 +604,35 @@ test "an impossible margin is rechecked first, whatever is wrong on the other si
   })
 }
 
+test "a wrong refrigerant or swapped hoses get no diagnosis before the suction line is measured" {
+  with_server(() => {
+    reply = send_numbers("R-134a", "62 null 204.5 81 70 37 81")
+    expect reply.contains(known("evaporator_split_f", "-26.36", "-28.78", "-23.94"))
+    expect reply.ends_with(all_waiting_for("suction_psig"))
+    expect send_numbers("R-404A", "236.8 null 62 null 78 37")
+      .ends_with(all_waiting_for("suction_psig"))
+  })
+}
+
+test "a split is impossible only once its high is below -15" {
+  (at_limit, beyond, fault, pressure) = each(
+    (`"box_f":7.39`, `"box_f":7.38`, "low evaporator split", "suction_psig"),
+    (`"ambient_f":117.07`, `"ambient_f":117.08`, "low condenser split", "liquid_psig"),
+  )
+  with_server(() => {
+    reply = send_run(at_limit)
+    expect reply.contains(`"high":-15.00}`) and reply.ends_with(ending(abnormal([fault])))
+    expect send_run(beyond).ends_with(all_waiting_for(pressure))
+  })
+}
+
+test "an impossible evaporator split is rechecked before the liquid's side" {
+  with_server(() => {
+    expect send_run(`"box_f":7.38,` + each(`"liquid_line_f":120`, `"ambient_f":117.08`))
+      .ends_with(all_waiting_for("suction_psig"))
+  })
+}
+
 test "a stopped system keeps its numbers, and gets no diagnosis" {
   with_server(() => {
     reply = send_numbers("R-404A", "148 70 {each(148, 163)} 70 70 70 70")
