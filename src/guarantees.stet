@@ -192,7 +192,7 @@ pub proof fn no_lookup_crosses_a_gap(book: Handbook, line: Curve, pressure: Psi)
   }
 }
 
-// Whether no running system could have this superheat or subcooling.
+// Whether no running system could have this superheat, subcooling or split.
 pub spec fn is_impossible(margin: Finding) -> Bool {
   margin is :known(found) and found.high is some(high) and high < -15
 }
@@ -200,6 +200,8 @@ pub spec fn is_impossible(margin: Finding) -> Bool {
 pub spec fn has_possible_margins(evidence: Evidence) -> Bool {
   not is_impossible(evidence.quantity(:superheat_f))
     and not is_impossible(evidence.quantity(:subcooling_f))
+    and not is_impossible(evidence.quantity(:condenser_split_f))
+    and not is_impossible(evidence.quantity(:evaporator_split_f))
 }
 
 pub spec fn is_stopped(rules: Rules, evidence: Evidence) -> Bool {

@@ -20,9 +20,13 @@ fn report_of(sent: Reading) -> Report { report(cooler_rules(), Evidence(sent, bl
 fn is_waited_for(single: Report) -> Bool { single.next?.action == :wait }
 
 fn is_impossible(single: Report) -> Bool {
-  [single.superheat_f, single.subcooling_f].any(margin => {
-    margin is :known(found) and found.high is some(high) and high < -15
-  })
+  margins = [
+    single.superheat_f,
+    single.subcooling_f,
+    single.condenser_split_f,
+    single.evaporator_split_f,
+  ]
+  margins.any(margin => margin is :known(found) and found.high is some(high) and high < -15)
 }
 
 fn numbers(sent: Report) -> List<Finding> {

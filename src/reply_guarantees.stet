@@ -123,11 +123,15 @@ pub spec fn is_unambiguous(sent: Report) -> Bool {
     }
 }
 
-// Rule 9: a report that shows an impossible margin decides nothing until that's been rechecked.
+// Rule 9: a report that shows an impossible number decides nothing until that's been rechecked.
 spec fn doubts_the_impossible(sent: Report, rules: Rules) -> Bool {
-  suspect: Measurement = if is_impossible(sent.superheat_f) { :suction_psig } else { :liquid_psig }
-  if not is_impossible(sent.superheat_f) and not is_impossible(sent.subcooling_f) { return true }
-  decides_nothing(sent, rules, :recheck, suspect)
+  if is_impossible(sent.superheat_f) or is_impossible(sent.evaporator_split_f) {
+    decides_nothing(sent, rules, :recheck, :suction_psig)
+  } else if is_impossible(sent.subcooling_f) or is_impossible(sent.condenser_split_f) {
+    decides_nothing(sent, rules, :recheck, :liquid_psig)
+  } else {
+    true
+  }
 }
 
 // Every fault is undecided, and is waiting for this step.

@@ -84,13 +84,9 @@ spec fn is_complete(sent: Report, rules: Rules, counted: [Evidence]) -> Bool {
 // Rule 9: nothing is decided until the first impossible sample has been rechecked.
 spec fn doubts_the_impossible(sent: Report, rules: Rules, counted: [Evidence]) -> Bool {
   first = counted.first_where(sample => not has_possible_margins(sample)) else return true
-  suspect: Measurement = if is_impossible(first.quantity(:superheat_f)) {
-    :suction_psig
-  } else {
-    :liquid_psig
-  }
-
-  decides_nothing(sent, rules, :recheck, suspect)
+  is_suction = is_impossible(first.quantity(:superheat_f))
+    or is_impossible(first.quantity(:evaporator_split_f))
+  decides_nothing(sent, rules, :recheck, if is_suction { :suction_psig } else { :liquid_psig })
 }
 
 pub proof fn report_keeps_the_rules(rules: Rules, request: Evidence, samples: [Sample]) {

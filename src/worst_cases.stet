@@ -81,6 +81,22 @@ pub proof fn bounds_are_reached(evidence: Evidence, quantity: Quantity, distance
   worst_case_is_extreme(evidence, quantity, true, max(distance, 0))
 }
 
+// Heat flows from the box into the evaporator, and from the condenser into the air. No fault is
+// asserted or ruled out if the charts put either coil over 15 degrees on the wrong side of its air.
+pub proof fn no_verdict_has_heat_flowing_uphill(rules: Rules, fault: Fault, evidence: Evidence) {
+  require rules.judge(fault, evidence) is not :undecided
+  claim guarantees.is_beyond_chart(evidence, :evaporator_split_f) or any truth: Truth {
+    truth.explains(evidence) and truth.dew_point <= truth.box + 15
+  }
+
+  claim guarantees.is_beyond_chart(evidence, :condenser_split_f) or any truth: Truth {
+    truth.explains(evidence) and truth.bubble_point >= truth.ambient - 15
+  }
+
+  worst_case_is_extreme(evidence, :evaporator_split_f, true, 0)
+  worst_case_is_extreme(evidence, :condenser_split_f, true, 0)
+}
+
 proof fn worst_case_is_extreme(
   evidence: Evidence,
   quantity: Quantity,
