@@ -70,11 +70,13 @@ the first of these actions that applies. It's left out if none does.
 4. `refine`: it's too close to call, so use a more accurate instrument. At a table's end, where a bound
    is left out, it takes a longer chart instead.
 
-A reading is **impossible** if the `high` of its superheat or subcooling is below −15 °F, as can happen
-with the wrong refrigerant's name or swapped hoses. Exactly −15 isn't impossible, and nor is a missing
-`high`. The numbers are still reported, but `faults` is empty and every fault is `undecided`. `next` is
-then a `recheck` of that margin's pressure (the suction, if both are impossible), and bears on them
-all. **A similar refrigerant's name can still go unnoticed,** and give a false fault.
+A reading is **impossible** if the `high` of its superheat, its subcooling or either split is below
+−15 °F, as can happen with the wrong refrigerant's name, swapped hoses or a wrong air temperature.
+Exactly −15 isn't impossible, and nor is a missing `high`. The numbers are still reported, but `faults`
+is empty and every fault is `undecided`. `next` is then a `recheck`, which bears on them all. It's of
+`suction_psig` if the superheat or the evaporator split is impossible, and otherwise of `liquid_psig`,
+so check `box_f` or `ambient_f` too. **A similar refrigerant's name can still go unnoticed,** and give
+a false fault.
 
 A reading is **stopped** if both pressures are on their charts and differ by `stopped_psi` or less,
 even if it's also impossible. Its numbers are reported and every fault is `undecided`. `next` is then
@@ -204,8 +206,11 @@ A single reading:
 - **A certain handbook fault is in `faults`,** unless the reading is impossible or stopped, or the fault
   needs a pressure that's `off_chart`. (src/worst_cases.stet, src/reply_guarantees.stet)
 - **An impossible or stopped reading decides nothing.** It gets no fault, and all of the handbook's are
-  undecided. `next` is a `wait` if it's stopped, and otherwise a `recheck` of the impossible margin's
+  undecided. `next` is a `wait` if it's stopped, and otherwise a `recheck` of the impossible number's
   pressure. (src/reply_guarantees.stet)
+- **Nothing is decided if heat would have to flow the wrong way:** if the evaporator is certainly over
+  15 °F warmer than its box, or the condenser that much colder than its air. That isn't seen if the
+  coil's pressure is `off_chart`. (src/worst_cases.stet)
 
 A run (src/run_guarantees.stet):
 - **The right samples count:** exactly those that are neither stopped nor settling.

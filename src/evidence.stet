@@ -56,27 +56,32 @@ pub fn Evidence.temperature(self, measurement: Measurement) -> Finding {
   }
 }
 
-// A blend that's still boiling can truly show a negative margin, but none below this.
-const lowest_possible_margin: Degrees = -15
+// A margin can truly be negative, as in a blend that's still boiling, and so can a split. Neither
+// can be below this.
+const lowest_possible: Degrees = -15
 
-// Returns the pressure whose margin no system could have, or the suction if both have one. The
-// usual cause is the wrong refrigerant's name or swapped hoses, which spoil the other side's
+// Returns the pressure whose margin or split no system could have, or the suction if both have one.
+// The usual cause is the wrong refrigerant's name or swapped hoses, which spoil the other side's
 // numbers too.
 pub fn Evidence.impossible_pressure(self) -> Measurement? {
-  if @has_margin_below(:suction_psig, lowest_possible_margin) { return :suction_psig }
-  if @has_margin_below(:liquid_psig, lowest_possible_margin) { return :liquid_psig }
+  if @is_impossible(:superheat_f) or @is_impossible(:evaporator_split_f) { return :suction_psig }
+  if @is_impossible(:subcooling_f) or @is_impossible(:condenser_split_f) { return :liquid_psig }
   none
 }
 
-// Whether this is a pressure whose superheat or subcooling is under `limit`, beyond gauge error.
-pub fn Evidence.has_margin_below(self, measurement: Measurement, limit: Degrees) -> Bool {
-  margin: Quantity = match measurement {
-    :suction_psig => :superheat_f
-    :liquid_psig => :subcooling_f
-    else => return false
-  }
+fn Evidence.is_impossible(self, quantity: Quantity) -> Bool { @is_below(quantity, lowest_possible) }
 
-  @quantity(margin) is :known(found) and found.high is some(high) and high < limit
+// Whether this is a pressure whose superheat or subcooling is negative, beyond gauge error.
+pub fn Evidence.has_negative_margin(self, measurement: Measurement) -> Bool {
+  match measurement {
+    :suction_psig => @is_below(:superheat_f, 0)
+    :liquid_psig => @is_below(:subcooling_f, 0)
+    else => false
+  }
+}
+
+fn Evidence.is_below(self, quantity: Quantity, limit: Degrees) -> Bool {
+  @quantity(quantity) is :known(found) and found.high is some(high) and high < limit
 }
 
 fn probe(shown: Temperature?, error: TemperatureError) -> Finding {

@@ -145,7 +145,7 @@ fn action_for(measurement: Measurement, run: Run) -> Action {
     :off_chart => :recheck
     :not_measured => :measure
     // Vapor shouldn't be colder than its dew point, nor liquid warmer than its bubble point.
-    :known(_) => if run.counted.any(sample => sample.has_margin_below(measurement, 0)) {
+    :known(_) => if run.counted.any(sample => sample.has_negative_margin(measurement)) {
       :recheck
     } else {
       :refine
