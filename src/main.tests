@@ -543,12 +543,13 @@ test "a negative margin is reported as it is, and the fault rules still apply" {
 
 // Sends as many measurements as there are numbers, in the order that Measurement lists them.
 fn send_numbers(refrigerant: Str, numbers: Str) -> Text {
-  var request = json.object().put("refrigerant", refrigerant).put("altitude_ft", 0)
-  for at, number in numbers.words().list() {
-    request = request.raw(Measurement.all[at].name, number)
-  }
+  send(with_numbers(json.object().put("refrigerant", refrigerant).put("altitude_ft", 0), numbers))
+}
 
-  send(request.finish())
+fn with_numbers(take object: json.Writer, numbers: Str) -> Text {
+  for at, number in numbers.words().list() { object = object.raw(Measurement.all[at].name, number) }
+
+  object.finish()
 }
 
 // How a reply ends if it decides nothing until this has been done about a pressure.
@@ -912,6 +913,42 @@ test "a run in which no sample counts has the last one's numbers, and is waited 
     expect reply.contains(`"stopped":1,"settling":1,"counted":0,`)
     expect reply.contains(known("superheat_f", "25.21", "22.81", "27.61"))
     expect reply.ends_with(run_waiting_for("suction_psig", "wait"))
+  })
+}
+
+// Returns the member for these samples. Each has its time, and numbers as `send_numbers` takes
+// them.
+fn samples_at(rows: [(Int, Str)]) -> Text {
+  taken = rows.map(((at_s, numbers)) => with_numbers(json.object().put("at_s", at_s), numbers))
+  `"samples":[` + taken.join(",") + "]"
+}
+
+// A healthy cooler whose pressures are still meeting at 240 seconds.
+fn cycling_off(stopped_at_s: Int) -> Text {
+  samples_at([(0, "62 35 236.8 91"), (240, "75 36 175 80"), (stopped_at_s, "81 40 81 78")])
+}
+
+test "a healthy cooler that cycles off gets no fault while its pressures meet" {
+  with_server(() => {
+    reply = send_run(cycling_off(300))
+    expect reply.ends_with(`"unsteady":[],` + ending("[]", "[]"))
+    expect reply.contains(`"stopped":1,"settling":1,"counted":1,`)
+    expect reply.contains(known("superheat_f", "10.21", "7.81", "12.61"))
+
+    sooner = send_run(cycling_off(299))
+    expect sooner.contains(`"stopped":1,"settling":2,"counted":0,`)
+    expect sooner.contains(known("superheat_f", "2.73", "0.46", "5.00"))
+    expect sooner.ends_with(run_waiting_for("suction_psig", "wait"))
+  })
+}
+
+test "the samples before a stop count if settle_s is 0" {
+  with_server(autostart: false, () => {
+    write_file("book/rules.json", rules_with("settle_s", "0"))
+    expect_to_start()
+    reply = send_run(cycling_off(each(299, 300)))
+    expect reply.contains(`"stopped":1,"settling":0,"counted":2,`)
+    expect reply.ends_with(ending("[]", "[{overfeeding},\"samples\":1}]"))
   })
 }
 
