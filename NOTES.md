@@ -25,6 +25,7 @@
 14. A reply that tells me of one of my handbook's faults is just as it would be if abnormal numbers
     were never listed.
 15. A system with everything in its normal range gets no fault.
+16. No sample counts if it's less than `settle_s` from a stopped one, on either side.
 
 ## Other rules
 - If none of the handbook's faults is in `faults` or `at_times`, each quantity that's below or above

@@ -228,9 +228,9 @@ pub spec fn counted_samples(samples: [Sample], rules: Rules, request: Evidence) 
 }
 
 pub spec fn counts(sample: Sample, samples: [Sample], rules: Rules, request: Evidence) -> Bool {
-  not is_stopped(rules, request.at(sample)) and every earlier in samples {
-    if earlier.at_s < sample.at_s and is_stopped(rules, request.at(earlier)) {
-      sample.at_s >= earlier.at_s + rules.settle_s
+  not is_stopped(rules, request.at(sample)) and every other in samples {
+    if is_stopped(rules, request.at(other)) {
+      sample.at_s <= other.at_s - rules.settle_s or sample.at_s >= other.at_s + rules.settle_s
     }
   }
 }

@@ -89,7 +89,7 @@ test "a run's report follows from its samples' own" (first: Draw, rest: [Draw], 
     drier_outlet_f: if has_drier { 90 } else { none },
   }
 
-  var taken = List<Sample>(), singles = List<Report>(), counted = List<Report>()
+  var taken = List<Sample>(), singles = List<Report>(), counted = Map<Int, Report>()
   var at_s = 0, settled_at = 0
   for draw in [first][..] + rest.first_items(59) {
     at_s += gaps[draw.gap % gaps.size]
@@ -102,13 +102,14 @@ test "a run's report follows from its samples' own" (first: Draw, rest: [Draw], 
       report_of(Reading { ..outside, suction_psig, suction_line_f, liquid_psig, liquid_line_f })
     singles.push(single)
     if is_waited_for(single) {
+      counted.retain((taken_at, _) => taken_at <= at_s - 300)
       settled_at = at_s + 300
     } else if at_s >= settled_at {
-      counted.push(single)
+      counted[at_s] = single
     }
 
     // Every beginning of the run is checked, since most long runs have an impossible sample.
-    expect_run(report_of(Reading { ..outside, samples: taken }), singles, counted)
+    expect_run(report_of(Reading { ..outside, samples: taken }), singles, counted.values())
   }
 }
 

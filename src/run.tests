@@ -1,7 +1,7 @@
 import ./estimate { Estimate, around }
 import ./reading { Reading, SampleTime }
 import ./samples { blend, cooler_rules, gauges, margins, unmeasured }
-import ./units { Pressure }
+import ./units { Pressure, Temperature }
 
 fn is_stopped(suction_psig: Pressure?, liquid_psig: Pressure?) -> Bool {
   (sent, chart) = (Reading { ..unmeasured(), suction_psig, liquid_psig }, blend())
@@ -39,6 +39,33 @@ test phases {
   [0], [1, 299, 300]             => (1, 2, 1)
   [0, 200], [100, 300, 499, 500] => (2, 3, 1)
   [0, 400], [300, 401, 86_400]   => (2, 1, 2)
+}
+
+type NearStop = Int where -300 < it < 300, it != 0
+
+test "nothing that's read near a stop gives a healthy cooler a fault" (
+  offset_s: NearStop,
+  suction_line_f: Temperature,
+) {
+  taken: List<Sample> = [
+    Sample { at_s: 0, liquid_psig: 220, suction_line_f: 37 },
+    Sample { at_s: 300, liquid_psig: 50, suction_line_f: 37 },
+    Sample { at_s: 300 + offset_s, liquid_psig: 220, suction_line_f },
+    Sample { at_s: 600, liquid_psig: 220, suction_line_f: 37 },
+  ]
+  outside = Reading {
+    ..unmeasured(),
+    suction_psig: 50,
+    liquid_line_f: 90,
+    ambient_f: 78,
+    box_f: 37,
+  }
+
+  sent = Reading { ..outside, samples: taken.sorted_by(sample => sample.at_s) }
+  (rules, chart) = (cooler_rules(), blend())
+  run = Run(rules, Evidence(sent, chart, gauges))
+  expect run.faults_to_tell(rules) == ShownFaults { throughout: [], at_times: [] }
+  expect run.faults_that_are(:ruled_out, rules) == rules.faults
 }
 
 // Calls `check` with a run of these suction pressures, a minute apart. The vapor is at 40 degrees,

@@ -1,5 +1,5 @@
-// Rules 11 to 13 of NOTES.md, and what rules 6, 7 and 9 mean for a run. src/reply_guarantees.stet
-// carries these to the bytes of a request and its reply.
+// Rules 11 to 13 and 16 of NOTES.md, and what rules 6, 7 and 9 mean for a run.
+// src/reply_guarantees.stet carries these to the bytes of a request and its reply.
 import ./abnormal_guarantees
 import ./evidence { Evidence, Finding, Quantity }
 import ./guarantees { Truth, count_stopped, counted_samples, has_possible_margins, is_impossible }
