@@ -63,7 +63,7 @@ error added up. A bound is left out if it would need a pressure beyond the chart
 ruled out. `next` is the measurement that the most undecided faults are waiting for, among those with
 the first of these actions that applies. It's left out if none does.
 
-1. `wait`: the system is stopped, or hasn't settled since.
+1. `wait`: the system is stopped, or every sample is stopped or settling.
 2. `recheck`: the pressure is beyond the chart, or its margin is negative beyond gauge error. Check
    the refrigerant's name too.
 3. `measure`: it hasn't been taken.
@@ -129,9 +129,9 @@ as its reply is:
         "advice":"Check that the sensing bulb is tight and insulated.","samples":1}],
      "undecided":[]}
 
-A sample that isn't `stopped` is `settling` if it comes less than `settle_s` after one that is. The
-rest are `counted`, and each is judged as a single reading is. Only a run's reply has those three
-counts, `unsteady` and `at_times`.
+A sample that isn't `stopped` is `settling` if it comes less than `settle_s` before or after one that
+is. The rest are `counted`, and each is judged as a single reading is. Only a run's reply has those
+three counts, `unsteady` and `at_times`.
 
 - **Numbers** cover the counted samples. `value` is their mean, with an exact half going away from
   zero, `low` is their least and `high` their greatest. A bound is missing if any sample's is, and a
@@ -152,6 +152,10 @@ The limits are these:
   or not at all.
 - **A stop isn't seen if either pressure is beyond its chart,** and that can give a false fault too. So
   have both of a chart's columns cover the pressure of a system that's off.
+- **A stop isn't seen if the run ends before the pressures meet,** so its last samples can give a false
+  fault.
+- **A system that cycles quickly may have no sample counted,** since each has to be `settle_s` from
+  every stop.
 - **A start before the first sample isn't known,** so wait `settle_s` after one before you begin.
 - A run is one datagram, and gets no reply if that's over 8,192 bytes. 60 samples of all seven
   measurements won't usually fit, so send fewer, or move those that hold still outside the list.

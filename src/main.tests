@@ -873,13 +873,13 @@ test "a mean's exact half goes away from zero" {
   })
 }
 
-// Returns the member for these samples of a cooler that's stopped at 60 seconds.
+// Returns the member for these samples of a cooler that's stopped at 300 seconds.
 fn cycle(times: [Int]) -> Text {
   taken = [
     (0, `"suction_psig":62,"suction_line_f":35,"liquid_psig":236.8,"liquid_line_f":91`),
-    (60, `"suction_psig":81,"suction_line_f":40,"liquid_psig":81,"liquid_line_f":78`),
-    (359, `"suction_psig":62,"suction_line_f":50,"liquid_psig":236.8,"liquid_line_f":91`),
-    (360, `"suction_psig":62,"suction_line_f":36,"liquid_psig":236.8,"liquid_line_f":91`),
+    (300, `"suction_psig":81,"suction_line_f":40,"liquid_psig":81,"liquid_line_f":78`),
+    (599, `"suction_psig":62,"suction_line_f":50,"liquid_psig":236.8,"liquid_line_f":91`),
+    (600, `"suction_psig":62,"suction_line_f":36,"liquid_psig":236.8,"liquid_line_f":91`),
   ]
   chosen = taken.filter(sample => times.has(sample.0))
   `"samples":[` + chosen.map(((at_s, fields)) => `{"at_s":` + "{at_s},{fields}}").join(",") + "]"
@@ -887,7 +887,7 @@ fn cycle(times: [Int]) -> Text {
 
 test "a stopped sample doesn't count, and nor does one that's settling" {
   with_server(() => {
-    reply = send_run(cycle([0, 60, 359, 360]))
+    reply = send_run(cycle([0, 300, 599, 600]))
     expect reply.contains(`"stopped":1,"settling":1,"counted":2,`)
     expect reply.contains(known("superheat_f", "10.71", "7.81", "13.61"))
     expect reply.ends_with(`"unsteady":[],"faults":[],"at_times":[],"undecided":[]}`)
@@ -898,7 +898,7 @@ test "nothing is settling if settle_s is 0" {
   with_server(autostart: false, () => {
     write_file("book/rules.json", rules_with("settle_s", "0"))
     expect_to_start()
-    reply = send_run(cycle([0, 60, 359, 360]))
+    reply = send_run(cycle([0, 300, 599, 600]))
     expect reply.contains(`"stopped":1,"settling":0,"counted":3,`)
     expect reply.contains(known("superheat_f", "15.54", "7.81", "27.61"))
     expect reply.contains(
@@ -909,7 +909,7 @@ test "nothing is settling if settle_s is 0" {
 
 test "a run in which no sample counts has the last one's numbers, and is waited for" {
   with_server(() => {
-    reply = send_run(cycle([60, 359]))
+    reply = send_run(cycle([300, 599]))
     expect reply.contains(`"stopped":1,"settling":1,"counted":0,`)
     expect reply.contains(known("superheat_f", "25.21", "22.81", "27.61"))
     expect reply.ends_with(run_waiting_for("suction_psig", "wait"))
@@ -1186,7 +1186,7 @@ test "abnormal numbers follow the handbook's normal ranges, in the order of the 
 test "a stopped, settling or impossible reading has no abnormal number" {
   fields = each(
     `"liquid_psig":62`,
-    cycle([60, 359]),
+    cycle([300, 599]),
     `"liquid_line_f":120`,
     series("liquid_line_f", "91 120"),
   )

@@ -8,7 +8,7 @@ import ./run { Run }
 
 // The most pressing comes first.
 pub type Action =
-  | wait     // The system is stopped, or hasn't settled since.
+  | wait     // Every sample is stopped or settling.
   | recheck  // The reading can't be right, or the chart doesn't reach it.
   | measure  // It hasn't been taken yet.
   | refine   // It's too close to call, and needs a more accurate instrument.

@@ -88,7 +88,7 @@ pub data Rules is Json {
   normal: PerQuantity<NormalRange>,
   faults: Faults,
   stopped_psi: PressureGap = 15,  // how close the two pressures are while the compressor is off
-  settle_s: Seconds = 300,        // how long after a stop the readings still mean nothing
+  settle_s: Seconds = 300,        // how long before and after a stop the readings mean nothing
   steady_f: TemperatureGap = 5,   // how far a quantity may move during a run, beyond gauge error
 }
 

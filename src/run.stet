@@ -70,9 +70,10 @@ fn sort_out(samples: [Sample], rules: Rules, request: Evidence) -> (Size, List<S
   (stops.size, samples.filter(sample => is_settled(sample, stops, rules, request)))
 }
 
+// The pressures take time to meet once the compressor is off, so a stop is only seen some way in.
 fn is_settled(sample: Sample, stops: [Sample], rules: Rules, request: Evidence) -> Bool {
   not rules.is_stopped(request.at(sample))
-    and not stops.any(stop => 0 < sample.at_s - stop.at_s < rules.settle_s)
+    and not stops.any(stop => (sample.at_s - stop.at_s).abs() < rules.settle_s)
 }
 
 spec fn have_same_measurements(a: Evidence, b: Evidence) -> Bool {

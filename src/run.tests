@@ -34,11 +34,13 @@ fn phases(stopped_at: [SampleTime], running_at: [SampleTime]) -> (Int, Int, Int)
 
 test phases {
   [], [0, 1]                     => (0, 0, 2)
-  [1], [0]                       => (1, 0, 1)
+  [1], [0]                       => (1, 1, 0)
+  [300], [0, 1, 299]             => (1, 2, 1)
   [0, 1], []                     => (2, 0, 0)
   [0], [1, 299, 300]             => (1, 2, 1)
   [0, 200], [100, 300, 499, 500] => (2, 3, 1)
-  [0, 400], [300, 401, 86_400]   => (2, 1, 2)
+  [0, 400], [300, 401, 86_400]   => (2, 2, 1)
+  [0, 600], [299, 300, 301]      => (2, 2, 1)
 }
 
 type NearStop = Int where -300 < it < 300, it != 0
@@ -77,7 +79,7 @@ fn with_suctions(pressures: [Pressure], check: fn(Run)) {
 }
 
 test "the numbers cover the counted samples, and no others" {
-  with_suctions([50, 60, 220, 10], run => {
+  with_suctions([50, 60, 10, 10, 10, 10, 220, 10], run => {
     expect run.temperature(:suction_psig) == :known(around(27.5, 3.5))
     expect run.quantity(:superheat_f) == :known(around(12.5, 4.5))
     expect run.quantity(:evaporator_split_f) == :not_measured
@@ -129,17 +131,19 @@ fn judge_high_superheat(pressures: [Pressure]) -> (Outcome, Int) {
 }
 
 test judge_high_superheat {
-  [20, 20]       => (:throughout, 2)
-  [20, 40]       => (:at_times, 1)
-  [20, 50, 20]   => (:at_times, 2)
-  [50, 40]       => (:undecided, 0)
-  [50, 50]       => (:ruled_out, 0)
-  [20, 150]      => (:undecided, 1)
-  [50, 150]      => (:undecided, 0)
-  [220, 20]      => (:undecided, 0)
-  [220, 50]      => (:undecided, 0)
-  [20, 220, 150] => (:throughout, 1)
-  [50, 220, 20]  => (:ruled_out, 0)
+  [20, 20]                        => (:throughout, 2)
+  [20, 40]                        => (:at_times, 1)
+  [20, 50, 20]                    => (:at_times, 2)
+  [50, 40]                        => (:undecided, 0)
+  [50, 50]                        => (:ruled_out, 0)
+  [20, 150]                       => (:undecided, 1)
+  [50, 150]                       => (:undecided, 0)
+  [220, 20]                       => (:undecided, 0)
+  [220, 50]                       => (:undecided, 0)
+  [20, 220, 150]                  => (:undecided, 0)
+  [50, 220, 20]                   => (:undecided, 0)
+  [20, 50, 50, 50, 150, 220, 150] => (:throughout, 1)
+  [50, 20, 20, 20, 20, 220, 20]   => (:ruled_out, 0)
 }
 
 test "nothing is unsteady in a run with an impossible sample" {
