@@ -661,6 +661,50 @@ test "stopped_psi says how close a stopped system's pressures are" {
   })
 }
 
+// Starts the server with R-404A's dew points only up to 40 F, and its bubble points only from 50 F.
+fn start_with_printed_chart() {
+  rows = near_azeotrope_chart.utf8_lossy().lines().map(row => {
+    [temp_f, bubble, dew] = row.split(',').list()[..] else panic("a row has three cells")
+    degrees = temp_f.to_int() else return "{row}"
+    if degrees <= 40 { "{degrees},,{dew}" } else { "{degrees},{bubble}," }
+  })
+
+  write_file("book/charts/R-404A.csv", rows.join("\n"))
+  expect_to_start()
+}
+
+test "an idle cooler is waited for, even if its pressures are beyond a printed chart" {
+  with_server(autostart: false, () => {
+    start_with_printed_chart()
+    for pressure in [81, 95] {
+      reply = send_numbers("R-404A", "{pressure} 40 {pressure} 78 78 37 90.5")
+      expect reply.ends_with(all_waiting_for("suction_psig", "wait"))
+      expect reply.contains(`"subcooling_f":{"status":"off_chart"}`)
+      expect reply.contains(`"superheat_f":{"status":"off_chart"}`) == (pressure == 95)
+    }
+
+    run = send_run(samples_at([(0, "81 40 81 78"), (60, "62 50 236.8 99")]))
+    expect run.contains(`"stopped":1,"settling":1,"counted":0,`)
+    expect run.ends_with(run_waiting_for("suction_psig", "wait"))
+  })
+}
+
+test "close pressures are a stop unless both are below their charts" {
+  (suction, liquid, action) = each(
+    ("0", "0", "recheck"),
+    ("4.299", "0", "recheck"),
+    ("4.3", "0", "wait"),
+    ("450", "450", "wait"),
+  )
+  with_server(() => {
+    reply = send_numbers("R-404A", "{suction} 35 {liquid} 91 78 37 90.5")
+    expect reply.contains("\"action\":\"{action}\",\"measurement\":\"suction_psig\"")
+    if action == "wait" {
+      expect reply.ends_with(all_waiting_for("suction_psig", "wait"))
+    }
+  })
+}
+
 test "a gauge's floats get the reply of their rounded form" {
   with_server(() => {
     reply = send_numbers("R-407C", "30.399999618530273 45.099998")
