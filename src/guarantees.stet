@@ -208,9 +208,9 @@ pub spec fn is_stopped(rules: Rules, evidence: Evidence) -> Bool {
   (shown, chart) = (evidence.reading, evidence.chart)
   shown.suction_psig is some(suction)
     and shown.liquid_psig is some(liquid)
-    and not is_beyond(chart.dew, suction, evidence.air)
-    and not is_beyond(chart.bubble, liquid, evidence.air)
     and -rules.stopped_psi <= liquid - suction <= rules.stopped_psi
+    and (suction + evidence.air - 14.696 >= chart.dew.points[0].pressure
+      or liquid + evidence.air - 14.696 >= chart.bubble.points[0].pressure)
 }
 
 pub proof fn stops_are_seen(rules: Rules, evidence: Evidence) {

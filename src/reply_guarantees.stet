@@ -10,7 +10,7 @@ import ./handbook { Handbook, spelling }
 import ./next_step { Action }
 import ./protocol { Diagnosis, Reply, Report }
 import ./reading { Measurement, Reading }
-import ./rules { Fault, Rules, abnormal_numbers }
+import ./rules { Fault, Rules, Sign, abnormal_numbers }
 import ./run { Run, candidates_are_as_listed }
 import ./run_guarantees
 import ./units { Degrees }
@@ -344,6 +344,21 @@ pub proof fn undecidable_run_decides_nothing(rules: Rules, request: Evidence) {
     prove sent.undecided == rules.faults.map(fault => fault.name)
     prove run.faults_to_tell(rules).at_times.is_empty()
   }
+}
+
+// Whatever the charts cover, pressures that have met are no sign of a fault, or of its absence.
+pub proof fn idle_pressures_are_never_judged(rules: Rules, request: Evidence, sample: Evidence) {
+  require Run(rules, request).counted.has(sample)
+  require sample.reading.suction_psig is some(suction)
+    and sample.reading.liquid_psig is some(liquid)
+    and -rules.stopped_psi <= liquid - suction <= rules.stopped_psi
+  claim every quantity: Quantity {
+    quantity is :drier_drop_f
+      or every sign: Sign { rules.judge_sign(quantity, sign, sample) is :undecided }
+  }
+
+  if request.reading.samples is none { reading_is_a_run_of_one(rules, request) }
+  prove not is_stopped(rules, sample)
 }
 
 proof fn reading_is_a_run_of_one(rules: Rules, evidence: Evidence) {
