@@ -46,6 +46,7 @@
 - A negative margin is reported as it is, and the fault rules apply to it unless the reading is
   impossible, stopped or settling.
 - `stopped_psi` goes by the pressures as they were sent, whichever is higher, with no gauge error.
+  Whether each is below its chart goes by the pressure once it's corrected for altitude.
 - A quantity that's `off_chart` for a run is still `unsteady` if two of its other samples show that.
 - `at_s` and `settle_s` are written as an `id` is, so 60.0 and "60" are refused.
 - Pressures run from −30 to 10,000 psig, temperatures from −459.67 to 1,000 °F, and altitudes from

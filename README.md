@@ -78,9 +78,11 @@ is empty and every fault is `undecided`. `next` is then a `recheck`, which bears
 so check `box_f` or `ambient_f` too. **A similar refrigerant's name can still go unnoticed,** and give
 a false fault.
 
-A reading is **stopped** if both pressures are on their charts and differ by `stopped_psi` or less,
-even if it's also impossible. Its numbers are reported and every fault is `undecided`. `next` is then
-a `wait` on `suction_psig`, which bears on them all.
+A reading is **stopped** if both pressures were measured and differ by `stopped_psi` or less, on their
+charts or not, and even if it's also impossible. Its numbers are reported and every fault is
+`undecided`. `next` is then a `wait` on `suction_psig`, which bears on them all. It isn't stopped if
+each pressure is off its chart at the low end. That's an empty system or unconnected gauges, so it
+gets a `recheck`.
 
 ### Abnormal numbers
 If none of your handbook's faults is shown, each quantity that's outside its normal range is listed as
@@ -150,8 +152,6 @@ The limits are these:
 - **A system that pumps down, or holds its pressures apart while it's off, isn't seen as stopped,** and
   can get a false fault. So can one that stops during a run in which a pressure was taken only once,
   or not at all.
-- **A stop isn't seen if either pressure is beyond its chart,** and that can give a false fault too. So
-  have both of a chart's columns cover the pressure of a system that's off.
 - **A stop isn't seen if the run ends before the pressures meet,** so its last samples can give a false
   fault.
 - **A system that cycles quickly may have no sample counted,** since each has to be `settle_s` from
@@ -227,6 +227,8 @@ A run (src/run_guarantees.stet):
   `wait`, or the first impossible sample's `recheck`.
 
 A reading or a run:
+- **Pressures that have met support no fault, and rule none out,** whatever the charts cover. Those are
+  any two that are within `stopped_psi`. (src/reply_guarantees.stet)
 - **An abnormal number is named only if no handbook fault is shown,** and is never in `undecided` or
   `bears_on`. One that's named really is low or high, as its name says. (src/abnormal_guarantees.stet,
   src/protocol.stet, src/next_step.stet)
@@ -237,8 +239,8 @@ A reading or a run:
   (src/abnormal_guarantees.stet)
 - **There's a next step whenever a fault is undecided,** and it bears only on undecided faults. It's a
   `wait` exactly when the reading is stopped or no sample counts, and a `measure` exactly when its
-  measurement is missing. It's a `recheck` if a pressure is beyond its chart (in a run, a counted
-  sample's). That it's the most useful step is only tested. (src/next_step.stet)
+  measurement is missing. Unless it's a `wait`, it's a `recheck` if a pressure is beyond its chart
+  (in a run, a counted sample's). That it's the most useful step is only tested. (src/next_step.stet)
 
 The server:
 - **Nothing is sent to a public, multicast or Teredo address.** Handling a datagram sends at most one

@@ -5,7 +5,7 @@ import ./chart { Chart }
 import ./curve { Curve }
 import ./estimate { Estimate }
 import ./reading { Accuracy, Measurement, PressureError, Reading, Sample, TemperatureError }
-import ./units { Degrees, Pressure, Temperature }
+import ./units { Degrees, Pressure, Psi, Temperature }
 
 // Each is one temperature less another. A pressure stands for its saturation temperature.
 pub table Quantity   | warmer: Measurement | colder: Measurement | label: Str {
@@ -90,12 +90,17 @@ fn probe(shown: Temperature?, error: TemperatureError) -> Finding {
 
 fn Evidence.saturation(self, line: Curve, shown: Pressure?, gauge_error: PressureError) -> Finding {
   gauge = shown else return :not_measured
-
-  // A gauge measures against the air around it, and a chart against the air at sea level.
-  pressure = gauge + @air - atmosphere.sea_level
+  pressure = @chart_pressure(gauge)
   error = gauge_error + @accuracy.atmosphere_psi
   value = line.temperature_at(pressure) else return :off_chart
   low = line.temperature_at(pressure - error).map(coldest => coldest - @accuracy.chart_f)
   high = line.temperature_at(pressure + error).map(warmest => warmest + @accuracy.chart_f)
   :known(Estimate { value, low, high })
 }
+
+pub fn Evidence.is_below_table(self, line: Curve, gauge: Pressure) -> Bool {
+  @chart_pressure(gauge) < line.points[0].pressure
+}
+
+// A gauge measures against the air around it, and a chart against the air at sea level.
+fn Evidence.chart_pressure(self, gauge: Pressure) -> Psi { gauge + @air - atmosphere.sea_level }

@@ -92,13 +92,14 @@ pub data Rules is Json {
   steady_f: TemperatureGap = 5,   // how far a quantity may move during a run, beyond gauge error
 }
 
-// A pressure that's beyond its chart needs a recheck, so it's no sign of a stop.
+// If both pressures are below their charts, the system is empty or the gauges aren't connected, and
+// waiting won't help.
 pub fn Rules.is_stopped(self, evidence: Evidence) -> Bool {
   suction = evidence.reading.suction_psig else return false
   liquid = evidence.reading.liquid_psig else return false
-  (liquid - suction).abs() <= @stopped_psi
-    and evidence.temperature(:suction_psig) is :known(_)
-    and evidence.temperature(:liquid_psig) is :known(_)
+  is_empty = evidence.is_below_table(evidence.chart.dew, suction)
+    and evidence.is_below_table(evidence.chart.bubble, liquid)
+  (liquid - suction).abs() <= @stopped_psi and not is_empty
 }
 
 pub type Verdict = supported | undecided | ruled_out

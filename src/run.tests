@@ -1,7 +1,7 @@
 import ./estimate { Estimate, around }
 import ./reading { Reading, SampleTime }
 import ./samples { blend, cooler_rules, gauges, margins, unmeasured }
-import ./units { Pressure, Temperature }
+import ./units { Pressure, Psi, Temperature }
 
 fn is_stopped(suction_psig: Pressure?, liquid_psig: Pressure?) -> Bool {
   (sent, chart) = (Reading { ..unmeasured(), suction_psig, liquid_psig }, blend())
@@ -15,11 +15,24 @@ test is_stopped {
   115, 100     => true
   115.001, 100 => false
   300, 300     => true
-  300.001, 300 => false
+  300.001, 300 => true
+  400, 400     => true
   20, 20       => true
-  20, 19.999   => false
+  20, 19.999   => true
+  0, 0         => true
+  -0.001, 0    => false
   100, none    => false
   none, 100    => false
+}
+
+test "whether both pressures are below their tables allows for the altitude" {
+  // A gauge reads 2.468 psi high at 5000 feet.
+  (suction_psig, liquid_psig, stopped) =
+    each((Psi(2.467), Psi(22.467), 0), (2.468, 22.467, 1), (2.467, 22.468, 1))
+  (sent, chart) =
+    (Reading { ..unmeasured(), altitude_ft: 5000, suction_psig, liquid_psig }, blend())
+  rules = Rules { ..cooler_rules(), stopped_psi: 25 }
+  expect Run(rules, Evidence(sent, chart, gauges)).stopped == stopped
 }
 
 // Returns how many samples are stopped, settling and counted.
