@@ -1265,3 +1265,31 @@ test "an abnormal number gives way to an undecided fault of the same name" {
     )
   })
 }
+
+// How a reply ends if it has no fault and nothing undecided, but still asks for this.
+fn only_asking_to(action: Str, measurement: Str, at_times: Str? = none) -> Text {
+  next = json.object().put("action", action).put("measurement", measurement).raw("bears_on", "[]")
+  ending("[]", at_times).trim_suffix("}") + ",\"next\":{next.finish()}}"
+}
+
+test "a reply with no fault asks for the first missing measurement" {
+  (fields, missing) = each(
+    (`"liquid_line_f":null`, "liquid_line_f"),
+    (`"box_f":null`, "box_f"),
+    (`"liquid_line_f":83`, "drier_outlet_f"),
+  )
+  with_server(() => {
+    expect send_run(fields + `,"drier_outlet_f":null`).ends_with(only_asking_to("measure", missing))
+    expect send_run(fields + `,"drier_outlet_f":null,` + series("ambient_f", "78 79"))
+      .ends_with(only_asking_to("measure", missing, "[]"))
+  })
+}
+
+test "a reply with a fault asks for no measurement that bears on nothing" {
+  with_server(() => {
+    expect send_run(`"drier_outlet_f":null,"liquid_line_f":77`)
+      .ends_with(ending(abnormal(["high subcooling"])))
+    expect send_run(`"drier_outlet_f":null,` + series("liquid_line_f", "91 77"))
+      .ends_with(ending("[]", abnormal_at_times([("high subcooling", 1)])))
+  })
+}
