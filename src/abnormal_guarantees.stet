@@ -1,5 +1,5 @@
-// When a reply names an abnormal number, and rules 14 and 15 of NOTES.md. src/reply_guarantees.stet
-// carries these to the bytes of a request and its reply.
+// When a reply names an abnormal number, and rules 14, 15 and 17 of NOTES.md.
+// src/reply_guarantees.stet carries these to the bytes of a request and its reply.
 import ./evidence { Evidence, Quantity }
 import ./guarantees { Truth, has_possible_margins, shows }
 import ./protocol { Report }
@@ -38,6 +38,7 @@ pub spec fn keeps_the_rules(sent: Report, rules: Rules, counted: [Evidence]) -> 
   (lists_only(sent, rules.faults) or lists_only(sent, abnormal_numbers))
     and hides_no_sickness(sent, rules, counted)
     and spares_the_healthy(sent, rules, counted)
+    and earns_its_all_clear(sent)
 }
 
 spec fn lists_only(sent: Report, faults: [Fault]) -> Bool {
@@ -74,7 +75,7 @@ spec fn hides_no_sickness(sent: Report, rules: Rules, counted: [Evidence]) -> Bo
 // Rule 15: there's no fault if each sample could have come from a healthy system.
 spec fn spares_the_healthy(sent: Report, rules: Rules, counted: [Evidence]) -> Bool {
   if every sample in counted { could_be_healthy(rules, sample) } {
-    sent.faults.is_empty() and if sent.at_times is some(intermittent) { intermittent.is_empty() }
+    tells_of_no_fault(sent)
   } else {
     true
   }
@@ -84,12 +85,23 @@ spec fn could_be_healthy(rules: Rules, sample: Evidence) -> Bool {
   any truth: Truth { truth.explains(sample) and truth.is_healthy(rules) }
 }
 
+// Rule 17: a mechanic who's told of no fault and no next step will walk away.
+spec fn earns_its_all_clear(sent: Report) -> Bool {
+  if not tells_of_no_fault(sent) or sent.next is not none { return true }
+  every quantity: Quantity { sent.quantity(quantity) is :known(_) }
+}
+
+spec fn tells_of_no_fault(sent: Report) -> Bool {
+  sent.faults.is_empty() and if sent.at_times is some(intermittent) { intermittent.is_empty() }
+}
+
 pub proof fn report_keeps_the_rules(rules: Rules, request: Evidence) {
   claim keeps_the_rules(protocol.report(rules, request), rules, Run(rules, request).counted)
 
   report_lists_one_kind(rules, request)
   report_hides_no_sickness(rules, request)
   report_spares_the_healthy(rules, request)
+  report_earns_its_all_clear(rules, request)
 }
 
 // Rule 14. The claims on `report` give the rest of such a reply, with no mention of these numbers.
@@ -163,4 +175,8 @@ proof fn report_spares_the_healthy(rules: Rules, request: Evidence) {
     prove sent.faults.is_empty()
     prove run.faults_to_tell(rules).at_times.is_empty()
   }
+}
+
+proof fn report_earns_its_all_clear(rules: Rules, request: Evidence) {
+  claim earns_its_all_clear(protocol.report(rules, request))
 }
