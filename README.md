@@ -61,7 +61,7 @@ error added up. A bound is left out if it would need a pressure beyond the chart
 
 `faults` are those whose signs all hold from `low` to `high`. `undecided` ones are neither shown nor
 ruled out. `next` is the measurement that the most undecided faults are waiting for, among those with
-the first of these actions that applies. It's left out if none does.
+the first of these actions that applies.
 
 1. `wait`: the system is stopped, or every sample is stopped or settling.
 2. `recheck`: the pressure is beyond the chart, or its margin is negative beyond gauge error. Check
@@ -69,6 +69,10 @@ the first of these actions that applies. It's left out if none does.
 3. `measure`: it hasn't been taken.
 4. `refine`: it's too close to call, so use a more accurate instrument. At a table's end, where a bound
    is left out, it takes a longer chart instead.
+
+If none applies and the reply has a fault, `next` is left out. If it has no fault either, `next` is a
+`measure` of the first that's missing among `suction_psig`, `suction_line_f`, `liquid_psig`,
+`liquid_line_f`, `ambient_f`, `box_f` and `drier_outlet_f`, with an empty `bears_on`.
 
 A reading is **impossible** if the `high` of its superheat, its subcooling or either split is below
 −15 °F, as can happen with the wrong refrigerant's name, swapped hoses or a wrong air temperature.

@@ -7,6 +7,7 @@ import ./reply_guarantees { diagnosis_of, is_at_times }
 import ./rules { Fault, Rules, abnormal_numbers }
 import ./run { Run, candidates_are_as_listed }
 import ./worst_cases { is_certain }
+import ./reading { Measurement }
 
 // A system has an abnormal number exactly when the quantity that it names is low or high.
 pub proof fn abnormal_numbers_are_as_named(rules: Rules, truth: Truth) {
@@ -178,5 +179,22 @@ proof fn report_spares_the_healthy(rules: Rules, request: Evidence) {
 }
 
 proof fn report_earns_its_all_clear(rules: Rules, request: Evidence) {
-  claim earns_its_all_clear(protocol.report(rules, request))
+  spec sent = protocol.report(rules, request)
+  spec run = Run(rules, request)
+  claim earns_its_all_clear(sent)
+
+  if tells_of_no_fault(sent) and sent.next is none {
+    spec shown = run.faults_to_tell(rules)
+    prove shown.is_empty() by {
+      reply_guarantees.at_times_are_listed(rules, request)
+      prove every fault in run.candidates(rules) { run.judge(fault, rules) is not :at_times }
+    }
+
+    prove every measurement: Measurement { run.temperature(measurement) is :known(_) }
+    prove every sample in run.counted {
+      every measurement: Measurement { sample.temperature(measurement) is :known(_) }
+    }
+
+    prove every quantity: Quantity { run.quantity(quantity) is :known(_) }
+  }
 }

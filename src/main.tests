@@ -459,7 +459,9 @@ test "a reply ends with the next measurement, unless there's nothing left to dec
     expect measure(healthy).ends_with(
       `"next":{"action":"measure","measurement":"ambient_f","bears_on":["dirty condenser"]}}`
     )
-    expect measure(healthy + `,"ambient_f":78`).ends_with(`"faults":[],"undecided":[]}`)
+    expect measure(healthy + `,"ambient_f":78`).ends_with(only_asking_to("measure", "box_f"))
+    expect measure(healthy + `,"ambient_f":78,"box_f":42,"drier_outlet_f":90`)
+      .ends_with(`"faults":[],"undecided":[]}`)
   })
 }
 

@@ -4,7 +4,7 @@ import ./estimate { Estimate }
 import ./evidence { Evidence, Quantity }
 import ./reading { Measurement }
 import ./rules { Fault, FaultName, Rules }
-import ./run { Run }
+import ./run { Run, ShownFaults }
 
 // The most pressing comes first.
 pub type Action =
@@ -18,9 +18,13 @@ pub data Step is Json { action: Action, measurement: Measurement, bears_on: List
 
 // Every fault waits for a sample that counts, and for an impossible one to be rechecked. Otherwise,
 // of the steps with the most pressing action, this returns the first that bears on the most faults.
-pub fn choose(rules: Rules, run: Run) -> Step? {
+// If there's no such step and no fault is shown, it asks for what an all-clear would need.
+pub fn choose(rules: Rules, run: Run, shown: ShownFaults) -> Step? {
   // The mechanic is never left with an undecided fault and nothing to do.
   claim if result is none { run.faults_that_are(:undecided, rules).is_empty() }
+
+  // Nor is he left with no fault and nothing to do while a measurement is missing.
+  claim if result is none and shown.is_empty() { step_to_all_clear(run) is none }
 
   // He isn't asked to take what he already has, or to refine what he hasn't.
   claim if result is some(step) {
@@ -41,12 +45,18 @@ pub fn choose(rules: Rules, run: Run) -> Step? {
       }
   }
 
-  // Only a wait or a recheck can bear on nothing, and no step names a fault that's been decided.
+  // A measure or a refine bears on nothing only if the reply would otherwise look healthy.
+  claim if result is some(step) and step.action is :measure | :refine and step.bears_on.is_empty() {
+    shown.is_empty()
+      and run.faults_that_are(:undecided, rules).is_empty()
+      and result == step_to_all_clear(run)
+  }
+
+  // No step names a fault that's been decided.
   claim if result is some(step) {
-    (step.action is :wait | :recheck or not step.bears_on.is_empty())
-      and every name in step.bears_on {
-        any fault in rules.faults { fault.name == name and run.judge(fault, rules) is :undecided }
-      }
+    every name in step.bears_on {
+      any fault in rules.faults { fault.name == name and run.judge(fault, rules) is :undecided }
+    }
   }
 
   // A pressure that's beyond its chart in a counted sample comes before all else.
@@ -102,7 +112,14 @@ pub fn choose(rules: Rules, run: Run) -> Step? {
     }
   }
 
+  if steps.is_empty() and shown.is_empty() { return step_to_all_clear(run) }
   steps.min_by(step => (Int(step.action), -step.bears_on.size))
+}
+
+// Ruling out the handbook's faults doesn't show that a system is healthy.
+fn step_to_all_clear(run: Run) -> Step? {
+  missing = try Measurement.all.first_where(each => run.temperature(each) is :not_measured)
+  Step { action: :measure, measurement: missing, bears_on: [] }
 }
 
 // Returns none if this measurement looks right and wouldn't help to decide a fault.

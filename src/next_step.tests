@@ -4,7 +4,8 @@ import ./units { Degrees, Psi }
 
 fn step_after(sent: Reading, accuracy: Accuracy = gauges) -> Text {
   (rules, chart) = (cooler_rules(), blend())
-  step = choose(rules, Run(rules, Evidence(sent, chart, accuracy))) else return "nothing"
+  run = Run(rules, Evidence(sent, chart, accuracy))
+  step = choose(rules, run, run.faults_to_tell(rules)) else return "nothing"
   "{step.action.name} {step.measurement.name}: {step.bears_on.map(name => "{name}").join(", ")}"
 }
 

@@ -119,7 +119,7 @@ pub fn report(rules: Rules, evidence: Evidence) -> Report {
     == rules.faults
       .filter(fault => judged.judge(fault, rules) is :undecided)
       .map(fault => fault.name)
-  claim result.next == next_step.choose(rules, judged)
+  claim result.next == next_step.choose(rules, judged, judged.faults_to_tell(rules))
 
   claim if evidence.reading.samples is none {
     result.has_no_run_fields()
@@ -155,7 +155,7 @@ pub fn report(rules: Rules, evidence: Evidence) -> Report {
     faults: shown.throughout.map(fault => Diagnosis { name: fault.name, advice: fault.advice }),
     at_times: if is_run { intermittent_faults(shown.at_times, rules, run) } else { none },
     undecided: run.faults_that_are(:undecided, rules).map(fault => fault.name),
-    next: next_step.choose(rules, run),
+    next: next_step.choose(rules, run, shown),
   }
 }
 

@@ -182,13 +182,15 @@ pub fn Run.faults_that_are(self, outcome: Outcome, rules: Rules) -> List<Fault> 
 
 pub data ShownFaults { throughout: List<Fault>, at_times: List<Fault> }
 
+pub fn ShownFaults.is_empty(self) -> Bool { @throughout.is_empty() and @at_times.is_empty() }
+
 // Returns the handbook's faults that the run shows, or its abnormal numbers if there are none.
 pub fn Run.faults_to_tell(self, rules: Rules) -> ShownFaults {
   claim result.throughout == @candidates(rules).filter(fault => @judge(fault, rules) is :throughout)
   claim result.at_times == @candidates(rules).filter(fault => @judge(fault, rules) is :at_times)
 
   causes = @shown_among(rules.faults, rules)
-  has_cause = not causes.throughout.is_empty() or not causes.at_times.is_empty()
+  has_cause = not causes.is_empty()
   prove if not causes.throughout.is_empty() {
     rules.faults.has(causes.throughout[0]) and @judge(causes.throughout[0], rules) is :throughout
   }
