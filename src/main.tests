@@ -1295,3 +1295,32 @@ test "a reply with a fault asks for no measurement that bears on nothing" {
       .ends_with(ending("[]", abnormal_at_times([("high subcooling", 1)])))
   })
 }
+
+fn send_liquid_at(degrees: Str) -> Text {
+  send_run("\"liquid_line_f\":{degrees},\"drier_outlet_f\":{degrees}")
+}
+
+test "a reply with no fault asks to refine a value that's outside its normal range" {
+  with_server(() => {
+    close_call = send_liquid_at("83")
+    expect close_call.contains(known("subcooling_f", "17.00", "14.86", "19.07"))
+    expect close_call.ends_with(only_asking_to("refine", "liquid_psig"))
+    expect send_liquid_at("84.99").ends_with(only_asking_to("refine", "liquid_psig"))
+
+    at_limit = send_liquid_at("85")
+    expect at_limit.contains(known("subcooling_f", "15.00", "12.86", "17.07"))
+    expect at_limit.ends_with(ending("[]"))
+  })
+}
+
+test "a run with normal means goes by the first sample that has an abnormal value" {
+  taken = `"samples":[{"at_s":0,"liquid_line_f":91,"drier_outlet_f":90.5},`
+    + `{"at_s":60,"liquid_line_f":91,"drier_outlet_f":87},`
+    + `{"at_s":120,"liquid_line_f":83,"drier_outlet_f":83}]`
+  with_server(() => {
+    reply = send_run(taken)
+    expect reply.contains(`"subcooling_f":{"status":"known","value":11.67,`)
+    expect reply.contains(`"drier_drop_f":{"status":"known","value":1.50,`)
+    expect reply.ends_with(`"unsteady":[],` + only_asking_to("refine", "liquid_line_f", "[]"))
+  })
+}

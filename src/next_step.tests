@@ -52,6 +52,19 @@ test "the less certain measurement is the one with the wider range, or with a bo
   expect step_after(at_bubble_end, coarse_clamp) == "refine liquid_psig: dirty condenser"
 }
 
+test "of several close calls that no fault waits for, the first in the reply is refined" {
+  // Both splits are a degree low, and the drier drop is a degree high.
+  var sent = Reading { ..margins(12, 10), ambient_f: 86, box_f: 31, drier_outlet_f: 86 }
+  expect step_after(sent) == "refine liquid_psig: "
+  expect step_after(sent, Accuracy { ..gauges, air_probe_f: 1.51 }) == "refine ambient_f: "
+  sent.ambient_f = 85
+  expect step_after(sent) == "refine box_f: "
+  sent.box_f = 32
+  expect step_after(sent) == "refine liquid_line_f: "
+  sent.drier_outlet_f = 87
+  expect step_after(sent) == "nothing"
+}
+
 test "a step names every fault that waits for it" {
   expect step_after(unmeasured())
     == "measure suction_psig: low charge, clogged drier, expansion valve underfeeding, "
