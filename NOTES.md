@@ -26,7 +26,8 @@
     were never listed.
 15. A system with everything in its normal range gets no fault.
 16. No sample counts if it's less than `settle_s` from a stopped one, on either side.
-17. If I'm told of no fault and no next step, then all five quantities are known.
+17. If I'm told of no fault and no next step, then all five quantities are known, and each one's `value`
+    is in its normal range in every counted sample.
 
 ## Other rules
 - If none of the handbook's faults is in `faults` or `at_times`, each quantity that's below or above

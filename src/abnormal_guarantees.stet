@@ -1,7 +1,7 @@
 // When a reply names an abnormal number, and rules 14, 15 and 17 of NOTES.md.
 // src/reply_guarantees.stet carries these to the bytes of a request and its reply.
 import ./evidence { Evidence, Quantity }
-import ./guarantees { Truth, has_possible_margins, shows }
+import ./guarantees { Truth, has_possible_margins, reads_as_normal }
 import ./protocol { Report }
 import ./reply_guarantees { diagnosis_of, is_at_times }
 import ./rules { Fault, Rules, abnormal_numbers }
@@ -39,7 +39,7 @@ pub spec fn keeps_the_rules(sent: Report, rules: Rules, counted: [Evidence]) -> 
   (lists_only(sent, rules.faults) or lists_only(sent, abnormal_numbers))
     and hides_no_sickness(sent, rules, counted)
     and spares_the_healthy(sent, rules, counted)
-    and earns_its_all_clear(sent)
+    and earns_its_all_clear(sent, rules, counted)
 }
 
 spec fn lists_only(sent: Report, faults: [Fault]) -> Bool {
@@ -87,9 +87,10 @@ spec fn could_be_healthy(rules: Rules, sample: Evidence) -> Bool {
 }
 
 // Rule 17: a mechanic who's told of no fault and no next step will walk away.
-spec fn earns_its_all_clear(sent: Report) -> Bool {
+spec fn earns_its_all_clear(sent: Report, rules: Rules, counted: [Evidence]) -> Bool {
   if not tells_of_no_fault(sent) or sent.next is not none { return true }
   every quantity: Quantity { sent.quantity(quantity) is :known(_) }
+    and every sample in counted { reads_as_normal(rules, sample) }
 }
 
 spec fn tells_of_no_fault(sent: Report) -> Bool {
@@ -181,7 +182,7 @@ proof fn report_spares_the_healthy(rules: Rules, request: Evidence) {
 proof fn report_earns_its_all_clear(rules: Rules, request: Evidence) {
   spec sent = protocol.report(rules, request)
   spec run = Run(rules, request)
-  claim earns_its_all_clear(sent)
+  claim earns_its_all_clear(sent, rules, run.counted)
 
   if tells_of_no_fault(sent) and sent.next is none {
     spec shown = run.faults_to_tell(rules)

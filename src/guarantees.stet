@@ -259,6 +259,14 @@ pub spec fn Truth.is_healthy(self, rules: Rules) -> Bool {
   }
 }
 
+// Whether the system is healthy if the gauges are taken at their word.
+pub spec fn reads_as_normal(rules: Rules, evidence: Evidence) -> Bool {
+  every quantity: Quantity {
+    evidence.quantity(quantity) is :known(found)
+      and shows(found.value, :normal, rules.normal.get(quantity))
+  }
+}
+
 // Gauge error can't be why a fault is asserted, or why it's ruled out.
 pub proof fn verdict_is_true(rules: Rules, fault: Fault, evidence: Evidence, truth: Truth) {
   require truth.explains(evidence)
