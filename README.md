@@ -70,9 +70,16 @@ the first of these actions that applies.
 4. `refine`: it's too close to call, so use a more accurate instrument. At a table's end, where a bound
    is left out, it takes a longer chart instead.
 
-If none applies and the reply has a fault, `next` is left out. If it has no fault either, `next` is a
-`measure` of the first that's missing among `suction_psig`, `suction_line_f`, `liquid_psig`,
-`liquid_line_f`, `ambient_f`, `box_f` and `drier_outlet_f`, with an empty `bears_on`.
+If none applies and the reply has a fault, even one `at_times`, `next` is left out. If it has no fault,
+`next` is the first of these that applies, with an empty `bears_on`:
+
+1. A `measure` of the first that's missing among `suction_psig`, `suction_line_f`, `liquid_psig`,
+   `liquid_line_f`, `ambient_f`, `box_f` and `drier_outlet_f`.
+2. A `refine` for the first quantity whose `value` is outside its normal range. In a run, that's in the
+   first counted sample that has one.
+
+So no fault and no `next` is an **all-clear**: every quantity is known, and its `value` is in its normal
+range. Its bounds may still reach outside.
 
 A reading is **impossible** if the `high` of its superheat, its subcooling or either split is below
 −15 °F, as can happen with the wrong refrigerant's name, swapped hoses or a wrong air temperature.
@@ -99,7 +106,7 @@ or `drier drop`. They come in that order, with low before high, and the advice i
 follow the normal ranges in rules.json, and aren't written there.
 
 - As with any fault, it has to hold from `low` to `high`. They're never in `undecided` or `bears_on`,
-  so **a number that's too close to call isn't mentioned.**
+  so **a number that's too close to call isn't named.** It gets a `refine` only as above.
 - A quantity that's `not_measured` or `off_chart` in a reading adds nothing for that reading, and an
   impossible, stopped or settling reading adds nothing at all.
 - A run gets them only if none of your faults is in `faults` or `at_times`. Each then goes in one of
@@ -241,6 +248,10 @@ A reading or a run:
   (src/abnormal_guarantees.stet)
 - **There's no fault of either kind if every counted sample could be wholly normal.**
   (src/abnormal_guarantees.stet)
+- **An all-clear is earned.** If there's no fault and no `next`, all five quantities are known, and each
+  one's `value` is in its normal range in every counted sample. A `measure` or a `refine` bears on
+  nothing only if that isn't so, and no fault is shown or undecided. (src/abnormal_guarantees.stet,
+  src/next_step.stet)
 - **There's a next step whenever a fault is undecided,** and it bears only on undecided faults. It's a
   `wait` exactly when the reading is stopped or no sample counts, and a `measure` exactly when its
   measurement is missing. Unless it's a `wait`, it's a `recheck` if a pressure is beyond its chart

@@ -7,7 +7,6 @@ import ./reply_guarantees { diagnosis_of, is_at_times }
 import ./rules { Fault, Rules, abnormal_numbers }
 import ./run { Run, candidates_are_as_listed }
 import ./worst_cases { is_certain }
-import ./reading { Measurement }
 
 // A system has an abnormal number exactly when the quantity that it names is low or high.
 pub proof fn abnormal_numbers_are_as_named(rules: Rules, truth: Truth) {
@@ -191,11 +190,7 @@ proof fn report_earns_its_all_clear(rules: Rules, request: Evidence) {
       prove every fault in run.candidates(rules) { run.judge(fault, rules) is not :at_times }
     }
 
-    prove every measurement: Measurement { run.temperature(measurement) is :known(_) }
-    prove every sample in run.counted {
-      every measurement: Measurement { sample.temperature(measurement) is :known(_) }
-    }
-
+    prove every sample in run.counted { reads_as_normal(rules, sample) }
     prove every quantity: Quantity { run.quantity(quantity) is :known(_) }
   }
 }

@@ -4,7 +4,7 @@
 import ./curve { Curve }
 import ./evidence { Evidence, Finding, Quantity }
 import ./handbook { Handbook }
-import ./reading { Sample }
+import ./reading { Measurement, Sample }
 import ./rules { Fault, NormalRange, Rules, Sign }
 import ./units { Degrees, Pressure, Psi, Temperature }
 
@@ -265,6 +265,12 @@ pub spec fn reads_as_normal(rules: Rules, evidence: Evidence) -> Bool {
     evidence.quantity(quantity) is :known(found)
       and shows(found.value, :normal, rules.normal.get(quantity))
   }
+}
+
+pub proof fn abnormal_values_are_seen(rules: Rules, evidence: Evidence) {
+  claim reads_as_normal(rules, evidence)
+    == (rules.first_abnormal_value(evidence) is none
+      and every measurement: Measurement { evidence.temperature(measurement) is :known(_) })
 }
 
 // Gauge error can't be why a fault is asserted, or why it's ruled out.

@@ -1197,7 +1197,8 @@ test "a run's abnormal number is in faults or at_times, as any fault is" {
 test "a number is abnormal only beyond gauge error, and a close call isn't undecided" {
   // The drier drop is good to 2, and is normal from -3 to 3.
   with_server(() => {
-    expect send_run(`"drier_outlet_f":` + each("86", "96")).ends_with(ending("[]"))
+    expect send_run(`"drier_outlet_f":` + each("86", "96"))
+      .ends_with(only_asking_to("refine", "liquid_line_f"))
     expect send_run(`"drier_outlet_f":85.99`).ends_with(ending(abnormal(["high drier drop"])))
     expect send_run(`"drier_outlet_f":96.01`).ends_with(ending(abnormal(["low drier drop"])))
   })

@@ -2,9 +2,10 @@
 import json { Json }
 import ./estimate { Estimate }
 import ./evidence { Evidence, Quantity }
+import ./guarantees { reads_as_normal }
 import ./reading { Measurement }
 import ./rules { Fault, FaultName, Rules }
-import ./run { Run, ShownFaults }
+import ./run { Run, ShownFaults, sample_has_the_runs_measurements }
 
 // The most pressing comes first.
 pub type Action =
@@ -23,8 +24,9 @@ pub fn choose(rules: Rules, run: Run, shown: ShownFaults) -> Step? {
   // The mechanic is never left with an undecided fault and nothing to do.
   claim if result is none { run.faults_that_are(:undecided, rules).is_empty() }
 
-  // Nor is he left with no fault and nothing to do while a measurement is missing.
-  claim if result is none and shown.is_empty() { step_to_all_clear(run) is none }
+  // Nor is he left with no fault and nothing to do, unless every sample reads as normal.
+  spec is_all_normal = every sample in run.counted { reads_as_normal(rules, sample) }
+  claim if result is none and shown.is_empty() { is_all_normal }
 
   // He isn't asked to take what he already has, or to refine what he hasn't.
   claim if result is some(step) {
@@ -45,11 +47,9 @@ pub fn choose(rules: Rules, run: Run, shown: ShownFaults) -> Step? {
       }
   }
 
-  // A measure or a refine bears on nothing only if the reply would otherwise look healthy.
+  // A measure or a refine bears on nothing only if the reply would otherwise be a false all-clear.
   claim if result is some(step) and step.action is :measure | :refine and step.bears_on.is_empty() {
-    shown.is_empty()
-      and run.faults_that_are(:undecided, rules).is_empty()
-      and result == step_to_all_clear(run)
+    shown.is_empty() and run.faults_that_are(:undecided, rules).is_empty() and not is_all_normal
   }
 
   // No step names a fault that's been decided.
@@ -112,14 +112,42 @@ pub fn choose(rules: Rules, run: Run, shown: ShownFaults) -> Step? {
     }
   }
 
-  if steps.is_empty() and shown.is_empty() { return step_to_all_clear(run) }
+  if steps.is_empty() and shown.is_empty() { return step_to_all_clear(rules, run) }
   steps.min_by(step => (Int(step.action), -step.bears_on.size))
 }
 
 // Ruling out the handbook's faults doesn't show that a system is healthy.
-fn step_to_all_clear(run: Run) -> Step? {
-  missing = try Measurement.all.first_where(each => run.temperature(each) is :not_measured)
-  Step { action: :measure, measurement: missing, bears_on: [] }
+fn step_to_all_clear(rules: Rules, run: Run) -> Step? {
+  proved require not run.counted.is_empty()
+  proved require every measurement: Measurement { run.temperature(measurement) is not :off_chart }
+  claim (result is none) == every sample in run.counted { reads_as_normal(rules, sample) }
+  claim if result is some(step) {
+    step.bears_on.is_empty()
+      and step.action
+        == if run.temperature(step.measurement) is :not_measured { :measure } else { :refine }
+  }
+
+  prove every sample in run.counted {
+    reads_as_normal(rules, sample)
+      == (rules.first_abnormal_value(sample) is none
+        and every measurement: Measurement { run.temperature(measurement) is :known(_) })
+  } by {
+    sample_has_the_runs_measurements(run, sample)
+    guarantees.abnormal_values_are_seen(rules, sample)
+  }
+
+  prove run.counted.has(run.counted[0])
+  if Measurement.all.first_where(each => run.temperature(each) is :not_measured) is some(missing) {
+    return Step { action: :measure, measurement: missing, bears_on: [] }
+  }
+
+  for sample in run.counted {
+    quantity = rules.first_abnormal_value(sample) else continue
+    measurement = weakest_measurements(quantity, sample)[0]
+    return Step { action: :refine, measurement, bears_on: [] }
+  }
+
+  none
 }
 
 // Returns none if this measurement looks right and wouldn't help to decide a fault.

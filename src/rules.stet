@@ -102,6 +102,14 @@ pub fn Rules.is_stopped(self, evidence: Evidence) -> Bool {
   (liquid - suction).abs() <= @stopped_psi and not is_empty
 }
 
+// Returns the first quantity that's outside its normal range if the gauges are taken at their word.
+pub fn Rules.first_abnormal_value(self, evidence: Evidence) -> Quantity? {
+  Quantity.all.first_where(quantity => {
+    range = @normal.get(quantity)
+    evidence.quantity(quantity) is :known(found) and not (range.min <= found.value <= range.max)
+  })
+}
+
 pub type Verdict = supported | undecided | ruled_out
 
 fn NormalRange.could_be(self, level: Level, found: Estimate) -> Bool {

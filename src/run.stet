@@ -99,6 +99,15 @@ pub fn Run.temperature(self, measurement: Measurement) -> Finding {
   }
 }
 
+pub proof fn sample_has_the_runs_measurements(run: Run, sample: Evidence) {
+  require run.counted.has(sample)
+  claim every measurement: Measurement {
+    run.temperature(measurement) is :off_chart
+      or (sample.temperature(measurement) is :known(_))
+        == (run.temperature(measurement) is :known(_))
+  }
+}
+
 pub fn Run.quantity(self, quantity: Quantity) -> Finding {
   claim @counted.is_empty() or sums_up(result, quantities(@counted, quantity))
 
