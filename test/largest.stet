@@ -83,7 +83,7 @@ fn check_longest_run(port: net.Port) {
 // Superheat isn't measured, so every fault is undecided, and the other four swing from low to high.
 fn check_most_abnormal_run(port: net.Port) {
   high = `"liquid_line_f":490,"ambient_f":0,"box_f":9,"drier_outlet_f":0`
-  low = `"liquid_line_f":500,"ambient_f":999,"box_f":-9,"drier_outlet_f":999`
+  low = `"liquid_line_f":500,"ambient_f":504,"box_f":-9,"drier_outlet_f":999`
   samples = List.filled_by(60, i => `{"at_s":` + "{i},{if i % 2 == 0 { high } else { low }}}")
   request = `{"refrigerant":"huge","altitude_ft":0,"suction_psig":0,"liquid_psig":500,"samples":[`
     + samples.join(",")
@@ -95,6 +95,19 @@ fn check_most_abnormal_run(port: net.Port) {
 
   if json.parse(reply).at("undecided").items().count() != 100 {
     panic("a fault is missing from undecided")
+  }
+}
+
+// Every fault is ruled out in all 60 samples, and only the last measurement is missing.
+fn check_nearly_clear_run(port: net.Port) {
+  normal = `"suction_line_f":0,"liquid_line_f":495,"ambient_f":495,"box_f":0`
+  samples = List.filled_by(60, i => `{"at_s":` + "{i},{normal}}")
+  request = `{"refrigerant":"huge","altitude_ft":0,"suction_psig":0,"liquid_psig":500,"samples":[`
+    + samples.join(",")
+
+  reply = ask(port, "{request}]".pad_end(8191) + "}")
+  if not reply.contains(`{"action":"measure","measurement":"drier_outlet_f","bears_on":[]}`) {
+    panic("the missing measurement wasn't asked for")
   }
 }
 
@@ -116,6 +129,7 @@ fn main() {
   _ = tasks.map_index(370, max_tasks: 8, i => check_row(port, i * (rows - 1) / 369))
   check_longest_run(port)
   check_most_abnormal_run(port)
+  check_nearly_clear_run(port)
 
   if exec.stop(server, :term, 10s) is not :exited(0) { panic("the server didn't stop cleanly") }
 }
