@@ -1,9 +1,7 @@
 # Notes
 
 ## Open questions
-- Should a handbook be allowed a fault with an abnormal number's name, such as "high subcooling"? For
-  now it is, so that every handbook still loads. While that fault is undecided, rule 7 keeps the
-  abnormal number of the same name out of the reply. If it's ruled out, the number is listed.
+None.
 
 ## Rules that must always hold
 1. My vapor readings always use the dew table, and my liquid readings the bubble table.
@@ -33,6 +31,8 @@
 - If none of the handbook's faults is in `faults` or `at_times`, each quantity that's below or above
   its normal range is listed as a fault of its own, an abnormal number. Rules 5, 7, 9, 11 and 12 hold
   for these too. They're never in `undecided` or `bears_on`.
+- A handbook's fault may have an abnormal number's name. If that fault is ruled out, the number can
+  still be listed.
 - Gauges are taken to be zeroed in the open air at the job.
 - Both ends of a normal range count as normal.
 - A refrigerant's name matches whatever its case, hyphens and spaces. Two charts can't share a name.
