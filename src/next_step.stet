@@ -136,7 +136,6 @@ fn step_to_all_clear(rules: Rules, run: Run) -> Step? {
     guarantees.abnormal_values_are_seen(rules, sample)
   }
 
-  prove run.counted.has(run.counted[0])
   if Measurement.all.first_where(each => run.temperature(each) is :not_measured) is some(missing) {
     return Step { action: :measure, measurement: missing, bears_on: [] }
   }

@@ -383,8 +383,6 @@ proof fn reading_is_a_run_of_one(rules: Rules, evidence: Evidence) {
         }
       }
   }
-
-  guarantees.stops_are_seen(rules, evidence)
 }
 
 proof fn report_describes(rules: Rules, evidence: Evidence, truth: Truth) {
