@@ -146,6 +146,12 @@ pub fn Rules.judge(self, fault: Fault, evidence: Evidence) -> Verdict {
     })
 
   if evidence.impossible_pressure() is not none { return :undecided }
+  @judge_possible(fault, evidence)
+}
+
+// This saves a run from checking each sample again for every fault.
+pub fn Rules.judge_possible(self, fault: Fault, evidence: Evidence) -> Verdict {
+  proved require evidence.impossible_pressure() is none
 
   var verdict = Verdict.supported
   for quantity in Quantity.all {

@@ -172,7 +172,7 @@ pub fn Run.judge(self, fault: Fault, rules: Rules) -> Outcome {
     invariant ever_undecided
       == any done in @counted[..at] { rules.judge(fault, done) is :undecided }
 
-    verdict = rules.judge(fault, sample)
+    verdict = rules.judge_possible(fault, sample)
     if verdict is :supported { ever_shown = true } else { always_shown = false }
     if verdict is :undecided { ever_undecided = true }
   }
