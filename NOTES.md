@@ -1,7 +1,10 @@
 # Notes
 
 ## Open questions
-None.
+- Should a pressure beyond its chart make a reading impossible, where the chart's end already shows a
+  margin or a split below −15 °F? Should it hold back the other side's faults even where it doesn't? For
+  now it does neither. So an R-404A cooler that's sent as R-134a, whose chart has no dew points above
+  40 °F, can still get "overcharge or air in the system", though with a `recheck` of `suction_psig`.
 
 ## Rules that must always hold
 1. My vapor readings always use the dew table, and my liquid readings the bubble table.

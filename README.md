@@ -87,7 +87,7 @@ Exactly −15 isn't impossible, and nor is a missing `high`. The numbers are sti
 is empty and every fault is `undecided`. `next` is then a `recheck`, which bears on them all. It's of
 `suction_psig` if the superheat or the evaporator split is impossible, and otherwise of `liquid_psig`,
 so check `box_f` or `ambient_f` too. **A similar refrigerant's name can still go unnoticed,** and give
-a false fault.
+a false fault. So can a wrong name that puts one pressure beyond its chart, though that gets a `recheck`.
 
 A reading is **stopped** if both pressures were measured and differ by `stopped_psi` or less, on their
 charts or not, and even if it's also impossible. Its numbers are reported and every fault is
@@ -239,7 +239,8 @@ A run (src/run_guarantees.stet):
 
 A reading or a run:
 - **Pressures that have met support no fault, and rule none out,** whatever the charts cover. Those are
-  any two that are within `stopped_psi`. (src/reply_guarantees.stet)
+  any two that are within `stopped_psi`. If both are below their charts, the drier drop is still judged,
+  since it needs neither. (src/reply_guarantees.stet)
 - **An abnormal number is named only if no handbook fault is shown,** and is never in `undecided` or
   `bears_on`. One that's named really is low or high, as its name says. (src/abnormal_guarantees.stet,
   src/protocol.stet, src/next_step.stet)
