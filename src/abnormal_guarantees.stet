@@ -154,6 +154,16 @@ proof fn report_hides_no_sickness(rules: Rules, request: Evidence) {
       sent.undecided.has(number.name) or run.candidates(rules).has(number)
     }
   }
+
+  // A candidate that's certain in any sample is told of. This saves a long search.
+  prove every fault in run.candidates(rules) {
+    if run.can_decide() and any sample in run.counted { is_certain(rules, fault, sample) } {
+      tells_of(sent, fault)
+        and if every sample in run.counted { is_certain(rules, fault, sample) } {
+          sent.faults.has(diagnosis_of(fault))
+        }
+    }
+  }
 }
 
 proof fn report_spares_the_healthy(rules: Rules, request: Evidence) {
