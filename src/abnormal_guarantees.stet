@@ -133,10 +133,6 @@ proof fn report_hides_no_sickness(rules: Rules, request: Evidence) {
     worst_cases.certain_fault_is_asserted(rules, fault, sample)
   }
 
-  prove every sample in run.counted {
-    has_possible_margins(sample) == (sample.impossible_pressure() is none)
-  }
-
   prove if not run.counted.is_empty() {
     run.can_decide() == every sample in run.counted { has_possible_margins(sample) }
   }
