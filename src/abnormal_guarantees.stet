@@ -1,4 +1,4 @@
-// When a reply names an abnormal number, and rules 14, 15 and 17 of NOTES.md.
+// When a reply names an abnormal number, and rules 5 and 10 of NOTES.md.
 // src/reply_guarantees.stet carries these to the bytes of a request and its reply.
 import ./evidence { Evidence, Quantity }
 import ./guarantees { Truth, has_possible_margins, reads_as_normal }
@@ -72,7 +72,7 @@ spec fn hides_no_sickness(sent: Report, rules: Rules, counted: [Evidence]) -> Bo
     }
 }
 
-// Rule 15: there's no fault if each sample could have come from a healthy system.
+// Rule 5: there's no fault if each sample could have come from a healthy system.
 spec fn spares_the_healthy(sent: Report, rules: Rules, counted: [Evidence]) -> Bool {
   if every sample in counted { could_be_healthy(rules, sample) } {
     tells_of_no_fault(sent)
@@ -85,7 +85,7 @@ spec fn could_be_healthy(rules: Rules, sample: Evidence) -> Bool {
   any truth: Truth { truth.explains(sample) and truth.is_healthy(rules) }
 }
 
-// Rule 17: a mechanic who's told of no fault and no next step will walk away.
+// Rule 10: a mechanic who's told of no fault and no next step will walk away.
 spec fn earns_its_all_clear(sent: Report, rules: Rules, counted: [Evidence]) -> Bool {
   if not tells_of_no_fault(sent) or sent.next is not none { return true }
   every quantity: Quantity { sent.quantity(quantity) is :known(_) }
@@ -105,7 +105,7 @@ pub proof fn report_keeps_the_rules(rules: Rules, request: Evidence) {
   report_earns_its_all_clear(rules, request)
 }
 
-// Rule 14. The claims on `report` give the rest of such a reply, with no mention of these numbers.
+// A reply with a handbook fault has no abnormal number. The claims on `report` give the rest of it.
 proof fn report_lists_one_kind(rules: Rules, request: Evidence) {
   spec sent = protocol.report(rules, request)
   spec run = Run(rules, request)

@@ -1,5 +1,4 @@
-// Rules 4 to 7, 9 and 12 of NOTES.md, from the bytes that a gauge sends to the text that it gets
-// back.
+// Rules 4 to 8 of NOTES.md, from the bytes that a gauge sends to the text that it gets back.
 import json
 import ./abnormal_guarantees
 import ./atmosphere
@@ -65,7 +64,7 @@ pub spec fn has_the_numbers_of(sent: Report, evidence: Evidence) -> Bool {
     and every quantity: Quantity { sent.quantity(quantity) == evidence.quantity(quantity) }
 }
 
-// Rules 4 and 5: what the report says holds for every system that could have given the reading.
+// Rules 4 to 6: what the report says holds for every system that could have given the reading.
 spec fn is_true(sent: Report, rules: Rules, evidence: Evidence) -> Bool {
   every truth: Truth {
     if truth.explains(evidence) { describes(sent, rules, truth) }
@@ -123,7 +122,7 @@ pub spec fn is_unambiguous(sent: Report) -> Bool {
     }
 }
 
-// Rule 9: a report that shows an impossible number decides nothing until that's been rechecked.
+// Rule 8: a report that shows an impossible number decides nothing until that's been rechecked.
 spec fn doubts_the_impossible(sent: Report, rules: Rules) -> Bool {
   if is_impossible(sent.superheat_f) or is_impossible(sent.evaporator_split_f) {
     decides_nothing(sent, rules, :recheck, :suction_psig)

@@ -1,4 +1,4 @@
-// Rules 11 to 13 and 16 of NOTES.md, and what rules 6, 7 and 9 mean for a run.
+// What rules 4 to 9 of NOTES.md mean for a run.
 // src/reply_guarantees.stet carries these to the bytes of a request and its reply.
 import ./abnormal_guarantees
 import ./evidence { Evidence, Finding, Quantity }
@@ -36,7 +36,7 @@ pub spec fn keeps_the_rules(
     }
 }
 
-// Rules 11 and 13: the report holds for every system that could have given any counted sample, and
+// Rules 4 to 6: the report holds for every system that could have given any counted sample, and
 // a fault that it gives as at_times is beyond doubt in one of them.
 spec fn is_true(sent: Report, rules: Rules, counted: [Evidence]) -> Bool {
   every sample in counted {
@@ -81,7 +81,7 @@ spec fn is_complete(sent: Report, rules: Rules, counted: [Evidence]) -> Bool {
   }
 }
 
-// Rule 9: nothing is decided until the first impossible sample has been rechecked.
+// Rule 8: nothing is decided until the first impossible sample has been rechecked.
 spec fn doubts_the_impossible(sent: Report, rules: Rules, counted: [Evidence]) -> Bool {
   first = counted.first_where(sample => not has_possible_margins(sample)) else return true
   is_suction = is_impossible(first.quantity(:superheat_f))
