@@ -1,5 +1,5 @@
 import ./estimate { around }
-import ./samples { blend, gauges, margins, unmeasured }
+import ./fixtures { blend, gauges, margins, unmeasured }
 
 fn find(quantity: Quantity, sent: Reading) -> Finding {
   Evidence(sent, blend(), gauges).quantity(quantity)

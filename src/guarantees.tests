@@ -1,4 +1,4 @@
-import ./samples { blend, gauges, margins }
+import ./fixtures { blend, gauges, margins }
 
 spec fn worst() -> Truth {
   Truth {

@@ -6,8 +6,8 @@ import server/scenarios {
   checkpoint, run_command, send_sigterm, start, udp_connect_to, write_bytes, write_file,
 }
 import ./evidence { Quantity }
+import ./fixtures { rules_json }
 import ./reading { Measurement }
-import ./samples { rules_json }
 
 with scenarios
 
@@ -556,7 +556,7 @@ fn with_numbers(take object: json.Writer, numbers: Str) -> Text {
 
 // How a reply ends if it decides nothing until this has been done about a pressure.
 fn all_waiting_for(pressure: Str, action: Str = "recheck") -> Text {
-  names = json.encode(samples.cooler_rules().faults.map(fault => fault.name))
+  names = json.encode(fixtures.cooler_rules().faults.map(fault => fault.name))
   next = json.object().put("action", action).put("measurement", pressure).raw("bears_on", names)
   "\"faults\":[],\"undecided\":{names},\"next\":{next.finish()}}"
 }
@@ -1169,7 +1169,7 @@ test "no abnormal number is named once a cause is found, even if that's only at 
 }
 
 test "an abnormal number is named while the handbook's faults are undecided" {
-  names = json.encode(samples.cooler_rules().faults[..5].map(fault => fault.name))
+  names = json.encode(fixtures.cooler_rules().faults[..5].map(fault => fault.name))
   with_server(() => {
     expect send_numbers("R-404A", "62 50").ends_with(
       "\"faults\":{abnormal(["high superheat"])},\"undecided\":{names},"

@@ -1,5 +1,5 @@
+import ./fixtures { blend, cooler_rules, gauges, margins, unmeasured }
 import ./reading { Accuracy, Reading, Sample }
-import ./samples { blend, cooler_rules, gauges, margins, unmeasured }
 import ./units { Degrees, Psi }
 
 fn step_after(sent: Reading, accuracy: Accuracy = gauges) -> Text {

@@ -1,8 +1,8 @@
 // Checks a run's report against a plain model, which puts it together from the reports that its
 // samples get as single readings.
 import ./estimate { Estimate }
+import ./fixtures { blend, cooler_rules, gauges, unmeasured }
 import ./reading { Sample }
-import ./samples { blend, cooler_rules, gauges, unmeasured }
 import ./units { Degrees, Pressure, Temperature }
 
 // Each of these is near a limit of the blend's chart or of the rules, or is just past one.

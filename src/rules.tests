@@ -1,5 +1,5 @@
+import ./fixtures { blend, cooler_rules, gauges, margins, rules_json, unmeasured }
 import ./reading { Reading }
-import ./samples { blend, cooler_rules, gauges, margins, rules_json, unmeasured }
 import ./units { Temperature }
 
 // The blend boils at 25 degrees here, superheat is good to 2, and it's normal from 6 to 20.

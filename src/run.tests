@@ -1,6 +1,6 @@
 import ./estimate { Estimate, around }
+import ./fixtures { blend, cooler_rules, gauges, margins, unmeasured }
 import ./reading { Reading, SampleTime }
-import ./samples { blend, cooler_rules, gauges, margins, unmeasured }
 import ./units { Pressure, Psi, Temperature }
 
 fn is_stopped(suction_psig: Pressure?, liquid_psig: Pressure?) -> Bool {

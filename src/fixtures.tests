@@ -1,4 +1,5 @@
-// A made-up blend and gauges, whose numbers are easy to work out by hand.
+// What the modules' tests share: the sample rules, and a made-up blend and gauges whose numbers are
+// easy to work out by hand.
 import json
 import ./chart { Chart }
 import ./reading { Accuracy, Reading }
