@@ -8,6 +8,9 @@ import server/scenarios {
 import ./evidence { Quantity }
 import ./fixtures { rules_json }
 import ./reading { Measurement }
+import ./scenes/requests {
+  bare_request, cooler, each_minute, field, healthy_cooler, measured, request, samples,
+}
 
 with scenarios
 
@@ -39,8 +42,6 @@ fn send(datagram: [u8], gauge: Str = "gauge") -> Text {
   udp_connect_to(gauge, 8090)
   write_bytes(gauge, datagram, 1s).bytes().utf8_lossy().trim()
 }
-
-const bare_request = `{"id":7,"refrigerant":"R-407C","altitude_ft":5000}`
 
 test "a reading is answered with its id and the air's pressure" {
   with_server(() => {
@@ -88,13 +89,13 @@ test "a request is answered with its id, whatever a field holds" (number: Int, t
     "[{number},null]",
     `{"id":` + "{number}}",
   )
-  field = each(
+  name = each(
     ["refrigerant", "altitude_ft", "samples"] + Measurement.all.map(measurement => measurement.name)
   )
-  var request = json.parse(bare_request).root().tree()
-  expect request.put(field, json.parse(value).root().tree())
+  var sent = json.parse(bare_request).root().tree()
+  expect sent.put(name, json.parse(value).root().tree())
   with_server(() => {
-    reply = send(request.json())
+    reply = send(sent.json())
     expect reply.starts_with(`{"status":"ok","id":7,`)
       or reply.starts_with(`{"status":"error","id":7,`)
   })
@@ -107,7 +108,7 @@ test "only requests are answered, so the server never answers a reply" {
     expect send([0, 1, 0xff]) == ""
     expect send(send(bare_request)) == ""
     expect send(send(`{"refrigerant":1}`)) == ""
-    expect send(send(bare_request.replace("R-407C", "R-1"))) == ""
+    expect send(send(request("R-1"))) == ""
     expect send(bare_request) != ""
   })
 }
@@ -140,7 +141,7 @@ test "a datagram over the size limit is dropped" {
 test "gauges that send at once each get their own reply" {
   with_server(() => {
     replies = simulate(only: [], () => tasks.map_index(3, i => {
-      send(bare_request.replace(":7,", ":{i},"), "gauge-{i}")
+      send(request("R-407C", id: "{i}"), "gauge-{i}")
     }))
 
     for i, reply in replies { expect reply.starts_with(`{"status":"ok","id":` + "{i},") }
@@ -215,12 +216,10 @@ test "SIGTERM stops the server at once" {
 
 test "a refrigerant's name may differ in case, hyphens and spaces, and in nothing else" {
   with_server(() => {
-    for name in ["r407c", "R 407C"] {
-      expect send(bare_request.replace("R-407C", name)) == send(bare_request)
-    }
+    for name in ["r407c", "R 407C"] { expect send(request(name)) == send(request("R-407C")) }
 
     for name in ["R-407A", "R-407", "", "../charts/R-407C"] {
-      reply = send(bare_request.replace("R-407C", name))
+      reply = send(request(name))
       expect reply.starts_with(`{"status":"error","id":7,"code":"unknown_refrigerant"`)
     }
   })
@@ -380,16 +379,14 @@ test "the server doesn't start with a setting that's negative, null or has extra
     .starts_with(`"rules.json": ` + json.quote(setting))
 }
 
-// Sends these measurements of R-407C at sea level.
-fn measure(fields: Str) -> Text {
-  send(`{"refrigerant":"R-407C","altitude_ft":0,` + fields + "}")
-}
-
 test "a reply has every temperature and margin under its own name" {
   with_server(() => {
-    text = measure(
-      `"suction_psig":49.6,"suction_line_f":40,"liquid_psig":225.5,`
-        + `"liquid_line_f":91,"ambient_f":75,"box_f":42,"drier_outlet_f":90.5`
+    text = send(
+      request(
+        "R-407C",
+        `"suction_psig":49.6,"suction_line_f":40,"liquid_psig":225.5,`
+          + `"liquid_line_f":91,"ambient_f":75,"box_f":42,"drier_outlet_f":90.5`,
+      )
     )
     reply = json.parse(text)
     for (name, value) in [
@@ -410,7 +407,7 @@ test "a reply has every temperature and margin under its own name" {
 
 test "a reply says what it couldn't find" {
   with_server(() => {
-    reply = measure(`"suction_psig":-2.3,"liquid_psig":386.701,"liquid_line_f":91`)
+    reply = send(request("R-407C", `"suction_psig":-2.3,"liquid_psig":386.701,"liquid_line_f":91`))
     expect reply.contains(`"dew_point_f":{"status":"known","value":-40.00,"high":-36.01}`)
     expect reply.contains(`"superheat_f":{"status":"not_measured"}`)
     expect reply.contains(`"subcooling_f":{"status":"off_chart"}`)
@@ -420,10 +417,10 @@ test "a reply says what it couldn't find" {
 test "a fault is asserted only once gauge error can't explain it" {
   starved = `"suction_psig":27.9,"suction_line_f":45,"liquid_psig":194.1,"ambient_f":72,`
   with_server(() => {
-    expect measure(starved + `"liquid_line_f":89`).contains(
+    expect send(request("R-407C", starved + `"liquid_line_f":89`)).contains(
       `"faults":[{"name":"low charge","advice":"Find the leak before adding refrigerant."}],"undecided":[]`
     )
-    expect measure(starved + `"liquid_line_f":86`)
+    expect send(request("R-407C", starved + `"liquid_line_f":86`))
       .contains(`"faults":` + abnormal(["high superheat"]) + `,"undecided":["low charge",`)
   })
 }
@@ -447,7 +444,7 @@ test "each of the handbook's faults can reach the gauge" {
     + ",\"ambient_f\":{100 - condenser},\"box_f\":{30 + evaporator}"
     + ",\"drier_outlet_f\":{100 - subcooling - drier}"
   with_server(() => {
-    reply = json.parse(measure(fields))
+    reply = json.parse(send(request("R-407C", fields)))
     expect reply.at("faults").items().map(found => found.at("name").text()) == [fault]
     expect reply.at("undecided").json() == "[]"
   })
@@ -456,29 +453,25 @@ test "each of the handbook's faults can reach the gauge" {
 test "a reply ends with the next measurement, unless there's nothing left to decide" {
   healthy = `"suction_psig":49.6,"suction_line_f":42,"liquid_psig":225.5,"liquid_line_f":90`
   with_server(() => {
-    expect measure(healthy).ends_with(
+    expect send(request("R-407C", healthy)).ends_with(
       `"next":{"action":"measure","measurement":"ambient_f","bears_on":["dirty condenser"]}}`
     )
-    expect measure(healthy + `,"ambient_f":78`).ends_with(only_asking_to("measure", "box_f"))
-    expect measure(healthy + `,"ambient_f":78,"box_f":42,"drier_outlet_f":90`)
+    expect send(request("R-407C", healthy + `,"ambient_f":78`))
+      .ends_with(only_asking_to("measure", "box_f"))
+    expect send(request("R-407C", healthy + `,"ambient_f":78,"box_f":42,"drier_outlet_f":90`))
       .ends_with(`"faults":[],"undecided":[]}`)
   })
 }
 
 test "an altitude may have a fraction" {
   with_server(() => {
-    expect send(bare_request.replace("5000", each("5000.0", "4999.75"))) == send(bare_request)
+    expect send(request("R-407C", altitude_ft: each("5000.0", "4999.75"))) == send(bare_request)
   })
 }
 
-fn status_with(field: Str, value: Str) -> Text {
+fn status_of(datagram: Str) -> Text {
   var status = ""
-  with_server(() => {
-    altitude = if field == "altitude_ft" { "" } else { `"altitude_ft":0,` }
-    reply = send(`{"refrigerant":"R-407C",` + altitude + "{json.quote(field)}:{value}}")
-    status = json.parse(reply).at("status").text()
-  })
-
+  with_server(() => status = json.parse(send(datagram)).at("status").text())
   status
 }
 
@@ -494,11 +487,11 @@ test "a pressure is refused only outside its range" {
     ("-30.0005", "error"),
     ("1e30", "error"),
   )
-  expect status_with(each("suction_psig", "liquid_psig"), value) == status
+  expect status_of(request("R-407C", field(each("suction_psig", "liquid_psig"), value))) == status
 }
 
 test "a temperature is refused only outside its range" {
-  field = each("suction_line_f", "liquid_line_f", "drier_outlet_f", "ambient_f", "box_f")
+  name = each("suction_line_f", "liquid_line_f", "drier_outlet_f", "ambient_f", "box_f")
   (value, status) = each(
     ("-459.67", "ok"),
     ("-459.68", "error"),
@@ -506,7 +499,7 @@ test "a temperature is refused only outside its range" {
     ("1000.01", "error"),
     ("50.001", "ok"),
   )
-  expect status_with(field, value) == status
+  expect status_of(request("R-407C", field(name, value))) == status
 }
 
 test "an altitude is refused if it's null or outside its range" {
@@ -520,38 +513,30 @@ test "an altitude is refused if it's null or outside its range" {
     ("36000.005", "error"),
     ("null", "error"),
   )
-  expect status_with("altitude_ft", value) == status
+  expect status_of(request("R-407C", altitude_ft: value)) == status
 }
 
 test "a null measurement counts as not taken" {
   with_server(() => {
-    expect measure(`"suction_psig":49.6,"suction_line_f":null`) == measure(`"suction_psig":49.6`)
+    expect send(request("R-407C", `"suction_psig":49.6,"suction_line_f":null`))
+      == send(request("R-407C", `"suction_psig":49.6`))
   })
 }
 
 test "a datagram that repeats a name gets no reply" {
   with_server(() => {
-    expect measure(`"suction_psig":49.6,` + each(`"suction_psig":49.6`, `"altitude_ft":0`)) == ""
+    expect send(
+      request("R-407C", `"suction_psig":49.6,` + each(`"suction_psig":49.6`, `"altitude_ft":0`))
+    ) == ""
   })
 }
 
 test "a negative margin is reported as it is, and the fault rules still apply" {
   with_server(() => {
-    reply = measure(`"suction_psig":49.6,"suction_line_f":20,"box_f":42`)
+    reply = send(request("R-407C", `"suction_psig":49.6,"suction_line_f":20,"box_f":42`))
     expect reply.contains(`"superheat_f":{"status":"known","value":-10.00,`)
     expect reply.contains(`"faults":[{"name":"expansion valve overfeeding",`)
   })
-}
-
-// Sends as many measurements as there are numbers, in the order that Measurement lists them.
-fn send_numbers(refrigerant: Str, numbers: Str) -> Text {
-  send(with_numbers(json.object().put("refrigerant", refrigerant).put("altitude_ft", 0), numbers))
-}
-
-fn with_numbers(take object: json.Writer, numbers: Str) -> Text {
-  for at, number in numbers.words().list() { object = object.raw(Measurement.all[at].name, number) }
-
-  object.finish()
 }
 
 // How a reply ends if it decides nothing until this has been done about a pressure.
@@ -564,9 +549,9 @@ fn all_waiting_for(pressure: Str, action: Str = "recheck") -> Text {
 test "a healthy cooler that's sent as the wrong refrigerant gets no diagnosis" {
   healthy = "62 35 204.5 81 70 37 80.5"
   with_server(() => {
-    expect send_numbers("R-404A", healthy).ends_with(`"faults":[],"undecided":[]}`)
+    expect send(request("R-404A", measured(healthy))).ends_with(`"faults":[],"undecided":[]}`)
 
-    reply = send_numbers("R-134a", healthy)
+    reply = send(request("R-134a", measured(healthy)))
     expect reply.contains(
       `"superheat_f":{"status":"known","value":-28.36,"low":-30.78,"high":-25.94}`
     )
@@ -577,7 +562,7 @@ test "a healthy cooler that's sent as the wrong refrigerant gets no diagnosis" {
 
 test "swapped hoses get no diagnosis" {
   with_server(() => {
-    reply = send_numbers("R-404A", "236.8 35 62 91 78 37 90.5")
+    reply = send(request("R-404A", measured("236.8 35 62 91 78 37 90.5")))
     expect reply.contains(`"superheat_f":{"status":"known","value":-65.61,`)
     expect reply.contains(`"subcooling_f":{"status":"known","value":-67.17,`)
     expect reply.ends_with(all_waiting_for("suction_psig"))
@@ -586,7 +571,7 @@ test "swapped hoses get no diagnosis" {
 
 test "a margin is impossible only once its high is below -15" {
   with_server(() => {
-    at_limit = send_numbers("R-407C", "27.9 45 194.1 107.16")
+    at_limit = send(request("R-407C", measured("27.9 45 194.1 107.16")))
     expect at_limit.contains(`"high":-15.00}`)
       and at_limit.contains(`"faults":[{"name":"low charge",`)
     expect at_limit.ends_with(
@@ -594,7 +579,7 @@ test "a margin is impossible only once its high is below -15" {
         + `"next":{"action":"recheck","measurement":"liquid_psig","bears_on":[]}}`
     )
 
-    beyond = send_numbers("R-407C", "27.9 45 194.1 107.17")
+    beyond = send(request("R-407C", measured("27.9 45 194.1 107.17")))
     expect beyond.contains(`"high":-15.01}`) and beyond.ends_with(all_waiting_for("liquid_psig"))
   })
 }
@@ -603,16 +588,17 @@ test "an impossible margin is rechecked first, whatever is wrong on the other si
   // The suction is beyond the chart, or its superheat is a little negative, or it wasn't measured.
   suction = each("400 45", "49.6 20", "null null")
   with_server(() => {
-    expect send_numbers("R-407C", "{suction} 194.1 120").ends_with(all_waiting_for("liquid_psig"))
+    expect send(request("R-407C", measured("{suction} 194.1 120")))
+      .ends_with(all_waiting_for("liquid_psig"))
   })
 }
 
 test "a wrong refrigerant or swapped hoses get no diagnosis before the suction line is measured" {
   with_server(() => {
-    reply = send_numbers("R-134a", "62 null 204.5 81 70 37 81")
+    reply = send(request("R-134a", measured("62 null 204.5 81 70 37 81")))
     expect reply.contains(known("evaporator_split_f", "-26.36", "-28.78", "-23.94"))
     expect reply.ends_with(all_waiting_for("suction_psig"))
-    expect send_numbers("R-404A", "236.8 null 62 null 78 37")
+    expect send(request("R-404A", measured("236.8 null 62 null 78 37")))
       .ends_with(all_waiting_for("suction_psig"))
   })
 }
@@ -623,32 +609,32 @@ test "a split is impossible only once its high is below -15" {
     (`"ambient_f":117.07`, `"ambient_f":117.08`, "low condenser split", "liquid_psig"),
   )
   with_server(() => {
-    reply = send_run(at_limit)
+    reply = send(cooler(at_limit))
     expect reply.contains(`"high":-15.00}`) and reply.ends_with(ending(abnormal([fault])))
-    expect send_run(beyond).ends_with(all_waiting_for(pressure))
+    expect send(cooler(beyond)).ends_with(all_waiting_for(pressure))
   })
 }
 
 test "an impossible evaporator split is rechecked before the liquid's side" {
   with_server(() => {
-    expect send_run(`"box_f":7.38,` + each(`"liquid_line_f":120`, `"ambient_f":117.08`))
+    expect send(cooler(`"box_f":7.38,` + each(`"liquid_line_f":120`, `"ambient_f":117.08`)))
       .ends_with(all_waiting_for("suction_psig"))
   })
 }
 
 test "a stopped system keeps its numbers, and gets no diagnosis" {
   with_server(() => {
-    reply = send_numbers("R-404A", "148 70 {each(148, 163)} 70 70 70 70")
+    reply = send(request("R-404A", measured("148 70 {each(148, 163)} 70 70 70 70")))
     expect reply.contains(`"superheat_f":{"status":"known","value":-0.23,"low":-2.17,"high":1.74}`)
     expect reply.ends_with(all_waiting_for("suction_psig", "wait"))
-    expect send_numbers("R-404A", "148 70 163.001 70 70 70 70")
+    expect send(request("R-404A", measured("148 70 163.001 70 70 70 70")))
       .contains(`"faults":[{"name":"expansion valve overfeeding",`)
   })
 }
 
 test "a stopped system is waited for, even if its reading is impossible" {
   with_server(() => {
-    reply = send_numbers("R-404A", "81 40 81 78 78 37 90.5")
+    reply = send(request("R-404A", measured("81 40 81 78 78 37 90.5")))
     expect json.parse(reply).at("subcooling_f").at("high").float() < -15.0
     expect reply.ends_with(all_waiting_for("suction_psig", "wait"))
   })
@@ -658,8 +644,8 @@ test "stopped_psi says how close a stopped system's pressures are" {
   with_server(autostart: false, () => {
     write_file("book/rules.json", rules_with("stopped_psi", "0"))
     expect_to_start()
-    expect send_numbers("R-404A", "148 70 148").contains(`"action":"wait"`)
-    expect send_numbers("R-404A", "148 70 148.001").contains(`"action":"measure"`)
+    expect send(request("R-404A", measured("148 70 148"))).contains(`"action":"wait"`)
+    expect send(request("R-404A", measured("148 70 148.001"))).contains(`"action":"measure"`)
   })
 }
 
@@ -679,13 +665,13 @@ test "an idle cooler is waited for, even if its pressures are beyond a printed c
   with_server(autostart: false, () => {
     start_with_printed_chart()
     for pressure in [81, 95] {
-      reply = send_numbers("R-404A", "{pressure} 40 {pressure} 78 78 37 90.5")
+      reply = send(request("R-404A", measured("{pressure} 40 {pressure} 78 78 37 90.5")))
       expect reply.ends_with(all_waiting_for("suction_psig", "wait"))
       expect reply.contains(`"subcooling_f":{"status":"off_chart"}`)
       expect reply.contains(`"superheat_f":{"status":"off_chart"}`) == (pressure == 95)
     }
 
-    run = send_run(samples_at([(0, "81 40 81 78"), (60, "62 50 236.8 99")]))
+    run = send(cooler(samples([(0, measured("81 40 81 78")), (60, measured("62 50 236.8 99"))])))
     expect run.contains(`"stopped":1,"settling":1,"counted":0,`)
     expect run.ends_with(run_waiting_for("suction_psig", "wait"))
   })
@@ -699,7 +685,7 @@ test "close pressures are a stop unless both are below their charts" {
     ("450", "450", "wait"),
   )
   with_server(() => {
-    reply = send_numbers("R-404A", "{suction} 35 {liquid} 91 78 37 90.5")
+    reply = send(request("R-404A", measured("{suction} 35 {liquid} 91 78 37 90.5")))
     expect reply.contains("\"action\":\"{action}\",\"measurement\":\"suction_psig\"")
     if action == "wait" {
       expect reply.ends_with(all_waiting_for("suction_psig", "wait"))
@@ -709,8 +695,8 @@ test "close pressures are a stop unless both are below their charts" {
 
 test "a gauge's floats get the reply of their rounded form" {
   with_server(() => {
-    reply = send_numbers("R-407C", "30.399999618530273 45.099998")
-    expect reply == send_numbers("R-407C", "30.4 45.1")
+    reply = send(request("R-407C", measured("30.399999618530273 45.099998")))
+    expect reply == send(request("R-407C", measured("30.4 45.1")))
     expect reply.contains(`"superheat_f":{"status":"known","value":32.60,"low":29.80,"high":35.40}`)
   })
 }
@@ -722,18 +708,18 @@ test "an exact half goes away from zero, by the digits as they were sent" {
     ("6.5 -5.005", "14.99"),
   )
   with_server(() => {
-    expect send_numbers("R-407C", numbers)
+    expect send(request("R-407C", measured(numbers)))
       .contains(`"superheat_f":{"status":"known","value":` + superheat)
   })
 }
 
 test "the limits apply after rounding" {
   (value, status) = each(("1000.004", "ok"), ("1000.005", "error"))
-  expect status_with("suction_line_f", value) == status
+  expect status_of(request("R-407C", field("suction_line_f", value))) == status
 }
 
 test "an id is never rounded" {
-  expect status_with("id", each("7.001", "7.5", "7.000")) == "error"
+  expect status_of(request("R-407C", id: each("7.001", "7.5", "7.000"))) == "error"
 }
 
 test "a handbook's numbers are never rounded" {
@@ -746,7 +732,9 @@ test "a handbook's numbers are never rounded" {
 }
 
 test "rounding doesn't make a request of a datagram that isn't JSON" {
-  with_server(() => { expect measure(`"box_f":1.001,"ambient_f":1.999.5`) == "" })
+  with_server(() => {
+    expect send(request("R-407C", `"box_f":1.001,"ambient_f":1.999.5`)) == ""
+  })
 }
 
 // A number is drawn as a count of its last allowed place, and an error with 15 more places.
@@ -760,8 +748,8 @@ test "any number within half a place of another gets that one's reply" (
   drawn: RoundingError,
   measurement: Measurement?,
 ) {
-  field = measurement?.name else "altitude_ft"
-  places = if field.ends_with("_psig") { 3 } else { 2 }
+  name = measurement?.name else "altitude_ft"
+  places = if name.ends_with("_psig") { 3 } else { 2 }
   sign = if is_negative { -1 } else { 1 }
   rounded = decimal.text(i128(count) * sign, places).without_trailing_zeros()
   altitude = if measurement is none { "" } else { `"altitude_ft": 0, ` }
@@ -773,7 +761,7 @@ test "any number within half a place of another gets that one's reply" (
     each(("", ""), (`"samples": [ {"at_s": 0, `, "} ]"))
   }
 
-  before = `{"id": 7, "refrigerant": "R-407C", ` + "{altitude}{open}{json.quote(field)}: "
+  before = `{"id": 7, "refrigerant": "R-407C", ` + "{altitude}{open}{json.quote(name)}: "
   with_server(() => {
     for error in [-half, drawn, half - 1] {
       digits = (i128(count) * 2 * half + error) * sign
@@ -790,37 +778,6 @@ test "any number within half a place of another gets that one's reply" (
       }
     }
   })
-}
-
-const healthy_cooler: List<(Text, Text)> = [
-  ("suction_psig", "62"),
-  ("suction_line_f", "35"),
-  ("liquid_psig", "236.8"),
-  ("liquid_line_f", "91"),
-  ("ambient_f", "78"),
-  ("box_f", "37"),
-  ("drier_outlet_f", "90.5"),
-]
-
-// Sends a run of R-404A, or a single reading if `fields` has no samples. What `fields` doesn't
-// mention is sent outside the list, as it is in a healthy cooler.
-fn send_run(fields: Str) -> Text {
-  var request = `{"id":7,"refrigerant":"R-404A","altitude_ft":0,`
-  for (name, value) in healthy_cooler {
-    if not fields.contains(name) { request.add("{json.quote(name)}:{value},") }
-  }
-
-  send("{request}{fields}}")
-}
-
-// Returns the member for samples of one measurement, a minute apart.
-fn series(name: Str, numbers: Str) -> Text {
-  values = numbers.words().list()
-  taken = List.filled_by(
-    values.size,
-    i => json.object().put("at_s", 60 * i).raw(name, values[i]).finish(),
-  )
-  `"samples":[` + taken.join(",") + "]"
 }
 
 fn known(name: Str, value: Str, low: Str, high: Str) -> Text {
@@ -841,7 +798,7 @@ fn run_waiting_for(pressure: Str, action: Str) -> Text {
 
 test "a hunting valve is unsteady, and has both of its faults at times" {
   with_server(() => {
-    reply = send_run(series("suction_line_f", "27 35 50 51"))
+    reply = send(cooler(samples(each_minute("suction_line_f", "27 35 50 51"))))
     expect reply.contains(`"stopped":0,"settling":0,"counted":4,`)
     expect reply.contains(known("superheat_f", "15.96", "-0.19", "28.61"))
     expect reply.ends_with(
@@ -856,7 +813,7 @@ test "a hunting valve is unsteady, and has both of its faults at times" {
 
 test "a fault that every sample shows is asserted" {
   with_server(() => {
-    reply = send_run(series("suction_line_f", "50 52 51"))
+    reply = send(cooler(samples(each_minute("suction_line_f", "50 52 51"))))
     expect reply.contains(known("superheat_f", "26.21", "22.81", "29.61"))
     expect reply.contains(known("subcooling_f", "9.00", "6.86", "11.07"))
     expect reply.ends_with(
@@ -867,9 +824,9 @@ test "a fault that every sample shows is asserted" {
 
 test "a close call leaves a fault undecided only if no sample shows it" {
   with_server(() => {
-    expect send_run(series("suction_line_f", "50 45"))
+    expect send(cooler(samples(each_minute("suction_line_f", "50 45"))))
       .ends_with(`"faults":[],"at_times":[` + underfeeding + `,"samples":1}],"undecided":[]}`)
-    expect send_run(series("suction_line_f", "35 45")).ends_with(
+    expect send(cooler(samples(each_minute("suction_line_f", "35 45")))).ends_with(
       `"faults":[],"at_times":[],"undecided":["expansion valve underfeeding"],"next":`
         + `{"action":"refine","measurement":"suction_psig","bears_on":["expansion valve underfeeding"]}}`
     )
@@ -879,27 +836,28 @@ test "a close call leaves a fault undecided only if no sample shows it" {
 test "a run asks for a measurement that's neither inside nor outside its list" {
   names = `["clogged drier","expansion valve underfeeding"]`
   with_server(() => {
-    expect send_run(series("suction_line_f", "50 52") + `,"drier_outlet_f":null`).ends_with(
-      `"faults":`
-        + abnormal(["high superheat"])
-        + `,"at_times":[],"undecided":`
-        + names
-        + `,"next":{"action":"measure","measurement":"drier_outlet_f","bears_on":`
-        + "{names}}}"
-    )
+    expect send(cooler(samples(each_minute("suction_line_f", "50 52")) + `,"drier_outlet_f":null`))
+      .ends_with(
+        `"faults":`
+          + abnormal(["high superheat"])
+          + `,"at_times":[],"undecided":`
+          + names
+          + `,"next":{"action":"measure","measurement":"drier_outlet_f","bears_on":`
+          + "{names}}}"
+      )
   })
 }
 
 test "a quantity is unsteady only once it has moved by more than steady_f, beyond gauge error" {
   with_server(() => {
-    at_limit = send_run(series("suction_line_f", "33 42.8"))
+    at_limit = send(cooler(samples(each_minute("suction_line_f", "33 42.8"))))
     expect at_limit.contains(known("superheat_f", "13.11", "5.81", "20.41"))
     expect at_limit.contains(`"unsteady":[],`)
 
-    beyond = send_run(series("suction_line_f", "33 42.81"))
+    beyond = send(cooler(samples(each_minute("suction_line_f", "33 42.81"))))
     expect beyond.contains(known("superheat_f", "13.12", "5.81", "20.42"))
     expect beyond.contains(`"unsteady":["superheat_f"],`)
-    expect send_run(series("suction_line_f", "33 42.805")) == beyond
+    expect send(cooler(samples(each_minute("suction_line_f", "33 42.805")))) == beyond
   })
 }
 
@@ -907,33 +865,31 @@ test "steady_f says how far a quantity may move" {
   with_server(autostart: false, () => {
     write_file("book/rules.json", rules_with("steady_f", "0"))
     expect_to_start()
-    expect send_run(series("suction_line_f", "33 37.8")).contains(`"unsteady":[],`)
-    expect send_run(series("suction_line_f", "33 37.81")).contains(`"unsteady":["superheat_f"],`)
+    expect send(cooler(samples(each_minute("suction_line_f", "33 37.8"))))
+      .contains(`"unsteady":[],`)
+    expect send(cooler(samples(each_minute("suction_line_f", "33 37.81"))))
+      .contains(`"unsteady":["superheat_f"],`)
   })
 }
 
 test "a mean's exact half goes away from zero" {
   with_server(() => {
-    expect send_run(series("suction_line_f", "24.79 24.78"))
+    expect send(cooler(samples(each_minute("suction_line_f", "24.79 24.78"))))
       .contains(known("superheat_f", "-0.01", "-2.41", "2.40"))
   })
 }
 
-// Returns the member for these samples of a cooler that's stopped at 300 seconds.
-fn cycle(times: [Int]) -> Text {
-  taken = [
-    (0, `"suction_psig":62,"suction_line_f":35,"liquid_psig":236.8,"liquid_line_f":91`),
-    (300, `"suction_psig":81,"suction_line_f":40,"liquid_psig":81,"liquid_line_f":78`),
-    (599, `"suction_psig":62,"suction_line_f":50,"liquid_psig":236.8,"liquid_line_f":91`),
-    (600, `"suction_psig":62,"suction_line_f":36,"liquid_psig":236.8,"liquid_line_f":91`),
-  ]
-  chosen = taken.filter(sample => times.has(sample.0))
-  `"samples":[` + chosen.map(((at_s, fields)) => `{"at_s":` + "{at_s},{fields}}").join(",") + "]"
-}
+// A healthy cooler that's stopped at 300 seconds, and whose superheat is high as it starts again.
+const restarting: List<(Int, Text)> = [
+  (0, measured("62 35 236.8 91")),
+  (300, measured("81 40 81 78")),
+  (599, measured("62 50 236.8 91")),
+  (600, measured("62 36 236.8 91")),
+]
 
 test "a stopped sample doesn't count, and nor does one that's settling" {
   with_server(() => {
-    reply = send_run(cycle([0, 300, 599, 600]))
+    reply = send(cooler(samples(restarting)))
     expect reply.contains(`"stopped":1,"settling":1,"counted":2,`)
     expect reply.contains(known("superheat_f", "10.71", "7.81", "13.61"))
     expect reply.ends_with(`"unsteady":[],"faults":[],"at_times":[],"undecided":[]}`)
@@ -944,7 +900,7 @@ test "nothing is settling if settle_s is 0" {
   with_server(autostart: false, () => {
     write_file("book/rules.json", rules_with("settle_s", "0"))
     expect_to_start()
-    reply = send_run(cycle([0, 300, 599, 600]))
+    reply = send(cooler(samples(restarting)))
     expect reply.contains(`"stopped":1,"settling":0,"counted":3,`)
     expect reply.contains(known("superheat_f", "15.54", "7.81", "27.61"))
     expect reply.contains(
@@ -955,33 +911,30 @@ test "nothing is settling if settle_s is 0" {
 
 test "a run in which no sample counts has the last one's numbers, and is waited for" {
   with_server(() => {
-    reply = send_run(cycle([300, 599]))
+    reply = send(cooler(samples(restarting[1..3])))
     expect reply.contains(`"stopped":1,"settling":1,"counted":0,`)
     expect reply.contains(known("superheat_f", "25.21", "22.81", "27.61"))
     expect reply.ends_with(run_waiting_for("suction_psig", "wait"))
   })
 }
 
-// Returns the member for these samples. Each has its time, and numbers as `send_numbers` takes
-// them.
-fn samples_at(rows: [(Int, Str)]) -> Text {
-  taken = rows.map(((at_s, numbers)) => with_numbers(json.object().put("at_s", at_s), numbers))
-  `"samples":[` + taken.join(",") + "]"
-}
-
 // A healthy cooler whose pressures are still meeting at 240 seconds.
-fn cycling_off(stopped_at_s: Int) -> Text {
-  samples_at([(0, "62 35 236.8 91"), (240, "75 36 175 80"), (stopped_at_s, "81 40 81 78")])
+fn cycling_off(stopped_at_s: Int) -> List<(Int, Text)> {
+  [
+    (0, measured("62 35 236.8 91")),
+    (240, measured("75 36 175 80")),
+    (stopped_at_s, measured("81 40 81 78")),
+  ]
 }
 
 test "a healthy cooler that cycles off gets no fault while its pressures meet" {
   with_server(() => {
-    reply = send_run(cycling_off(300))
+    reply = send(cooler(samples(cycling_off(300))))
     expect reply.ends_with(`"unsteady":[],` + ending("[]", "[]"))
     expect reply.contains(`"stopped":1,"settling":1,"counted":1,`)
     expect reply.contains(known("superheat_f", "10.21", "7.81", "12.61"))
 
-    sooner = send_run(cycling_off(299))
+    sooner = send(cooler(samples(cycling_off(299))))
     expect sooner.contains(`"stopped":1,"settling":2,"counted":0,`)
     expect sooner.contains(known("superheat_f", "2.73", "0.46", "5.00"))
     expect sooner.ends_with(run_waiting_for("suction_psig", "wait"))
@@ -992,7 +945,7 @@ test "the samples before a stop count if settle_s is 0" {
   with_server(autostart: false, () => {
     write_file("book/rules.json", rules_with("settle_s", "0"))
     expect_to_start()
-    reply = send_run(cycling_off(each(299, 300)))
+    reply = send(cooler(samples(cycling_off(each(299, 300)))))
     expect reply.contains(`"stopped":1,"settling":0,"counted":2,`)
     expect reply.ends_with(ending("[]", "[{overfeeding},\"samples\":1}]"))
   })
@@ -1001,19 +954,20 @@ test "the samples before a stop count if settle_s is 0" {
 test "a single reading has none of a run's fields, even with null samples" {
   numbers = each("62 35 236.8 91", "148 70 148 70 70 70 70")
   with_server(() => {
-    reply = json.parse(send_numbers("R-404A", numbers))
+    reply = json.parse(send(request("R-404A", measured(numbers))))
     expect reply.at("status").text() == "ok"
     for name in ["stopped", "settling", "counted", "unsteady", "at_times"] {
       expect reply.root().get(name) is none
     }
 
-    expect measure(`"suction_psig":49.6,"samples":null`) == measure(`"suction_psig":49.6`)
+    expect send(request("R-407C", `"suction_psig":49.6,"samples":null`))
+      == send(request("R-407C", `"suction_psig":49.6`))
   })
 }
 
 test "one impossible sample leaves a run with no diagnosis" {
   with_server(() => {
-    reply = send_run(`"suction_line_f":50,` + series("liquid_line_f", "91 120"))
+    reply = send(cooler(`"suction_line_f":50,` + samples(each_minute("liquid_line_f", "91 120"))))
     expect reply.contains(known("subcooling_f", "-5.50", "-22.14", "11.07"))
     expect reply.ends_with(run_waiting_for("liquid_psig", "recheck"))
   })
@@ -1022,7 +976,7 @@ test "one impossible sample leaves a run with no diagnosis" {
 test "a sample beyond the chart is rechecked, and the others still show their faults" {
   names = `["expansion valve overfeeding","low evaporator airflow"]`
   with_server(() => {
-    reply = send_run(`"suction_line_f":50,` + series("suction_psig", "62 2"))
+    reply = send(cooler(`"suction_line_f":50,` + samples(each_minute("suction_psig", "62 2"))))
     expect reply.contains(`"dew_point_f":{"status":"off_chart"}`)
     expect reply.contains(`"superheat_f":{"status":"off_chart"}`)
     expect reply.ends_with(
@@ -1038,7 +992,7 @@ test "a sample beyond the chart is rechecked, and the others still show their fa
 
 test "a run lacks a bound that any sample lacks" {
   with_server(() => {
-    reply = send_run(series("suction_psig", "62 5"))
+    reply = send(cooler(samples(each_minute("suction_psig", "62 5"))))
     expect reply.contains(`"superheat_f":{"status":"known","value":41.95,"low":7.81}`)
     expect reply.contains(`"unsteady":["superheat_f","evaporator_split_f"],`)
   })
@@ -1047,7 +1001,7 @@ test "a run lacks a bound that any sample lacks" {
 test "a run that breaks a rule is refused, and told why" {
   (fields, complaint) = each(
     (`"samples":[]`, "1 to 60"),
-    (series("box_f", "37 ".repeat(61)), "1 to 60"),
+    (samples(each_minute("box_f", "37 ".repeat(61))), "1 to 60"),
     (`"samples":[{"at_s":0},{"at_s":0}]`, "later"),
     (`"samples":[{"at_s":0},{"at_s":2},{"at_s":1}]`, "later"),
     (`"samples":[{"box_f":37}]`, "at_s"),
@@ -1060,11 +1014,11 @@ test "a run that breaks a rule is refused, and told why" {
     (`"samples":[{"at_s":0,"altitude_ft":0}]`, "altitude_ft"),
     (`"samples":[{"at_s":0,"samples":[{"at_s":0}]}]`, "samples[0].samples"),
     (`"samples":[null]`, "samples[0]"),
-    (series("box_f", "37 1000.01"), "box_f"),
-    (series("liquid_psig", "-30.001"), "liquid_psig"),
+    (samples(each_minute("box_f", "37 1000.01")), "box_f"),
+    (samples(each_minute("liquid_psig", "-30.001")), "liquid_psig"),
   )
   with_server(() => {
-    reply = send_run(fields)
+    reply = send(cooler(fields))
     expect reply.starts_with(`{"status":"error","id":7,"code":"bad_request"`)
     expect reply.contains(complaint)
   })
@@ -1074,12 +1028,12 @@ test "a measurement is in every sample or in none, and isn't outside the list to
   name = each(Measurement.all).name
   (fields, complaint) = each(
     (`"samples":[{"at_s":0,"NAME":37},{"at_s":1}]`, "same measurements"),
-    (series("NAME", "37 37 null"), "same measurements"),
-    (series("NAME", "null 37"), "same measurements"),
-    (`"NAME":37,` + series("NAME", "37 37"), "both inside and outside"),
+    (samples(each_minute("NAME", "37 37 null")), "same measurements"),
+    (samples(each_minute("NAME", "null 37")), "same measurements"),
+    (`"NAME":37,` + samples(each_minute("NAME", "37 37")), "both inside and outside"),
   )
   with_server(() => {
-    reply = send_run(fields.replace("NAME", name))
+    reply = send(cooler(fields.replace("NAME", name)))
     expect reply.starts_with(`{"status":"error","id":7,"code":"bad_request"`)
     expect reply.contains(complaint)
   })
@@ -1087,13 +1041,13 @@ test "a measurement is in every sample or in none, and isn't outside the list to
 
 test "a run may have 60 samples, last a day, and have nulls on either side" {
   (fields, count) = each(
-    (series("box_f", "37 ".repeat(60)), 60),
+    (samples(each_minute("box_f", "37 ".repeat(60))), 60),
     (`"samples":[{"at_s":0},{"at_s":86400}]`, 2),
-    (`"box_f":null,` + series("box_f", "37"), 1),
-    (`"box_f":37,` + series("box_f", "null"), 1),
+    (`"box_f":null,` + samples(each_minute("box_f", "37")), 1),
+    (`"box_f":37,` + samples(each_minute("box_f", "null")), 1),
   )
   with_server(() => {
-    reply = json.parse(send_run(fields))
+    reply = json.parse(send(cooler(fields)))
     expect reply.at("counted").int() == count
     expect reply.at("evaporator_split_f").at("value").float() == 12.21
   })
@@ -1101,23 +1055,25 @@ test "a run may have 60 samples, last a day, and have nulls on either side" {
 
 test "a sample that repeats a name gets no reply" {
   with_server(() => {
-    expect send_run(`"samples":[{"at_s":0,"box_f":37,"box_f":37}]`) == ""
+    expect send(cooler(`"samples":[{"at_s":0,"box_f":37,"box_f":37}]`)) == ""
   })
 }
 
 test "a sample's limits apply after rounding" {
   with_server(() => {
-    expect send_run(series("box_f", "37.001 1000.004")) == send_run(series("box_f", "37 1000"))
-    expect send_run(series("box_f", "37.001 1000.005")).contains(`"code":"bad_request"`)
+    expect send(cooler(samples(each_minute("box_f", "37.001 1000.004"))))
+      == send(cooler(samples(each_minute("box_f", "37 1000"))))
+    expect send(cooler(samples(each_minute("box_f", "37.001 1000.005"))))
+      .contains(`"code":"bad_request"`)
   })
 }
 
 test "a measurement means the same inside the list as outside it" {
   (name, value) = each(healthy_cooler)
   with_server(() => {
-    outside = send_run(`"samples":[{"at_s":0},{"at_s":60}]`)
+    outside = send(cooler(`"samples":[{"at_s":0},{"at_s":60}]`))
     expect outside.contains(`"counted":2,`) and not outside.contains("not_measured")
-    expect send_run(series(name, "{value} {value}")) == outside
+    expect send(cooler(samples(each_minute(name, "{value} {value}")))) == outside
   })
 }
 
@@ -1142,28 +1098,28 @@ fn ending(faults: Str, at_times: Str? = none) -> Text {
 }
 
 test "a healthy cooler has no faults" {
-  with_server(() => { expect send_run(`"box_f":37`).ends_with(ending("[]")) })
+  with_server(() => { expect send(cooler()).ends_with(ending("[]")) })
 }
 
 test "an abnormal number is named when no fault matches" {
   subcooled = `"liquid_line_f":77,"ambient_f":75,`
   with_server(() => {
-    reply = send_run(subcooled + `"drier_outlet_f":77`)
+    reply = send(cooler(subcooled + `"drier_outlet_f":77`))
     expect reply.contains(`"subcooling_f":{"status":"known","value":23.00,`)
     expect reply.ends_with(
       ending(`[{"name":"high subcooling","advice":"Outside its normal range. No cause found."}]`)
     )
-    expect send_run(subcooled + `"drier_outlet_f":67`)
+    expect send(cooler(subcooled + `"drier_outlet_f":67`))
       .ends_with(ending(abnormal(["high subcooling", "high drier drop"])))
-    expect send_run(`"ambient_f":90`).ends_with(ending(abnormal(["low condenser split"])))
-    expect send_run(`"box_f":55`).ends_with(ending(abnormal(["high evaporator split"])))
+    expect send(cooler(`"ambient_f":90`)).ends_with(ending(abnormal(["low condenser split"])))
+    expect send(cooler(`"box_f":55`)).ends_with(ending(abnormal(["high evaporator split"])))
   })
 }
 
 test "no abnormal number is named once a cause is found, even if that's only at times" {
   with_server(() => {
-    expect send_run(`"box_f":55,"suction_line_f":50`).ends_with(ending("[{underfeeding}}]"))
-    expect send_run(`"box_f":55,` + series("suction_line_f", "35 50"))
+    expect send(cooler(`"box_f":55,"suction_line_f":50`)).ends_with(ending("[{underfeeding}}]"))
+    expect send(cooler(`"box_f":55,` + samples(each_minute("suction_line_f", "35 50"))))
       .ends_with(ending("[]", "[{underfeeding},\"samples\":1}]"))
   })
 }
@@ -1171,7 +1127,7 @@ test "no abnormal number is named once a cause is found, even if that's only at 
 test "an abnormal number is named while the handbook's faults are undecided" {
   names = json.encode(fixtures.cooler_rules().faults[..5].map(fault => fault.name))
   with_server(() => {
-    expect send_numbers("R-404A", "62 50").ends_with(
+    expect send(request("R-404A", measured("62 50"))).ends_with(
       "\"faults\":{abnormal(["high superheat"])},\"undecided\":{names},"
         + `"next":{"action":"measure","measurement":"liquid_psig","bears_on":`
         + "{names}}}"
@@ -1181,33 +1137,34 @@ test "an abnormal number is named while the handbook's faults are undecided" {
 
 test "a run's abnormal number is in faults or at_times, as any fault is" {
   with_server(() => {
-    expect send_run(series("drier_outlet_f", "81 80"))
+    expect send(cooler(samples(each_minute("drier_outlet_f", "81 80"))))
       .ends_with(ending(abnormal(["high drier drop"]), "[]"))
-    expect send_run(series("drier_outlet_f", "90.5 81 80"))
+    expect send(cooler(samples(each_minute("drier_outlet_f", "90.5 81 80"))))
       .ends_with(ending("[]", abnormal_at_times([("high drier drop", 2)])))
-    expect send_run(`"box_f":55,` + series("drier_outlet_f", "81 100 80")).ends_with(
-      ending(
-        abnormal(["high evaporator split"]),
-        abnormal_at_times([("low drier drop", 1), ("high drier drop", 2)]),
+    expect send(cooler(`"box_f":55,` + samples(each_minute("drier_outlet_f", "81 100 80"))))
+      .ends_with(
+        ending(
+          abnormal(["high evaporator split"]),
+          abnormal_at_times([("low drier drop", 1), ("high drier drop", 2)]),
+        )
       )
-    )
   })
 }
 
 test "a number is abnormal only beyond gauge error, and a close call isn't undecided" {
   // The drier drop is good to 2, and is normal from -3 to 3.
   with_server(() => {
-    expect send_run(`"drier_outlet_f":` + each("86", "96"))
+    expect send(cooler(`"drier_outlet_f":` + each("86", "96")))
       .ends_with(only_asking_to("refine", "liquid_line_f"))
-    expect send_run(`"drier_outlet_f":85.99`).ends_with(ending(abnormal(["high drier drop"])))
-    expect send_run(`"drier_outlet_f":96.01`).ends_with(ending(abnormal(["low drier drop"])))
+    expect send(cooler(`"drier_outlet_f":85.99`)).ends_with(ending(abnormal(["high drier drop"])))
+    expect send(cooler(`"drier_outlet_f":96.01`)).ends_with(ending(abnormal(["low drier drop"])))
   })
 }
 
 test "a sample beyond the chart adds no abnormal number, and the others still do" {
   with_server(() => {
-    expect send_run(`"box_f":55,"suction_psig":2`).contains(`"faults":[],`)
-    expect send_run(`"box_f":55,` + series("suction_psig", "62 2"))
+    expect send(cooler(`"box_f":55,"suction_psig":2`)).contains(`"faults":[],`)
+    expect send(cooler(`"box_f":55,` + samples(each_minute("suction_psig", "62 2"))))
       .contains("\"faults\":[],\"at_times\":{abnormal_at_times([("high evaporator split", 1)])},")
   })
 }
@@ -1226,20 +1183,20 @@ test "abnormal numbers follow the handbook's normal ranges, in the order of the 
   )
   with_server(autostart: false, () => {
     start_without_faults(range)
-    expect send_run(`"box_f":37`).ends_with(ending(abnormal(names.map(name => name[..]))))
+    expect send(cooler()).ends_with(ending(abnormal(names.map(name => name[..]))))
   })
 }
 
 test "a stopped, settling or impossible reading has no abnormal number" {
   fields = each(
     `"liquid_psig":62`,
-    cycle([300, 599]),
+    samples(restarting[1..3]),
     `"liquid_line_f":120`,
-    series("liquid_line_f", "91 120"),
+    samples(each_minute("liquid_line_f", "91 120")),
   )
   with_server(autostart: false, () => {
     start_without_faults(`{"min":40,"max":50}`)
-    reply = send_run(fields)
+    reply = send(cooler(fields))
     expect reply.contains(`"faults":[],`) and not reply.contains("advice")
   })
 }
@@ -1251,17 +1208,22 @@ test "an abnormal number gives way to an undecided fault of the same name" {
   with_server(autostart: false, () => {
     write_file("book/rules.json", contents)
     expect_to_start()
-    expect send_run(subcooled + `"ambient_f":null`)
+    expect send(cooler(subcooled + `"ambient_f":null`))
       .contains(`"faults":` + abnormal(["high drier drop"]) + `,"undecided":["high subcooling"],`)
-    expect send_run(`"ambient_f":null,"drier_outlet_f":77,` + series("liquid_line_f", "77 77.5 86"))
+    expect send(
+      cooler(
+        `"ambient_f":null,"drier_outlet_f":77,`
+          + samples(each_minute("liquid_line_f", "77 77.5 86"))
+      )
+    )
       .contains(
         `"faults":[],"at_times":`
           + abnormal_at_times([("high drier drop", 1)])
           + `,"undecided":["high subcooling","dirty condenser"],`
       )
-    expect send_run(subcooled + `"ambient_f":75`)
+    expect send(cooler(subcooled + `"ambient_f":75`))
       .ends_with(ending(abnormal(["high subcooling", "high drier drop"])))
-    expect send_run(subcooled + `"ambient_f":60`).ends_with(
+    expect send(cooler(subcooled + `"ambient_f":60`)).ends_with(
       ending(
         `[{"name":"high subcooling","advice":"Check the standing pressure, and weigh the charge."}]`
       )
@@ -1282,33 +1244,35 @@ test "a reply with no fault asks for the first missing measurement" {
     (`"liquid_line_f":83`, "drier_outlet_f"),
   )
   with_server(() => {
-    expect send_run(fields + `,"drier_outlet_f":null`).ends_with(only_asking_to("measure", missing))
-    expect send_run(fields + `,"drier_outlet_f":null,` + series("ambient_f", "78 79"))
-      .ends_with(only_asking_to("measure", missing, "[]"))
+    expect send(cooler(fields + `,"drier_outlet_f":null`))
+      .ends_with(only_asking_to("measure", missing))
+    expect send(
+      cooler(fields + `,"drier_outlet_f":null,` + samples(each_minute("ambient_f", "78 79")))
+    ).ends_with(only_asking_to("measure", missing, "[]"))
   })
 }
 
 test "a reply with a fault asks for no measurement that bears on nothing" {
   with_server(() => {
-    expect send_run(`"drier_outlet_f":null,"liquid_line_f":77`)
+    expect send(cooler(`"drier_outlet_f":null,"liquid_line_f":77`))
       .ends_with(ending(abnormal(["high subcooling"])))
-    expect send_run(`"drier_outlet_f":null,` + series("liquid_line_f", "91 77"))
+    expect send(cooler(`"drier_outlet_f":null,` + samples(each_minute("liquid_line_f", "91 77"))))
       .ends_with(ending("[]", abnormal_at_times([("high subcooling", 1)])))
   })
 }
 
-fn send_liquid_at(degrees: Str) -> Text {
-  send_run("\"liquid_line_f\":{degrees},\"drier_outlet_f\":{degrees}")
+fn cooler_with_liquid_at(degrees: Str) -> Text {
+  cooler(field("liquid_line_f", degrees) + "," + field("drier_outlet_f", degrees))
 }
 
 test "a reply with no fault asks to refine a value that's outside its normal range" {
   with_server(() => {
-    close_call = send_liquid_at("83")
+    close_call = send(cooler_with_liquid_at("83"))
     expect close_call.contains(known("subcooling_f", "17.00", "14.86", "19.07"))
     expect close_call.ends_with(only_asking_to("refine", "liquid_psig"))
-    expect send_liquid_at("84.99").ends_with(only_asking_to("refine", "liquid_psig"))
+    expect send(cooler_with_liquid_at("84.99")).ends_with(only_asking_to("refine", "liquid_psig"))
 
-    at_limit = send_liquid_at("85")
+    at_limit = send(cooler_with_liquid_at("85"))
     expect at_limit.contains(known("subcooling_f", "15.00", "12.86", "17.07"))
     expect at_limit.ends_with(ending("[]"))
   })
@@ -1319,7 +1283,7 @@ test "a run with normal means goes by the first sample that has an abnormal valu
     + `{"at_s":60,"liquid_line_f":91,"drier_outlet_f":87},`
     + `{"at_s":120,"liquid_line_f":83,"drier_outlet_f":83}]`
   with_server(() => {
-    reply = send_run(taken)
+    reply = send(cooler(taken))
     expect reply.contains(`"subcooling_f":{"status":"known","value":11.67,`)
     expect reply.contains(`"drier_drop_f":{"status":"known","value":1.50,`)
     expect reply.ends_with(`"unsteady":[],` + only_asking_to("refine", "liquid_line_f", "[]"))
