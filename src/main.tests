@@ -8,6 +8,10 @@ import server/scenarios {
 import ./evidence { Quantity }
 import ./fixtures { rules_json }
 import ./reading { Measurement }
+import ./scenes/replies {
+  Entry, abnormal, deciding_nothing, ending, every_fault, known, overfeeding, run_deciding_nothing,
+  run_ending, step, underfeeding,
+}
 import ./scenes/requests {
   bare_request, cooler, each_minute, field, healthy_cooler, measured, request, samples,
 }
@@ -416,12 +420,14 @@ test "a reply says what it couldn't find" {
 
 test "a fault is asserted only once gauge error can't explain it" {
   starved = `"suction_psig":27.9,"suction_line_f":45,"liquid_psig":194.1,"ambient_f":72,`
+  close_calls: List<Text> = ["low charge", "clogged drier", underfeeding.name]
+  next = step("measure", "drier_outlet_f", close_calls[1..])
   with_server(() => {
     expect send(request("R-407C", starved + `"liquid_line_f":89`)).contains(
       `"faults":[{"name":"low charge","advice":"Find the leak before adding refrigerant."}],"undecided":[]`
     )
     expect send(request("R-407C", starved + `"liquid_line_f":86`))
-      .contains(`"faults":` + abnormal(["high superheat"]) + `,"undecided":["low charge",`)
+      .ends_with(ending(faults: [abnormal("high superheat")], undecided: close_calls, next: next))
   })
 }
 
@@ -457,9 +463,9 @@ test "a reply ends with the next measurement, unless there's nothing left to dec
       `"next":{"action":"measure","measurement":"ambient_f","bears_on":["dirty condenser"]}}`
     )
     expect send(request("R-407C", healthy + `,"ambient_f":78`))
-      .ends_with(only_asking_to("measure", "box_f"))
+      .ends_with(ending(next: step("measure", "box_f")))
     expect send(request("R-407C", healthy + `,"ambient_f":78,"box_f":42,"drier_outlet_f":90`))
-      .ends_with(`"faults":[],"undecided":[]}`)
+      .ends_with(ending())
   })
 }
 
@@ -539,24 +545,17 @@ test "a negative margin is reported as it is, and the fault rules still apply" {
   })
 }
 
-// How a reply ends if it decides nothing until this has been done about a pressure.
-fn all_waiting_for(pressure: Str, action: Str = "recheck") -> Text {
-  names = json.encode(fixtures.cooler_rules().faults.map(fault => fault.name))
-  next = json.object().put("action", action).put("measurement", pressure).raw("bears_on", names)
-  "\"faults\":[],\"undecided\":{names},\"next\":{next.finish()}}"
-}
-
 test "a healthy cooler that's sent as the wrong refrigerant gets no diagnosis" {
   healthy = "62 35 204.5 81 70 37 80.5"
   with_server(() => {
-    expect send(request("R-404A", measured(healthy))).ends_with(`"faults":[],"undecided":[]}`)
+    expect send(request("R-404A", measured(healthy))).ends_with(ending())
 
     reply = send(request("R-134a", measured(healthy)))
     expect reply.contains(
       `"superheat_f":{"status":"known","value":-28.36,"low":-30.78,"high":-25.94}`
     )
     expect reply.contains(`"subcooling_f":{"status":"known","value":50.90,`)
-    expect reply.ends_with(all_waiting_for("suction_psig"))
+    expect reply.ends_with(deciding_nothing("recheck", "suction_psig"))
   })
 }
 
@@ -565,7 +564,7 @@ test "swapped hoses get no diagnosis" {
     reply = send(request("R-404A", measured("236.8 35 62 91 78 37 90.5")))
     expect reply.contains(`"superheat_f":{"status":"known","value":-65.61,`)
     expect reply.contains(`"subcooling_f":{"status":"known","value":-67.17,`)
-    expect reply.ends_with(all_waiting_for("suction_psig"))
+    expect reply.ends_with(deciding_nothing("recheck", "suction_psig"))
   })
 }
 
@@ -580,7 +579,8 @@ test "a margin is impossible only once its high is below -15" {
     )
 
     beyond = send(request("R-407C", measured("27.9 45 194.1 107.17")))
-    expect beyond.contains(`"high":-15.01}`) and beyond.ends_with(all_waiting_for("liquid_psig"))
+    expect beyond.contains(`"high":-15.01}`)
+      and beyond.ends_with(deciding_nothing("recheck", "liquid_psig"))
   })
 }
 
@@ -589,7 +589,7 @@ test "an impossible margin is rechecked first, whatever is wrong on the other si
   suction = each("400 45", "49.6 20", "null null")
   with_server(() => {
     expect send(request("R-407C", measured("{suction} 194.1 120")))
-      .ends_with(all_waiting_for("liquid_psig"))
+      .ends_with(deciding_nothing("recheck", "liquid_psig"))
   })
 }
 
@@ -597,9 +597,9 @@ test "a wrong refrigerant or swapped hoses get no diagnosis before the suction l
   with_server(() => {
     reply = send(request("R-134a", measured("62 null 204.5 81 70 37 81")))
     expect reply.contains(known("evaporator_split_f", "-26.36", "-28.78", "-23.94"))
-    expect reply.ends_with(all_waiting_for("suction_psig"))
+    expect reply.ends_with(deciding_nothing("recheck", "suction_psig"))
     expect send(request("R-404A", measured("236.8 null 62 null 78 37")))
-      .ends_with(all_waiting_for("suction_psig"))
+      .ends_with(deciding_nothing("recheck", "suction_psig"))
   })
 }
 
@@ -610,15 +610,15 @@ test "a split is impossible only once its high is below -15" {
   )
   with_server(() => {
     reply = send(cooler(at_limit))
-    expect reply.contains(`"high":-15.00}`) and reply.ends_with(ending(abnormal([fault])))
-    expect send(cooler(beyond)).ends_with(all_waiting_for(pressure))
+    expect reply.contains(`"high":-15.00}`) and reply.ends_with(ending(faults: [abnormal(fault)]))
+    expect send(cooler(beyond)).ends_with(deciding_nothing("recheck", pressure))
   })
 }
 
 test "an impossible evaporator split is rechecked before the liquid's side" {
   with_server(() => {
     expect send(cooler(`"box_f":7.38,` + each(`"liquid_line_f":120`, `"ambient_f":117.08`)))
-      .ends_with(all_waiting_for("suction_psig"))
+      .ends_with(deciding_nothing("recheck", "suction_psig"))
   })
 }
 
@@ -626,7 +626,7 @@ test "a stopped system keeps its numbers, and gets no diagnosis" {
   with_server(() => {
     reply = send(request("R-404A", measured("148 70 {each(148, 163)} 70 70 70 70")))
     expect reply.contains(`"superheat_f":{"status":"known","value":-0.23,"low":-2.17,"high":1.74}`)
-    expect reply.ends_with(all_waiting_for("suction_psig", "wait"))
+    expect reply.ends_with(deciding_nothing("wait", "suction_psig"))
     expect send(request("R-404A", measured("148 70 163.001 70 70 70 70")))
       .contains(`"faults":[{"name":"expansion valve overfeeding",`)
   })
@@ -636,7 +636,7 @@ test "a stopped system is waited for, even if its reading is impossible" {
   with_server(() => {
     reply = send(request("R-404A", measured("81 40 81 78 78 37 90.5")))
     expect json.parse(reply).at("subcooling_f").at("high").float() < -15.0
-    expect reply.ends_with(all_waiting_for("suction_psig", "wait"))
+    expect reply.ends_with(deciding_nothing("wait", "suction_psig"))
   })
 }
 
@@ -666,14 +666,14 @@ test "an idle cooler is waited for, even if its pressures are beyond a printed c
     start_with_printed_chart()
     for pressure in [81, 95] {
       reply = send(request("R-404A", measured("{pressure} 40 {pressure} 78 78 37 90.5")))
-      expect reply.ends_with(all_waiting_for("suction_psig", "wait"))
+      expect reply.ends_with(deciding_nothing("wait", "suction_psig"))
       expect reply.contains(`"subcooling_f":{"status":"off_chart"}`)
       expect reply.contains(`"superheat_f":{"status":"off_chart"}`) == (pressure == 95)
     }
 
     run = send(cooler(samples([(0, measured("81 40 81 78")), (60, measured("62 50 236.8 99"))])))
     expect run.contains(`"stopped":1,"settling":1,"counted":0,`)
-    expect run.ends_with(run_waiting_for("suction_psig", "wait"))
+    expect run.ends_with(run_deciding_nothing("wait", "suction_psig"))
   })
 }
 
@@ -688,7 +688,7 @@ test "close pressures are a stop unless both are below their charts" {
     reply = send(request("R-404A", measured("{suction} 35 {liquid} 91 78 37 90.5")))
     expect reply.contains("\"action\":\"{action}\",\"measurement\":\"suction_psig\"")
     if action == "wait" {
-      expect reply.ends_with(all_waiting_for("suction_psig", "wait"))
+      expect reply.ends_with(deciding_nothing("wait", "suction_psig"))
     }
   })
 }
@@ -780,34 +780,15 @@ test "any number within half a place of another gets that one's reply" (
   })
 }
 
-fn known(name: Str, value: Str, low: Str, high: Str) -> Text {
-  "{json.quote(name)}:\{\"status\":\"known\",\"value\":{value},\"low\":{low},\"high\":{high}}"
-}
-
-const underfeeding = `{"name":"expansion valve underfeeding",`
-  + `"advice":"Check the valve's inlet screen and power head."`
-
-const overfeeding = `{"name":"expansion valve overfeeding",`
-  + `"advice":"Check that the sensing bulb is tight and insulated."`
-
-// How a run's reply ends if it decides nothing.
-fn run_waiting_for(pressure: Str, action: Str) -> Text {
-  `"unsteady":[],`
-    + all_waiting_for(pressure, action).replace(`"undecided"`, `"at_times":[],"undecided"`)
-}
-
 test "a hunting valve is unsteady, and has both of its faults at times" {
   with_server(() => {
     reply = send(cooler(samples(each_minute("suction_line_f", "27 35 50 51"))))
     expect reply.contains(`"stopped":0,"settling":0,"counted":4,`)
     expect reply.contains(known("superheat_f", "15.96", "-0.19", "28.61"))
-    expect reply.ends_with(
-      `"unsteady":["superheat_f"],"faults":[],"at_times":[`
-        + underfeeding
-        + `,"samples":2},`
-        + overfeeding
-        + `,"samples":1}],"undecided":[]}`
-    )
+    expect reply.ends_with(run_ending(unsteady: ["superheat_f"], at_times: [
+      underfeeding.in_samples(2),
+      overfeeding.in_samples(1),
+    ]))
   })
 }
 
@@ -816,34 +797,35 @@ test "a fault that every sample shows is asserted" {
     reply = send(cooler(samples(each_minute("suction_line_f", "50 52 51"))))
     expect reply.contains(known("superheat_f", "26.21", "22.81", "29.61"))
     expect reply.contains(known("subcooling_f", "9.00", "6.86", "11.07"))
-    expect reply.ends_with(
-      `"unsteady":[],"faults":[` + underfeeding + `}],"at_times":[],"undecided":[]}`
-    )
+    expect reply.ends_with(run_ending(faults: [underfeeding]))
   })
 }
 
 test "a close call leaves a fault undecided only if no sample shows it" {
   with_server(() => {
     expect send(cooler(samples(each_minute("suction_line_f", "50 45"))))
-      .ends_with(`"faults":[],"at_times":[` + underfeeding + `,"samples":1}],"undecided":[]}`)
-    expect send(cooler(samples(each_minute("suction_line_f", "35 45")))).ends_with(
-      `"faults":[],"at_times":[],"undecided":["expansion valve underfeeding"],"next":`
-        + `{"action":"refine","measurement":"suction_psig","bears_on":["expansion valve underfeeding"]}}`
-    )
+      .ends_with(run_ending(at_times: [underfeeding.in_samples(1)]))
+    expect send(cooler(samples(each_minute("suction_line_f", "35 45"))))
+      .ends_with(
+        run_ending(
+          unsteady: ["superheat_f"],
+          undecided: [underfeeding.name],
+          next: step("refine", "suction_psig", [underfeeding.name]),
+        )
+      )
   })
 }
 
 test "a run asks for a measurement that's neither inside nor outside its list" {
-  names = `["clogged drier","expansion valve underfeeding"]`
+  undecided: List<Text> = ["clogged drier", underfeeding.name]
   with_server(() => {
     expect send(cooler(samples(each_minute("suction_line_f", "50 52")) + `,"drier_outlet_f":null`))
       .ends_with(
-        `"faults":`
-          + abnormal(["high superheat"])
-          + `,"at_times":[],"undecided":`
-          + names
-          + `,"next":{"action":"measure","measurement":"drier_outlet_f","bears_on":`
-          + "{names}}}"
+        run_ending(
+          faults: [abnormal("high superheat")],
+          undecided: undecided,
+          next: step("measure", "drier_outlet_f", undecided),
+        )
       )
   })
 }
@@ -892,7 +874,7 @@ test "a stopped sample doesn't count, and nor does one that's settling" {
     reply = send(cooler(samples(restarting)))
     expect reply.contains(`"stopped":1,"settling":1,"counted":2,`)
     expect reply.contains(known("superheat_f", "10.71", "7.81", "13.61"))
-    expect reply.ends_with(`"unsteady":[],"faults":[],"at_times":[],"undecided":[]}`)
+    expect reply.ends_with(run_ending())
   })
 }
 
@@ -903,9 +885,9 @@ test "nothing is settling if settle_s is 0" {
     reply = send(cooler(samples(restarting)))
     expect reply.contains(`"stopped":1,"settling":0,"counted":3,`)
     expect reply.contains(known("superheat_f", "15.54", "7.81", "27.61"))
-    expect reply.contains(
-      `"unsteady":["superheat_f"],"faults":[],"at_times":[` + underfeeding + `,"samples":1}],`
-    )
+    expect reply.ends_with(run_ending(unsteady: ["superheat_f"], at_times: [
+      underfeeding.in_samples(1),
+    ]))
   })
 }
 
@@ -914,7 +896,7 @@ test "a run in which no sample counts has the last one's numbers, and is waited 
     reply = send(cooler(samples(restarting[1..3])))
     expect reply.contains(`"stopped":1,"settling":1,"counted":0,`)
     expect reply.contains(known("superheat_f", "25.21", "22.81", "27.61"))
-    expect reply.ends_with(run_waiting_for("suction_psig", "wait"))
+    expect reply.ends_with(run_deciding_nothing("wait", "suction_psig"))
   })
 }
 
@@ -930,14 +912,14 @@ fn cycling_off(stopped_at_s: Int) -> List<(Int, Text)> {
 test "a healthy cooler that cycles off gets no fault while its pressures meet" {
   with_server(() => {
     reply = send(cooler(samples(cycling_off(300))))
-    expect reply.ends_with(`"unsteady":[],` + ending("[]", "[]"))
+    expect reply.ends_with(run_ending())
     expect reply.contains(`"stopped":1,"settling":1,"counted":1,`)
     expect reply.contains(known("superheat_f", "10.21", "7.81", "12.61"))
 
     sooner = send(cooler(samples(cycling_off(299))))
     expect sooner.contains(`"stopped":1,"settling":2,"counted":0,`)
     expect sooner.contains(known("superheat_f", "2.73", "0.46", "5.00"))
-    expect sooner.ends_with(run_waiting_for("suction_psig", "wait"))
+    expect sooner.ends_with(run_deciding_nothing("wait", "suction_psig"))
   })
 }
 
@@ -947,7 +929,8 @@ test "the samples before a stop count if settle_s is 0" {
     expect_to_start()
     reply = send(cooler(samples(cycling_off(each(299, 300)))))
     expect reply.contains(`"stopped":1,"settling":0,"counted":2,`)
-    expect reply.ends_with(ending("[]", "[{overfeeding},\"samples\":1}]"))
+    unsteady: List<Text> = ["condenser_split_f", "drier_drop_f"]
+    expect reply.ends_with(run_ending(unsteady, at_times: [overfeeding.in_samples(1)]))
   })
 }
 
@@ -969,23 +952,22 @@ test "one impossible sample leaves a run with no diagnosis" {
   with_server(() => {
     reply = send(cooler(`"suction_line_f":50,` + samples(each_minute("liquid_line_f", "91 120"))))
     expect reply.contains(known("subcooling_f", "-5.50", "-22.14", "11.07"))
-    expect reply.ends_with(run_waiting_for("liquid_psig", "recheck"))
+    expect reply.ends_with(run_deciding_nothing("recheck", "liquid_psig"))
   })
 }
 
 test "a sample beyond the chart is rechecked, and the others still show their faults" {
-  names = `["expansion valve overfeeding","low evaporator airflow"]`
+  undecided: List<Text> = [overfeeding.name, "low evaporator airflow"]
   with_server(() => {
     reply = send(cooler(`"suction_line_f":50,` + samples(each_minute("suction_psig", "62 2"))))
     expect reply.contains(`"dew_point_f":{"status":"off_chart"}`)
     expect reply.contains(`"superheat_f":{"status":"off_chart"}`)
     expect reply.ends_with(
-      `"faults":[],"at_times":[`
-        + underfeeding
-        + `,"samples":1}],"undecided":`
-        + names
-        + `,"next":{"action":"recheck","measurement":"suction_psig","bears_on":`
-        + "{names}}}"
+      run_ending(
+        at_times: [underfeeding.in_samples(1)],
+        undecided: undecided,
+        next: step("recheck", "suction_psig", undecided),
+      )
     )
   })
 }
@@ -1077,28 +1059,8 @@ test "a measurement means the same inside the list as outside it" {
   })
 }
 
-// Returns the list of these abnormal numbers, as `faults` has it.
-fn abnormal(names: [Str]) -> Text {
-  "[" + names.map(name => no_cause(name) + "}").join(",") + "]"
-}
-
-// Returns the list of these abnormal numbers and their samples, as `at_times` has it.
-fn abnormal_at_times(counts: [(Str, Int)]) -> Text {
-  "[" + counts.map(((name, count)) => no_cause(name) + ",\"samples\":{count}}").join(",") + "]"
-}
-
-fn no_cause(name: Str) -> Text {
-  `{"name":` + json.quote(name) + `,"advice":"Outside its normal range. No cause found."`
-}
-
-// How a reply ends if nothing is undecided.
-fn ending(faults: Str, at_times: Str? = none) -> Text {
-  run_only = if at_times is some(list) { ",\"at_times\":{list}" } else { "" }
-  "\"faults\":{faults}{run_only},\"undecided\":[]}"
-}
-
 test "a healthy cooler has no faults" {
-  with_server(() => { expect send(cooler()).ends_with(ending("[]")) })
+  with_server(() => { expect send(cooler()).ends_with(ending()) })
 }
 
 test "an abnormal number is named when no fault matches" {
@@ -1107,30 +1069,34 @@ test "an abnormal number is named when no fault matches" {
     reply = send(cooler(subcooled + `"drier_outlet_f":77`))
     expect reply.contains(`"subcooling_f":{"status":"known","value":23.00,`)
     expect reply.ends_with(
-      ending(`[{"name":"high subcooling","advice":"Outside its normal range. No cause found."}]`)
+      `"faults":[{"name":"high subcooling","advice":"Outside its normal range. No cause found."}],`
+        + `"undecided":[]}`
     )
     expect send(cooler(subcooled + `"drier_outlet_f":67`))
-      .ends_with(ending(abnormal(["high subcooling", "high drier drop"])))
-    expect send(cooler(`"ambient_f":90`)).ends_with(ending(abnormal(["low condenser split"])))
-    expect send(cooler(`"box_f":55`)).ends_with(ending(abnormal(["high evaporator split"])))
+      .ends_with(ending(faults: [abnormal("high subcooling"), abnormal("high drier drop")]))
+    expect send(cooler(`"ambient_f":90`))
+      .ends_with(ending(faults: [abnormal("low condenser split")]))
+    expect send(cooler(`"box_f":55`)).ends_with(ending(faults: [abnormal("high evaporator split")]))
   })
 }
 
 test "no abnormal number is named once a cause is found, even if that's only at times" {
   with_server(() => {
-    expect send(cooler(`"box_f":55,"suction_line_f":50`)).ends_with(ending("[{underfeeding}}]"))
+    expect send(cooler(`"box_f":55,"suction_line_f":50`)).ends_with(ending(faults: [underfeeding]))
     expect send(cooler(`"box_f":55,` + samples(each_minute("suction_line_f", "35 50"))))
-      .ends_with(ending("[]", "[{underfeeding},\"samples\":1}]"))
+      .ends_with(run_ending(unsteady: ["superheat_f"], at_times: [underfeeding.in_samples(1)]))
   })
 }
 
 test "an abnormal number is named while the handbook's faults are undecided" {
-  names = json.encode(fixtures.cooler_rules().faults[..5].map(fault => fault.name))
+  undecided = copy every_fault()[..5]
   with_server(() => {
     expect send(request("R-404A", measured("62 50"))).ends_with(
-      "\"faults\":{abnormal(["high superheat"])},\"undecided\":{names},"
-        + `"next":{"action":"measure","measurement":"liquid_psig","bears_on":`
-        + "{names}}}"
+      ending(
+        faults: [abnormal("high superheat")],
+        undecided: undecided,
+        next: step("measure", "liquid_psig", undecided),
+      )
     )
   })
 }
@@ -1138,14 +1104,20 @@ test "an abnormal number is named while the handbook's faults are undecided" {
 test "a run's abnormal number is in faults or at_times, as any fault is" {
   with_server(() => {
     expect send(cooler(samples(each_minute("drier_outlet_f", "81 80"))))
-      .ends_with(ending(abnormal(["high drier drop"]), "[]"))
+      .ends_with(run_ending(faults: [abnormal("high drier drop")]))
     expect send(cooler(samples(each_minute("drier_outlet_f", "90.5 81 80"))))
-      .ends_with(ending("[]", abnormal_at_times([("high drier drop", 2)])))
+      .ends_with(run_ending(unsteady: ["drier_drop_f"], at_times: [
+        abnormal("high drier drop").in_samples(2),
+      ]))
     expect send(cooler(`"box_f":55,` + samples(each_minute("drier_outlet_f", "81 100 80"))))
       .ends_with(
-        ending(
-          abnormal(["high evaporator split"]),
-          abnormal_at_times([("low drier drop", 1), ("high drier drop", 2)]),
+        run_ending(
+          unsteady: ["drier_drop_f"],
+          faults: [abnormal("high evaporator split")],
+          at_times: [
+            abnormal("low drier drop").in_samples(1),
+            abnormal("high drier drop").in_samples(2),
+          ],
         )
       )
   })
@@ -1155,17 +1127,25 @@ test "a number is abnormal only beyond gauge error, and a close call isn't undec
   // The drier drop is good to 2, and is normal from -3 to 3.
   with_server(() => {
     expect send(cooler(`"drier_outlet_f":` + each("86", "96")))
-      .ends_with(only_asking_to("refine", "liquid_line_f"))
-    expect send(cooler(`"drier_outlet_f":85.99`)).ends_with(ending(abnormal(["high drier drop"])))
-    expect send(cooler(`"drier_outlet_f":96.01`)).ends_with(ending(abnormal(["low drier drop"])))
+      .ends_with(ending(next: step("refine", "liquid_line_f")))
+    expect send(cooler(`"drier_outlet_f":85.99`))
+      .ends_with(ending(faults: [abnormal("high drier drop")]))
+    expect send(cooler(`"drier_outlet_f":96.01`))
+      .ends_with(ending(faults: [abnormal("low drier drop")]))
   })
 }
 
 test "a sample beyond the chart adds no abnormal number, and the others still do" {
+  undecided: List<Text> = [underfeeding.name, overfeeding.name, "low evaporator airflow"]
   with_server(() => {
     expect send(cooler(`"box_f":55,"suction_psig":2`)).contains(`"faults":[],`)
-    expect send(cooler(`"box_f":55,` + samples(each_minute("suction_psig", "62 2"))))
-      .contains("\"faults\":[],\"at_times\":{abnormal_at_times([("high evaporator split", 1)])},")
+    expect send(cooler(`"box_f":55,` + samples(each_minute("suction_psig", "62 2")))).ends_with(
+      run_ending(
+        at_times: [abnormal("high evaporator split").in_samples(1)],
+        undecided: undecided,
+        next: step("recheck", "suction_psig", undecided),
+      )
+    )
   })
 }
 
@@ -1183,7 +1163,7 @@ test "abnormal numbers follow the handbook's normal ranges, in the order of the 
   )
   with_server(autostart: false, () => {
     start_without_faults(range)
-    expect send(cooler()).ends_with(ending(abnormal(names.map(name => name[..]))))
+    expect send(cooler()).ends_with(ending(faults: names.map(name => abnormal(name))))
   })
 }
 
@@ -1205,36 +1185,36 @@ test "an abnormal number gives way to an undecided fault of the same name" {
   // That fault also needs a high condenser split, which is ruled out by 75 and shown by 60.
   contents = rules_json.utf8_lossy().replace("overcharge or air in the system", "high subcooling")
   subcooled = `"liquid_line_f":77,"drier_outlet_f":67,`
+  advice = "Check the standing pressure, and weigh the charge."
   with_server(autostart: false, () => {
     write_file("book/rules.json", contents)
     expect_to_start()
     expect send(cooler(subcooled + `"ambient_f":null`))
-      .contains(`"faults":` + abnormal(["high drier drop"]) + `,"undecided":["high subcooling"],`)
+      .ends_with(
+        ending(
+          faults: [abnormal("high drier drop")],
+          undecided: ["high subcooling"],
+          next: step("measure", "ambient_f", ["high subcooling"]),
+        )
+      )
     expect send(
       cooler(
         `"ambient_f":null,"drier_outlet_f":77,`
           + samples(each_minute("liquid_line_f", "77 77.5 86"))
       )
     )
-      .contains(
-        `"faults":[],"at_times":`
-          + abnormal_at_times([("high drier drop", 1)])
-          + `,"undecided":["high subcooling","dirty condenser"],`
+      .ends_with(
+        run_ending(
+          at_times: [abnormal("high drier drop").in_samples(1)],
+          undecided: ["high subcooling", "dirty condenser"],
+          next: step("measure", "ambient_f", ["high subcooling", "dirty condenser"]),
+        )
       )
     expect send(cooler(subcooled + `"ambient_f":75`))
-      .ends_with(ending(abnormal(["high subcooling", "high drier drop"])))
-    expect send(cooler(subcooled + `"ambient_f":60`)).ends_with(
-      ending(
-        `[{"name":"high subcooling","advice":"Check the standing pressure, and weigh the charge."}]`
-      )
-    )
+      .ends_with(ending(faults: [abnormal("high subcooling"), abnormal("high drier drop")]))
+    expect send(cooler(subcooled + `"ambient_f":60`))
+      .ends_with(ending(faults: [Entry { name: "high subcooling", advice }]))
   })
-}
-
-// How a reply ends if it has no fault and nothing undecided, but still asks for this.
-fn only_asking_to(action: Str, measurement: Str, at_times: Str? = none) -> Text {
-  next = json.object().put("action", action).put("measurement", measurement).raw("bears_on", "[]")
-  ending("[]", at_times).trim_suffix("}") + ",\"next\":{next.finish()}}"
 }
 
 test "a reply with no fault asks for the first missing measurement" {
@@ -1245,19 +1225,21 @@ test "a reply with no fault asks for the first missing measurement" {
   )
   with_server(() => {
     expect send(cooler(fields + `,"drier_outlet_f":null`))
-      .ends_with(only_asking_to("measure", missing))
+      .ends_with(ending(next: step("measure", missing)))
     expect send(
       cooler(fields + `,"drier_outlet_f":null,` + samples(each_minute("ambient_f", "78 79")))
-    ).ends_with(only_asking_to("measure", missing, "[]"))
+    ).ends_with(run_ending(next: step("measure", missing)))
   })
 }
 
 test "a reply with a fault asks for no measurement that bears on nothing" {
   with_server(() => {
     expect send(cooler(`"drier_outlet_f":null,"liquid_line_f":77`))
-      .ends_with(ending(abnormal(["high subcooling"])))
+      .ends_with(ending(faults: [abnormal("high subcooling")]))
     expect send(cooler(`"drier_outlet_f":null,` + samples(each_minute("liquid_line_f", "91 77"))))
-      .ends_with(ending("[]", abnormal_at_times([("high subcooling", 1)])))
+      .ends_with(run_ending(unsteady: ["subcooling_f"], at_times: [
+        abnormal("high subcooling").in_samples(1),
+      ]))
   })
 }
 
@@ -1269,12 +1251,13 @@ test "a reply with no fault asks to refine a value that's outside its normal ran
   with_server(() => {
     close_call = send(cooler_with_liquid_at("83"))
     expect close_call.contains(known("subcooling_f", "17.00", "14.86", "19.07"))
-    expect close_call.ends_with(only_asking_to("refine", "liquid_psig"))
-    expect send(cooler_with_liquid_at("84.99")).ends_with(only_asking_to("refine", "liquid_psig"))
+    expect close_call.ends_with(ending(next: step("refine", "liquid_psig")))
+    expect send(cooler_with_liquid_at("84.99"))
+      .ends_with(ending(next: step("refine", "liquid_psig")))
 
     at_limit = send(cooler_with_liquid_at("85"))
     expect at_limit.contains(known("subcooling_f", "15.00", "12.86", "17.07"))
-    expect at_limit.ends_with(ending("[]"))
+    expect at_limit.ends_with(ending())
   })
 }
 
@@ -1286,6 +1269,6 @@ test "a run with normal means goes by the first sample that has an abnormal valu
     reply = send(cooler(taken))
     expect reply.contains(`"subcooling_f":{"status":"known","value":11.67,`)
     expect reply.contains(`"drier_drop_f":{"status":"known","value":1.50,`)
-    expect reply.ends_with(`"unsteady":[],` + only_asking_to("refine", "liquid_line_f", "[]"))
+    expect reply.ends_with(run_ending(next: step("refine", "liquid_line_f")))
   })
 }
