@@ -15,15 +15,14 @@ import ./scenes/replies {
 import ./scenes/requests {
   bare_request, cooler, each_minute, field, healthy_cooler, measured, request, samples,
 }
+import ./scenes/sample_files {
+  accuracy, accuracy_with_step, blend_chart, near_azeotrope_chart, pure_chart, rules_with,
+  with_blanks,
+}
 
 with scenarios
 
-const blend_chart: [u8] = embed "../handbook/charts/R-407C.csv"
-const near_azeotrope_chart: [u8] = embed "../handbook/charts/R-404A.csv"
-const pure_chart: [u8] = embed "../handbook/charts/R-134a.csv"
-const accuracy: [u8] = embed "../handbook/accuracy.json"
-
-fn with_server(autostart: Bool = true, scenario: fn()) {
+pub fn with_server(autostart: Bool = true, scenario: fn()) {
   scenarios.run(
     main,
     autostart,
@@ -41,10 +40,32 @@ fn with_server(autostart: Bool = true, scenario: fn()) {
   )
 }
 
+// Runs a scene on a server whose handbook has this file in place of the sample's.
+pub fn with_handbook_file(file: Str, contents: Str, scenario: fn()) {
+  with_server(autostart: false, () => {
+    write_file("book/{file}", contents)
+    expect_to_start()
+    scenario()
+  })
+}
+
+pub fn expect_to_start() {
+  start(["--listen", "127.0.0.1:8090", "--handbook", "book"])
+  _ = tasks.sleep(10s)  // `start` doesn't wait for a UDP port to open.
+  expect send(bare_request).starts_with(`{"status":"ok"`)
+}
+
 // Returns the reply, which is empty if none came.
-fn send(datagram: [u8], gauge: Str = "gauge") -> Text {
+pub fn send(datagram: [u8], gauge: Str = "gauge") -> Text {
   udp_connect_to(gauge, 8090)
   write_bytes(gauge, datagram, 1s).bytes().utf8_lossy().trim()
+}
+
+// Starts a server, and returns the status of its reply.
+pub fn status_of(datagram: Str) -> Text {
+  var status = ""
+  with_server(() => status = json.parse(send(datagram)).at("status").text())
+  status
 }
 
 test "a reading is answered with its id and the air's pressure" {
@@ -281,17 +302,13 @@ test "the server doesn't start with a bad chart" {
     == `"r407c.CSV": there's already a chart for R-407C`
 }
 
-// Returns R-404A's chart with no dew point at these temperatures.
-fn without_dew_points(blanks: [Str]) -> Text {
-  rows = near_azeotrope_chart.utf8_lossy().lines().map(row => {
-    if blanks.has(row.cut(',').0) { "{row.cut_last(',').0}," } else { "{row}" }
-  })
-
-  rows.join("\n")
+// R-404A's chart, with no dew points between 0 F and 40 F.
+fn chart_with_a_gap() -> Text {
+  with_blanks(near_azeotrope_chart, bubble: _ => false, dew: degrees => 0 < degrees < 40)
 }
 
 test "the server doesn't start with a gap in a chart" {
-  expect complaint_about("charts/R-404A.csv", without_dew_points(["10", "20", "30"]))
+  expect complaint_about("charts/R-404A.csv", chart_with_a_gap())
     == `"R-404A": dew_psig steps from 0.00 F to 40.00 F, which is wider than chart_step_f`
 }
 
@@ -304,19 +321,9 @@ test "a gap is found in either column, at either end" {
     .starts_with(`"R-717": ` + gap)
 }
 
-fn accuracy_with_step(step: Str) -> Text {
-  accuracy.utf8_lossy().replace(`"chart_f"`, `"chart_step_f": ` + step + `, "chart_f"`)
-}
-
-fn expect_to_start() {
-  start(["--listen", "127.0.0.1:8090", "--handbook", "book"])
-  _ = tasks.sleep(10s)  // `start` doesn't wait for a UDP port to open.
-  expect send(bare_request).starts_with(`{"status":"ok"`)
-}
-
 test "a step may be as wide as chart_step_f, and no wider" {
   with_server(autostart: false, () => {
-    write_file("book/charts/R-404A.csv", without_dew_points(["10", "20", "30"]))
+    write_file("book/charts/R-404A.csv", chart_with_a_gap())
     write_file("book/accuracy.json", accuracy_with_step("39.99"))
     outcome = run_command("--listen 127.0.0.1:8090 --handbook book")
     expect outcome.exit_code == 2 and outcome.stderr.contains("from 0.00 F to 40.00 F")
@@ -327,9 +334,10 @@ test "a step may be as wide as chart_step_f, and no wider" {
 }
 
 test "blank cells beyond a column's ends are no gap" {
-  blanks = each(["-40", "-30"], ["130", "140"])
+  blanks = each([-40, -30], [130, 140])
+  sheet = with_blanks(near_azeotrope_chart, bubble: _ => false, dew: degrees => blanks.has(degrees))
   with_server(autostart: false, () => {
-    write_file("book/charts/R-404A.csv", without_dew_points(blanks))
+    write_file("book/charts/R-404A.csv", sheet)
     expect_to_start()
   })
 }
@@ -370,10 +378,6 @@ test "the server doesn't start with two faults of one name" {
   contents = rules_json.utf8_lossy().replace("dirty condenser", "low charge")
   expect complaint_about("rules.json", contents)
     == `"rules.json": "faults": can't have two with the same name`
-}
-
-fn rules_with(setting: Str, value: Str) -> Text {
-  rules_json.utf8_lossy().replace(`"faults"`, "{json.quote(setting)}: {value}, " + `"faults"`)
 }
 
 test "the server doesn't start with a setting that's negative, null or has extra places" {
@@ -473,12 +477,6 @@ test "an altitude may have a fraction" {
   with_server(() => {
     expect send(request("R-407C", altitude_ft: each("5000.0", "4999.75"))) == send(bare_request)
   })
-}
-
-fn status_of(datagram: Str) -> Text {
-  var status = ""
-  with_server(() => status = json.parse(send(datagram)).at("status").text())
-  status
 }
 
 test "a pressure is refused only outside its range" {
@@ -641,29 +639,19 @@ test "a stopped system is waited for, even if its reading is impossible" {
 }
 
 test "stopped_psi says how close a stopped system's pressures are" {
-  with_server(autostart: false, () => {
-    write_file("book/rules.json", rules_with("stopped_psi", "0"))
-    expect_to_start()
+  with_handbook_file("rules.json", rules_with("stopped_psi", "0"), () => {
     expect send(request("R-404A", measured("148 70 148"))).contains(`"action":"wait"`)
     expect send(request("R-404A", measured("148 70 148.001"))).contains(`"action":"measure"`)
   })
 }
 
-// Starts the server with R-404A's dew points only up to 40 F, and its bubble points only from 50 F.
-fn start_with_printed_chart() {
-  rows = near_azeotrope_chart.utf8_lossy().lines().map(row => {
-    [temp_f, bubble, dew] = row.split(',').list()[..] else panic("a row has three cells")
-    degrees = temp_f.to_int() else return "{row}"
-    if degrees <= 40 { "{degrees},,{dew}" } else { "{degrees},{bubble}," }
-  })
-
-  write_file("book/charts/R-404A.csv", rows.join("\n"))
-  expect_to_start()
-}
-
 test "an idle cooler is waited for, even if its pressures are beyond a printed chart" {
-  with_server(autostart: false, () => {
-    start_with_printed_chart()
+  printed = with_blanks(
+    near_azeotrope_chart,
+    bubble: degrees => degrees <= 40,
+    dew: degrees => degrees > 40,
+  )
+  with_handbook_file("charts/R-404A.csv", printed, () => {
     for pressure in [81, 95] {
       reply = send(request("R-404A", measured("{pressure} 40 {pressure} 78 78 37 90.5")))
       expect reply.ends_with(deciding_nothing("wait", "suction_psig"))
@@ -844,9 +832,7 @@ test "a quantity is unsteady only once it has moved by more than steady_f, beyon
 }
 
 test "steady_f says how far a quantity may move" {
-  with_server(autostart: false, () => {
-    write_file("book/rules.json", rules_with("steady_f", "0"))
-    expect_to_start()
+  with_handbook_file("rules.json", rules_with("steady_f", "0"), () => {
     expect send(cooler(samples(each_minute("suction_line_f", "33 37.8"))))
       .contains(`"unsteady":[],`)
     expect send(cooler(samples(each_minute("suction_line_f", "33 37.81"))))
@@ -879,9 +865,7 @@ test "a stopped sample doesn't count, and nor does one that's settling" {
 }
 
 test "nothing is settling if settle_s is 0" {
-  with_server(autostart: false, () => {
-    write_file("book/rules.json", rules_with("settle_s", "0"))
-    expect_to_start()
+  with_handbook_file("rules.json", rules_with("settle_s", "0"), () => {
     reply = send(cooler(samples(restarting)))
     expect reply.contains(`"stopped":1,"settling":0,"counted":3,`)
     expect reply.contains(known("superheat_f", "15.54", "7.81", "27.61"))
@@ -924,9 +908,7 @@ test "a healthy cooler that cycles off gets no fault while its pressures meet" {
 }
 
 test "the samples before a stop count if settle_s is 0" {
-  with_server(autostart: false, () => {
-    write_file("book/rules.json", rules_with("settle_s", "0"))
-    expect_to_start()
+  with_handbook_file("rules.json", rules_with("settle_s", "0"), () => {
     reply = send(cooler(samples(cycling_off(each(299, 300)))))
     expect reply.contains(`"stopped":1,"settling":0,"counted":2,`)
     unsteady: List<Text> = ["condenser_split_f", "drier_drop_f"]
@@ -1149,11 +1131,10 @@ test "a sample beyond the chart adds no abnormal number, and the others still do
   })
 }
 
-// Starts the server with a handbook that has no faults, and one normal range for every quantity.
-fn start_without_faults(range: Str) {
+// Returns rules that have no faults, and one normal range for every quantity.
+fn rules_without_faults(range: Str) -> Text {
   normal = Quantity.all.map(quantity => "{json.quote(quantity.name)}:{range}").join(",")
-  write_file("book/rules.json", `{"faults":[],"normal":{` + normal + "}}")
-  expect_to_start()
+  `{"faults":[],"normal":{` + normal + "}}"
 }
 
 test "abnormal numbers follow the handbook's normal ranges, in the order of the quantities" {
@@ -1161,8 +1142,7 @@ test "abnormal numbers follow the handbook's normal ranges, in the order of the 
   names = ["superheat", "subcooling", "condenser split", "evaporator split", "drier drop"].map(
     quantity => "{side} {quantity}"
   )
-  with_server(autostart: false, () => {
-    start_without_faults(range)
+  with_handbook_file("rules.json", rules_without_faults(range), () => {
     expect send(cooler()).ends_with(ending(faults: names.map(name => abnormal(name))))
   })
 }
@@ -1174,8 +1154,7 @@ test "a stopped, settling or impossible reading has no abnormal number" {
     `"liquid_line_f":120`,
     samples(each_minute("liquid_line_f", "91 120")),
   )
-  with_server(autostart: false, () => {
-    start_without_faults(`{"min":40,"max":50}`)
+  with_handbook_file("rules.json", rules_without_faults(`{"min":40,"max":50}`), () => {
     reply = send(cooler(fields))
     expect reply.contains(`"faults":[],`) and not reply.contains("advice")
   })
@@ -1186,9 +1165,7 @@ test "an abnormal number gives way to an undecided fault of the same name" {
   contents = rules_json.utf8_lossy().replace("overcharge or air in the system", "high subcooling")
   subcooled = `"liquid_line_f":77,"drier_outlet_f":67,`
   advice = "Check the standing pressure, and weigh the charge."
-  with_server(autostart: false, () => {
-    write_file("book/rules.json", contents)
-    expect_to_start()
+  with_handbook_file("rules.json", contents, () => {
     expect send(cooler(subcooled + `"ambient_f":null`))
       .ends_with(
         ending(
