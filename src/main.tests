@@ -1,5 +1,5 @@
-// These tests run the real main on a simulated network and clock.
-import decimal
+// A scene runs the real main on a simulated network and clock. This file starts the server for them
+// all, and has those about its socket and its exit. The others are in src/scenes, by subject.
 import fake_net
 import json
 import server/scenarios {
@@ -8,16 +8,15 @@ import server/scenarios {
 import ./evidence { Quantity }
 import ./fixtures { rules_json }
 import ./reading { Measurement }
-import ./scenes/replies {
+import ./scenes/helpers/replies {
   Entry, abnormal, deciding_nothing, ending, every_fault, known, overfeeding, run_deciding_nothing,
   run_ending, step, underfeeding,
 }
-import ./scenes/requests {
+import ./scenes/helpers/requests {
   bare_request, cooler, each_minute, field, healthy_cooler, measured, request, samples,
 }
-import ./scenes/sample_files {
-  accuracy, accuracy_with_step, blend_chart, near_azeotrope_chart, pure_chart, rules_with,
-  with_blanks,
+import ./scenes/helpers/sample_files {
+  accuracy, blend_chart, near_azeotrope_chart, pure_chart, rules_with, with_blanks,
 }
 
 with scenarios
@@ -268,123 +267,11 @@ test "every row of each refrigerant's own chart comes back exactly" {
   })
 }
 
-test "every chart in a large handbook is loaded, under all of its file's name" {
-  with_server(autostart: false, () => {
-    for n in 0..60 {
-      write_file("book/charts/mix.{n}.csv", "temp_f,bubble_psig,dew_psig\n{n},0,0\n{n + 10},1,1")
-    }
-
-    expect_to_start()
-    for n in 0..60 {
-      expect send(`{"refrigerant":"mix.` + "{n}" + `","altitude_ft":0,"suction_psig":0}`)
-        .contains(`"dew_point_f":{"status":"known","value":` + "{n}.00}")
-    }
-  })
-}
-
-// Returns what the server says as it refuses to start with this file in its handbook.
-fn complaint_about(file: Str, contents: Str, environment: Str = "") -> Text {
-  var complaint = ""
-  with_server(autostart: false, () => {
-    write_file("book/{file}", contents)
-    outcome = run_command("{environment} --listen 127.0.0.1:8090 --handbook book")
-    expect outcome.exit_code == 2 and outcome.stdout == ""
-    complaint = outcome.stderr.trim().trim_prefix("cooler-gauge: ")
-  })
-
-  complaint
-}
-
-test "the server doesn't start with a bad chart" {
-  expect complaint_about("charts/R-22.csv", "temp_f,bubble_psig,dew_psig\n0,24,24\n10,32.8,3.28")
-    == `"R-22.csv": dew_psig doesn't rise from 24.000 at 0.00 F to 3.280 at 10.00 F`
-  expect complaint_about("charts/r407c.CSV", "")
-    == `"r407c.CSV": there's already a chart for R-407C`
-}
-
-// R-404A's chart, with no dew points between 0 F and 40 F.
-fn chart_with_a_gap() -> Text {
-  with_blanks(near_azeotrope_chart, bubble: _ => false, dew: degrees => 0 < degrees < 40)
-}
-
-test "the server doesn't start with a gap in a chart" {
-  expect complaint_about("charts/R-404A.csv", chart_with_a_gap())
-    == `"R-404A": dew_psig steps from 0.00 F to 40.00 F, which is wider than chart_step_f`
-}
-
-test "a gap is found in either column, at either end" {
-  (rows, gap) = each(
-    ("0,5,0\n10,,1\n20,7,2\n30,8,3", "bubble_psig steps from 0.00 F to 20.00 F"),
-    ("20.01,,2\n0,5,0\n10,6,1", "dew_psig steps from 10.00 F to 20.01 F"),
-  )
-  expect complaint_about("charts/R-717.csv", "temp_f,bubble_psig,dew_psig\n{rows}")
-    .starts_with(`"R-717": ` + gap)
-}
-
-test "a step may be as wide as chart_step_f, and no wider" {
-  with_server(autostart: false, () => {
-    write_file("book/charts/R-404A.csv", chart_with_a_gap())
-    write_file("book/accuracy.json", accuracy_with_step("39.99"))
-    outcome = run_command("--listen 127.0.0.1:8090 --handbook book")
-    expect outcome.exit_code == 2 and outcome.stderr.contains("from 0.00 F to 40.00 F")
-
-    write_file("book/accuracy.json", accuracy_with_step("40"))
-    expect_to_start()
-  })
-}
-
-test "blank cells beyond a column's ends are no gap" {
-  blanks = each([-40, -30], [130, 140])
-  sheet = with_blanks(near_azeotrope_chart, bubble: _ => false, dew: degrees => blanks.has(degrees))
-  with_server(autostart: false, () => {
-    write_file("book/charts/R-404A.csv", sheet)
-    expect_to_start()
-  })
-}
-
-test "the server doesn't start with a chart_step_f that isn't above 0" {
-  expect complaint_about("accuracy.json", accuracy_with_step(each("0", "-10", "null")))
-    .starts_with(`"accuracy.json": "chart_step_f"`)
-}
-
 test "the server doesn't start without a chart" {
   scenarios.run(main, autostart: false, files: [("book/charts/sources.txt", "none yet")], () => {
     outcome = run_command("--listen 127.0.0.1:8090 --handbook book")
     expect outcome.exit_code == 2 and outcome.stderr.contains("has no .csv file")
   })
-}
-
-test "the server doesn't start with an error that's negative or left out" {
-  for wrong in [`"pipe_clamp_f": -1,`, ""] {
-    contents = accuracy.utf8_lossy().replace(`"pipe_clamp_f": 1,`, wrong)
-    expect complaint_about("accuracy.json", contents).contains("pipe_clamp_f")
-  }
-}
-
-test "the server doesn't start with a misspelled name, whatever its environment says" {
-  (file, contents, culprit) = each(
-    (
-      "rules.json",
-      rules_json.replace(`"subcooling_f": "low"`, `"subcoolng_f": "low"`),
-      "subcoolng",
-    ),
-    ("accuracy.json", accuracy.replace(`"chart_f"`, `"chart_ff": 3, "chart_f"`), "chart_ff"),
-  )
-  complaint = complaint_about(file, contents.utf8_lossy(), each("", "STET_UNKNOWN_KEYS=warn"))
-  expect complaint.contains(file) and complaint.contains(culprit)
-}
-
-test "the server doesn't start with two faults of one name" {
-  contents = rules_json.utf8_lossy().replace("dirty condenser", "low charge")
-  expect complaint_about("rules.json", contents)
-    == `"rules.json": "faults": can't have two with the same name`
-}
-
-test "the server doesn't start with a setting that's negative, null or has extra places" {
-  (setting, extra_places) =
-    each(("stopped_psi", "15.0001"), ("settle_s", "1.5"), ("steady_f", "5.001"))
-  expect complaint_about("rules.json", rules_with(setting, each("-1", "null", extra_places)))
-    .starts_with(`"rules.json": ` + json.quote(setting))
 }
 
 test "a reply has every temperature and margin under its own name" {
@@ -681,93 +568,6 @@ test "close pressures are a stop unless both are below their charts" {
   })
 }
 
-test "a gauge's floats get the reply of their rounded form" {
-  with_server(() => {
-    reply = send(request("R-407C", measured("30.399999618530273 45.099998")))
-    expect reply == send(request("R-407C", measured("30.4 45.1")))
-    expect reply.contains(`"superheat_f":{"status":"known","value":32.60,"low":29.80,"high":35.40}`)
-  })
-}
-
-test "an exact half goes away from zero, by the digits as they were sent" {
-  (numbers, superheat) = each(
-    ("27.9 45.005", "35.01"),
-    ("27.9 45.00499999999999999999", "35.00"),
-    ("6.5 -5.005", "14.99"),
-  )
-  with_server(() => {
-    expect send(request("R-407C", measured(numbers)))
-      .contains(`"superheat_f":{"status":"known","value":` + superheat)
-  })
-}
-
-test "the limits apply after rounding" {
-  (value, status) = each(("1000.004", "ok"), ("1000.005", "error"))
-  expect status_of(request("R-407C", field("suction_line_f", value))) == status
-}
-
-test "an id is never rounded" {
-  expect status_of(request("R-407C", id: each("7.001", "7.5", "7.000"))) == "error"
-}
-
-test "a handbook's numbers are never rounded" {
-  (file, contents) = each(
-    ("accuracy.json", accuracy_with_step("10.001")),
-    ("rules.json", rules_json.utf8_lossy().replace(`"min": 6`, `"min": 6.001`)),
-    ("charts/R-22.csv", "temp_f,bubble_psig,dew_psig\n0.001,24,24\n10,32.8,32.8"),
-  )
-  expect complaint_about(file, contents).contains("at most 2 ")
-}
-
-test "rounding doesn't make a request of a datagram that isn't JSON" {
-  with_server(() => {
-    expect send(request("R-407C", `"box_f":1.001,"ambient_f":1.999.5`)) == ""
-  })
-}
-
-// A number is drawn as a count of its last allowed place, and an error with 15 more places.
-const half = 500_000_000_000_000
-type Count = Int where it >= 1
-type RoundingError = Int where -half <= it < half
-
-test "any number within half a place of another gets that one's reply" (
-  count: Count,
-  is_negative: Bool,
-  drawn: RoundingError,
-  measurement: Measurement?,
-) {
-  name = measurement?.name else "altitude_ft"
-  places = if name.ends_with("_psig") { 3 } else { 2 }
-  sign = if is_negative { -1 } else { 1 }
-  rounded = decimal.text(i128(count) * sign, places).without_trailing_zeros()
-  altitude = if measurement is none { "" } else { `"altitude_ft": 0, ` }
-
-  // A measurement is sent alone, and then as a run's sample.
-  (open, close) = if measurement is none {
-    ("", "")
-  } else {
-    each(("", ""), (`"samples": [ {"at_s": 0, `, "} ]"))
-  }
-
-  before = `{"id": 7, "refrigerant": "R-407C", ` + "{altitude}{open}{json.quote(name)}: "
-  with_server(() => {
-    for error in [-half, drawn, half - 1] {
-      digits = (i128(count) * 2 * half + error) * sign
-      exact = decimal.text(digits, places + 15)
-
-      // With an unknown name, both get the same error.
-      for after in ["{close} }", close + `, "unknown": 1}`] {
-        expected = send(before + rounded + after)
-        expect expected != ""
-        expect send(before + exact + after) == expected
-        expect send("{before}{digits}e-{places + 15}{after}") == expected
-        expect send(before + json.quote(exact) + after)
-          == send(before + json.quote(rounded) + after)
-      }
-    }
-  })
-}
-
 test "a hunting valve is unsteady, and has both of its faults at times" {
   with_server(() => {
     reply = send(cooler(samples(each_minute("suction_line_f", "27 35 50 51"))))
@@ -1020,15 +820,6 @@ test "a run may have 60 samples, last a day, and have nulls on either side" {
 test "a sample that repeats a name gets no reply" {
   with_server(() => {
     expect send(cooler(`"samples":[{"at_s":0,"box_f":37,"box_f":37}]`)) == ""
-  })
-}
-
-test "a sample's limits apply after rounding" {
-  with_server(() => {
-    expect send(cooler(samples(each_minute("box_f", "37.001 1000.004"))))
-      == send(cooler(samples(each_minute("box_f", "37 1000"))))
-    expect send(cooler(samples(each_minute("box_f", "37.001 1000.005"))))
-      .contains(`"code":"bad_request"`)
   })
 }
 

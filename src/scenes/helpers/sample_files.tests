@@ -1,11 +1,11 @@
 // The sample handbook's files, and the changes that scenes make to them.
 import json
-import ../fixtures { rules_json }
+import ../../fixtures { rules_json }
 
-pub const blend_chart: [u8] = embed "../../handbook/charts/R-407C.csv"
-pub const near_azeotrope_chart: [u8] = embed "../../handbook/charts/R-404A.csv"
-pub const pure_chart: [u8] = embed "../../handbook/charts/R-134a.csv"
-pub const accuracy: [u8] = embed "../../handbook/accuracy.json"
+pub const blend_chart: [u8] = embed "../../../handbook/charts/R-407C.csv"
+pub const near_azeotrope_chart: [u8] = embed "../../../handbook/charts/R-404A.csv"
+pub const pure_chart: [u8] = embed "../../../handbook/charts/R-134a.csv"
+pub const accuracy: [u8] = embed "../../../handbook/accuracy.json"
 
 // Returns a sample chart with a blank cell at each temperature that's picked for its column.
 pub fn with_blanks(sheet: [u8], bubble: fn(Int) -> Bool, dew: fn(Int) -> Bool) -> Text {

@@ -1,7 +1,7 @@
 // Builds the text of a request. Its `fields` are JSON members with commas between them, which are
 // kept as text so that a test can send what no JSON writer would.
 import json
-import ../reading { Measurement }
+import ../../reading { Measurement }
 
 pub fn request(refrigerant: Str, fields: Str = "", id: Str = "7", altitude_ft: Str = "0") -> Text {
   object([

@@ -1,7 +1,7 @@
 // Builds the exact text that's expected in a reply. These types are apart from src/protocol.stet's,
 // so that a change to a field's name or place there fails a test.
 import json { Json }
-import ../fixtures { cooler_rules }
+import ../../fixtures { cooler_rules }
 
 // Returns the member for a number that has both of its bounds.
 pub fn known(name: Str, value: Str, low: Str, high: Str) -> Text {
