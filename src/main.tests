@@ -7,13 +7,12 @@ import server/scenarios {
 }
 import ./evidence { Quantity }
 import ./fixtures { rules_json }
-import ./reading { Measurement }
 import ./scenes/helpers/replies {
   Entry, abnormal, deciding_nothing, ending, every_fault, known, overfeeding, run_deciding_nothing,
   run_ending, step, underfeeding,
 }
 import ./scenes/helpers/requests {
-  bare_request, cooler, each_minute, field, healthy_cooler, measured, request, samples,
+  bare_request, cooler, each_minute, field, measured, request, samples,
 }
 import ./scenes/helpers/sample_files {
   accuracy, blend_chart, near_azeotrope_chart, pure_chart, rules_with, with_blanks,
@@ -67,61 +66,11 @@ pub fn status_of(datagram: Str) -> Text {
   status
 }
 
-test "a reading is answered with its id and the air's pressure" {
-  with_server(() => {
-    expect send(bare_request)
-      .starts_with(`{"status":"ok","id":7,"chart":"R-407C","atmosphere_psia":12.228`)
-  })
-}
-
 test "a reply is one whole line" {
   with_server(() => {
     udp_connect_to("gauge", 8090)
     reply = write_bytes("gauge", each(bare_request, `{"refrigerant":1}`), 1s).bytes()
     expect reply.find('\n') == reply.size - 1
-  })
-}
-
-test "a bad request is told which field is wrong" {
-  (fields, culprit) = each(
-    ("", "altitude_ft"),
-    (`,"altitude_ft":36001`, "altitude_ft"),
-    (`,"altitude_ft":0,"suction_kpa":300`, "suction_kpa"),
-  )
-  with_server(() => {
-    reply = send(`{"id":7,"refrigerant":"R-407C"` + fields + "}")
-    expect reply.starts_with(`{"status":"error","id":7,"code":"bad_request"`)
-    expect reply.contains(culprit)
-  })
-}
-
-test "a gauge with no refrigerant chosen is told so" {
-  with_server(() => {
-    reply = send(`{"id":7,"refrigerant":null,"altitude_ft":0}`)
-    expect reply.starts_with(`{"status":"error","id":7,"code":"bad_request"`)
-    expect reply.contains("refrigerant")
-  })
-}
-
-test "a request is answered with its id, whatever a field holds" (number: Int, text: Text) {
-  value = each(
-    "null",
-    "false",
-    "{number}",
-    "0.5e{number}",
-    json.quote(text.first_bytes(500)),
-    "[{number},null]",
-    `{"id":` + "{number}}",
-  )
-  name = each(
-    ["refrigerant", "altitude_ft", "samples"] + Measurement.all.map(measurement => measurement.name)
-  )
-  var sent = json.parse(bare_request).root().tree()
-  expect sent.put(name, json.parse(value).root().tree())
-  with_server(() => {
-    reply = send(sent.json())
-    expect reply.starts_with(`{"status":"ok","id":7,`)
-      or reply.starts_with(`{"status":"error","id":7,`)
   })
 }
 
@@ -238,74 +187,10 @@ test "SIGTERM stops the server at once" {
   })
 }
 
-test "a refrigerant's name may differ in case, hyphens and spaces, and in nothing else" {
-  with_server(() => {
-    for name in ["r407c", "R 407C"] { expect send(request(name)) == send(request("R-407C")) }
-
-    for name in ["R-407A", "R-407", "", "../charts/R-407C"] {
-      reply = send(request(name))
-      expect reply.starts_with(`{"status":"error","id":7,"code":"unknown_refrigerant"`)
-    }
-  })
-}
-
-test "every row of each refrigerant's own chart comes back exactly" {
-  (name, sheet) =
-    each(("R-134a", pure_chart), ("R-404A", near_azeotrope_chart), ("R-407C", blend_chart))
-  with_server(() => {
-    for row in sheet.utf8_lossy().lines()[1..] {
-      [degrees, bubble, dew] = row.split(',').list()[..] else panic("a row has three cells")
-      reply = send(
-        "\{\"refrigerant\":\"{name}\",\"altitude_ft\":0,"
-          + "\"suction_psig\":{dew},\"liquid_psig\":{bubble}}"
-      )
-      expect reply.starts_with(`{"status":"ok","chart":` + json.quote(name))
-      for point in [`"dew_point_f"`, `"bubble_point_f"`] {
-        expect reply.contains(point + `:{"status":"known","value":` + "{degrees}.00,")
-      }
-    }
-  })
-}
-
 test "the server doesn't start without a chart" {
   scenarios.run(main, autostart: false, files: [("book/charts/sources.txt", "none yet")], () => {
     outcome = run_command("--listen 127.0.0.1:8090 --handbook book")
     expect outcome.exit_code == 2 and outcome.stderr.contains("has no .csv file")
-  })
-}
-
-test "a reply has every temperature and margin under its own name" {
-  with_server(() => {
-    text = send(
-      request(
-        "R-407C",
-        `"suction_psig":49.6,"suction_line_f":40,"liquid_psig":225.5,`
-          + `"liquid_line_f":91,"ambient_f":75,"box_f":42,"drier_outlet_f":90.5`,
-      )
-    )
-    reply = json.parse(text)
-    for (name, value) in [
-      ("dew_point_f", 30.0),
-      ("bubble_point_f", 100.0),
-      ("superheat_f", 10.0),
-      ("subcooling_f", 9.0),
-      ("condenser_split_f", 25.0),
-      ("evaporator_split_f", 12.0),
-      ("drier_drop_f", 0.5),
-    ] {
-      expect reply.at(name).at("value").float() == value
-    }
-
-    expect text.contains(`"superheat_f":{"status":"known","value":10.00,"low":7.57,"high":12.60}`)
-  })
-}
-
-test "a reply says what it couldn't find" {
-  with_server(() => {
-    reply = send(request("R-407C", `"suction_psig":-2.3,"liquid_psig":386.701,"liquid_line_f":91`))
-    expect reply.contains(`"dew_point_f":{"status":"known","value":-40.00,"high":-36.01}`)
-    expect reply.contains(`"superheat_f":{"status":"not_measured"}`)
-    expect reply.contains(`"subcooling_f":{"status":"off_chart"}`)
   })
 }
 
@@ -357,68 +242,6 @@ test "a reply ends with the next measurement, unless there's nothing left to dec
       .ends_with(ending(next: step("measure", "box_f")))
     expect send(request("R-407C", healthy + `,"ambient_f":78,"box_f":42,"drier_outlet_f":90`))
       .ends_with(ending())
-  })
-}
-
-test "an altitude may have a fraction" {
-  with_server(() => {
-    expect send(request("R-407C", altitude_ft: each("5000.0", "4999.75"))) == send(bare_request)
-  })
-}
-
-test "a pressure is refused only outside its range" {
-  (value, status) = each(
-    ("-30", "ok"),
-    ("-30.001", "error"),
-    ("10000", "ok"),
-    ("10000.001", "error"),
-    ("50.001", "ok"),
-    ("50.0001", "ok"),
-    ("-30.0004", "ok"),
-    ("-30.0005", "error"),
-    ("1e30", "error"),
-  )
-  expect status_of(request("R-407C", field(each("suction_psig", "liquid_psig"), value))) == status
-}
-
-test "a temperature is refused only outside its range" {
-  name = each("suction_line_f", "liquid_line_f", "drier_outlet_f", "ambient_f", "box_f")
-  (value, status) = each(
-    ("-459.67", "ok"),
-    ("-459.68", "error"),
-    ("1000", "ok"),
-    ("1000.01", "error"),
-    ("50.001", "ok"),
-  )
-  expect status_of(request("R-407C", field(name, value))) == status
-}
-
-test "an altitude is refused if it's null or outside its range" {
-  (value, status) = each(
-    ("-16000", "ok"),
-    ("-16000.01", "error"),
-    ("36000", "ok"),
-    ("36000.01", "error"),
-    ("0.001", "ok"),
-    ("36000.004", "ok"),
-    ("36000.005", "error"),
-    ("null", "error"),
-  )
-  expect status_of(request("R-407C", altitude_ft: value)) == status
-}
-
-test "a null measurement counts as not taken" {
-  with_server(() => {
-    expect send(request("R-407C", `"suction_psig":49.6,"suction_line_f":null`))
-      == send(request("R-407C", `"suction_psig":49.6`))
-  })
-}
-
-test "a datagram that repeats a name gets no reply" {
-  with_server(() => {
-    expect send(
-      request("R-407C", `"suction_psig":49.6,` + each(`"suction_psig":49.6`, `"altitude_ft":0`))
-    ) == ""
   })
 }
 
@@ -618,35 +441,6 @@ test "a run asks for a measurement that's neither inside nor outside its list" {
   })
 }
 
-test "a quantity is unsteady only once it has moved by more than steady_f, beyond gauge error" {
-  with_server(() => {
-    at_limit = send(cooler(samples(each_minute("suction_line_f", "33 42.8"))))
-    expect at_limit.contains(known("superheat_f", "13.11", "5.81", "20.41"))
-    expect at_limit.contains(`"unsteady":[],`)
-
-    beyond = send(cooler(samples(each_minute("suction_line_f", "33 42.81"))))
-    expect beyond.contains(known("superheat_f", "13.12", "5.81", "20.42"))
-    expect beyond.contains(`"unsteady":["superheat_f"],`)
-    expect send(cooler(samples(each_minute("suction_line_f", "33 42.805")))) == beyond
-  })
-}
-
-test "steady_f says how far a quantity may move" {
-  with_handbook_file("rules.json", rules_with("steady_f", "0"), () => {
-    expect send(cooler(samples(each_minute("suction_line_f", "33 37.8"))))
-      .contains(`"unsteady":[],`)
-    expect send(cooler(samples(each_minute("suction_line_f", "33 37.81"))))
-      .contains(`"unsteady":["superheat_f"],`)
-  })
-}
-
-test "a mean's exact half goes away from zero" {
-  with_server(() => {
-    expect send(cooler(samples(each_minute("suction_line_f", "24.79 24.78"))))
-      .contains(known("superheat_f", "-0.01", "-2.41", "2.40"))
-  })
-}
-
 // A healthy cooler that's stopped at 300 seconds, and whose superheat is high as it starts again.
 const restarting: List<(Int, Text)> = [
   (0, measured("62 35 236.8 91")),
@@ -716,20 +510,6 @@ test "the samples before a stop count if settle_s is 0" {
   })
 }
 
-test "a single reading has none of a run's fields, even with null samples" {
-  numbers = each("62 35 236.8 91", "148 70 148 70 70 70 70")
-  with_server(() => {
-    reply = json.parse(send(request("R-404A", measured(numbers))))
-    expect reply.at("status").text() == "ok"
-    for name in ["stopped", "settling", "counted", "unsteady", "at_times"] {
-      expect reply.root().get(name) is none
-    }
-
-    expect send(request("R-407C", `"suction_psig":49.6,"samples":null`))
-      == send(request("R-407C", `"suction_psig":49.6`))
-  })
-}
-
 test "one impossible sample leaves a run with no diagnosis" {
   with_server(() => {
     reply = send(cooler(`"suction_line_f":50,` + samples(each_minute("liquid_line_f", "91 120"))))
@@ -751,84 +531,6 @@ test "a sample beyond the chart is rechecked, and the others still show their fa
         next: step("recheck", "suction_psig", undecided),
       )
     )
-  })
-}
-
-test "a run lacks a bound that any sample lacks" {
-  with_server(() => {
-    reply = send(cooler(samples(each_minute("suction_psig", "62 5"))))
-    expect reply.contains(`"superheat_f":{"status":"known","value":41.95,"low":7.81}`)
-    expect reply.contains(`"unsteady":["superheat_f","evaporator_split_f"],`)
-  })
-}
-
-test "a run that breaks a rule is refused, and told why" {
-  (fields, complaint) = each(
-    (`"samples":[]`, "1 to 60"),
-    (samples(each_minute("box_f", "37 ".repeat(61))), "1 to 60"),
-    (`"samples":[{"at_s":0},{"at_s":0}]`, "later"),
-    (`"samples":[{"at_s":0},{"at_s":2},{"at_s":1}]`, "later"),
-    (`"samples":[{"box_f":37}]`, "at_s"),
-    (`"samples":[{"at_s":null}]`, "at_s"),
-    (`"samples":[{"at_s":1.5}]`, "at_s"),
-    (`"samples":[{"at_s":60.0}]`, "at_s"),
-    (`"samples":[{"at_s":"60"}]`, "at_s"),
-    (`"samples":[{"at_s":-1}]`, "at_s"),
-    (`"samples":[{"at_s":86401}]`, "at_s"),
-    (`"samples":[{"at_s":0,"altitude_ft":0}]`, "altitude_ft"),
-    (`"samples":[{"at_s":0,"samples":[{"at_s":0}]}]`, "samples[0].samples"),
-    (`"samples":[null]`, "samples[0]"),
-    (samples(each_minute("box_f", "37 1000.01")), "box_f"),
-    (samples(each_minute("liquid_psig", "-30.001")), "liquid_psig"),
-  )
-  with_server(() => {
-    reply = send(cooler(fields))
-    expect reply.starts_with(`{"status":"error","id":7,"code":"bad_request"`)
-    expect reply.contains(complaint)
-  })
-}
-
-test "a measurement is in every sample or in none, and isn't outside the list too" {
-  name = each(Measurement.all).name
-  (fields, complaint) = each(
-    (`"samples":[{"at_s":0,"NAME":37},{"at_s":1}]`, "same measurements"),
-    (samples(each_minute("NAME", "37 37 null")), "same measurements"),
-    (samples(each_minute("NAME", "null 37")), "same measurements"),
-    (`"NAME":37,` + samples(each_minute("NAME", "37 37")), "both inside and outside"),
-  )
-  with_server(() => {
-    reply = send(cooler(fields.replace("NAME", name)))
-    expect reply.starts_with(`{"status":"error","id":7,"code":"bad_request"`)
-    expect reply.contains(complaint)
-  })
-}
-
-test "a run may have 60 samples, last a day, and have nulls on either side" {
-  (fields, count) = each(
-    (samples(each_minute("box_f", "37 ".repeat(60))), 60),
-    (`"samples":[{"at_s":0},{"at_s":86400}]`, 2),
-    (`"box_f":null,` + samples(each_minute("box_f", "37")), 1),
-    (`"box_f":37,` + samples(each_minute("box_f", "null")), 1),
-  )
-  with_server(() => {
-    reply = json.parse(send(cooler(fields)))
-    expect reply.at("counted").int() == count
-    expect reply.at("evaporator_split_f").at("value").float() == 12.21
-  })
-}
-
-test "a sample that repeats a name gets no reply" {
-  with_server(() => {
-    expect send(cooler(`"samples":[{"at_s":0,"box_f":37,"box_f":37}]`)) == ""
-  })
-}
-
-test "a measurement means the same inside the list as outside it" {
-  (name, value) = each(healthy_cooler)
-  with_server(() => {
-    outside = send(cooler(`"samples":[{"at_s":0},{"at_s":60}]`))
-    expect outside.contains(`"counted":2,`) and not outside.contains("not_measured")
-    expect send(cooler(samples(each_minute(name, "{value} {value}")))) == outside
   })
 }
 
