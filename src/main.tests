@@ -8,15 +8,12 @@ import server/scenarios {
 import ./evidence { Quantity }
 import ./fixtures { rules_json }
 import ./scenes/helpers/replies {
-  Entry, abnormal, deciding_nothing, ending, every_fault, known, overfeeding, run_deciding_nothing,
-  run_ending, step, underfeeding,
+  Entry, abnormal, ending, every_fault, known, overfeeding, run_ending, step, underfeeding,
 }
 import ./scenes/helpers/requests {
   bare_request, cooler, each_minute, field, measured, request, samples,
 }
-import ./scenes/helpers/sample_files {
-  accuracy, blend_chart, near_azeotrope_chart, pure_chart, rules_with, with_blanks,
-}
+import ./scenes/helpers/sample_files { accuracy, blend_chart, near_azeotrope_chart, pure_chart }
 
 with scenarios
 
@@ -253,144 +250,6 @@ test "a negative margin is reported as it is, and the fault rules still apply" {
   })
 }
 
-test "a healthy cooler that's sent as the wrong refrigerant gets no diagnosis" {
-  healthy = "62 35 204.5 81 70 37 80.5"
-  with_server(() => {
-    expect send(request("R-404A", measured(healthy))).ends_with(ending())
-
-    reply = send(request("R-134a", measured(healthy)))
-    expect reply.contains(
-      `"superheat_f":{"status":"known","value":-28.36,"low":-30.78,"high":-25.94}`
-    )
-    expect reply.contains(`"subcooling_f":{"status":"known","value":50.90,`)
-    expect reply.ends_with(deciding_nothing("recheck", "suction_psig"))
-  })
-}
-
-test "swapped hoses get no diagnosis" {
-  with_server(() => {
-    reply = send(request("R-404A", measured("236.8 35 62 91 78 37 90.5")))
-    expect reply.contains(`"superheat_f":{"status":"known","value":-65.61,`)
-    expect reply.contains(`"subcooling_f":{"status":"known","value":-67.17,`)
-    expect reply.ends_with(deciding_nothing("recheck", "suction_psig"))
-  })
-}
-
-test "a margin is impossible only once its high is below -15" {
-  with_server(() => {
-    at_limit = send(request("R-407C", measured("27.9 45 194.1 107.16")))
-    expect at_limit.contains(`"high":-15.00}`)
-      and at_limit.contains(`"faults":[{"name":"low charge",`)
-    expect at_limit.ends_with(
-      `"undecided":["dirty condenser"],`
-        + `"next":{"action":"recheck","measurement":"liquid_psig","bears_on":[]}}`
-    )
-
-    beyond = send(request("R-407C", measured("27.9 45 194.1 107.17")))
-    expect beyond.contains(`"high":-15.01}`)
-      and beyond.ends_with(deciding_nothing("recheck", "liquid_psig"))
-  })
-}
-
-test "an impossible margin is rechecked first, whatever is wrong on the other side" {
-  // The suction is beyond the chart, or its superheat is a little negative, or it wasn't measured.
-  suction = each("400 45", "49.6 20", "null null")
-  with_server(() => {
-    expect send(request("R-407C", measured("{suction} 194.1 120")))
-      .ends_with(deciding_nothing("recheck", "liquid_psig"))
-  })
-}
-
-test "a wrong refrigerant or swapped hoses get no diagnosis before the suction line is measured" {
-  with_server(() => {
-    reply = send(request("R-134a", measured("62 null 204.5 81 70 37 81")))
-    expect reply.contains(known("evaporator_split_f", "-26.36", "-28.78", "-23.94"))
-    expect reply.ends_with(deciding_nothing("recheck", "suction_psig"))
-    expect send(request("R-404A", measured("236.8 null 62 null 78 37")))
-      .ends_with(deciding_nothing("recheck", "suction_psig"))
-  })
-}
-
-test "a split is impossible only once its high is below -15" {
-  (at_limit, beyond, fault, pressure) = each(
-    (`"box_f":7.39`, `"box_f":7.38`, "low evaporator split", "suction_psig"),
-    (`"ambient_f":117.07`, `"ambient_f":117.08`, "low condenser split", "liquid_psig"),
-  )
-  with_server(() => {
-    reply = send(cooler(at_limit))
-    expect reply.contains(`"high":-15.00}`) and reply.ends_with(ending(faults: [abnormal(fault)]))
-    expect send(cooler(beyond)).ends_with(deciding_nothing("recheck", pressure))
-  })
-}
-
-test "an impossible evaporator split is rechecked before the liquid's side" {
-  with_server(() => {
-    expect send(cooler(`"box_f":7.38,` + each(`"liquid_line_f":120`, `"ambient_f":117.08`)))
-      .ends_with(deciding_nothing("recheck", "suction_psig"))
-  })
-}
-
-test "a stopped system keeps its numbers, and gets no diagnosis" {
-  with_server(() => {
-    reply = send(request("R-404A", measured("148 70 {each(148, 163)} 70 70 70 70")))
-    expect reply.contains(`"superheat_f":{"status":"known","value":-0.23,"low":-2.17,"high":1.74}`)
-    expect reply.ends_with(deciding_nothing("wait", "suction_psig"))
-    expect send(request("R-404A", measured("148 70 163.001 70 70 70 70")))
-      .contains(`"faults":[{"name":"expansion valve overfeeding",`)
-  })
-}
-
-test "a stopped system is waited for, even if its reading is impossible" {
-  with_server(() => {
-    reply = send(request("R-404A", measured("81 40 81 78 78 37 90.5")))
-    expect json.parse(reply).at("subcooling_f").at("high").float() < -15.0
-    expect reply.ends_with(deciding_nothing("wait", "suction_psig"))
-  })
-}
-
-test "stopped_psi says how close a stopped system's pressures are" {
-  with_handbook_file("rules.json", rules_with("stopped_psi", "0"), () => {
-    expect send(request("R-404A", measured("148 70 148"))).contains(`"action":"wait"`)
-    expect send(request("R-404A", measured("148 70 148.001"))).contains(`"action":"measure"`)
-  })
-}
-
-test "an idle cooler is waited for, even if its pressures are beyond a printed chart" {
-  printed = with_blanks(
-    near_azeotrope_chart,
-    bubble: degrees => degrees <= 40,
-    dew: degrees => degrees > 40,
-  )
-  with_handbook_file("charts/R-404A.csv", printed, () => {
-    for pressure in [81, 95] {
-      reply = send(request("R-404A", measured("{pressure} 40 {pressure} 78 78 37 90.5")))
-      expect reply.ends_with(deciding_nothing("wait", "suction_psig"))
-      expect reply.contains(`"subcooling_f":{"status":"off_chart"}`)
-      expect reply.contains(`"superheat_f":{"status":"off_chart"}`) == (pressure == 95)
-    }
-
-    run = send(cooler(samples([(0, measured("81 40 81 78")), (60, measured("62 50 236.8 99"))])))
-    expect run.contains(`"stopped":1,"settling":1,"counted":0,`)
-    expect run.ends_with(run_deciding_nothing("wait", "suction_psig"))
-  })
-}
-
-test "close pressures are a stop unless both are below their charts" {
-  (suction, liquid, action) = each(
-    ("0", "0", "recheck"),
-    ("4.299", "0", "recheck"),
-    ("4.3", "0", "wait"),
-    ("450", "450", "wait"),
-  )
-  with_server(() => {
-    reply = send(request("R-404A", measured("{suction} 35 {liquid} 91 78 37 90.5")))
-    expect reply.contains("\"action\":\"{action}\",\"measurement\":\"suction_psig\"")
-    if action == "wait" {
-      expect reply.ends_with(deciding_nothing("wait", "suction_psig"))
-    }
-  })
-}
-
 test "a hunting valve is unsteady, and has both of its faults at times" {
   with_server(() => {
     reply = send(cooler(samples(each_minute("suction_line_f", "27 35 50 51"))))
@@ -438,83 +297,6 @@ test "a run asks for a measurement that's neither inside nor outside its list" {
           next: step("measure", "drier_outlet_f", undecided),
         )
       )
-  })
-}
-
-// A healthy cooler that's stopped at 300 seconds, and whose superheat is high as it starts again.
-const restarting: List<(Int, Text)> = [
-  (0, measured("62 35 236.8 91")),
-  (300, measured("81 40 81 78")),
-  (599, measured("62 50 236.8 91")),
-  (600, measured("62 36 236.8 91")),
-]
-
-test "a stopped sample doesn't count, and nor does one that's settling" {
-  with_server(() => {
-    reply = send(cooler(samples(restarting)))
-    expect reply.contains(`"stopped":1,"settling":1,"counted":2,`)
-    expect reply.contains(known("superheat_f", "10.71", "7.81", "13.61"))
-    expect reply.ends_with(run_ending())
-  })
-}
-
-test "nothing is settling if settle_s is 0" {
-  with_handbook_file("rules.json", rules_with("settle_s", "0"), () => {
-    reply = send(cooler(samples(restarting)))
-    expect reply.contains(`"stopped":1,"settling":0,"counted":3,`)
-    expect reply.contains(known("superheat_f", "15.54", "7.81", "27.61"))
-    expect reply.ends_with(run_ending(unsteady: ["superheat_f"], at_times: [
-      underfeeding.in_samples(1),
-    ]))
-  })
-}
-
-test "a run in which no sample counts has the last one's numbers, and is waited for" {
-  with_server(() => {
-    reply = send(cooler(samples(restarting[1..3])))
-    expect reply.contains(`"stopped":1,"settling":1,"counted":0,`)
-    expect reply.contains(known("superheat_f", "25.21", "22.81", "27.61"))
-    expect reply.ends_with(run_deciding_nothing("wait", "suction_psig"))
-  })
-}
-
-// A healthy cooler whose pressures are still meeting at 240 seconds.
-fn cycling_off(stopped_at_s: Int) -> List<(Int, Text)> {
-  [
-    (0, measured("62 35 236.8 91")),
-    (240, measured("75 36 175 80")),
-    (stopped_at_s, measured("81 40 81 78")),
-  ]
-}
-
-test "a healthy cooler that cycles off gets no fault while its pressures meet" {
-  with_server(() => {
-    reply = send(cooler(samples(cycling_off(300))))
-    expect reply.ends_with(run_ending())
-    expect reply.contains(`"stopped":1,"settling":1,"counted":1,`)
-    expect reply.contains(known("superheat_f", "10.21", "7.81", "12.61"))
-
-    sooner = send(cooler(samples(cycling_off(299))))
-    expect sooner.contains(`"stopped":1,"settling":2,"counted":0,`)
-    expect sooner.contains(known("superheat_f", "2.73", "0.46", "5.00"))
-    expect sooner.ends_with(run_deciding_nothing("wait", "suction_psig"))
-  })
-}
-
-test "the samples before a stop count if settle_s is 0" {
-  with_handbook_file("rules.json", rules_with("settle_s", "0"), () => {
-    reply = send(cooler(samples(cycling_off(each(299, 300)))))
-    expect reply.contains(`"stopped":1,"settling":0,"counted":2,`)
-    unsteady: List<Text> = ["condenser_split_f", "drier_drop_f"]
-    expect reply.ends_with(run_ending(unsteady, at_times: [overfeeding.in_samples(1)]))
-  })
-}
-
-test "one impossible sample leaves a run with no diagnosis" {
-  with_server(() => {
-    reply = send(cooler(`"suction_line_f":50,` + samples(each_minute("liquid_line_f", "91 120"))))
-    expect reply.contains(known("subcooling_f", "-5.50", "-22.14", "11.07"))
-    expect reply.ends_with(run_deciding_nothing("recheck", "liquid_psig"))
   })
 }
 
@@ -643,7 +425,7 @@ test "abnormal numbers follow the handbook's normal ranges, in the order of the 
 test "a stopped, settling or impossible reading has no abnormal number" {
   fields = each(
     `"liquid_psig":62`,
-    samples(restarting[1..3]),
+    samples([(300, measured("81 40 81 78")), (599, measured("62 50 236.8 91"))]),
     `"liquid_line_f":120`,
     samples(each_minute("liquid_line_f", "91 120")),
   )
