@@ -6,9 +6,9 @@ import ../evidence { Quantity }
 import ../fixtures { rules_json }
 import ../main { send, with_handbook_file, with_server }
 import ./helpers/replies {
-  Entry, abnormal, ending, every_fault, overfeeding, run_ending, step, underfeeding,
+  Entry, abnormal, ending, every_fault, known, overfeeding, run_ending, step, underfeeding,
 }
-import ./helpers/requests { cooler, each_minute, measured, request, samples }
+import ./helpers/requests { cooler, each_minute, field, measured, request, samples }
 
 with scenarios
 
@@ -114,12 +114,8 @@ test "an abnormal number gives way to an undecided fault of the same name" {
           next: step("measure", "ambient_f", ["high subcooling"]),
         )
       )
-    expect send(
-      cooler(
-        `"ambient_f":null,"drier_outlet_f":77,`
-          + samples(each_minute("liquid_line_f", "77 77.5 86"))
-      )
-    )
+    warming = samples(each_minute("liquid_line_f", "77 77.5 86"))
+    expect send(cooler(`"ambient_f":null,"drier_outlet_f":77,` + warming))
       .ends_with(
         run_ending(
           at_times: [abnormal("high drier drop").in_samples(1)],
@@ -145,6 +141,26 @@ test "a sample beyond the chart adds no abnormal number, and the others still do
         next: step("recheck", "suction_psig", undecided),
       )
     )
+  })
+}
+
+test "the drier drop is still judged if both pressures are below their charts" {
+  undecided = every_fault().filter(name => name != underfeeding.name)
+  with_server(() => {
+    reply = send(cooler(`"suction_psig":0,"liquid_psig":0,"drier_outlet_f":80`))
+    expect reply.contains(known("drier_drop_f", "11.00", "9.00", "13.00"))
+    for name in ["superheat_f", "subcooling_f", "condenser_split_f", "evaporator_split_f"] {
+      expect reply.contains(field(name, `{"status":"off_chart"}`))
+    }
+
+    waiting: List<Text> = [
+      "low charge",
+      "clogged drier",
+      overfeeding.name,
+      "low evaporator airflow",
+    ]
+    next = step("recheck", "suction_psig", waiting)
+    expect reply.ends_with(ending([abnormal("high drier drop")], undecided, next))
   })
 }
 

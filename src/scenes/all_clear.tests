@@ -1,6 +1,7 @@
 // A reply with no fault asks for more, until it has earned an all-clear (rule 10 of NOTES.md).
 import server/scenarios
-import ../main { send, with_server }
+import ../fixtures { rules_json }
+import ../main { send, with_handbook_file, with_server }
 import ./helpers/replies { abnormal, ending, known, run_ending, step }
 import ./helpers/requests { cooler, each_minute, field, request, samples }
 
@@ -12,6 +13,25 @@ fn cooler_with_liquid_at(degrees: Str) -> Text {
 
 test "a healthy cooler has no faults" {
   with_server(() => { expect send(cooler()).ends_with(ending()) })
+}
+
+test "an unsteady run can be an all-clear" {
+  with_server(() => {
+    reply = send(cooler(samples(each_minute("box_f", "32 44"))))
+    expect reply.contains(known("evaporator_split_f", "13.21", "4.81", "21.61"))
+    expect reply.ends_with(run_ending(unsteady: ["evaporator_split_f"]))
+  })
+}
+
+test "an all-clear has to be earned even if the handbook has no faults" {
+  (normal_ranges, _) = rules_json.cut_bytes(`"faults"`)
+  with_handbook_file("rules.json", normal_ranges.utf8_lossy() + `"faults":[]}`, () => {
+    expect send(cooler()).ends_with(ending())
+    expect send(request("R-404A")).ends_with(ending(next: step("measure", "suction_psig")))
+    expect send(cooler(`"liquid_psig":62`)).ends_with(ending(next: step("wait", "suction_psig")))
+    expect send(cooler(`"liquid_line_f":120`))
+      .ends_with(ending(next: step("recheck", "liquid_psig")))
+  })
 }
 
 test "a reply ends with the next measurement, unless there's nothing left to decide" {
@@ -36,9 +56,9 @@ test "a reply with no fault asks for the first missing measurement" {
   with_server(() => {
     expect send(cooler(fields + `,"drier_outlet_f":null`))
       .ends_with(ending(next: step("measure", missing)))
-    expect send(
-      cooler(fields + `,"drier_outlet_f":null,` + samples(each_minute("ambient_f", "78 79")))
-    ).ends_with(run_ending(next: step("measure", missing)))
+    taken = samples(each_minute("ambient_f", "78 79"))
+    expect send(cooler(fields + `,"drier_outlet_f":null,` + taken))
+      .ends_with(run_ending(next: step("measure", missing)))
   })
 }
 
@@ -68,9 +88,11 @@ test "a reply with no fault asks to refine a value that's outside its normal ran
 }
 
 test "a run with normal means goes by the first sample that has an abnormal value" {
-  taken = `"samples":[{"at_s":0,"liquid_line_f":91,"drier_outlet_f":90.5},`
-    + `{"at_s":60,"liquid_line_f":91,"drier_outlet_f":87},`
-    + `{"at_s":120,"liquid_line_f":83,"drier_outlet_f":83}]`
+  taken = samples([
+    (0, `"liquid_line_f":91,"drier_outlet_f":90.5`),
+    (60, `"liquid_line_f":91,"drier_outlet_f":87`),
+    (120, `"liquid_line_f":83,"drier_outlet_f":83`),
+  ])
   with_server(() => {
     reply = send(cooler(taken))
     expect reply.contains(`"subcooling_f":{"status":"known","value":11.67,`)

@@ -1,9 +1,12 @@
 // Which of the handbook's faults a reply has, and which it leaves undecided.
 import json
 import server/scenarios
-import ../main { send, with_server }
-import ./helpers/replies { abnormal, ending, known, overfeeding, run_ending, step, underfeeding }
-import ./helpers/requests { cooler, each_minute, request, samples }
+import ../main { send, with_handbook_file, with_server }
+import ./helpers/replies {
+  Entry, abnormal, ending, known, overfeeding, run_ending, step, underfeeding,
+}
+import ./helpers/requests { cooler, each_minute, measured, request, samples }
+import ./helpers/sample_files { near_azeotrope_chart, pure_chart, with_blanks }
 
 with scenarios
 
@@ -103,6 +106,22 @@ test "a run asks for a measurement that's neither inside nor outside its list" {
   })
 }
 
+test "a pressure beyond its chart doesn't hold back the other side's faults" {
+  printed = with_blanks(pure_chart, bubble: _ => false, dew: degrees => degrees > 40)
+  overcharge = Entry {
+    name: "overcharge or air in the system",
+    advice: "Check the standing pressure, and weigh the charge.",
+  }
+
+  undecided: List<Text> = [underfeeding.name, overfeeding.name, "low evaporator airflow"]
+  with_handbook_file("charts/R-134a.csv", printed, () => {
+    reply = send(request("R-134a", measured("62 null 204.5 81 70 37 81")))
+    expect reply.contains(`"evaporator_split_f":{"status":"off_chart"}`)
+    next = step("recheck", "suction_psig", undecided)
+    expect reply.ends_with(ending([overcharge], undecided, next))
+  })
+}
+
 test "a sample beyond the chart is rechecked, and the others still show their faults" {
   undecided: List<Text> = [overfeeding.name, "low evaporator airflow"]
   with_server(() => {
@@ -116,5 +135,23 @@ test "a sample beyond the chart is rechecked, and the others still show their fa
         next: step("recheck", "suction_psig", undecided),
       )
     )
+  })
+}
+
+test "a mistyped chart figure is believed if its column still rises" {
+  mistyped = near_azeotrope_chart.utf8_lossy().replace("69.3", "59.3")
+  with_handbook_file("charts/R-404A.csv", mistyped, () => {
+    reply = send(cooler(`"suction_line_f":34`))
+    expect reply.contains(known("superheat_f", "2.97", "1.03", "4.90"))
+    expect reply.ends_with(ending(faults: [overfeeding]))
+  })
+}
+
+test "an air probe that widens its split is believed" {
+  dirty_condenser = Entry { name: "dirty condenser", advice: "Clean the coil, and check its fan." }
+  with_server(() => {
+    reply = send(cooler(`"ambient_f":25.5`))
+    expect reply.contains(known("condenser_split_f", "74.50", "72.36", "76.57"))
+    expect reply.ends_with(ending(faults: [dirty_condenser]))
   })
 }

@@ -2,7 +2,7 @@
 import json
 import server/scenarios
 import ../main { send, with_handbook_file, with_server }
-import ./helpers/replies { known }
+import ./helpers/replies { ending, known }
 import ./helpers/requests { bare_request, cooler, each_minute, measured, request, samples }
 import ./helpers/sample_files { blend_chart, near_azeotrope_chart, pure_chart, rules_with }
 
@@ -56,6 +56,16 @@ test "every row of each refrigerant's own chart comes back exactly" {
         expect reply.contains(point + `:{"status":"known","value":` + "{degrees}.00,")
       }
     }
+  })
+}
+
+test "a listed point comes back exactly once it's corrected for altitude" {
+  sent = request("R-407C", measured("52.068 40 227.968 91 78 42 90.5"), altitude_ft: "5000")
+  with_server(() => {
+    reply = send(sent)
+    expect reply.contains(known("dew_point_f", "30.00", "28.40", "31.43"))
+    expect reply.contains(known("bubble_point_f", "100.00", "98.84", "101.09"))
+    expect reply.ends_with(ending())
   })
 }
 

@@ -3,7 +3,7 @@ import json
 import server/scenarios
 import ../main { send, with_handbook_file, with_server }
 import ./helpers/replies {
-  deciding_nothing, known, overfeeding, run_deciding_nothing, run_ending, underfeeding,
+  deciding_nothing, known, overfeeding, run_deciding_nothing, run_ending, step, underfeeding,
 }
 import ./helpers/requests { cooler, measured, request, samples }
 import ./helpers/sample_files { near_azeotrope_chart, rules_with, with_blanks }
@@ -24,6 +24,15 @@ fn cycling_off(stopped_at_s: Int) -> List<(Int, Text)> {
     (0, measured("62 35 236.8 91")),
     (240, measured("75 36 175 80")),
     (stopped_at_s, measured("81 40 81 78")),
+  ]
+}
+
+// A healthy cooler that's stopped at 300 seconds, and then has this box temperature.
+fn box_after_a_stop(at_s: Int, box_f: Str) -> List<(Int, Text)> {
+  [
+    (0, `"liquid_psig":236.8,"box_f":37`),
+    (300, `"liquid_psig":62,"box_f":37`),
+    (at_s, `"liquid_psig":236.8,"box_f":` + box_f),
   ]
 }
 
@@ -117,6 +126,26 @@ test "a run in which no sample counts has the last one's numbers, and is waited 
     expect reply.contains(`"stopped":1,"settling":1,"counted":0,`)
     expect reply.contains(known("superheat_f", "25.21", "22.81", "27.61"))
     expect reply.ends_with(run_deciding_nothing("wait", "suction_psig"))
+  })
+}
+
+test "an impossible sample matters only once it has settled" {
+  with_server(() => {
+    settling = send(cooler(samples(box_after_a_stop(599, "7.38"))))
+    expect settling.contains(`"stopped":1,"settling":1,"counted":1,`)
+    expect settling.ends_with(run_ending())
+
+    settled = send(cooler(samples(box_after_a_stop(600, "7.38"))))
+    expect settled.contains(`"stopped":1,"settling":0,"counted":2,`)
+    expect settled.ends_with(run_deciding_nothing("recheck", "suction_psig"))
+  })
+}
+
+test "a close call matters only once it has settled" {
+  with_server(() => {
+    expect send(cooler(samples(box_after_a_stop(599, "46")))).ends_with(run_ending())
+    expect send(cooler(samples(box_after_a_stop(600, "46"))))
+      .ends_with(run_ending(next: step("refine", "suction_psig")))
   })
 }
 
