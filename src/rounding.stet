@@ -10,43 +10,54 @@ pub fn round_members(source: [u8], nested: Str, places_for: fn(Str) -> Places?) 
   _ = json.parse(source)
   replace_members(source.utf8_lossy(), (name, value) => {
     if name == nested { return round_items(value, places_for) }
-    round_value(value, try places_for(name))
+    round_member(name, value, places_for)
   })
 }
 
 // Returns none unless this is a list.
-fn round_items(list: Str, places_for: fn(Str) -> Places?) -> Text? {
+fn round_items(list: Str, places_for: fn(Str) -> Places?) -> List<u8>? {
   if not list.starts_with("[") { return none }
-
-  var items = json.Parts.of(list)
-  var rounded = List<u8>(), copied = 0
-  while items.next_item() is some(item) {
-    if not item.starts_with("\{") { continue }
-    end = list.size - items.bytes_left()
-    rounded.extend(list.bytes[copied..end - item.size])
-    rounded.extend(replace_members(item, (name, value) => round_value(value, try places_for(name))))
-    copied = end
-  }
-
-  rounded.extend(list.bytes[copied..])
-  rounded.utf8_lossy()
+  splice(list, items => {
+    item = try items.next_item()
+    (item, round_item(item, places_for))
+  })
 }
 
-fn replace_members(text: Str, replacement_for: fn(Str, Str) -> Text?) -> List<u8> {
-  var members = json.Parts.of(text.trim_prefix("\u{feff}"))
-  var replaced = List<u8>(), copied = 0
-  while members.next_member() is some((name, value)) {
-    invariant 0 <= copied <= text.size - members.bytes_left()
+// Returns none unless this is an object.
+fn round_item(item: Str, places_for: fn(Str) -> Places?) -> List<u8>? {
+  if not item.starts_with("\{") { return none }
+  replace_members(item, (name, value) => round_member(name, value, places_for))
+}
 
-    replacement = replacement_for(name, value) else continue
-    end = text.size - members.bytes_left()
-    replaced.extend(text.bytes[copied..end - value.size])
-    replaced.extend(replacement)
+fn round_member(name: Str, value: Str, places_for: fn(Str) -> Places?) -> List<u8>? {
+  rounded = try round_value(value, try places_for(name))
+  rounded.into_bytes()
+}
+
+fn replace_members(object: Str, replacement_for: fn(Str, Str) -> List<u8>?) -> List<u8> {
+  splice(object, members => {
+    (name, value) = try members.next_member()
+    (value, replacement_for(name, value))
+  })
+}
+
+// Copies an object or a list, with some of its values replaced. `next` takes one value from it, and
+// returns that along with its replacement, if it has one.
+fn splice(text: Str, next: fn(edit json.Parts) -> (Str, List<u8>?)?) -> List<u8> {
+  var parts = json.Parts.of(text.trim_prefix("\u{feff}"))
+  var spliced = List<u8>(), copied = 0
+  while next(edit parts) is some((value, found)) {
+    invariant 0 <= copied <= text.size - parts.bytes_left()
+
+    replacement = found else continue
+    end = text.size - parts.bytes_left()
+    spliced.extend(text.bytes[copied..end - value.size])
+    spliced.extend(replacement)
     copied = end
   }
 
-  replaced.extend(text.bytes[copied..])
-  replaced
+  spliced.extend(text.bytes[copied..])
+  spliced
 }
 
 // The JSON library reads a Decimal from quotes too, if it's a number with no exponent.
