@@ -5,7 +5,20 @@ import ./atmosphere { Altitude }
 import ./rounding
 import ./units { Degrees, Feet, Pressure, Psi, Temperature }
 
-// A measurement is none until the mechanic has taken it.
+// Each is named for its field of a request, so a reply can say which field to send. `places` is
+// how many it's rounded to.
+pub table Measurement | places: Places {
+  suction_psig        | Psi.places
+  suction_line_f      | Degrees.places
+  liquid_psig         | Psi.places
+  liquid_line_f       | Degrees.places
+  ambient_f           | Degrees.places
+  box_f               | Degrees.places
+  drier_outlet_f      | Degrees.places
+}
+
+// A measurement is none until the mechanic has taken it. Sample repeats these fields, since sharing
+// them by `format.Flat` would have an error name another bad field than the first.
 pub data Reading is Json {
   id: Int? = none,  // The reply repeats it, since datagrams can be lost or reordered.
   refrigerant: Text,
@@ -19,16 +32,15 @@ pub data Reading is Json {
   drier_outlet_f: Temperature? = none,
   samples: Samples? = none,  // With these it's a run, and the measurements above hold for them all.
 }
-  where not has_overlap(samples, Sample {
-    at_s: 0,
-    suction_psig,
-    suction_line_f,
-    liquid_psig,
-    liquid_line_f,
-    ambient_f,
-    box_f,
-    drier_outlet_f,
-  }), "a measurement can't be both inside and outside the samples"
+  where not has_overlap(samples, [
+    suction_psig is not none,
+    suction_line_f is not none,
+    liquid_psig is not none,
+    liquid_line_f is not none,
+    ambient_f is not none,
+    box_f is not none,
+    drier_outlet_f is not none,
+  ]), "a measurement can't be both inside and outside the samples"
 
 // What was measured at one time during a run.
 pub data Sample {
@@ -56,24 +68,28 @@ fn are_in_order(samples: [Sample]) -> Bool {
 }
 
 fn have_same_measurements(samples: [Sample]) -> Bool {
-  samples.all(sample => Measurement.all.all(name => sample.has(name) == samples[0].has(name)))
+  samples.all(sample => sample.taken() == samples[0].taken())
 }
 
-fn has_overlap(samples: Samples?, outside: Sample) -> Bool {
-  inside = samples else return false
-  Measurement.all.any(name => outside.has(name) and inside[0].has(name))
+// The first sample stands for them all, since they have the same measurements.
+fn has_overlap(samples: Samples?, outside: Taken) -> Bool {
+  inside = (samples else return false)[0].taken()
+  Measurement.all.any(measurement => inside[Int(measurement)] and outside[Int(measurement)])
 }
 
-fn Sample.has(self, measurement: Measurement) -> Bool {
-  match measurement {
-    :suction_psig => @suction_psig is not none
-    :suction_line_f => @suction_line_f is not none
-    :liquid_psig => @liquid_psig is not none
-    :liquid_line_f => @liquid_line_f is not none
-    :ambient_f => @ambient_f is not none
-    :box_f => @box_f is not none
-    :drier_outlet_f => @drier_outlet_f is not none
-  }
+// Whether each measurement was taken, in the order of Measurement.
+type Taken = [Bool; 7]
+
+fn Sample.taken(self) -> Taken {
+  [
+    @suction_psig is not none,
+    @suction_line_f is not none,
+    @liquid_psig is not none,
+    @liquid_line_f is not none,
+    @ambient_f is not none,
+    @box_f is not none,
+    @drier_outlet_f is not none,
+  ]
 }
 
 // Returns the single reading that a sample stands for, with what was measured only once filled in.
@@ -92,16 +108,6 @@ pub fn Reading.at(self, sample: Sample) -> Reading {
   }
 }
 
-// Each is named for its field of a Reading, so a reply can say which field to send.
-pub type Measurement =
-  | suction_psig
-  | suction_line_f
-  | liquid_psig
-  | liquid_line_f
-  | ambient_f
-  | box_f
-  | drier_outlet_f
-
 // Extra places in the measurements and the altitude are rounded off before their limits apply.
 pub fn Reading.parse(datagram: [u8]) -> Reading {
   // A reading that needs no rounding is taken as it was sent.
@@ -119,11 +125,7 @@ pub fn Reading.parse(datagram: [u8]) -> Reading {
 fn rounded(datagram: [u8]) -> List<u8> { rounding.round_members(datagram, "samples", places_for) }
 
 fn places_for(field: Str) -> Places? {
-  if field == "altitude_ft" { return Feet.places }
-  match try Measurement.from_name(field) {
-    :suction_psig | :liquid_psig => Psi.places
-    :suction_line_f | :liquid_line_f | :ambient_f | :box_f | :drier_outlet_f => Degrees.places
-  }
+  if field == "altitude_ft" { Feet.places } else { Measurement.from_name(field)?.places }
 }
 
 pub type PressureError = Pressure where it >= 0

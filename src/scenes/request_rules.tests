@@ -44,6 +44,14 @@ test "a bad request is told which field is wrong" {
   })
 }
 
+test "of two bad fields, the first is named" {
+  (first, second) = each(("box_f", "samples"), ("samples", "box_f"))
+  with_server(() => {
+    reply = send(request("R-407C", field(first, "true") + "," + field(second, "true")))
+    expect reply.contains(first) and not reply.contains(second)
+  })
+}
+
 test "a gauge with no refrigerant chosen is told so" {
   with_server(() => {
     reply = send(`{"id":7,"refrigerant":null,"altitude_ft":0}`)
