@@ -1,7 +1,7 @@
 // When a reply names an abnormal number, and rules 5 and 10 of NOTES.md.
 // src/reply_guarantees.stet carries these to the bytes of a request and its reply.
 import ./evidence { Evidence, Quantity }
-import ./guarantees { Truth, has_possible_margins, reads_as_normal }
+import ./guarantees { Truth, is_possible, reads_as_normal }
 import ./protocol { Report }
 import ./reply_guarantees { diagnosis_of, is_at_times }
 import ./rules { Fault, Rules, abnormal_numbers }
@@ -42,12 +42,12 @@ pub spec fn keeps_the_rules(sent: Report, rules: Rules, counted: [Evidence]) -> 
 }
 
 spec fn lists_only(sent: Report, faults: [Fault]) -> Bool {
-  every told in sent.faults {
-    any fault in faults { told == diagnosis_of(fault) }
+  every entry in sent.faults {
+    any fault in faults { entry == diagnosis_of(fault) }
   }
     and if sent.at_times is some(intermittent) {
-      every told in intermittent {
-        any fault in faults { told.name == fault.name and told.advice == fault.advice }
+      every entry in intermittent {
+        any fault in faults { entry.name == fault.name and entry.advice == fault.advice }
       }
     }
 }
@@ -59,7 +59,7 @@ spec fn tells_of(sent: Report, fault: Fault) -> Bool {
 // A number that's certainly abnormal is named, unless a cause is or its name is already undecided.
 spec fn hides_no_sickness(sent: Report, rules: Rules, counted: [Evidence]) -> Bool {
   any fault in rules.faults { tells_of(sent, fault) }
-    or any sample in counted { not has_possible_margins(sample) }
+    or any sample in counted { not is_possible(sample) }
     or every number in abnormal_numbers {
       if not sent.undecided.has(number.name)
           and any sample in counted { is_certain(rules, number, sample) } {
@@ -109,7 +109,7 @@ pub proof fn report_keeps_the_rules(rules: Rules, request: Evidence) {
 proof fn report_lists_one_kind(rules: Rules, request: Evidence) {
   spec sent = protocol.report(rules, request)
   spec run = Run(rules, request)
-  claim if run.shows_a_cause(rules) {
+  claim if run.supports_a_cause(rules) {
     lists_only(sent, rules.faults)
   } else {
     lists_only(sent, abnormal_numbers)
@@ -130,22 +130,22 @@ proof fn report_hides_no_sickness(rules: Rules, request: Evidence) {
       if is_certain(rules, fault, sample) { rules.judge(fault, sample) is :supported }
     }
   } by {
-    worst_cases.certain_fault_is_asserted(rules, fault, sample)
+    worst_cases.certain_fault_is_supported(rules, fault, sample)
   }
 
   prove if not run.counted.is_empty() {
-    run.can_decide() == every sample in run.counted { has_possible_margins(sample) }
+    run.can_decide() == every sample in run.counted { is_possible(sample) }
   }
 
   candidates_are_as_listed(run, rules)
   reply_guarantees.faults_are_listed(rules, request)
   reply_guarantees.at_times_are_listed(rules, request)
   reply_guarantees.undecided_are_listed(rules, request)
-  prove if run.shows_a_cause(rules) {
+  prove if run.supports_a_cause(rules) {
     any fault in rules.faults { tells_of(sent, fault) }
   }
 
-  prove if not run.shows_a_cause(rules) {
+  prove if not run.supports_a_cause(rules) {
     every number in abnormal_numbers {
       sent.undecided.has(number.name) or run.candidates(rules).has(number)
     }

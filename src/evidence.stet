@@ -84,12 +84,17 @@ fn Evidence.is_below(self, quantity: Quantity, limit: Degrees) -> Bool {
   @quantity(quantity) is :known(found) and found.high is some(high) and high < limit
 }
 
-fn probe(shown: Temperature?, error: TemperatureError) -> Finding {
-  :known(estimate.around(shown else return :not_measured, error))
+fn probe(measured: Temperature?, error: TemperatureError) -> Finding {
+  :known(estimate.around(measured else return :not_measured, error))
 }
 
-fn Evidence.saturation(self, line: Curve, shown: Pressure?, gauge_error: PressureError) -> Finding {
-  gauge = shown else return :not_measured
+fn Evidence.saturation(
+  self,
+  line: Curve,
+  measured: Pressure?,
+  gauge_error: PressureError,
+) -> Finding {
+  gauge = measured else return :not_measured
   pressure = @chart_pressure(gauge)
   error = gauge_error + @accuracy.atmosphere_psi
   value = line.temperature_at(pressure) else return :off_chart

@@ -34,27 +34,27 @@ pub spec fn Truth.quantity(self, quantity: Quantity) -> Degrees {
 
 // Whether this system could have given the reading, with each source within its stated error.
 pub spec fn Truth.explains(self, evidence: Evidence) -> Bool {
-  shown = evidence.reading
+  measured = evidence.reading
   error = evidence.accuracy
   is_near_psi(evidence.air, @air, error.atmosphere_psi)
-    and is_near_psi(shown.suction_psig else @suction, @suction, error.suction_gauge_psi)
-    and is_near_psi(shown.liquid_psig else @liquid, @liquid, error.liquid_gauge_psi)
-    and is_near(shown.suction_line_f, @suction_line, error.pipe_clamp_f)
-    and is_near(shown.liquid_line_f, @liquid_line, error.pipe_clamp_f)
-    and is_near(shown.drier_outlet_f, @drier_outlet, error.pipe_clamp_f)
-    and is_near(shown.ambient_f, @ambient, error.air_probe_f)
-    and is_near(shown.box_f, @box, error.air_probe_f)
+    and is_near_psi(measured.suction_psig else @suction, @suction, error.suction_gauge_psi)
+    and is_near_psi(measured.liquid_psig else @liquid, @liquid, error.liquid_gauge_psi)
+    and is_near(measured.suction_line_f, @suction_line, error.pipe_clamp_f)
+    and is_near(measured.liquid_line_f, @liquid_line, error.pipe_clamp_f)
+    and is_near(measured.drier_outlet_f, @drier_outlet, error.pipe_clamp_f)
+    and is_near(measured.ambient_f, @ambient, error.air_probe_f)
+    and is_near(measured.box_f, @box, error.air_probe_f)
     and fits_table(evidence.chart.dew, @suction + @air - 14.696, @dew_point, error.chart_f)
     and fits_table(evidence.chart.bubble, @liquid + @air - 14.696, @bubble_point, error.chart_f)
 }
 
-spec fn is_near_psi(shown: Psi, actual: Psi, error: Psi) -> Bool {
-  -error <= shown - actual <= error
+spec fn is_near_psi(measured: Psi, actual: Psi, error: Psi) -> Bool {
+  -error <= measured - actual <= error
 }
 
 // What wasn't measured could be anything.
-spec fn is_near(shown: Temperature?, actual: Degrees, error: Degrees) -> Bool {
-  -error <= (shown else actual) - actual <= error
+spec fn is_near(measured: Temperature?, actual: Degrees, error: Degrees) -> Bool {
+  -error <= (measured else actual) - actual <= error
 }
 
 // Beyond a table's end, all that's known is that the temperature doesn't turn back.
@@ -136,40 +136,41 @@ pub proof fn liquid_uses_the_bubble_table(evidence: Evidence, gauge: Pressure, p
 
 // A dew or bubble point is its own table's answer, even if no pipe has been measured.
 pub proof fn saturation_is_looked_up(evidence: Evidence) {
-  spec shown = evidence.reading
+  spec measured = evidence.reading
   spec chart = evidence.chart
   claim is_looked_up(
     evidence.temperature(:suction_psig),
     chart.dew,
-    shown.suction_psig,
+    measured.suction_psig,
     evidence.air,
   )
   claim is_looked_up(
     evidence.temperature(:liquid_psig),
     chart.bubble,
-    shown.liquid_psig,
+    measured.liquid_psig,
     evidence.air,
   )
 }
 
-spec fn is_looked_up(finding: Finding, line: Curve, shown: Pressure?, air: Psi) -> Bool {
-  gauge = shown else return finding is :not_measured
+spec fn is_looked_up(finding: Finding, line: Curve, measured: Pressure?, air: Psi) -> Bool {
+  gauge = measured else return finding is :not_measured
   if is_beyond(line, gauge, air) { return finding is :off_chart }
   finding is :known(found) and line.temperature_at(gauge + air - 14.696) == found.value
 }
 
-spec fn is_beyond(line: Curve, shown: Pressure?, air: Psi) -> Bool {
-  gauge = shown else return false
+spec fn is_beyond(line: Curve, measured: Pressure?, air: Psi) -> Bool {
+  gauge = measured else return false
   not (line.points[0].pressure
     <= gauge + air - 14.696
     <= line.points[line.points.size - 1].pressure)
 }
 
 pub spec fn is_beyond_chart(evidence: Evidence, quantity: Quantity) -> Bool {
-  (shown, chart) = (evidence.reading, evidence.chart)
+  (measured, chart) = (evidence.reading, evidence.chart)
   match quantity {
-    :superheat_f | :evaporator_split_f => is_beyond(chart.dew, shown.suction_psig, evidence.air)
-    :subcooling_f | :condenser_split_f => is_beyond(chart.bubble, shown.liquid_psig, evidence.air)
+    :superheat_f | :evaporator_split_f => is_beyond(chart.dew, measured.suction_psig, evidence.air)
+    :subcooling_f | :condenser_split_f =>
+      is_beyond(chart.bubble, measured.liquid_psig, evidence.air)
     :drier_drop_f => false
   }
 }
@@ -193,11 +194,11 @@ pub proof fn no_lookup_crosses_a_gap(book: Handbook, line: Curve, pressure: Psi)
 }
 
 // Whether no running system could have this superheat, subcooling or split.
-pub spec fn is_impossible(margin: Finding) -> Bool {
-  margin is :known(found) and found.high is some(high) and high < -15
+pub spec fn is_impossible(number: Finding) -> Bool {
+  number is :known(found) and found.high is some(high) and high < -15
 }
 
-pub spec fn has_possible_margins(evidence: Evidence) -> Bool {
+pub spec fn is_possible(evidence: Evidence) -> Bool {
   not is_impossible(evidence.quantity(:superheat_f))
     and not is_impossible(evidence.quantity(:subcooling_f))
     and not is_impossible(evidence.quantity(:condenser_split_f))
@@ -205,9 +206,9 @@ pub spec fn has_possible_margins(evidence: Evidence) -> Bool {
 }
 
 pub spec fn is_stopped(rules: Rules, evidence: Evidence) -> Bool {
-  (shown, chart) = (evidence.reading, evidence.chart)
-  shown.suction_psig is some(suction)
-    and shown.liquid_psig is some(liquid)
+  (measured, chart) = (evidence.reading, evidence.chart)
+  measured.suction_psig is some(suction)
+    and measured.liquid_psig is some(liquid)
     and -rules.stopped_psi <= liquid - suction <= rules.stopped_psi
     and (suction + evidence.air - 14.696 >= chart.dew.points[0].pressure
       or liquid + evidence.air - 14.696 >= chart.bubble.points[0].pressure)
@@ -235,7 +236,7 @@ pub spec fn counts(sample: Sample, samples: [Sample], rules: Rules, request: Evi
   }
 }
 
-pub spec fn shows(amount: Degrees, sign: Sign, normal: NormalRange) -> Bool {
+pub spec fn has_sign(amount: Degrees, sign: Sign, normal: NormalRange) -> Bool {
   match sign {
     :low => amount < normal.min
     :normal => normal.min <= amount <= normal.max
@@ -248,14 +249,14 @@ pub spec fn shows(amount: Degrees, sign: Sign, normal: NormalRange) -> Bool {
 pub spec fn Truth.has(self, fault: Fault, rules: Rules) -> Bool {
   every quantity: Quantity {
     if fault.when.get(quantity) is some(sign) {
-      shows(@quantity(quantity), sign, rules.normal.get(quantity))
+      has_sign(@quantity(quantity), sign, rules.normal.get(quantity))
     }
   }
 }
 
 pub spec fn Truth.is_healthy(self, rules: Rules) -> Bool {
   every quantity: Quantity {
-    shows(@quantity(quantity), :normal, rules.normal.get(quantity))
+    has_sign(@quantity(quantity), :normal, rules.normal.get(quantity))
   }
 }
 
@@ -263,7 +264,7 @@ pub spec fn Truth.is_healthy(self, rules: Rules) -> Bool {
 pub spec fn reads_as_normal(rules: Rules, evidence: Evidence) -> Bool {
   every quantity: Quantity {
     evidence.quantity(quantity) is :known(found)
-      and shows(found.value, :normal, rules.normal.get(quantity))
+      and has_sign(found.value, :normal, rules.normal.get(quantity))
   }
 }
 
@@ -273,7 +274,7 @@ pub proof fn abnormal_values_are_seen(rules: Rules, evidence: Evidence) {
       and every measurement: Measurement { evidence.temperature(measurement) is :known(_) })
 }
 
-// Gauge error can't be why a fault is asserted, or why it's ruled out.
+// Gauge error can't be why a fault is supported, or why it's ruled out.
 pub proof fn verdict_is_true(rules: Rules, fault: Fault, evidence: Evidence, truth: Truth) {
   require truth.explains(evidence)
   claim if rules.judge(fault, evidence) is :supported { truth.has(fault, rules) }
@@ -296,10 +297,10 @@ pub proof fn healthy_system_is_never_blamed(rules: Rules, evidence: Evidence, tr
 }
 
 // A sign needs only the bounds that face the levels that it rules out.
-pub spec fn shows_clearly(finding: Finding, sign: Sign, normal: NormalRange) -> Bool {
+pub spec fn clearly_has_sign(finding: Finding, sign: Sign, normal: NormalRange) -> Bool {
   :known(found) = finding else return false
-  holds_at_low = found.low is some(low) and shows(low, sign, normal)
-  holds_at_high = found.high is some(high) and shows(high, sign, normal)
+  holds_at_low = found.low is some(low) and has_sign(low, sign, normal)
+  holds_at_high = found.high is some(high) and has_sign(high, sign, normal)
   match sign {
     :low | :low_or_normal => holds_at_high
     :normal => holds_at_low and holds_at_high
@@ -308,18 +309,18 @@ pub spec fn shows_clearly(finding: Finding, sign: Sign, normal: NormalRange) -> 
 }
 
 proof fn clear_sign_is_supported(rules: Rules, quantity: Quantity, sign: Sign, evidence: Evidence) {
-  require shows_clearly(evidence.quantity(quantity), sign, rules.normal.get(quantity))
+  require clearly_has_sign(evidence.quantity(quantity), sign, rules.normal.get(quantity))
   claim rules.judge_sign(quantity, sign, evidence) is :supported
 
   value_is_within_bounds(evidence, quantity)
 }
 
-// Caution doesn't hide a fault whose signs show throughout their bounds, even at a table's end.
-pub proof fn clear_fault_is_asserted(rules: Rules, fault: Fault, evidence: Evidence) {
-  require has_possible_margins(evidence)
+// Caution doesn't hide a fault whose signs hold throughout their bounds, even at a table's end.
+pub proof fn clear_fault_is_supported(rules: Rules, fault: Fault, evidence: Evidence) {
+  require is_possible(evidence)
   require every quantity: Quantity {
     if fault.when.get(quantity) is some(sign) {
-      shows_clearly(evidence.quantity(quantity), sign, rules.normal.get(quantity))
+      clearly_has_sign(evidence.quantity(quantity), sign, rules.normal.get(quantity))
     }
   }
 

@@ -54,7 +54,7 @@ pub spec fn Report.has_no_run_fields(self) -> Bool {
 
 pub data Diagnosis { name: FaultName, advice: Advice }
 
-// `samples` is how many of the counted samples assert it.
+// `samples` is how many of the counted samples support it.
 pub data Intermittent { name: FaultName, advice: Advice, samples: Int }
 
 pub data Refusal { id: Int?, code: RefusalCode, message: Text }
@@ -160,9 +160,9 @@ pub fn report(rules: Rules, evidence: Evidence) -> Report {
 }
 
 pub fn intermittent_faults(faults: [Fault], rules: Rules, run: Run) -> List<Intermittent> {
-  claim if faults.all_distinct(fault => fault.name) { result.all_distinct(told => told.name) }
-  claim every told in result {
-    any fault in faults { told == as_intermittent(fault, rules, run) }
+  claim if faults.all_distinct(fault => fault.name) { result.all_distinct(entry => entry.name) }
+  claim every entry in result {
+    any fault in faults { entry == as_intermittent(fault, rules, run) }
   }
 
   claim every fault in faults { result.has(as_intermittent(fault, rules, run)) }
@@ -171,5 +171,9 @@ pub fn intermittent_faults(faults: [Fault], rules: Rules, run: Run) -> List<Inte
 }
 
 pub fn as_intermittent(fault: Fault, rules: Rules, run: Run) -> Intermittent {
-  Intermittent { name: fault.name, advice: fault.advice, samples: run.times_shown(fault, rules) }
+  Intermittent {
+    name: fault.name,
+    advice: fault.advice,
+    samples: run.times_supported(fault, rules),
+  }
 }

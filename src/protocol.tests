@@ -62,7 +62,7 @@ fn model_is_unsteady(findings: [Finding]) -> Bool {
   lows.max() is some(low) and highs.min() is some(high) and low > high + 5
 }
 
-// Returns each abnormal number's name, and how many samples show it beyond gauge error.
+// Returns each abnormal number's name, and how many samples support it beyond gauge error.
 fn model_abnormal_numbers(columns: [List<Finding>]) -> List<(Text, Int)> {
   normal_ranges: List<(Text, Degrees, Degrees)> = [
     ("superheat", 6, 20),
@@ -135,10 +135,10 @@ fn expect_run(sent: Report, singles: [Report], counted: [Report]) {
   expect sent.unsteady == Quantity.all.filter(quantity => model_is_unsteady(columns[Int(quantity)]))
   var faults = List<Diagnosis>(), intermittent = List<Intermittent>(), undecided = List<FaultName>()
   for fault in cooler_rules().faults {
-    told = Diagnosis { name: fault.name, advice: fault.advice }
-    times = counted.count(single => single.faults.has(told))
+    entry = Diagnosis { name: fault.name, advice: fault.advice }
+    times = counted.count(single => single.faults.has(entry))
     if times == counted.size {
-      faults.push(told)
+      faults.push(entry)
     } else if times > 0 {
       intermittent.push(Intermittent { name: fault.name, advice: fault.advice, samples: times })
     } else if counted.any(single => single.undecided.has(fault.name)) {

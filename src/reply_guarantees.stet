@@ -75,8 +75,8 @@ pub spec fn describes(sent: Report, rules: Rules, truth: Truth) -> Bool {
   contains(sent.dew_point_f, truth.dew_point)
     and contains(sent.bubble_point_f, truth.bubble_point)
     and every quantity: Quantity { contains(sent.quantity(quantity), truth.quantity(quantity)) }
-    and every told in sent.faults {
-      any fault in known_faults(rules) { told == diagnosis_of(fault) and truth.has(fault, rules) }
+    and every entry in sent.faults {
+      any fault in known_faults(rules) { entry == diagnosis_of(fault) and truth.has(fault, rules) }
     }
     and every fault in rules.faults {
       if truth.has(fault, rules) {
@@ -95,7 +95,7 @@ pub spec fn known_faults(rules: Rules) -> [Fault] {
 
 pub spec fn is_at_times(sent: Report, fault: Fault) -> Bool {
   sent.at_times is some(intermittent)
-    and any told in intermittent { told.name == fault.name and told.advice == fault.advice }
+    and any entry in intermittent { entry.name == fault.name and entry.advice == fault.advice }
 }
 
 pub spec fn contains(finding: Finding, actual: Degrees) -> Bool {
@@ -112,12 +112,13 @@ spec fn is_complete(sent: Report, rules: Rules, evidence: Evidence) -> Bool {
 
 // Rule 7: a fault is known only by its name, so no name is listed twice or has two verdicts.
 pub spec fn is_unambiguous(sent: Report) -> Bool {
-  sent.faults.all_distinct(told => told.name)
+  sent.faults.all_distinct(entry => entry.name)
     and sent.undecided.all_distinct(name => name)
-    and every told in sent.faults { not sent.undecided.has(told.name) }
+    and every entry in sent.faults { not sent.undecided.has(entry.name) }
     and if sent.at_times is some(intermittent) {
-      intermittent.all_distinct(told => told.name) and every told in intermittent {
-        not sent.undecided.has(told.name) and every other in sent.faults { other.name != told.name }
+      intermittent.all_distinct(entry => entry.name) and every entry in intermittent {
+        not sent.undecided.has(entry.name)
+          and every other in sent.faults { other.name != entry.name }
       }
     }
 }
@@ -174,7 +175,7 @@ proof fn report_keeps_the_rules(rules: Rules, evidence: Evidence) {
         rules.judge(fault, evidence) is :supported
       }
     } by {
-      worst_cases.certain_fault_is_asserted(rules, fault, evidence)
+      worst_cases.certain_fault_is_supported(rules, fault, evidence)
     }
   }
 
@@ -196,10 +197,10 @@ proof fn report_keeps_the_rules(rules: Rules, evidence: Evidence) {
 pub proof fn faults_are_listed(rules: Rules, request: Evidence) {
   spec sent = protocol.report(rules, request)
   spec run = Run(rules, request)
-  claim sent.faults.all_distinct(told => told.name)
-  claim every told in sent.faults {
+  claim sent.faults.all_distinct(entry => entry.name)
+  claim every entry in sent.faults {
     any fault in run.candidates(rules) {
-      told == diagnosis_of(fault) and run.judge(fault, rules) is :throughout
+      entry == diagnosis_of(fault) and run.judge(fault, rules) is :throughout
     }
   }
 
@@ -219,12 +220,12 @@ pub proof fn faults_are_listed(rules: Rules, request: Evidence) {
 pub proof fn at_times_are_listed(rules: Rules, request: Evidence) {
   spec sent = protocol.report(rules, request)
   spec run = Run(rules, request)
-  claim if sent.at_times is some(intermittent) { intermittent.all_distinct(told => told.name) }
+  claim if sent.at_times is some(intermittent) { intermittent.all_distinct(entry => entry.name) }
   claim if sent.at_times is some(intermittent) {
-    every told in intermittent {
+    every entry in intermittent {
       any fault in run.candidates(rules) {
-        told.name == fault.name
-          and told.advice == fault.advice
+        entry.name == fault.name
+          and entry.advice == fault.advice
           and run.judge(fault, rules) is :at_times
       }
     }
@@ -276,17 +277,17 @@ pub proof fn undecided_are_listed(rules: Rules, request: Evidence) {
 pub proof fn report_follows_the_verdicts(rules: Rules, request: Evidence) {
   spec sent = protocol.report(rules, request)
   spec run = Run(rules, request)
-  claim every told in sent.faults {
+  claim every entry in sent.faults {
     any fault in known_faults(rules) {
-      told == diagnosis_of(fault) and run.judge(fault, rules) is :throughout
+      entry == diagnosis_of(fault) and run.judge(fault, rules) is :throughout
     }
   }
 
   claim if sent.at_times is some(intermittent) {
-    every told in intermittent {
+    every entry in intermittent {
       any fault in known_faults(rules) {
-        told.name == fault.name
-          and told.advice == fault.advice
+        entry.name == fault.name
+          and entry.advice == fault.advice
           and run.judge(fault, rules) is :at_times
       }
     }

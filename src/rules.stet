@@ -146,11 +146,11 @@ pub fn Rules.judge(self, fault: Fault, evidence: Evidence) -> Verdict {
     })
 
   if evidence.impossible_pressure() is not none { return :undecided }
-  @judge_possible(fault, evidence)
+  @judge_signs(fault, evidence)
 }
 
-// This saves a run from checking each sample again for every fault.
-pub fn Rules.judge_possible(self, fault: Fault, evidence: Evidence) -> Verdict {
+// Leaves out `judge`'s check for an impossible reading, which a run makes once for all its faults.
+pub fn Rules.judge_signs(self, fault: Fault, evidence: Evidence) -> Verdict {
   proved require evidence.impossible_pressure() is none
 
   var verdict = Verdict.supported

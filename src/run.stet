@@ -64,16 +64,19 @@ fn sort_out(samples: [Sample], rules: Rules, request: Evidence) -> (Size, List<S
   }
 
   prove every sample in samples {
-    is_settled(sample, stops, rules, request) == guarantees.counts(sample, samples, rules, request)
+    is_counted(sample, stops, rules, request) == guarantees.counts(sample, samples, rules, request)
   }
 
-  (stops.size, samples.filter(sample => is_settled(sample, stops, rules, request)))
+  (stops.size, samples.filter(sample => is_counted(sample, stops, rules, request)))
 }
 
-// The pressures take time to meet once the compressor is off, so a stop is only seen some way in.
-fn is_settled(sample: Sample, stops: [Sample], rules: Rules, request: Evidence) -> Bool {
-  not rules.is_stopped(request.at(sample))
-    and not stops.any(stop => (sample.at_s - stop.at_s).abs() < rules.settle_s)
+fn is_counted(sample: Sample, stops: [Sample], rules: Rules, request: Evidence) -> Bool {
+  not rules.is_stopped(request.at(sample)) and not is_near_a_stop(sample, stops, rules)
+}
+
+// This looks ahead too. The pressures take time to meet, so a stop is only seen some way in.
+fn is_near_a_stop(sample: Sample, stops: [Sample], rules: Rules) -> Bool {
+  stops.any(stop => (sample.at_s - stop.at_s).abs() < rules.settle_s)
 }
 
 spec fn have_same_measurements(a: Evidence, b: Evidence) -> Bool {
@@ -164,21 +167,22 @@ pub fn Run.judge(self, fault: Fault, rules: Rules) -> Outcome {
 
   if not @can_decide() { return :undecided }
 
-  var always_shown = true, ever_shown = false, ever_undecided = false
+  var always_supported = true, ever_supported = false, ever_undecided = false
   for at, sample in @counted {
-    invariant always_shown
+    invariant always_supported
       == every done in @counted[..at] { rules.judge(fault, done) is :supported }
-    invariant ever_shown == any done in @counted[..at] { rules.judge(fault, done) is :supported }
+    invariant ever_supported
+      == any done in @counted[..at] { rules.judge(fault, done) is :supported }
     invariant ever_undecided
       == any done in @counted[..at] { rules.judge(fault, done) is :undecided }
 
-    verdict = rules.judge_possible(fault, sample)
-    if verdict is :supported { ever_shown = true } else { always_shown = false }
+    verdict = rules.judge_signs(fault, sample)
+    if verdict is :supported { ever_supported = true } else { always_supported = false }
     if verdict is :undecided { ever_undecided = true }
   }
 
-  if always_shown { return :throughout }
-  if ever_shown { :at_times } else if ever_undecided { :undecided } else { :ruled_out }
+  if always_supported { return :throughout }
+  if ever_supported { :at_times } else if ever_undecided { :undecided } else { :ruled_out }
 }
 
 pub fn Run.faults_that_are(self, outcome: Outcome, rules: Rules) -> List<Fault> {
@@ -208,27 +212,27 @@ pub fn Run.faults_to_tell(self, rules: Rules) -> ShownFaults {
     rules.faults.has(causes.at_times[0]) and @judge(causes.at_times[0], rules) is :at_times
   }
 
-  prove has_cause == @shows_a_cause(rules)
+  prove has_cause == @supports_a_cause(rules)
   if has_cause { return causes }
   @shown_among(abnormal_numbers.filter(number => not @has_undecided(number.name, rules)), rules)
 }
 
-pub spec fn Run.shows_a_cause(self, rules: Rules) -> Bool {
+pub spec fn Run.supports_a_cause(self, rules: Rules) -> Bool {
   any fault in rules.faults { @judge(fault, rules) is :throughout | :at_times }
 }
 
 pub spec fn Run.candidates(self, rules: Rules) -> [Fault] {
   opaque
 
-  if @shows_a_cause(rules) { return rules.faults }
+  if @supports_a_cause(rules) { return rules.faults }
   abnormal_numbers.filter(number => not @has_undecided(number.name, rules))
 }
 
 pub proof fn candidates_are_as_listed(run: Run, rules: Rules) {
   spec candidates = run.candidates(rules)
   claim candidates.all_distinct(fault => fault.name)
-  claim if run.shows_a_cause(rules) { candidates == rules.faults }
-  claim if not run.shows_a_cause(rules) {
+  claim if run.supports_a_cause(rules) { candidates == rules.faults }
+  claim if not run.supports_a_cause(rules) {
     every number in candidates {
       abnormal_numbers.has(number) and every fault in rules.faults {
         fault.name != number.name or run.judge(fault, rules) is not :undecided
@@ -236,7 +240,7 @@ pub proof fn candidates_are_as_listed(run: Run, rules: Rules) {
     }
   }
 
-  claim if not run.shows_a_cause(rules) {
+  claim if not run.supports_a_cause(rules) {
     every number in abnormal_numbers {
       candidates.has(number) or any fault in rules.faults {
         fault.name == number.name and run.judge(fault, rules) is :undecided
@@ -266,6 +270,6 @@ fn Run.shown_among(self, faults: [Fault], rules: Rules) -> ShownFaults {
   shown
 }
 
-pub fn Run.times_shown(self, fault: Fault, rules: Rules) -> Int {
+pub fn Run.times_supported(self, fault: Fault, rules: Rules) -> Int {
   @counted.count(sample => rules.judge(fault, sample) is :supported)
 }

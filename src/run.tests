@@ -137,7 +137,7 @@ fn judge_high_superheat(pressures: [Pressure]) -> (Outcome, Int) {
   var fault = copy cooler_rules().faults[0], found = (Outcome.undecided, 0)
   fault.when.subcooling_f = none
   with_suctions(pressures, run => {
-    found = (run.judge(fault, cooler_rules()), run.times_shown(fault, cooler_rules()))
+    found = (run.judge(fault, cooler_rules()), run.times_supported(fault, cooler_rules()))
   })
 
   found

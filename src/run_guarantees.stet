@@ -2,7 +2,7 @@
 // src/reply_guarantees.stet carries these to the bytes of a request and its reply.
 import ./abnormal_guarantees
 import ./evidence { Evidence, Finding, Quantity }
-import ./guarantees { Truth, count_stopped, counted_samples, has_possible_margins, is_impossible }
+import ./guarantees { Truth, count_stopped, counted_samples, is_possible, is_impossible }
 import ./protocol { Intermittent, Report }
 import ./reading { Measurement, Sample }
 import ./reply_guarantees { contains, decides_nothing, describes, diagnosis_of, known_faults }
@@ -45,10 +45,10 @@ spec fn is_true(sent: Report, rules: Rules, counted: [Evidence]) -> Bool {
     }
   }
     and sent.at_times is some(intermittent)
-    and every told in intermittent {
+    and every entry in intermittent {
       any fault in known_faults(rules) {
-        told.name == fault.name
-          and told.advice == fault.advice
+        entry.name == fault.name
+          and entry.advice == fault.advice
           and any sample in counted { is_beyond_doubt(fault, rules, sample) }
       }
     }
@@ -72,18 +72,18 @@ spec fn has_every_number(sent: Report, counted: [Evidence]) -> Bool {
 // still told of, unless another sample is impossible.
 spec fn is_complete(sent: Report, rules: Rules, counted: [Evidence]) -> Bool {
   every fault in rules.faults {
-    is_asserted = sent.faults.has(diagnosis_of(fault))
-    (is_asserted or not every sample in counted { is_certain(rules, fault, sample) })
-      and if every sample in counted { has_possible_margins(sample) }
+    is_in_faults = sent.faults.has(diagnosis_of(fault))
+    (is_in_faults or not every sample in counted { is_certain(rules, fault, sample) })
+      and if every sample in counted { is_possible(sample) }
           and any sample in counted { is_certain(rules, fault, sample) } {
-            is_asserted or reply_guarantees.is_at_times(sent, fault)
+            is_in_faults or reply_guarantees.is_at_times(sent, fault)
           }
   }
 }
 
 // Rule 8: nothing is decided until the first impossible sample has been rechecked.
 spec fn doubts_the_impossible(sent: Report, rules: Rules, counted: [Evidence]) -> Bool {
-  first = counted.first_where(sample => not has_possible_margins(sample)) else return true
+  first = counted.first_where(sample => not is_possible(sample)) else return true
   is_suction = is_impossible(first.quantity(:superheat_f))
     or is_impossible(first.quantity(:evaporator_split_f))
   decides_nothing(sent, rules, :recheck, if is_suction { :suction_psig } else { :liquid_psig })
@@ -201,15 +201,15 @@ proof fn report_is_complete(rules: Rules, request: Evidence) {
       if is_certain(rules, fault, sample) { rules.judge(fault, sample) is :supported }
     }
   } by {
-    worst_cases.certain_fault_is_asserted(rules, fault, sample)
+    worst_cases.certain_fault_is_supported(rules, fault, sample)
   }
 
   spec sent = protocol.report(rules, request)
   prove every sample in run.counted {
-    has_possible_margins(sample) == (sample.impossible_pressure() is none)
+    is_possible(sample) == (sample.impossible_pressure() is none)
   }
 
-  prove run.can_decide() == every sample in run.counted { has_possible_margins(sample) }
+  prove run.can_decide() == every sample in run.counted { is_possible(sample) }
   prove every fault in rules.faults {
     if run.judge(fault, rules) is :throughout { sent.faults.has(diagnosis_of(fault)) }
   }
@@ -230,7 +230,7 @@ proof fn report_doubts_the_impossible(rules: Rules, request: Evidence) {
 
   spec run = Run(rules, request)
   prove every sample in run.counted {
-    has_possible_margins(sample) == (sample.impossible_pressure() is none)
+    is_possible(sample) == (sample.impossible_pressure() is none)
   }
 
   reply_guarantees.undecidable_run_decides_nothing(rules, request)

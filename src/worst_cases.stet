@@ -2,7 +2,7 @@
 // could have given the reading and that reaches the bound.
 import ./curve { Curve }
 import ./evidence { Evidence, Quantity }
-import ./guarantees { Truth, shows }
+import ./guarantees { Truth, has_sign }
 import ./rules { Fault, NormalRange, Rules, Sign }
 import ./units { Degrees, Pressure, Psi, Temperature }
 
@@ -15,16 +15,16 @@ pub spec fn is_certain(rules: Rules, fault: Fault, evidence: Evidence) -> Bool {
     and every quantity: Quantity {
       fault.when.get(quantity) is none or not guarantees.is_beyond_chart(evidence, quantity)
     }
-    and guarantees.has_possible_margins(evidence)
+    and guarantees.is_possible(evidence)
 }
 
-pub proof fn certain_fault_is_asserted(rules: Rules, fault: Fault, evidence: Evidence) {
+pub proof fn certain_fault_is_supported(rules: Rules, fault: Fault, evidence: Evidence) {
   require is_certain(rules, fault, evidence)
   claim rules.judge(fault, evidence) is :supported
 
   prove every quantity: Quantity {
     if fault.when.get(quantity) is some(sign) {
-      guarantees.shows_clearly(evidence.quantity(quantity), sign, rules.normal.get(quantity))
+      guarantees.clearly_has_sign(evidence.quantity(quantity), sign, rules.normal.get(quantity))
     }
   } by {
     if fault.when.get(quantity) is some(asked) {
@@ -32,7 +32,7 @@ pub proof fn certain_fault_is_asserted(rules: Rules, fault: Fault, evidence: Evi
     }
   }
 
-  guarantees.clear_fault_is_asserted(rules, fault, evidence)
+  guarantees.clear_fault_is_supported(rules, fault, evidence)
 }
 
 proof fn certain_sign_is_clear(
@@ -42,11 +42,11 @@ proof fn certain_sign_is_clear(
   normal: NormalRange,
 ) {
   require every truth: Truth {
-    if truth.explains(evidence) { shows(truth.quantity(quantity), sign, normal) }
+    if truth.explains(evidence) { has_sign(truth.quantity(quantity), sign, normal) }
   }
 
   require evidence.quantity(quantity) is not :off_chart
-  claim guarantees.shows_clearly(evidence.quantity(quantity), sign, normal)
+  claim guarantees.clearly_has_sign(evidence.quantity(quantity), sign, normal)
 
   spec distance = max(0, max(-normal.min, normal.max))
   worst_case_is_extreme(evidence, quantity, false, distance)
@@ -82,7 +82,8 @@ pub proof fn bounds_are_reached(evidence: Evidence, quantity: Quantity, distance
 }
 
 // Heat flows from the box into the evaporator, and from the condenser into the air. No fault is
-// asserted or ruled out if the charts put either coil over 15 degrees on the wrong side of its air.
+// supported or ruled out if the charts put either coil over 15 degrees on the wrong side of its
+// air.
 pub proof fn no_verdict_has_heat_flowing_uphill(rules: Rules, fault: Fault, evidence: Evidence) {
   require rules.judge(fault, evidence) is not :undecided
   claim guarantees.is_beyond_chart(evidence, :evaporator_split_f) or any truth: Truth {
@@ -122,7 +123,7 @@ proof fn worst_case_is_extreme(
 
 // The system in which every error pushes this quantity the same way. What has no limit is `far`.
 spec fn worst_case(evidence: Evidence, quantity: Quantity, is_high: Bool, far: Degrees) -> Truth {
-  (shown, chart, error) = (evidence.reading, evidence.chart, evidence.accuracy)
+  (measured, chart, error) = (evidence.reading, evidence.chart, evidence.accuracy)
 
   // The quantity's warmer measurement moves with it, and all of the others move against it.
   suction_up = (quantity.warmer == :suction_psig) == is_high
@@ -134,33 +135,33 @@ spec fn worst_case(evidence: Evidence, quantity: Quantity, is_high: Bool, far: D
   // No quantity has both pressures, and this is the suction's direction too if it has that one.
   air = pushed_psi(evidence.air, error.atmosphere_psi, liquid_up)
   offset = air - 14.696
-  suction = worst_gauge(shown.suction_psig, error.suction_gauge_psi, suction_up)
-  liquid = worst_gauge(shown.liquid_psig, error.liquid_gauge_psi, liquid_up)
+  suction = worst_gauge(measured.suction_psig, error.suction_gauge_psi, suction_up)
+  liquid = worst_gauge(measured.liquid_psig, error.liquid_gauge_psi, liquid_up)
   Truth {
     air,
     suction,
     liquid,
     dew_point: worst_saturation(chart.dew, suction + offset, error.chart_f, suction_up, far),
     bubble_point: worst_saturation(chart.bubble, liquid + offset, error.chart_f, liquid_up, far),
-    suction_line: worst_probe(shown.suction_line_f, error.pipe_clamp_f, suction_line_up, far),
-    liquid_line: worst_probe(shown.liquid_line_f, error.pipe_clamp_f, liquid_line_up, far),
-    drier_outlet: worst_probe(shown.drier_outlet_f, error.pipe_clamp_f, not is_high, far),
-    ambient: worst_probe(shown.ambient_f, error.air_probe_f, not is_high, far),
-    box: worst_probe(shown.box_f, error.air_probe_f, box_up, far),
+    suction_line: worst_probe(measured.suction_line_f, error.pipe_clamp_f, suction_line_up, far),
+    liquid_line: worst_probe(measured.liquid_line_f, error.pipe_clamp_f, liquid_line_up, far),
+    drier_outlet: worst_probe(measured.drier_outlet_f, error.pipe_clamp_f, not is_high, far),
+    ambient: worst_probe(measured.ambient_f, error.air_probe_f, not is_high, far),
+    box: worst_probe(measured.box_f, error.air_probe_f, box_up, far),
   }
 }
 
-spec fn pushed_psi(shown: Psi, error: Psi, is_up: Bool) -> Psi {
-  if is_up { shown + error } else { shown - error }
+spec fn pushed_psi(measured: Psi, error: Psi, is_up: Bool) -> Psi {
+  if is_up { measured + error } else { measured - error }
 }
 
-spec fn worst_gauge(shown: Pressure?, error: Psi, is_up: Bool) -> Psi {
-  gauge = shown else return if is_up { 100_000 } else { -100_000 }
+spec fn worst_gauge(measured: Pressure?, error: Psi, is_up: Bool) -> Psi {
+  gauge = measured else return if is_up { 100_000 } else { -100_000 }
   pushed_psi(gauge, error, is_up)
 }
 
-spec fn worst_probe(shown: Temperature?, error: Degrees, is_up: Bool, far: Degrees) -> Degrees {
-  degrees = shown else return if is_up { far } else { -far }
+spec fn worst_probe(measured: Temperature?, error: Degrees, is_up: Bool, far: Degrees) -> Degrees {
+  degrees = measured else return if is_up { far } else { -far }
   if is_up { degrees + error } else { degrees - error }
 }
 

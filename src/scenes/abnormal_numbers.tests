@@ -101,7 +101,7 @@ test "no abnormal number is named once a cause is found, even if that's only at 
 }
 
 test "an abnormal number gives way to an undecided fault of the same name" {
-  // That fault also needs a high condenser split, which is ruled out by 75 and shown by 60.
+  // That fault also needs a high condenser split, which is ruled out by 75 and supported by 60.
   contents = rules_json.utf8_lossy().replace("overcharge or air in the system", "high subcooling")
   subcooled = `"liquid_line_f":77,"drier_outlet_f":67,`
   advice = "Check the standing pressure, and weigh the charge."

@@ -35,7 +35,7 @@ test "each of the handbook's faults can reach the gauge" {
   })
 }
 
-test "a fault is asserted only once gauge error can't explain it" {
+test "a fault is supported only once gauge error can't explain it" {
   starved = `"suction_psig":27.9,"suction_line_f":45,"liquid_psig":194.1,"ambient_f":72,`
   close_calls: List<Text> = ["low charge", "clogged drier", underfeeding.name]
   next = step("measure", "drier_outlet_f", close_calls[1..])
@@ -56,7 +56,7 @@ test "a negative margin is reported as it is, and the fault rules still apply" {
   })
 }
 
-test "a fault that every sample shows is asserted" {
+test "a fault that every sample supports is in faults" {
   with_server(() => {
     reply = send(cooler(samples(each_minute("suction_line_f", "50 52 51"))))
     expect reply.contains(known("superheat_f", "26.21", "22.81", "29.61"))
@@ -77,7 +77,7 @@ test "a hunting valve is unsteady, and has both of its faults at times" {
   })
 }
 
-test "a close call leaves a fault undecided only if no sample shows it" {
+test "a close call leaves a fault undecided only if no sample supports it" {
   with_server(() => {
     expect send(cooler(samples(each_minute("suction_line_f", "50 45"))))
       .ends_with(run_ending(at_times: [underfeeding.in_samples(1)]))
@@ -122,7 +122,7 @@ test "a pressure beyond its chart doesn't hold back the other side's faults" {
   })
 }
 
-test "a sample beyond the chart is rechecked, and the others still show their faults" {
+test "a sample beyond the chart is rechecked, and the others still support their faults" {
   undecided: List<Text> = [overfeeding.name, "low evaporator airflow"]
   with_server(() => {
     reply = send(cooler(`"suction_line_f":50,` + samples(each_minute("suction_psig", "62 2"))))
