@@ -1,19 +1,22 @@
-// Rules 4 to 8 of NOTES.md, from the bytes that a gauge sends to the text that it gets back.
+// What a reply promises, from the bytes that a gauge sends to the text that it gets back. The rules
+// are numbered as in NOTES.md. src/guarantees.stet defines the terms, and has rules 1 to 3.
+part reply_proofs
+
 import json
-import ./abnormal_guarantees
 import ./atmosphere
 import ./chart { Chart }
 import ./evidence { Evidence, Finding, Quantity }
-import ./guarantees { Truth, is_impossible, is_stopped }
+import ./guarantees {
+  Truth, count_stopped, counted_samples, is_impossible, is_possible, is_stopped, reads_as_normal,
+}
 import ./handbook { Handbook, spelling }
 import ./next_step { Action }
 import ./protocol { Diagnosis, Reply, Report }
 import ./reading { Measurement, Reading }
 import ./rules { Fault, Rules, Sign, abnormal_numbers }
-import ./run { Run, candidates_are_as_listed }
-import ./run_guarantees
+import ./run { Run, candidates_are_as_listed, quantities, sums_up, temperatures }
 import ./units { Degrees }
-import ./worst_cases
+import ./worst_cases { is_certain }
 
 // Whichever of the handbook's charts the reading names, that's the one that its reply is true of.
 pub proof fn reply_keeps_the_rules(book: Handbook, datagram: [u8], named: Chart) {
@@ -32,46 +35,84 @@ pub proof fn reply_keeps_the_rules(book: Handbook, datagram: [u8], named: Chart)
   prove every evidence: Evidence {
     keeps_the_rules(protocol.report(book.rules, evidence), book.rules, evidence)
   } by {
-    match evidence.reading.samples {
-      some(samples) => run_guarantees.report_keeps_the_rules(book.rules, evidence, samples)
-      none => report_keeps_the_rules(book.rules, evidence)
-    }
+    report_keeps_the_rules(book.rules, evidence)
   }
 }
 
-spec fn keeps_the_rules(sent: Report, rules: Rules, evidence: Evidence) -> Bool {
-  if evidence.reading.samples is some(samples) {
-    return run_guarantees.keeps_the_rules(sent, rules, evidence, samples)
-  }
-
-  has_the_numbers_of(sent, evidence)
-    and is_true(sent, rules, evidence)
+spec fn keeps_the_rules(sent: Report, rules: Rules, request: Evidence) -> Bool {
+  counted = counted_readings(rules, request)
+  covered = covered_readings(rules, request)
+  has_the_counts(sent, rules, request)
+    and has_the_numbers(sent, covered)
+    and is_true(sent, rules, covered)
+    and spares_the_healthy(sent, rules, counted)
+    and is_complete(sent, rules, counted)
+    and names_abnormal_numbers(sent, rules, counted)
+    and lists_one_kind(sent, rules)
     and is_unambiguous(sent)
-    and sent.has_no_run_fields()
-    and if is_stopped(rules, evidence) {
-      decides_nothing(sent, rules, :wait, :suction_psig)
-    } else {
-      is_complete(sent, rules, evidence)
-        and doubts_the_impossible(sent, rules)
-        and abnormal_guarantees.keeps_the_rules(sent, rules, [evidence])
+    and waits_for_a_counted_sample(sent, rules, counted)
+    and doubts_the_impossible(sent, rules, counted)
+    and earns_its_all_clear(sent, rules, counted)
+}
+
+// Rule 9. A single reading is a run of one.
+spec fn counted_readings(rules: Rules, request: Evidence) -> [Evidence] {
+  if request.reading.samples is some(samples) { return counted_samples(samples, rules, request) }
+  if is_stopped(rules, request) { [] } else { [request] }
+}
+
+// The numbers are those of the counted samples, or of the last sample if none counts.
+spec fn covered_readings(rules: Rules, request: Evidence) -> [Evidence] {
+  samples = request.reading.samples else return [request]
+  counted = counted_samples(samples, rules, request)
+  if counted.is_empty() { [request.at(samples[samples.size - 1])] } else { counted }
+}
+
+spec fn has_the_counts(sent: Report, rules: Rules, request: Evidence) -> Bool {
+  samples = request.reading.samples else return sent.has_no_run_fields()
+  stopped = count_stopped(samples, rules, request)
+  counted = counted_samples(samples, rules, request).size
+  sent.stopped == stopped
+    and sent.counted == counted
+    and sent.settling == samples.size - stopped - counted
+    and sent.at_times is not none
+}
+
+// A lone sample's numbers are sent unchanged, so what src/guarantees.stet and src/worst_cases.stet
+// prove of them holds of the report.
+spec fn has_the_numbers(sent: Report, covered: [Evidence]) -> Bool {
+  sums_up(sent.dew_point_f, temperatures(covered, :suction_psig))
+    and sums_up(sent.bubble_point_f, temperatures(covered, :liquid_psig))
+    and every quantity: Quantity {
+      sums_up(sent.quantity(quantity), quantities(covered, quantity))
+    }
+    and if covered is [only] {
+      sent.dew_point_f == only.temperature(:suction_psig)
+        and sent.bubble_point_f == only.temperature(:liquid_psig)
+        and every quantity: Quantity { sent.quantity(quantity) == only.quantity(quantity) }
     }
 }
 
-// So what src/guarantees.stet and src/worst_cases.stet show of these numbers holds of the report.
-pub spec fn has_the_numbers_of(sent: Report, evidence: Evidence) -> Bool {
-  sent.dew_point_f == evidence.temperature(:suction_psig)
-    and sent.bubble_point_f == evidence.temperature(:liquid_psig)
-    and every quantity: Quantity { sent.quantity(quantity) == evidence.quantity(quantity) }
-}
-
-// Rules 4 to 6: what the report says holds for every system that could have given the reading.
-spec fn is_true(sent: Report, rules: Rules, evidence: Evidence) -> Bool {
-  every truth: Truth {
-    if truth.explains(evidence) { describes(sent, rules, truth) }
+// Rules 4 to 6: the report holds for every system that could have given any of these samples, and
+// a fault that it gives as at_times is beyond doubt in one of them.
+spec fn is_true(sent: Report, rules: Rules, covered: [Evidence]) -> Bool {
+  every sample in covered {
+    every truth: Truth {
+      if truth.explains(sample) { describes(sent, rules, truth) }
+    }
   }
+    and if sent.at_times is some(intermittent) {
+      every entry in intermittent {
+        any fault in known_faults(rules) {
+          entry.name == fault.name
+            and entry.advice == fault.advice
+            and any sample in covered { is_beyond_doubt(fault, rules, sample) }
+        }
+      }
+    }
 }
 
-pub spec fn describes(sent: Report, rules: Rules, truth: Truth) -> Bool {
+spec fn describes(sent: Report, rules: Rules, truth: Truth) -> Bool {
   contains(sent.dew_point_f, truth.dew_point)
     and contains(sent.bubble_point_f, truth.bubble_point)
     and every quantity: Quantity { contains(sent.quantity(quantity), truth.quantity(quantity)) }
@@ -87,31 +128,97 @@ pub spec fn describes(sent: Report, rules: Rules, truth: Truth) -> Bool {
     }
 }
 
-pub spec fn known_faults(rules: Rules) -> [Fault] {
-  opaque
-
-  rules.faults[..] + abnormal_numbers[..]
-}
-
-pub spec fn is_at_times(sent: Report, fault: Fault) -> Bool {
-  sent.at_times is some(intermittent)
-    and any entry in intermittent { entry.name == fault.name and entry.advice == fault.advice }
-}
-
-pub spec fn contains(finding: Finding, actual: Degrees) -> Bool {
+spec fn contains(finding: Finding, actual: Degrees) -> Bool {
   :known(found) = finding else return true
   found.allows(actual)
 }
 
-// Rule 6: the report asserts each fault that all of those systems have.
-spec fn is_complete(sent: Report, rules: Rules, evidence: Evidence) -> Bool {
-  every fault in rules.faults {
-    if worst_cases.is_certain(rules, fault, evidence) { sent.faults.has(diagnosis_of(fault)) }
+spec fn is_beyond_doubt(fault: Fault, rules: Rules, sample: Evidence) -> Bool {
+  every truth: Truth {
+    if truth.explains(sample) { truth.has(fault, rules) }
   }
 }
 
+// Rule 5: there's no fault if each sample could have come from a healthy system.
+spec fn spares_the_healthy(sent: Report, rules: Rules, counted: [Evidence]) -> Bool {
+  if every sample in counted { could_be_healthy(rules, sample) } {
+    has_no_fault(sent)
+  } else {
+    true
+  }
+}
+
+spec fn could_be_healthy(rules: Rules, sample: Evidence) -> Bool {
+  any truth: Truth { truth.explains(sample) and truth.is_healthy(rules) }
+}
+
+// Rule 6: no handbook fault is held back if it's certain.
+spec fn is_complete(sent: Report, rules: Rules, counted: [Evidence]) -> Bool {
+  every fault in rules.faults { has_if_certain(sent, fault, rules, counted) }
+}
+
+// A number that's certainly abnormal is named, unless a cause is or its name is already undecided.
+spec fn names_abnormal_numbers(sent: Report, rules: Rules, counted: [Evidence]) -> Bool {
+  any fault in rules.faults { has_fault(sent, fault) } or every number in abnormal_numbers {
+    sent.undecided.has(number.name) or has_if_certain(sent, number, rules, counted)
+  }
+}
+
+// A fault that's certain in every sample is in `faults`. If it's certain in only some, it's there
+// or in `at_times`, unless another sample is impossible.
+spec fn has_if_certain(sent: Report, fault: Fault, rules: Rules, counted: [Evidence]) -> Bool {
+  if any sample in counted { not is_possible(sample) } { return true }
+  if not any sample in counted { is_certain(rules, fault, sample) } { return true }
+  if every sample in counted { is_certain(rules, fault, sample) } {
+    sent.faults.has(diagnosis_of(fault))
+  } else {
+    has_fault(sent, fault)
+  }
+}
+
+// A system has an abnormal number exactly when the quantity that it names is low or high.
+pub proof fn abnormal_numbers_are_as_named(rules: Rules, truth: Truth) {
+  claim abnormal_numbers.map(number => number.name) == [
+    "low superheat",
+    "high superheat",
+    "low subcooling",
+    "high subcooling",
+    "low condenser split",
+    "high condenser split",
+    "low evaporator split",
+    "high evaporator split",
+    "low drier drop",
+    "high drier drop",
+  ]
+  claim every number in abnormal_numbers {
+    number.advice == "Outside its normal range. No cause found."
+  }
+
+  claim every quantity: Quantity {
+    (amount, normal) = (truth.quantity(quantity), rules.normal.get(quantity))
+    truth.has(abnormal_numbers[2 * Int(quantity)], rules) == (amount < normal.min)
+      and truth.has(abnormal_numbers[2 * Int(quantity) + 1], rules) == (amount > normal.max)
+  }
+}
+
+// A report with one of the handbook's faults has no abnormal number.
+spec fn lists_one_kind(sent: Report, rules: Rules) -> Bool {
+  lists_only(sent, rules.faults) or lists_only(sent, abnormal_numbers)
+}
+
+spec fn lists_only(sent: Report, faults: [Fault]) -> Bool {
+  every entry in sent.faults {
+    any fault in faults { entry == diagnosis_of(fault) }
+  }
+    and if sent.at_times is some(intermittent) {
+      every entry in intermittent {
+        any fault in faults { entry.name == fault.name and entry.advice == fault.advice }
+      }
+    }
+}
+
 // Rule 7: a fault is known only by its name, so no name is listed twice or has two verdicts.
-pub spec fn is_unambiguous(sent: Report) -> Bool {
+spec fn is_unambiguous(sent: Report) -> Bool {
   sent.faults.all_distinct(entry => entry.name)
     and sent.undecided.all_distinct(name => name)
     and every entry in sent.faults { not sent.undecided.has(entry.name) }
@@ -123,19 +230,36 @@ pub spec fn is_unambiguous(sent: Report) -> Bool {
     }
 }
 
-// Rule 8: a report that shows an impossible number decides nothing until that's been rechecked.
-spec fn doubts_the_impossible(sent: Report, rules: Rules) -> Bool {
-  if is_impossible(sent.superheat_f) or is_impossible(sent.evaporator_split_f) {
-    decides_nothing(sent, rules, :recheck, :suction_psig)
-  } else if is_impossible(sent.subcooling_f) or is_impossible(sent.condenser_split_f) {
-    decides_nothing(sent, rules, :recheck, :liquid_psig)
-  } else {
-    true
+// Rule 8: nothing is decided while every sample is stopped or settling.
+spec fn waits_for_a_counted_sample(sent: Report, rules: Rules, counted: [Evidence]) -> Bool {
+  not counted.is_empty() or decides_nothing(sent, rules, :wait, :suction_psig)
+}
+
+// Whatever the charts cover, pressures that have met are no sign of a fault, or of its absence.
+pub proof fn idle_pressures_are_never_judged(rules: Rules, request: Evidence, sample: Evidence) {
+  require Run(rules, request).counted.has(sample)
+  require sample.reading.suction_psig is some(suction)
+    and sample.reading.liquid_psig is some(liquid)
+    and -rules.stopped_psi <= liquid - suction <= rules.stopped_psi
+  claim every quantity: Quantity {
+    quantity is :drier_drop_f
+      or every sign: Sign { rules.judge_sign(quantity, sign, sample) is :undecided }
   }
+
+  run_has_the_right_samples(rules, request)
+  prove not is_stopped(rules, sample)
+}
+
+// Rule 8: nothing is decided until the first impossible sample has been rechecked.
+spec fn doubts_the_impossible(sent: Report, rules: Rules, counted: [Evidence]) -> Bool {
+  first = counted.first_where(sample => not is_possible(sample)) else return true
+  is_suction = is_impossible(first.quantity(:superheat_f))
+    or is_impossible(first.quantity(:evaporator_split_f))
+  decides_nothing(sent, rules, :recheck, if is_suction { :suction_psig } else { :liquid_psig })
 }
 
 // Every fault is undecided, and is waiting for this step.
-pub spec fn decides_nothing(
+spec fn decides_nothing(
   sent: Report,
   rules: Rules,
   action: Action,
@@ -152,270 +276,32 @@ pub spec fn decides_nothing(
     and step.bears_on == names
 }
 
-pub spec fn diagnosis_of(fault: Fault) -> Diagnosis {
+// Rule 10: a mechanic who gets no fault and no next step will walk away.
+spec fn earns_its_all_clear(sent: Report, rules: Rules, counted: [Evidence]) -> Bool {
+  if not has_no_fault(sent) or sent.next is not none { return true }
+  every quantity: Quantity { sent.quantity(quantity) is :known(_) }
+    and every sample in counted { reads_as_normal(rules, sample) }
+}
+
+spec fn has_fault(sent: Report, fault: Fault) -> Bool {
+  sent.faults.has(diagnosis_of(fault)) or is_at_times(sent, fault)
+}
+
+spec fn has_no_fault(sent: Report) -> Bool {
+  sent.faults.is_empty() and if sent.at_times is some(intermittent) { intermittent.is_empty() }
+}
+
+spec fn is_at_times(sent: Report, fault: Fault) -> Bool {
+  sent.at_times is some(intermittent)
+    and any entry in intermittent { entry.name == fault.name and entry.advice == fault.advice }
+}
+
+spec fn diagnosis_of(fault: Fault) -> Diagnosis {
   Diagnosis { name: fault.name, advice: fault.advice }
 }
 
-proof fn report_keeps_the_rules(rules: Rules, evidence: Evidence) {
-  require evidence.reading.samples is none
+spec fn known_faults(rules: Rules) -> [Fault] {
+  opaque
 
-  spec sent = protocol.report(rules, evidence)
-  claim has_the_numbers_of(sent, evidence) and sent.has_no_run_fields()
-  claim is_true(sent, rules, evidence) by {
-    prove every truth: Truth {
-      if truth.explains(evidence) { describes(sent, rules, truth) }
-    } by {
-      report_describes(rules, evidence, truth)
-    }
-  }
-
-  claim if not is_stopped(rules, evidence) { is_complete(sent, rules, evidence) } by {
-    prove every fault in rules.faults {
-      if worst_cases.is_certain(rules, fault, evidence) {
-        rules.judge(fault, evidence) is :supported
-      }
-    } by {
-      worst_cases.certain_fault_is_supported(rules, fault, evidence)
-    }
-  }
-
-  claim is_unambiguous(sent)
-  claim if is_stopped(rules, evidence) { decides_nothing(sent, rules, :wait, :suction_psig) }
-  claim if not is_stopped(rules, evidence) { doubts_the_impossible(sent, rules) }
-  claim if not is_stopped(rules, evidence) {
-    abnormal_guarantees.keeps_the_rules(sent, rules, [evidence])
-  }
-
-  abnormal_guarantees.report_keeps_the_rules(rules, evidence)
-  reading_is_a_run_of_one(rules, evidence)
-  report_follows_the_verdicts(rules, evidence)
-  report_is_unambiguous(rules, evidence)
-  undecidable_run_decides_nothing(rules, evidence)
-}
-
-// These three say what's in each of a report's lists, for the proofs that don't need its order.
-pub proof fn faults_are_listed(rules: Rules, request: Evidence) {
-  spec sent = protocol.report(rules, request)
-  spec run = Run(rules, request)
-  claim sent.faults.all_distinct(entry => entry.name)
-  claim every entry in sent.faults {
-    any fault in run.candidates(rules) {
-      entry == diagnosis_of(fault) and run.judge(fault, rules) is :throughout
-    }
-  }
-
-  claim every fault in run.candidates(rules) {
-    if run.judge(fault, rules) is :throughout { sent.faults.has(diagnosis_of(fault)) }
-  }
-
-  prove run.candidates(rules).all_distinct(fault => fault.name) by {
-    candidates_are_as_listed(run, rules)
-  }
-
-  spec shown = run.candidates(rules).filter(fault => run.judge(fault, rules) is :throughout)
-  prove sent.faults == shown.map(fault => diagnosis_of(fault))
-  prove every fault in shown { sent.faults.has(diagnosis_of(fault)) }
-}
-
-pub proof fn at_times_are_listed(rules: Rules, request: Evidence) {
-  spec sent = protocol.report(rules, request)
-  spec run = Run(rules, request)
-  claim if sent.at_times is some(intermittent) { intermittent.all_distinct(entry => entry.name) }
-  claim if sent.at_times is some(intermittent) {
-    every entry in intermittent {
-      any fault in run.candidates(rules) {
-        entry.name == fault.name
-          and entry.advice == fault.advice
-          and run.judge(fault, rules) is :at_times
-      }
-    }
-  }
-
-  claim every fault in run.candidates(rules) {
-    if run.judge(fault, rules) is :at_times { is_at_times(sent, fault) }
-  }
-
-  if request.reading.samples is none {
-    prove every fault: Fault { run.judge(fault, rules) is not :at_times } by {
-      reading_is_a_run_of_one(rules, request)
-    }
-  } else {
-    spec shown = run.faults_to_tell(rules).at_times
-    prove run.candidates(rules).all_distinct(fault => fault.name) by {
-      candidates_are_as_listed(run, rules)
-    }
-
-    prove shown.all_distinct(fault => fault.name)
-    prove every fault in shown {
-      run.candidates(rules).has(fault) and run.judge(fault, rules) is :at_times
-    }
-
-    prove every fault in run.candidates(rules) {
-      if run.judge(fault, rules) is :at_times { shown.has(fault) }
-    }
-
-    prove sent.at_times == protocol.intermittent_faults(shown, rules, run)
-    prove every fault in shown { is_at_times(sent, fault) }
-  }
-}
-
-pub proof fn undecided_are_listed(rules: Rules, request: Evidence) {
-  spec sent = protocol.report(rules, request)
-  spec run = Run(rules, request)
-  claim sent.undecided.all_distinct(name => name)
-  claim every name in sent.undecided {
-    any fault in rules.faults { fault.name == name and run.judge(fault, rules) is :undecided }
-  }
-
-  claim every fault in rules.faults {
-    if run.judge(fault, rules) is :undecided { sent.undecided.has(fault.name) }
-  }
-}
-
-// The report lists only what's known and is shown, and leaves out none of the handbook's faults
-// unless it's ruled out.
-pub proof fn report_follows_the_verdicts(rules: Rules, request: Evidence) {
-  spec sent = protocol.report(rules, request)
-  spec run = Run(rules, request)
-  claim every entry in sent.faults {
-    any fault in known_faults(rules) {
-      entry == diagnosis_of(fault) and run.judge(fault, rules) is :throughout
-    }
-  }
-
-  claim if sent.at_times is some(intermittent) {
-    every entry in intermittent {
-      any fault in known_faults(rules) {
-        entry.name == fault.name
-          and entry.advice == fault.advice
-          and run.judge(fault, rules) is :at_times
-      }
-    }
-  }
-
-  claim every fault in rules.faults {
-    match run.judge(fault, rules) {
-      :throughout => sent.faults.has(diagnosis_of(fault))
-      :at_times => is_at_times(sent, fault)
-      :undecided => sent.undecided.has(fault.name)
-      :ruled_out => true
-    }
-  }
-
-  candidates_are_as_listed(run, rules)
-  faults_are_listed(rules, request)
-  at_times_are_listed(rules, request)
-  undecided_are_listed(rules, request)
-}
-
-pub proof fn report_is_unambiguous(rules: Rules, request: Evidence) {
-  spec sent = protocol.report(rules, request)
-  spec run = Run(rules, request)
-  claim is_unambiguous(sent)
-
-  candidates_are_as_listed(run, rules)
-  prove every one in run.candidates(rules) {
-    every other in run.candidates(rules) {
-      if one.name == other.name { one == other }
-    }
-  }
-
-  prove every one in run.candidates(rules) {
-    every other in rules.faults {
-      if one.name == other.name and run.judge(other, rules) is :undecided { one == other }
-    }
-  }
-
-  faults_are_listed(rules, request)
-  at_times_are_listed(rules, request)
-  undecided_are_listed(rules, request)
-}
-
-pub proof fn undecidable_run_decides_nothing(rules: Rules, request: Evidence) {
-  spec sent = protocol.report(rules, request)
-  spec run = Run(rules, request)
-  claim if run.counted.is_empty() { decides_nothing(sent, rules, :wait, :suction_psig) }
-  claim if run.impossible_pressure is some(suspect) {
-    decides_nothing(sent, rules, :recheck, suspect)
-  }
-
-  if not run.can_decide() {
-    prove sent.faults.is_empty()
-    prove sent.undecided == rules.faults.map(fault => fault.name)
-    prove run.faults_to_tell(rules).at_times.is_empty()
-  }
-}
-
-// Whatever the charts cover, pressures that have met are no sign of a fault, or of its absence.
-pub proof fn idle_pressures_are_never_judged(rules: Rules, request: Evidence, sample: Evidence) {
-  require Run(rules, request).counted.has(sample)
-  require sample.reading.suction_psig is some(suction)
-    and sample.reading.liquid_psig is some(liquid)
-    and -rules.stopped_psi <= liquid - suction <= rules.stopped_psi
-  claim every quantity: Quantity {
-    quantity is :drier_drop_f
-      or every sign: Sign { rules.judge_sign(quantity, sign, sample) is :undecided }
-  }
-
-  if request.reading.samples is none { reading_is_a_run_of_one(rules, request) }
-  prove not is_stopped(rules, sample)
-}
-
-proof fn reading_is_a_run_of_one(rules: Rules, evidence: Evidence) {
-  require evidence.reading.samples is none
-
-  spec run = Run(rules, evidence)
-  claim run.last == evidence
-  claim if is_stopped(rules, evidence) { run.counted.is_empty() } else { run.counted == [evidence] }
-  claim if not is_stopped(rules, evidence) {
-    run.impossible_pressure == evidence.impossible_pressure()
-  }
-
-  claim every fault: Fault {
-    run.judge(fault, rules)
-      == if is_stopped(rules, evidence) {
-        :undecided
-      } else {
-        match rules.judge(fault, evidence) {
-          :supported => :throughout
-          :undecided => :undecided
-          :ruled_out => :ruled_out
-        }
-      }
-  }
-}
-
-proof fn report_describes(rules: Rules, evidence: Evidence, truth: Truth) {
-  require evidence.reading.samples is none, truth.explains(evidence)
-  claim describes(protocol.report(rules, evidence), rules, truth)
-
-  report_follows_the_verdicts(rules, evidence)
-  reading_is_a_run_of_one(rules, evidence)
-  guarantees.saturation_is_within_bounds(evidence, truth)
-  prove every quantity: Quantity {
-    contains(evidence.quantity(quantity), truth.quantity(quantity))
-  } by {
-    guarantees.quantity_is_within_bounds(evidence, truth, quantity)
-  }
-
-  prove every fault: Fault {
-    if truth.has(fault, rules) {
-      rules.judge(fault, evidence) is not :ruled_out
-    } else {
-      rules.judge(fault, evidence) is not :supported
-    }
-  } by {
-    guarantees.verdict_is_true(rules, fault, evidence, truth)
-  }
-
-  spec sent = protocol.report(rules, evidence)
-  spec run = Run(rules, evidence)
-  prove has_the_numbers_of(sent, evidence)
-  prove every fault: Fault {
-    if truth.has(fault, rules) {
-      run.judge(fault, rules) is :throughout | :undecided
-    } else {
-      run.judge(fault, rules) is not :throughout
-    }
-  }
+  rules.faults[..] + abnormal_numbers[..]
 }
