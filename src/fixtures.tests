@@ -2,9 +2,11 @@
 // easy to work out by hand.
 import json
 import ./chart { Chart }
-import ./reading { Accuracy, Reading }
+import ./reading { Accuracy, Reading, Sample }
 import ./rules { Rules }
-import ./units { Degrees }
+import ./run { Run }
+import ./units { Degrees, Pressure }
+import ./evidence
 
 // The dew point is half the pressure, and the bubble point is 10 degrees below that.
 pub fn blend() -> Chart {
@@ -38,3 +40,11 @@ pub fn margins(superheat: Int, subcooling: Int) -> Reading {
 pub const rules_json: [u8] = embed "../handbook/rules.json"
 
 pub fn cooler_rules() -> Rules { json.decode_strict<Rules>(rules_json) }
+
+// Calls `check` with a run of these suction pressures, a minute apart. The vapor is at 40 degrees,
+// and the system is stopped at 220 psig.
+pub fn with_suctions(pressures: [Pressure], check: fn(Run)) {
+  taken = List.filled_by(pressures.size, i => Sample { at_s: 60 * i, suction_psig: pressures[i] })
+  (sent, chart) = (Reading { ..margins(15, 10), suction_psig: none, samples: taken }, blend())
+  check(Run(cooler_rules(), evidence.Evidence(sent, chart, gauges)))
+}

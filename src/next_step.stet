@@ -5,7 +5,8 @@ import ./evidence { Evidence, Quantity }
 import ./guarantees { reads_as_normal }
 import ./reading { Measurement }
 import ./rules { Fault, FaultName, Rules }
-import ./run { Run, ShownFaults, sample_has_the_runs_measurements }
+import ./run { Run, ShownFaults }
+import ./summary { sample_has_the_runs_measurements }
 
 // The most pressing comes first.
 pub type Action =
@@ -30,7 +31,7 @@ pub fn choose(rules: Rules, run: Run, shown: ShownFaults) -> Step? {
 
   // He isn't asked to take what he already has, or to refine what he hasn't.
   claim if result is some(step) {
-    (step.action is :measure) == (run.temperature(step.measurement) is :not_measured)
+    (step.action is :measure) == (summary.temperature(run, step.measurement) is :not_measured)
   }
 
   // He's told to wait exactly when no sample counts.
@@ -119,24 +120,32 @@ pub fn choose(rules: Rules, run: Run, shown: ShownFaults) -> Step? {
 // Ruling out the handbook's faults doesn't show that a system is healthy.
 fn step_to_all_clear(rules: Rules, run: Run) -> Step? {
   proved require not run.counted.is_empty()
-  proved require every measurement: Measurement { run.temperature(measurement) is not :off_chart }
+  proved require every measurement: Measurement {
+    summary.temperature(run, measurement) is not :off_chart
+  }
+
   claim (result is none) == every sample in run.counted { reads_as_normal(rules, sample) }
   claim if result is some(step) {
     step.bears_on.is_empty()
       and step.action
-        == if run.temperature(step.measurement) is :not_measured { :measure } else { :refine }
+        == if summary.temperature(run, step.measurement) is :not_measured {
+          :measure
+        } else {
+          :refine
+        }
   }
 
   prove every sample in run.counted {
     reads_as_normal(rules, sample)
       == (rules.first_abnormal_value(sample) is none
-        and every measurement: Measurement { run.temperature(measurement) is :known(_) })
+        and every measurement: Measurement { summary.temperature(run, measurement) is :known(_) })
   } by {
     sample_has_the_runs_measurements(run, sample)
     guarantees.abnormal_values_are_seen(rules, sample)
   }
 
-  if Measurement.all.first_where(each => run.temperature(each) is :not_measured) is some(missing) {
+  if Measurement.all.first_where(each => summary.temperature(run, each) is :not_measured)
+      is some(missing) {
     return Step { action: :measure, measurement: missing, bears_on: [] }
   }
 
@@ -185,7 +194,7 @@ proof fn undecided_fault_waits_for_something(fault: Fault, rules: Rules, run: Ru
 }
 
 fn action_for(measurement: Measurement, run: Run) -> Action {
-  match run.temperature(measurement) {
+  match summary.temperature(run, measurement) {
     :off_chart => :recheck
     :not_measured => :measure
     // Vapor shouldn't be colder than its dew point, nor liquid warmer than its bubble point.

@@ -7,6 +7,7 @@ import ./next_step { Step }
 import ./reading { Reading }
 import ./rules { Advice, Fault, FaultName, Rules }
 import ./run { Run }
+import ./summary
 import ./units { Psi }
 
 pub type Reply = ok(Report) | error(Refusal)
@@ -105,9 +106,11 @@ pub fn report(rules: Rules, evidence: Evidence) -> Report {
   spec judged = Run(rules, evidence)
   claim result.id == evidence.reading.id and result.chart == evidence.chart.name
   claim result.atmosphere_psia == evidence.air
-  claim result.dew_point_f == judged.temperature(:suction_psig)
-  claim result.bubble_point_f == judged.temperature(:liquid_psig)
-  claim every quantity: Quantity { result.quantity(quantity) == judged.quantity(quantity) }
+  claim result.dew_point_f == summary.temperature(judged, :suction_psig)
+  claim result.bubble_point_f == summary.temperature(judged, :liquid_psig)
+  claim every quantity: Quantity {
+    result.quantity(quantity) == summary.quantity(judged, quantity)
+  }
 
   // Each fault is listed under its verdict, in the handbook's order. Abnormal numbers are
   // candidates only if no cause is shown, and are never undecided.
@@ -127,7 +130,7 @@ pub fn report(rules: Rules, evidence: Evidence) -> Report {
     result.stopped == judged.stopped
       and result.settling == judged.settling
       and result.counted == judged.counted.size
-      and result.unsteady == judged.unsteady(rules)
+      and result.unsteady == summary.unsteady(judged, rules)
       and result.at_times
         == intermittent_faults(judged.faults_to_tell(rules).at_times, rules, judged)
   }
@@ -144,14 +147,14 @@ pub fn report(rules: Rules, evidence: Evidence) -> Report {
     stopped: if is_run { run.stopped } else { none },
     settling: if is_run { run.settling } else { none },
     counted: if is_run { run.counted.size } else { none },
-    dew_point_f: run.temperature(:suction_psig),
-    bubble_point_f: run.temperature(:liquid_psig),
-    superheat_f: run.quantity(:superheat_f),
-    subcooling_f: run.quantity(:subcooling_f),
-    condenser_split_f: run.quantity(:condenser_split_f),
-    evaporator_split_f: run.quantity(:evaporator_split_f),
-    drier_drop_f: run.quantity(:drier_drop_f),
-    unsteady: if is_run { run.unsteady(rules) } else { none },
+    dew_point_f: summary.temperature(run, :suction_psig),
+    bubble_point_f: summary.temperature(run, :liquid_psig),
+    superheat_f: summary.quantity(run, :superheat_f),
+    subcooling_f: summary.quantity(run, :subcooling_f),
+    condenser_split_f: summary.quantity(run, :condenser_split_f),
+    evaporator_split_f: summary.quantity(run, :evaporator_split_f),
+    drier_drop_f: summary.quantity(run, :drier_drop_f),
+    unsteady: if is_run { summary.unsteady(run, rules) } else { none },
     faults: shown.throughout.map(fault => Diagnosis { name: fault.name, advice: fault.advice }),
     at_times: if is_run { intermittent_faults(shown.at_times, rules, run) } else { none },
     undecided: run.faults_that_are(:undecided, rules).map(fault => fault.name),

@@ -14,7 +14,8 @@ import ./next_step { Action }
 import ./protocol { Diagnosis, Reply, Report }
 import ./reading { Measurement, Reading }
 import ./rules { Fault, Rules, Sign, abnormal_numbers }
-import ./run { Run, candidates_are_as_listed, quantities, sums_up, temperatures }
+import ./run { Run, candidates_are_as_listed }
+import ./summary { quantities, sums_up, temperatures }
 import ./units { Degrees }
 import ./worst_cases { is_certain }
 

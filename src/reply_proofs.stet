@@ -275,7 +275,7 @@ proof fn report_earns_its_all_clear(rules: Rules, request: Evidence) {
     }
 
     prove every sample in run.counted { reads_as_normal(rules, sample) }
-    prove every quantity: Quantity { run.quantity(quantity) is :known(_) }
+    prove every quantity: Quantity { summary.quantity(run, quantity) is :known(_) }
   }
 }
 

@@ -1,6 +1,5 @@
 // Several minutes of samples, and what they show together.
-import ./estimate { Estimate }
-import ./evidence { Evidence, Finding, Quantity }
+import ./evidence { Evidence }
 import ./guarantees
 import ./reading { Measurement, Sample, Samples, max_samples }
 import ./rules { Fault, Rules, abnormal_numbers }
@@ -91,68 +90,6 @@ proof fn samples_match(request: Evidence, samples: Samples, a: Sample, b: Sample
 }
 
 pub fn Run.can_decide(self) -> Bool { not @counted.is_empty() and @impossible_pressure is none }
-
-pub fn Run.temperature(self, measurement: Measurement) -> Finding {
-  claim @counted.is_empty() or sums_up(result, temperatures(@counted, measurement))
-
-  match @counted[..] {
-    [] => @last.temperature(measurement)
-    [only] => only.temperature(measurement)
-    else => combine(@counted.map(sample => sample.temperature(measurement)))
-  }
-}
-
-pub proof fn sample_has_the_runs_measurements(run: Run, sample: Evidence) {
-  require run.counted.has(sample)
-  claim every measurement: Measurement {
-    run.temperature(measurement) is :off_chart
-      or (sample.temperature(measurement) is :known(_))
-        == (run.temperature(measurement) is :known(_))
-  }
-}
-
-pub fn Run.quantity(self, quantity: Quantity) -> Finding {
-  claim @counted.is_empty() or sums_up(result, quantities(@counted, quantity))
-
-  match @counted[..] {
-    [] => @last.quantity(quantity)
-    [only] => only.quantity(quantity)
-    else => combine(@counted.map(sample => sample.quantity(quantity)))
-  }
-}
-
-// A number is off_chart if any sample's is. If they all have it, it covers theirs.
-pub spec fn sums_up(whole: Finding, parts: [Finding]) -> Bool {
-  (whole is :off_chart) == parts.has(:off_chart)
-    and (whole is :known(_)) == every part in parts { part is :known(_) }
-    and if whole is :known(found) { found.covers(parts.filter_map(part => part.estimate())) }
-}
-
-pub spec fn temperatures(samples: [Evidence], measurement: Measurement) -> [Finding] {
-  samples.map(sample => sample.temperature(measurement))
-}
-
-pub spec fn quantities(samples: [Evidence], quantity: Quantity) -> [Finding] {
-  samples.map(sample => sample.quantity(quantity))
-}
-
-fn combine(findings: [Finding]) -> Finding {
-  claim sums_up(result, findings)
-
-  if findings.has(:off_chart) { return :off_chart }
-  if findings.has(:not_measured) { return :not_measured }
-  prove if not findings.is_empty() { findings[0].estimate() is not none }
-  :known(estimate.covering(findings.filter_map(finding => finding.estimate())))
-}
-
-// Returns the quantities that moved by more than `steady_f`, beyond gauge error.
-pub fn Run.unsteady(self, rules: Rules) -> List<Quantity> {
-  if not @can_decide() { return [] }
-  Quantity.all.filter(quantity => {
-    found = @counted.filter_map(sample => sample.quantity(quantity).estimate())
-    found.any(one => found.any(another => one.is_above(another, rules.steady_f)))
-  })
-}
 
 // A fault is at_times if some of the counted samples support it, and not all.
 pub type Outcome = throughout | at_times | undecided | ruled_out

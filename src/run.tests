@@ -1,5 +1,4 @@
-import ./estimate { Estimate, around }
-import ./fixtures { blend, cooler_rules, gauges, margins, unmeasured }
+import ./fixtures { blend, cooler_rules, gauges, margins, unmeasured, with_suctions }
 import ./reading { Reading, SampleTime }
 import ./units { Pressure, Psi, Temperature }
 
@@ -83,55 +82,6 @@ test "nothing that's read near a stop gives a healthy cooler a fault" (
   expect run.faults_that_are(:ruled_out, rules) == rules.faults
 }
 
-// Calls `check` with a run of these suction pressures, a minute apart. The vapor is at 40 degrees,
-// and the system is stopped at 220 psig.
-fn with_suctions(pressures: [Pressure], check: fn(Run)) {
-  taken = List.filled_by(pressures.size, i => Sample { at_s: 60 * i, suction_psig: pressures[i] })
-  (sent, chart) = (Reading { ..margins(15, 10), suction_psig: none, samples: taken }, blend())
-  check(Run(cooler_rules(), Evidence(sent, chart, gauges)))
-}
-
-test "the numbers cover the counted samples, and no others" {
-  with_suctions([50, 60, 10, 10, 10, 10, 220, 10], run => {
-    expect run.temperature(:suction_psig) == :known(around(27.5, 3.5))
-    expect run.quantity(:superheat_f) == :known(around(12.5, 4.5))
-    expect run.quantity(:evaporator_split_f) == :not_measured
-    expect run.unsteady(cooler_rules()) == []
-  })
-}
-
-test "if no sample counts, the numbers are the last one's" {
-  with_suctions([220, 10, 50], run => {
-    expect run.temperature(:suction_psig) == :known(around(25, 1))
-    expect run.quantity(:superheat_f) == :known(around(15, 2))
-    expect run.unsteady(cooler_rules()) == []
-  })
-}
-
-test "one sample beyond the chart puts the run there, but the others can still be unsteady" {
-  with_suctions([50, -1, 10], run => {
-    expect run.quantity(each(:superheat_f, :evaporator_split_f)) == :off_chart
-    expect run.quantity(:subcooling_f) == :known(around(10, 2.5))
-    expect run.unsteady(cooler_rules()) == [:superheat_f]
-  })
-}
-
-fn is_unsteady(first: Pressure, second: Pressure) -> Bool {
-  var found = false
-  with_suctions([first, second], run => found = run.unsteady(cooler_rules()) == [:superheat_f])
-  found
-}
-
-// Superheat is good to 2, and has no high at 0 psig.
-test is_unsteady {
-  50, 68    => false
-  50, 68.02 => true
-  68.02, 50 => true
-  0, 18     => false
-  0, 18.02  => true
-  0, 0      => false
-}
-
 // Superheat is high at 20 psig, too close to call at 40, normal at 50 and impossible at 150.
 fn judge_high_superheat(pressures: [Pressure]) -> (Outcome, Int) {
   var fault = copy cooler_rules().faults[0], found = (Outcome.undecided, 0)
@@ -157,8 +107,4 @@ test judge_high_superheat {
   [50, 220, 20]                   => (:undecided, 0)
   [20, 50, 50, 50, 150, 220, 150] => (:throughout, 1)
   [50, 20, 20, 20, 20, 220, 20]   => (:ruled_out, 0)
-}
-
-test "nothing is unsteady in a run with an impossible sample" {
-  with_suctions([20, 50, 150], run => { expect run.unsteady(cooler_rules()) == [] })
 }
