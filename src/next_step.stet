@@ -3,9 +3,10 @@ import json { Json }
 import ./estimate { Estimate }
 import ./evidence { Evidence, Quantity }
 import ./guarantees { reads_as_normal }
+import ./outcomes { Outcomes, outcome_of, undecided_faults }
 import ./reading { Measurement }
 import ./rules { Fault, FaultName, Rules }
-import ./run { Run, ShownFaults }
+import ./run { Run }
 import ./summary { sample_has_the_runs_measurements }
 
 // The most pressing comes first.
@@ -20,14 +21,16 @@ pub data Step is Json { action: Action, measurement: Measurement, bears_on: List
 
 // Every fault waits for a sample that counts, and for an impossible one to be rechecked. Otherwise,
 // of the steps with the most pressing action, this returns the first that bears on the most faults.
-// If there's no such step and no fault is shown, it asks for what an all-clear would need.
-pub fn choose(rules: Rules, run: Run, shown: ShownFaults) -> Step? {
+// If there's no such step and no fault is supported, it asks for what an all-clear would need.
+pub fn choose(rules: Rules, run: Run, found: Outcomes) -> Step? {
+  proved require found.undecided == undecided_faults(rules, run)
+
   // The mechanic is never left with an undecided fault and nothing to do.
-  claim if result is none { run.faults_that_are(:undecided, rules).is_empty() }
+  claim if result is none { found.undecided.is_empty() }
 
   // Nor is he left with no fault and nothing to do, unless every sample reads as normal.
   spec is_all_normal = every sample in run.counted { reads_as_normal(rules, sample) }
-  claim if result is none and shown.is_empty() { is_all_normal }
+  claim if result is none and not found.has_fault() { is_all_normal }
 
   // He isn't asked to take what he already has, or to refine what he hasn't.
   claim if result is some(step) {
@@ -50,13 +53,15 @@ pub fn choose(rules: Rules, run: Run, shown: ShownFaults) -> Step? {
 
   // A measure or a refine bears on nothing only if the reply would otherwise be a false all-clear.
   claim if result is some(step) and step.action is :measure | :refine and step.bears_on.is_empty() {
-    shown.is_empty() and run.faults_that_are(:undecided, rules).is_empty() and not is_all_normal
+    not found.has_fault() and found.undecided.is_empty() and not is_all_normal
   }
 
   // No step names a fault that's been decided.
   claim if result is some(step) {
     every name in step.bears_on {
-      any fault in rules.faults { fault.name == name and run.judge(fault, rules) is :undecided }
+      any fault in rules.faults {
+        fault.name == name and outcome_of(fault, rules, run) is :undecided
+      }
     }
   }
 
@@ -69,14 +74,14 @@ pub fn choose(rules: Rules, run: Run, shown: ShownFaults) -> Step? {
 
   // No other step is more pressing, or is as pressing and bears on more faults.
   claim every measurement: Measurement {
-    if step_for(measurement, run.faults_that_are(:undecided, rules), rules, run) is some(other) {
+    if step_for(measurement, found.undecided, rules, run) is some(other) {
       result is some(step)
         and (Int(step.action) < Int(other.action)
           or step.action == other.action and step.bears_on.size >= other.bears_on.size)
     }
   }
 
-  undecided = run.faults_that_are(:undecided, rules)
+  undecided = found.undecided
   if run.counted.is_empty() {
     bears_on = undecided.map(fault => fault.name)
     return Step { action: :wait, measurement: :suction_psig, bears_on }
@@ -97,7 +102,7 @@ pub fn choose(rules: Rules, run: Run, shown: ShownFaults) -> Step? {
   }
 
   prove every fault in undecided {
-    rules.faults.has(fault) and run.judge(fault, rules) is :undecided
+    rules.faults.has(fault) and outcome_of(fault, rules, run) is :undecided
   }
 
   prove every step in steps {
@@ -113,7 +118,7 @@ pub fn choose(rules: Rules, run: Run, shown: ShownFaults) -> Step? {
     }
   }
 
-  if steps.is_empty() and shown.is_empty() { return step_to_all_clear(rules, run) }
+  if steps.is_empty() and not found.has_fault() { return step_to_all_clear(rules, run) }
   steps.min_by(step => (Int(step.action), -step.bears_on.size))
 }
 
@@ -179,7 +184,7 @@ fn step_for(measurement: Measurement, undecided: [Fault], rules: Rules, run: Run
 }
 
 proof fn undecided_fault_waits_for_something(fault: Fault, rules: Rules, run: Run) {
-  require run.judge(fault, rules) is :undecided, run.can_decide()
+  require outcome_of(fault, rules, run) is :undecided, run.can_decide()
   claim any measurement: Measurement { is_waiting_for(measurement, fault, rules, run) }
 
   prove every sample in run.counted {

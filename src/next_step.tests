@@ -5,7 +5,7 @@ import ./units { Degrees, Psi }
 fn step_after(sent: Reading, accuracy: Accuracy = gauges) -> Text {
   (rules, chart) = (cooler_rules(), blend())
   run = Run(rules, Evidence(sent, chart, accuracy))
-  step = choose(rules, run, run.faults_to_tell(rules)) else return "nothing"
+  step = choose(rules, run, Outcomes(rules, run)) else return "nothing"
   "{step.action.name} {step.measurement.name}: {step.bears_on.map(name => "{name}").join(", ")}"
 }
 
@@ -135,6 +135,6 @@ test "an undecided fault always leaves a step to take" (psig: [u8?; 2], degrees:
   }
 
   rules = cooler_rules()
-  undecided = Run(rules, Evidence(sent, blend(), gauges)).faults_that_are(:undecided, rules)
+  undecided = Outcomes(rules, Run(rules, Evidence(sent, blend(), gauges))).undecided
   expect undecided.is_empty() or step_after(sent) != "nothing"
 }

@@ -4,6 +4,7 @@ import ./atmosphere
 import ./evidence { Evidence, Finding, Quantity }
 import ./handbook { Handbook }
 import ./next_step { Step }
+import ./outcomes { Outcomes, candidates, outcome_of, times_supported }
 import ./reading { Reading }
 import ./rules { Advice, Fault, FaultName, Rules }
 import ./run { Run }
@@ -113,16 +114,16 @@ pub fn report(rules: Rules, evidence: Evidence) -> Report {
   }
 
   // Each fault is listed under its verdict, in the handbook's order. Abnormal numbers are
-  // candidates only if no cause is shown, and are never undecided.
+  // candidates only if no cause is supported, and are never undecided.
   claim result.faults
-    == judged.candidates(rules)
-      .filter(fault => judged.judge(fault, rules) is :throughout)
+    == candidates(rules, judged)
+      .filter(fault => outcome_of(fault, rules, judged) is :throughout)
       .map(fault => Diagnosis { name: fault.name, advice: fault.advice })
   claim result.undecided
     == rules.faults
-      .filter(fault => judged.judge(fault, rules) is :undecided)
+      .filter(fault => outcome_of(fault, rules, judged) is :undecided)
       .map(fault => fault.name)
-  claim result.next == next_step.choose(rules, judged, judged.faults_to_tell(rules))
+  claim result.next == next_step.choose(rules, judged, Outcomes(rules, judged))
 
   claim if evidence.reading.samples is none {
     result.has_no_run_fields()
@@ -131,14 +132,11 @@ pub fn report(rules: Rules, evidence: Evidence) -> Report {
       and result.settling == judged.settling
       and result.counted == judged.counted.size
       and result.unsteady == summary.unsteady(judged, rules)
-      and result.at_times
-        == intermittent_faults(judged.faults_to_tell(rules).at_times, rules, judged)
+      and result.at_times == intermittent_faults(Outcomes(rules, judged).at_times, rules, judged)
   }
 
   run = Run(rules, evidence)
-  shown = run.faults_to_tell(rules)
-  prove run.faults_that_are(:undecided, rules)
-    == rules.faults.filter(fault => run.judge(fault, rules) is :undecided)
+  found = Outcomes(rules, run)
   is_run = evidence.reading.samples is not none
   Report {
     id: evidence.reading.id,
@@ -155,10 +153,10 @@ pub fn report(rules: Rules, evidence: Evidence) -> Report {
     evaporator_split_f: summary.quantity(run, :evaporator_split_f),
     drier_drop_f: summary.quantity(run, :drier_drop_f),
     unsteady: if is_run { summary.unsteady(run, rules) } else { none },
-    faults: shown.throughout.map(fault => Diagnosis { name: fault.name, advice: fault.advice }),
-    at_times: if is_run { intermittent_faults(shown.at_times, rules, run) } else { none },
-    undecided: run.faults_that_are(:undecided, rules).map(fault => fault.name),
-    next: next_step.choose(rules, run, shown),
+    faults: found.throughout.map(fault => Diagnosis { name: fault.name, advice: fault.advice }),
+    at_times: if is_run { intermittent_faults(found.at_times, rules, run) } else { none },
+    undecided: found.undecided.map(fault => fault.name),
+    next: next_step.choose(rules, run, found),
   }
 }
 
@@ -177,6 +175,6 @@ pub fn as_intermittent(fault: Fault, rules: Rules, run: Run) -> Intermittent {
   Intermittent {
     name: fault.name,
     advice: fault.advice,
-    samples: run.times_supported(fault, rules),
+    samples: times_supported(fault, rules, run),
   }
 }

@@ -11,10 +11,11 @@ import ./guarantees {
 }
 import ./handbook { Handbook, spelling }
 import ./next_step { Action }
+import ./outcomes { Outcomes, candidates, candidates_are_as_listed, outcome_of, supports_a_cause }
 import ./protocol { Diagnosis, Reply, Report }
 import ./reading { Measurement, Reading }
 import ./rules { Fault, Rules, Sign, abnormal_numbers }
-import ./run { Run, candidates_are_as_listed }
+import ./run { Run }
 import ./summary { quantities, sums_up, temperatures }
 import ./units { Degrees }
 import ./worst_cases { is_certain }

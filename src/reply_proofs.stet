@@ -80,9 +80,9 @@ proof fn report_describes(rules: Rules, request: Evidence, sample: Evidence, tru
 
   prove every fault: Fault {
     if truth.has(fault, rules) {
-      run.judge(fault, rules) is not :ruled_out
+      outcome_of(fault, rules, run) is not :ruled_out
     } else {
-      run.judge(fault, rules) is not :throughout
+      outcome_of(fault, rules, run) is not :throughout
     }
   } by {
     guarantees.verdict_is_true(rules, fault, sample, truth)
@@ -135,9 +135,9 @@ proof fn report_spares_the_healthy(rules: Rules, request: Evidence) {
 
   spec sent = protocol.report(rules, request)
   if every sample in run.counted { could_be_healthy(rules, sample) } {
-    prove every fault: Fault { run.judge(fault, rules) is not :throughout | :at_times }
+    prove every fault: Fault { outcome_of(fault, rules, run) is not :throughout | :at_times }
     prove sent.faults.is_empty()
-    prove run.faults_to_tell(rules).at_times.is_empty()
+    prove Outcomes(rules, run).at_times.is_empty()
   }
 }
 
@@ -157,21 +157,21 @@ proof fn report_names_abnormal_numbers(rules: Rules, request: Evidence) {
   spec run = Run(rules, request)
   claim names_abnormal_numbers(sent, rules, run.counted)
 
-  candidates_are_as_listed(run, rules)
+  candidates_are_as_listed(rules, run)
   faults_are_listed(rules, request)
   at_times_are_listed(rules, request)
   undecided_are_listed(rules, request)
-  prove if run.supports_a_cause(rules) {
+  prove if supports_a_cause(rules, run) {
     any fault in rules.faults { has_fault(sent, fault) }
   }
 
-  prove if not run.supports_a_cause(rules) {
+  prove if not supports_a_cause(rules, run) {
     every number in abnormal_numbers {
-      sent.undecided.has(number.name) or run.candidates(rules).has(number)
+      sent.undecided.has(number.name) or candidates(rules, run).has(number)
     }
   }
 
-  prove every fault in run.candidates(rules) {
+  prove every fault in candidates(rules, run) {
     has_if_certain(sent, fault, rules, run.counted)
   } by {
     certain_fault_is_listed(sent, fault, rules, run)
@@ -179,8 +179,8 @@ proof fn report_names_abnormal_numbers(rules: Rules, request: Evidence) {
 }
 
 proof fn certain_fault_is_listed(sent: Report, fault: Fault, rules: Rules, run: Run) {
-  require if run.judge(fault, rules) is :throughout { sent.faults.has(diagnosis_of(fault)) }
-  require if run.judge(fault, rules) is :at_times { is_at_times(sent, fault) }
+  require if outcome_of(fault, rules, run) is :throughout { sent.faults.has(diagnosis_of(fault)) }
+  require if outcome_of(fault, rules, run) is :at_times { is_at_times(sent, fault) }
   claim has_if_certain(sent, fault, rules, run.counted)
 
   prove every sample in run.counted {
@@ -202,13 +202,13 @@ proof fn certain_fault_is_listed(sent: Report, fault: Fault, rules: Rules, run: 
 proof fn report_lists_one_kind(rules: Rules, request: Evidence) {
   spec sent = protocol.report(rules, request)
   spec run = Run(rules, request)
-  claim if run.supports_a_cause(rules) {
+  claim if supports_a_cause(rules, run) {
     lists_only(sent, rules.faults)
   } else {
     lists_only(sent, abnormal_numbers)
   }
 
-  candidates_are_as_listed(run, rules)
+  candidates_are_as_listed(rules, run)
   faults_are_listed(rules, request)
   at_times_are_listed(rules, request)
 }
@@ -218,16 +218,16 @@ proof fn report_is_unambiguous(rules: Rules, request: Evidence) {
   spec run = Run(rules, request)
   claim is_unambiguous(sent)
 
-  candidates_are_as_listed(run, rules)
-  prove every one in run.candidates(rules) {
-    every other in run.candidates(rules) {
+  candidates_are_as_listed(rules, run)
+  prove every one in candidates(rules, run) {
+    every other in candidates(rules, run) {
       if one.name == other.name { one == other }
     }
   }
 
-  prove every one in run.candidates(rules) {
+  prove every one in candidates(rules, run) {
     every other in rules.faults {
-      if one.name == other.name and run.judge(other, rules) is :undecided { one == other }
+      if one.name == other.name and outcome_of(other, rules, run) is :undecided { one == other }
     }
   }
 
@@ -247,7 +247,7 @@ proof fn undecidable_run_decides_nothing(rules: Rules, request: Evidence) {
   if not run.can_decide() {
     prove sent.faults.is_empty()
     prove sent.undecided == rules.faults.map(fault => fault.name)
-    prove run.faults_to_tell(rules).at_times.is_empty()
+    prove Outcomes(rules, run).at_times.is_empty()
   }
 }
 
@@ -268,10 +268,9 @@ proof fn report_earns_its_all_clear(rules: Rules, request: Evidence) {
   claim earns_its_all_clear(sent, rules, run.counted)
 
   if has_no_fault(sent) and sent.next is none {
-    spec supported = run.faults_to_tell(rules)
-    prove supported.is_empty() by {
+    prove not Outcomes(rules, run).has_fault() by {
       at_times_are_listed(rules, request)
-      prove every fault in run.candidates(rules) { run.judge(fault, rules) is not :at_times }
+      prove every fault in candidates(rules, run) { outcome_of(fault, rules, run) is not :at_times }
     }
 
     prove every sample in run.counted { reads_as_normal(rules, sample) }
@@ -286,7 +285,7 @@ proof fn report_follows_the_verdicts(rules: Rules, request: Evidence) {
   spec run = Run(rules, request)
   claim every entry in sent.faults {
     any fault in known_faults(rules) {
-      entry == diagnosis_of(fault) and run.judge(fault, rules) is :throughout
+      entry == diagnosis_of(fault) and outcome_of(fault, rules, run) is :throughout
     }
   }
 
@@ -295,13 +294,13 @@ proof fn report_follows_the_verdicts(rules: Rules, request: Evidence) {
       any fault in known_faults(rules) {
         entry.name == fault.name
           and entry.advice == fault.advice
-          and run.judge(fault, rules) is :at_times
+          and outcome_of(fault, rules, run) is :at_times
       }
     }
   }
 
   claim every fault in rules.faults {
-    match run.judge(fault, rules) {
+    match outcome_of(fault, rules, run) {
       :throughout => sent.faults.has(diagnosis_of(fault))
       :at_times => is_at_times(sent, fault)
       :undecided => sent.undecided.has(fault.name)
@@ -309,7 +308,7 @@ proof fn report_follows_the_verdicts(rules: Rules, request: Evidence) {
     }
   }
 
-  candidates_are_as_listed(run, rules)
+  candidates_are_as_listed(rules, run)
   faults_are_listed(rules, request)
   at_times_are_listed(rules, request)
   undecided_are_listed(rules, request)
@@ -321,20 +320,21 @@ proof fn faults_are_listed(rules: Rules, request: Evidence) {
   spec run = Run(rules, request)
   claim sent.faults.all_distinct(entry => entry.name)
   claim every entry in sent.faults {
-    any fault in run.candidates(rules) {
-      entry == diagnosis_of(fault) and run.judge(fault, rules) is :throughout
+    any fault in candidates(rules, run) {
+      entry == diagnosis_of(fault) and outcome_of(fault, rules, run) is :throughout
     }
   }
 
-  claim every fault in run.candidates(rules) {
-    if run.judge(fault, rules) is :throughout { sent.faults.has(diagnosis_of(fault)) }
+  claim every fault in candidates(rules, run) {
+    if outcome_of(fault, rules, run) is :throughout { sent.faults.has(diagnosis_of(fault)) }
   }
 
-  prove run.candidates(rules).all_distinct(fault => fault.name) by {
-    candidates_are_as_listed(run, rules)
+  prove candidates(rules, run).all_distinct(fault => fault.name) by {
+    candidates_are_as_listed(rules, run)
   }
 
-  spec supported = run.candidates(rules).filter(fault => run.judge(fault, rules) is :throughout)
+  spec supported =
+    candidates(rules, run).filter(fault => outcome_of(fault, rules, run) is :throughout)
   prove sent.faults == supported.map(fault => diagnosis_of(fault))
   prove every fault in supported { sent.faults.has(diagnosis_of(fault)) }
 }
@@ -345,35 +345,35 @@ proof fn at_times_are_listed(rules: Rules, request: Evidence) {
   claim if sent.at_times is some(intermittent) { intermittent.all_distinct(entry => entry.name) }
   claim if sent.at_times is some(intermittent) {
     every entry in intermittent {
-      any fault in run.candidates(rules) {
+      any fault in candidates(rules, run) {
         entry.name == fault.name
           and entry.advice == fault.advice
-          and run.judge(fault, rules) is :at_times
+          and outcome_of(fault, rules, run) is :at_times
       }
     }
   }
 
-  claim every fault in run.candidates(rules) {
-    if run.judge(fault, rules) is :at_times { is_at_times(sent, fault) }
+  claim every fault in candidates(rules, run) {
+    if outcome_of(fault, rules, run) is :at_times { is_at_times(sent, fault) }
   }
 
   if request.reading.samples is none {
-    prove every fault: Fault { run.judge(fault, rules) is not :at_times } by {
+    prove every fault: Fault { outcome_of(fault, rules, run) is not :at_times } by {
       run_has_the_right_samples(rules, request)
     }
   } else {
-    spec supported = run.faults_to_tell(rules).at_times
-    prove run.candidates(rules).all_distinct(fault => fault.name) by {
-      candidates_are_as_listed(run, rules)
+    spec supported = Outcomes(rules, run).at_times
+    prove candidates(rules, run).all_distinct(fault => fault.name) by {
+      candidates_are_as_listed(rules, run)
     }
 
     prove supported.all_distinct(fault => fault.name)
     prove every fault in supported {
-      run.candidates(rules).has(fault) and run.judge(fault, rules) is :at_times
+      candidates(rules, run).has(fault) and outcome_of(fault, rules, run) is :at_times
     }
 
-    prove every fault in run.candidates(rules) {
-      if run.judge(fault, rules) is :at_times { supported.has(fault) }
+    prove every fault in candidates(rules, run) {
+      if outcome_of(fault, rules, run) is :at_times { supported.has(fault) }
     }
 
     prove sent.at_times == protocol.intermittent_faults(supported, rules, run)
@@ -386,10 +386,12 @@ proof fn undecided_are_listed(rules: Rules, request: Evidence) {
   spec run = Run(rules, request)
   claim sent.undecided.all_distinct(name => name)
   claim every name in sent.undecided {
-    any fault in rules.faults { fault.name == name and run.judge(fault, rules) is :undecided }
+    any fault in rules.faults {
+      fault.name == name and outcome_of(fault, rules, run) is :undecided
+    }
   }
 
   claim every fault in rules.faults {
-    if run.judge(fault, rules) is :undecided { sent.undecided.has(fault.name) }
+    if outcome_of(fault, rules, run) is :undecided { sent.undecided.has(fault.name) }
   }
 }

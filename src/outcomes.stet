@@ -1,0 +1,148 @@
+// Judges each fault over a run's counted samples, and chooses those that the reply lists.
+import ./rules { Fault, Rules, abnormal_numbers }
+import ./run { Run }
+
+pub data Outcomes { throughout: List<Fault>, at_times: List<Fault>, undecided: List<Fault> }
+
+// If none of the handbook's faults is supported, the abnormal numbers that are take their place.
+pub fn Outcomes.new(rules: Rules, run: Run) -> Outcomes {
+  claim result.throughout
+    == candidates(rules, run).filter(fault => outcome_of(fault, rules, run) is :throughout)
+  claim result.at_times
+    == candidates(rules, run).filter(fault => outcome_of(fault, rules, run) is :at_times)
+  claim result.undecided == undecided_faults(rules, run)
+
+  causes = by_outcome(rules.faults, rules, run)
+  if causes.has_fault() { return causes }
+
+  prove every number in abnormal_numbers {
+    causes.undecided.any(fault => fault.name == number.name)
+      == is_undecided(number.name, rules, run)
+  }
+
+  prove abnormal_numbers_except(causes.undecided) == candidates(rules, run)
+  numbers = by_outcome(abnormal_numbers_except(causes.undecided), rules, run)
+  Outcomes { ..numbers, undecided: causes.undecided }
+}
+
+pub fn Outcomes.has_fault(self) -> Bool { not @throughout.is_empty() or not @at_times.is_empty() }
+
+// The handbook may give a fault an abnormal number's name, and no reply may list a name twice.
+fn abnormal_numbers_except(undecided: [Fault]) -> List<Fault> {
+  abnormal_numbers.filter(number => not undecided.any(fault => fault.name == number.name))
+}
+
+fn by_outcome(faults: [Fault], rules: Rules, run: Run) -> Outcomes {
+  claim result.throughout == faults.filter(fault => outcome_of(fault, rules, run) is :throughout)
+  claim result.at_times == faults.filter(fault => outcome_of(fault, rules, run) is :at_times)
+  claim result.undecided == faults.filter(fault => outcome_of(fault, rules, run) is :undecided)
+  claim result.has_fault()
+    == any fault in faults { outcome_of(fault, rules, run) is :throughout | :at_times }
+
+  var sorted = Outcomes { throughout: [], at_times: [], undecided: [] }
+  for fault in faults {
+    match outcome_of(fault, rules, run) {
+      :throughout => sorted.throughout.push(fault)
+      :at_times => sorted.at_times.push(fault)
+      :undecided => sorted.undecided.push(fault)
+      :ruled_out => {}
+    }
+  }
+
+  sorted
+}
+
+// A fault is at_times if some of the counted samples support it, and not all.
+pub type Outcome = throughout | at_times | undecided | ruled_out
+
+pub fn outcome_of(fault: Fault, rules: Rules, run: Run) -> Outcome {
+  claim (result is :throughout)
+    == (run.can_decide()
+      and every sample in run.counted { rules.judge(fault, sample) is :supported })
+  claim (result is :throughout | :at_times)
+    == (run.can_decide() and any sample in run.counted { rules.judge(fault, sample) is :supported })
+  claim (result is :ruled_out)
+    == (run.can_decide()
+      and every sample in run.counted { rules.judge(fault, sample) is :ruled_out })
+
+  if not run.can_decide() { return :undecided }
+
+  var always_supported = true, ever_supported = false, ever_undecided = false
+  for at, sample in run.counted {
+    invariant always_supported
+      == every done in run.counted[..at] { rules.judge(fault, done) is :supported }
+    invariant ever_supported
+      == any done in run.counted[..at] { rules.judge(fault, done) is :supported }
+    invariant ever_undecided
+      == any done in run.counted[..at] { rules.judge(fault, done) is :undecided }
+
+    verdict = rules.judge_signs(fault, sample)
+    if verdict is :supported { ever_supported = true } else { always_supported = false }
+    if verdict is :undecided { ever_undecided = true }
+  }
+
+  if always_supported { return :throughout }
+  if ever_supported { :at_times } else if ever_undecided { :undecided } else { :ruled_out }
+}
+
+pub fn times_supported(fault: Fault, rules: Rules, run: Run) -> Int {
+  run.counted.count(sample => rules.judge(fault, sample) is :supported)
+}
+
+// An abnormal number is never undecided.
+pub spec fn undecided_faults(rules: Rules, run: Run) -> [Fault] {
+  claim every fault: Fault {
+    result.has(fault) == (rules.faults.has(fault) and outcome_of(fault, rules, run) is :undecided)
+  }
+
+  rules.faults.filter(fault => outcome_of(fault, rules, run) is :undecided)
+}
+
+// A cause is one of the handbook's faults.
+pub spec fn supports_a_cause(rules: Rules, run: Run) -> Bool {
+  any fault in rules.faults { outcome_of(fault, rules, run) is :throughout | :at_times }
+}
+
+// The faults that the reply lists if they're supported.
+pub spec fn candidates(rules: Rules, run: Run) -> [Fault] {
+  opaque
+
+  if supports_a_cause(rules, run) { return rules.faults }
+  abnormal_numbers.filter(number => not is_undecided(number.name, rules, run))
+}
+
+spec fn is_undecided(name: Str, rules: Rules, run: Run) -> Bool {
+  any fault in rules.faults {
+    fault.name == name and outcome_of(fault, rules, run) is :undecided
+  }
+}
+
+pub proof fn candidates_are_as_listed(rules: Rules, run: Run) {
+  spec listable = candidates(rules, run)
+  claim listable.all_distinct(fault => fault.name)
+  claim if supports_a_cause(rules, run) { listable == rules.faults }
+  claim if not supports_a_cause(rules, run) {
+    every number in listable {
+      abnormal_numbers.has(number) and every fault in rules.faults {
+        fault.name != number.name or outcome_of(fault, rules, run) is not :undecided
+      }
+    }
+  }
+
+  claim if not supports_a_cause(rules, run) {
+    every number in abnormal_numbers {
+      listable.has(number) or any fault in rules.faults {
+        fault.name == number.name and outcome_of(fault, rules, run) is :undecided
+      }
+    }
+  }
+
+  names_stay_distinct(abnormal_numbers, rules, run)
+}
+
+proof fn names_stay_distinct(faults: [Fault], rules: Rules, run: Run) {
+  require faults.all_distinct(fault => fault.name)
+  claim faults
+    .filter(fault => not is_undecided(fault.name, rules, run))
+    .all_distinct(fault => fault.name)
+}
