@@ -267,6 +267,7 @@ proof fn report_earns_its_all_clear(rules: Rules, request: Evidence) {
   spec run = Run(rules, request)
   claim earns_its_all_clear(sent, rules, run.counted)
 
+  next_step.step_is_well_chosen(rules, run, Outcomes(rules, run))
   if has_no_fault(sent) and sent.next is none {
     prove not Outcomes(rules, run).has_fault() by {
       at_times_are_listed(rules, request)
