@@ -55,6 +55,8 @@ spec fn keeps_the_rules(sent: Report, rules: Rules, request: Evidence) -> Bool {
     and waits_for_a_counted_sample(sent, rules, counted)
     and doubts_the_impossible(sent, rules, counted)
     and earns_its_all_clear(sent, rules, counted)
+    and has_a_fitting_step(sent, rules, counted, covered)
+    and rechecks_what_is_off_chart(sent, counted)
 }
 
 // Rule 9. A single reading is a run of one.
@@ -283,6 +285,32 @@ spec fn earns_its_all_clear(sent: Report, rules: Rules, counted: [Evidence]) -> 
   if not has_no_fault(sent) or sent.next is not none { return true }
   every quantity: Quantity { sent.quantity(quantity) is :known(_) }
     and every sample in counted { reads_as_normal(rules, sample) }
+}
+
+// There's a step whenever a fault is undecided, and it asks only for what's needed.
+spec fn has_a_fitting_step(
+  sent: Report,
+  rules: Rules,
+  counted: [Evidence],
+  covered: [Evidence],
+) -> Bool {
+  step = sent.next else return sent.undecided.is_empty()
+  every name in step.bears_on { sent.undecided.has(name) }
+    and (step.action is :wait) == counted.is_empty()
+    and every sample in covered {
+      (step.action is :measure) == (sample.temperature(step.measurement) is :not_measured)
+    }
+    and if step.action is :measure | :refine and step.bears_on.is_empty() {
+      has_no_fault(sent)
+        and sent.undecided.is_empty()
+        and any sample in counted { not reads_as_normal(rules, sample) }
+    }
+}
+
+spec fn rechecks_what_is_off_chart(sent: Report, counted: [Evidence]) -> Bool {
+  sent.next is some(step) and step.action is :recheck or every sample in counted {
+    every measurement: Measurement { sample.temperature(measurement) is not :off_chart }
+  }
 }
 
 spec fn has_fault(sent: Report, fault: Fault) -> Bool {

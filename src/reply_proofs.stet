@@ -15,6 +15,7 @@ proof fn report_keeps_the_rules(rules: Rules, request: Evidence) {
   undecidable_run_decides_nothing(rules, request)
   report_doubts_the_impossible(rules, request)
   report_earns_its_all_clear(rules, request)
+  report_has_a_fitting_step(rules, request)
 }
 
 proof fn run_has_the_right_samples(rules: Rules, request: Evidence) {
@@ -268,14 +269,41 @@ proof fn report_earns_its_all_clear(rules: Rules, request: Evidence) {
   claim earns_its_all_clear(sent, rules, run.counted)
 
   next_step.step_is_well_chosen(rules, run, Outcomes(rules, run))
+  report_has_a_fault_if_the_run_does(rules, request)
   if has_no_fault(sent) and sent.next is none {
-    prove not Outcomes(rules, run).has_fault() by {
-      at_times_are_listed(rules, request)
-      prove every fault in candidates(rules, run) { outcome_of(fault, rules, run) is not :at_times }
-    }
-
     prove every sample in run.counted { reads_as_normal(rules, sample) }
     prove every quantity: Quantity { summary.quantity(run, quantity) is :known(_) }
+  }
+}
+
+proof fn report_has_a_fitting_step(rules: Rules, request: Evidence) {
+  spec sent = protocol.report(rules, request)
+  spec run = Run(rules, request)
+  spec covered = covered_readings(rules, request)
+  claim has_a_fitting_step(sent, rules, run.counted, covered)
+  claim rechecks_what_is_off_chart(sent, run.counted)
+
+  prove every sample in covered {
+    every measurement: Measurement {
+      (sample.temperature(measurement) is :not_measured)
+        == (summary.temperature(run, measurement) is :not_measured)
+    }
+  } by {
+    run_has_the_right_samples(rules, request)
+  }
+
+  next_step.step_is_well_chosen(rules, run, Outcomes(rules, run))
+  report_has_a_fault_if_the_run_does(rules, request)
+  undecided_are_listed(rules, request)
+}
+
+proof fn report_has_a_fault_if_the_run_does(rules: Rules, request: Evidence) {
+  spec run = Run(rules, request)
+  claim has_no_fault(protocol.report(rules, request)) == not Outcomes(rules, run).has_fault()
+
+  if request.reading.samples is none {
+    at_times_are_listed(rules, request)
+    prove every fault in candidates(rules, run) { outcome_of(fault, rules, run) is not :at_times }
   }
 }
 
