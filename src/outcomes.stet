@@ -4,7 +4,7 @@ import ./run { Run }
 
 pub data Outcomes { throughout: List<Fault>, at_times: List<Fault>, undecided: List<Fault> }
 
-// If none of the handbook's faults is supported, the abnormal numbers that are take their place.
+// If none of the handbook's faults is supported, any abnormal numbers are listed instead.
 pub fn Outcomes.new(rules: Rules, run: Run) -> Outcomes {
   claim result.throughout
     == candidates(rules, run).filter(fault => outcome_of(fault, rules, run) is :throughout)
@@ -12,35 +12,40 @@ pub fn Outcomes.new(rules: Rules, run: Run) -> Outcomes {
     == candidates(rules, run).filter(fault => outcome_of(fault, rules, run) is :at_times)
   claim result.undecided == undecided_faults(rules, run)
 
-  causes = by_outcome(rules.faults, rules, run)
+  prove rules.faults.filter(fault => not has_name([], fault.name)) == rules.faults
+  causes = by_outcome(rules.faults, rules, run, listed: [])
   if causes.has_fault() { return causes }
 
   prove every number in abnormal_numbers {
-    causes.undecided.any(fault => fault.name == number.name)
-      == is_undecided(number.name, rules, run)
+    has_name(causes.undecided, number.name) == is_undecided(number.name, rules, run)
   }
 
-  prove abnormal_numbers_except(causes.undecided) == candidates(rules, run)
-  numbers = by_outcome(abnormal_numbers_except(causes.undecided), rules, run)
+  prove abnormal_numbers.filter(fault => not has_name(causes.undecided, fault.name))
+    == candidates(rules, run)
+  numbers = by_outcome(abnormal_numbers, rules, run, listed: causes.undecided)
   Outcomes { ..numbers, undecided: causes.undecided }
 }
 
 pub fn Outcomes.has_fault(self) -> Bool { not @throughout.is_empty() or not @at_times.is_empty() }
 
-// The handbook may give a fault an abnormal number's name, and no reply may list a name twice.
-fn abnormal_numbers_except(undecided: [Fault]) -> List<Fault> {
-  abnormal_numbers.filter(number => not undecided.any(fault => fault.name == number.name))
-}
-
-fn by_outcome(faults: [Fault], rules: Rules, run: Run) -> Outcomes {
-  claim result.throughout == faults.filter(fault => outcome_of(fault, rules, run) is :throughout)
-  claim result.at_times == faults.filter(fault => outcome_of(fault, rules, run) is :at_times)
-  claim result.undecided == faults.filter(fault => outcome_of(fault, rules, run) is :undecided)
+// Leaves out a fault whose name is already `listed`, as the handbook may use an abnormal number's.
+fn by_outcome(faults: [Fault], rules: Rules, run: Run, listed: [Fault]) -> Outcomes {
+  spec others = faults.filter(fault => not has_name(listed, fault.name))
+  claim result.throughout == others.filter(fault => outcome_of(fault, rules, run) is :throughout)
+  claim result.at_times == others.filter(fault => outcome_of(fault, rules, run) is :at_times)
+  claim result.undecided == others.filter(fault => outcome_of(fault, rules, run) is :undecided)
   claim result.has_fault()
-    == any fault in faults { outcome_of(fault, rules, run) is :throughout | :at_times }
+    == any fault in others { outcome_of(fault, rules, run) is :throughout | :at_times }
 
   var sorted = Outcomes { throughout: [], at_times: [], undecided: [] }
-  for fault in faults {
+  for at, fault in faults {
+    spec done = faults[..at].filter(each => not has_name(listed, each.name))
+
+    invariant sorted.throughout == done.filter(each => outcome_of(each, rules, run) is :throughout)
+    invariant sorted.at_times == done.filter(each => outcome_of(each, rules, run) is :at_times)
+    invariant sorted.undecided == done.filter(each => outcome_of(each, rules, run) is :undecided)
+
+    if has_name(listed, fault.name) { continue }
     match outcome_of(fault, rules, run) {
       :throughout => sorted.throughout.push(fault)
       :at_times => sorted.at_times.push(fault)
@@ -51,6 +56,8 @@ fn by_outcome(faults: [Fault], rules: Rules, run: Run) -> Outcomes {
 
   sorted
 }
+
+fn has_name(faults: [Fault], name: Str) -> Bool { faults.any(fault => fault.name == name) }
 
 // A fault is at_times if some of the counted samples support it, and not all.
 pub type Outcome = throughout | at_times | undecided | ruled_out
