@@ -1,9 +1,12 @@
 # Cooler Gauge Interpreter
 
-A UDP server that does a refrigeration mechanic's table work. Gauges send it pressures, pipe
-temperatures, an altitude and a refrigerant's name. It replies with the superheat and subcooling,
+This is a UDP server that does a refrigeration mechanic's table work. Your gauges send it pressures,
+pipe temperatures, an altitude and a refrigerant's name. It replies with the superheat and subcooling,
 how far gauge error could move each, the faults that the evidence supports, and what to measure next.
-It can judge one reading, or a run of samples over several minutes.
+It works from your **handbook**, which is a folder of charts, instrument accuracies and fault rules.
+
+## Run it
+Build the server, and start it with the sample handbook:
 
     stet build
     tmp/main --listen :4040 --handbook handbook
@@ -28,12 +31,71 @@ The reply is one line, which is wrapped here:
      "undecided":["dirty condenser"],
      "next":{"action":"measure","measurement":"ambient_f","bears_on":["dirty condenser"]}}
 
+Superheat is high and subcooling is low, even allowing for gauge error, so the system has a low charge.
+A dirty condenser can't be ruled out until you measure the air that goes into it.
+
+## What the words mean
+A request is one **reading**, or a **run** of **samples** that were taken over several minutes. A single
+reading is judged as a run of one sample.
+
+- A sample is **stopped** if both pressures were measured and differ by `stopped_psi` or less, as they
+  do when the compressor is off. That's 15 psi unless your handbook says otherwise. It holds whether
+  they're on their charts or not, unless both are below them, which means an empty system or
+  unconnected gauges.
+- Any other sample is **settling** if it comes less than `settle_s` before or after a stopped one.
+  That's 300 seconds unless your handbook says otherwise.
+- The rest are **counted**, and only those are judged.
+- A sample is **impossible** if its superheat, its subcooling or the split between either coil and its
+  air is below −15 °F whatever the gauge error. That can come of the wrong refrigerant's name, swapped
+  hoses or a wrong air temperature.
+- A fault has **signs**, such as a high superheat. A sample **supports** the fault if all of its signs
+  hold whatever the gauge error, and **rules it out** if one of them fails whatever the gauge error.
+  Otherwise the fault is **undecided**.
+- An **abnormal number**, such as "high subcooling", is a quantity that's outside its normal range. It's
+  listed as a fault of its own if none of your handbook's faults is supported.
+- An **all-clear** is a reply with no fault and no next step.
+
+## Before you trust a reply
+**The sample handbook's charts haven't been checked against a manufacturer's. Put in your own before a
+real job.** A reply is true only if your instruments and charts are as good as accuracy.json says.
+
+Some wrong inputs go unnoticed:
+- A mistyped chart figure can load if its column still rises, and can give a false fault. Swapped dew
+  and bubble columns are found only where they overlap.
+- A similar refrigerant's name can give a false fault, and so can swapped hoses if they don't make the
+  reading impossible.
+- A pressure beyond its chart supports no fault and rules none out, but it doesn't make the reading
+  impossible, or hold back the other side's faults. So a wrong name that puts one pressure there can
+  give a false fault, though the reply also asks you to recheck a pressure.
+- An air probe that's wrong so as to widen its split is believed. One that's set to °C can give you a
+  "dirty condenser".
+
+Some stops aren't seen, and can give a false fault:
+- A system that pumps down, or holds its pressures apart while it's off, doesn't look stopped.
+- Nor does one that stops during a run in which a pressure was taken only once, or not at all.
+- A stop isn't seen if the run ends before the pressures meet.
+- A start before the first sample isn't known, so wait `settle_s` after one before you begin.
+
+A reply may also say less than you need:
+- A system that cycles quickly may have no sample counted.
+- An abnormal number that's too close to call isn't named, even as undecided.
+- An all-clear takes the gauges at their word. Gauge error may still reach outside a normal range, and
+  a run may still be unsteady.
+- When a reply asks you to `refine` a measurement, it names the less certain one, which may not settle
+  the call. At a chart's end, it takes a longer chart instead. A better instrument counts only once it's
+  in accuracy.json and the server has been restarted.
+
+The network has two limits:
+- A request gets no reply if it's over 8,192 bytes. Sixty samples of all seven measurements won't usually
+  fit, so send fewer, or move those that hold still outside the list.
+- Only loopback, private and reserved addresses are answered, apart from Teredo's (2001::/32). That
+  includes the local NAT64 range (64:ff9b:1::/48), and on some networks it leads to the internet.
+
 ## Requests
 A request is one JSON object in one datagram. It needs `refrigerant` and `altitude_ft`, and may have
 a whole number `id`, which the reply repeats. The server remembers nothing, so send every measurement
-that you have so far, and send again if no reply comes. Only loopback, private and reserved
-addresses are answered, and not Teredo's (2001::/32), which are tunnels to the internet. `:4040`
-listens on IPv4, and `[::]:4040` on IPv6 as well.
+that you have so far, and send again if no reply comes. `--listen :4040` listens on IPv4, and
+`--listen [::]:4040` on IPv6 as well.
 
 | Measurement | Where it's taken |
 |-|-|
@@ -47,7 +109,12 @@ nearest, going by the digits as they were sent, and an exact half goes away from
 number is the reading. A request that can't be used gets `"status":"error"`, with a `message` and a
 `code` of `bad_request` or `unknown_refrigerant`.
 
+A run has `samples`, a list of 1 to 60. Each has `at_s`, which is whole seconds from 0 to 86,400 and is
+later than the one before. They all have the same measurements. One that you took only once goes outside
+the list, holds for every sample, and can't be inside too.
+
 ## Replies
+### Numbers
 | Quantity | What it is |
 |-|-|
 | `superheat_f` | Suction line − dew point at the suction pressure |
@@ -57,72 +124,67 @@ number is the reading. A request that can't be used gets `"status":"error"`, wit
 | `drier_drop_f` | Liquid line − drier outlet |
 
 Each is `known`, `not_measured` or `off_chart`. `low` and `high` are the worst cases, with every
-error added up. A bound is left out if it would need a pressure beyond the chart.
+error added up. A bound is left out if it would need a pressure beyond the chart. A number is impossible only
+if it has a `high` that's below −15.
 
-`faults` are those whose signs all hold from `low` to `high`. `undecided` ones are neither shown nor
-ruled out. `next` is the measurement that the most undecided faults are waiting for, among those with
-the first of these actions that applies.
+A run's numbers cover its counted samples, or its last sample if none counts. `value` is their mean,
+with an exact half going away from zero, `low` is their least and `high` is their greatest. A bound is
+missing if any sample's is, and a number is `off_chart` if any sample's is.
 
-1. `wait`: the system is stopped, or every sample is stopped or settling.
-2. `recheck`: the pressure is beyond the chart, or its margin is negative beyond gauge error. Check
-   the refrigerant's name too.
-3. `measure`: it hasn't been taken.
-4. `refine`: it's too close to call, so use a more accurate instrument. At a table's end, where a bound
-   is left out, it takes a longer chart instead.
+### Faults
+| A fault is listed in | If |
+|-|-|
+| `faults` | Every counted sample supports it. |
+| `at_times` | Only some of them do, and its `samples` says how many. |
+| `undecided` | None supports it, and not all of them rule it out. |
 
-If none applies and the reply has a fault, even one `at_times`, `next` is left out. If it has no fault,
-`next` is the first of these that applies, with an empty `bears_on`:
+If no sample counts, or a counted one is impossible, the reply **decides nothing**. It still has its
+numbers, but it has no fault, and all of your handbook's are `undecided`.
 
-1. A `measure` of the first that's missing among `suction_psig`, `suction_line_f`, `liquid_psig`,
-   `liquid_line_f`, `ambient_f`, `box_f` and `drier_outlet_f`.
-2. A `refine` for the first quantity whose `value` is outside its normal range. In a run, that's in the
-   first counted sample that has one.
-
-So no fault and no `next` is an **all-clear**: every quantity is known, and its `value` is in its normal
-range. Its bounds may still reach outside.
-
-A reading is **impossible** if the `high` of its superheat, its subcooling or either split is below
-−15 °F, as can happen with the wrong refrigerant's name, swapped hoses or a wrong air temperature.
-Exactly −15 isn't impossible, and nor is a missing `high`. The numbers are still reported, but `faults`
-is empty and every fault is `undecided`. `next` is then a `recheck`, which bears on them all. It's of
-`suction_psig` if the superheat or the evaporator split is impossible, and otherwise of `liquid_psig`,
-so check `box_f` or `ambient_f` too. **A similar refrigerant's name can still go unnoticed,** and give
-a false fault. So can a wrong name that puts one pressure beyond its chart, though that gets a `recheck`.
-
-A reading is **stopped** if both pressures were measured and differ by `stopped_psi` or less, on their
-charts or not, and even if it's also impossible. Its numbers are reported and every fault is
-`undecided`. `next` is then a `wait` on `suction_psig`, which bears on them all. It isn't stopped if
-each pressure is off its chart at the low end. That's an empty system or unconnected gauges, so it
-gets a `recheck`.
-
-### Abnormal numbers
-If none of your handbook's faults is shown, each quantity that's outside its normal range is listed as
-a fault of its own, even while some of yours are `undecided`:
+If none of your handbook's faults is in `faults` or `at_times`, abnormal numbers go in those lists in the
+same way, even while some of yours are `undecided`:
 
     "faults":[{"name":"high subcooling","advice":"Outside its normal range. No cause found."}]
 
 The name is `low` or `high`, and then `superheat`, `subcooling`, `condenser split`, `evaporator split`
 or `drier drop`. They come in that order, with low before high, and the advice is always the same. They
-follow the normal ranges in rules.json, and aren't written there.
+follow the normal ranges in rules.json, and aren't written there. If one of your own faults has the same
+name and is `undecided`, the name is listed only there.
 
-- As with any fault, it has to hold from `low` to `high`. They're never in `undecided` or `bears_on`,
-  so **a number that's too close to call isn't named.** It gets a `refine` only as above.
-- A quantity that's `not_measured` or `off_chart` in a reading adds nothing for that reading, and an
-  impossible, stopped or settling reading adds nothing at all.
-- A run gets them only if none of your faults is in `faults` or `at_times`. Each then goes in one of
-  those, as any fault does.
-- If one of your own faults has the same name and is `undecided`, the name is listed only there.
+### The next step
+`next` has an `action`, a `measurement`, and the undecided faults that it `bears_on`. It's the first of
+these that applies:
 
-## Runs
-A request may have `samples`, a list of 1 to 60. Each has `at_s`, whole seconds from 0 to 86,400 and
-later than the one before, and they all have the same measurements. One that you took only once goes
-outside the list, holds for every sample, and can't be inside too. This is a hunting valve, wrapped
-as its reply is:
+1. If no sample counts, it's a `wait` on `suction_psig`.
+2. If a counted sample is impossible, it's a `recheck` for the first such sample. That's of
+   `suction_psig` if the superheat or the evaporator split is impossible, and otherwise of
+   `liquid_psig`. Check `box_f` or `ambient_f` too.
+3. If a counted sample has a pressure beyond its chart, or a superheat or subcooling that's negative
+   beyond gauge error, it's a `recheck` of that pressure. Check the refrigerant's name too.
+4. If an undecided fault needs a measurement that you haven't taken, it's a `measure`.
+5. If an undecided fault is too close to call, it's a `refine`, so use a more accurate instrument.
+6. If the reply has a fault, even one `at_times`, there's no `next`.
+7. If a measurement is missing, it's a `measure` of the first among `suction_psig`, `suction_line_f`,
+   `liquid_psig`, `liquid_line_f`, `ambient_f`, `box_f` and `drier_outlet_f`.
+8. If a counted sample has a `value` outside its normal range, it's a `refine` for the first such
+   quantity in the first such sample.
 
+Steps 1 and 2 bear on every fault, and 7 and 8 on none. Steps 3 to 5 name the measurement that the most
+undecided faults are waiting for, in the samples that leave them undecided. If none of the eight
+applies, the reply is an all-clear.
+
+### A run's reply
+This run is of a hunting valve. Send it from the same shell as before:
+
+    cat >&3 <<'END'
     {"id":2,"refrigerant":"R-404A","altitude_ft":0,"suction_psig":62,"liquid_psig":236.8,
      "liquid_line_f":91,"ambient_f":78,"box_f":37,"drier_outlet_f":90.5,
      "samples":[{"at_s":0,"suction_line_f":27},{"at_s":60,"suction_line_f":35},
                 {"at_s":120,"suction_line_f":50},{"at_s":180,"suction_line_f":51}]}
+    END
+    head -n 1 <&3
+
+Its reply is also wrapped here:
 
     {"status":"ok","id":2,"chart":"R-404A","atmosphere_psia":14.696,
      "stopped":0,"settling":0,"counted":4,
@@ -142,39 +204,13 @@ as its reply is:
         "advice":"Check that the sensing bulb is tight and insulated.","samples":1}],
      "undecided":[]}
 
-A sample that isn't `stopped` is `settling` if it comes less than `settle_s` before or after one that
-is. The rest are `counted`, and each is judged as a single reading is. Only a run's reply has those
-three counts, `unsteady` and `at_times`.
-
-- **Numbers** cover the counted samples. `value` is their mean, with an exact half going away from
-  zero, `low` is their least and `high` their greatest. A bound is missing if any sample's is, and a
-  number is `off_chart` if any sample's is.
-- **`unsteady`** names each quantity for which one counted sample's `low` is more than `steady_f` above
-  another's `high`.
-- **A fault** is in `faults` if every counted sample asserts it, and in `at_times` if only some do,
-  with how many. It's left out if they all rule it out, and otherwise it's `undecided`.
-- **`next`** is chosen as above. A measurement needs a `recheck` if it does in any counted sample, and
-  an undecided fault waits for whatever it does in the samples that leave it undecided.
-- **Nothing is decided, or unsteady,** if a counted sample is impossible, and `next` is then the first
-  such sample's `recheck`. The same goes if no sample counts. Then the numbers are the last sample's,
-  and `next` is `wait`.
-
-The limits are these:
-- **A system that pumps down, or holds its pressures apart while it's off, isn't seen as stopped,** and
-  can get a false fault. So can one that stops during a run in which a pressure was taken only once,
-  or not at all.
-- **A stop isn't seen if the run ends before the pressures meet,** so its last samples can give a false
-  fault.
-- **A system that cycles quickly may have no sample counted,** since each has to be `settle_s` from
-  every stop.
-- **A start before the first sample isn't known,** so wait `settle_s` after one before you begin.
-- A run is one datagram, and gets no reply if that's over 8,192 bytes. 60 samples of all seven
-  measurements won't usually fit, so send fewer, or move those that hold still outside the list.
+Only a run's reply has the three counts, `unsteady` and `at_times`. A quantity is `unsteady` if one
+counted sample's `low` is more than `steady_f` above another's `high`. Nothing is unsteady in a reply that
+decides nothing.
 
 ## Your handbook
-**The folder handbook/ is only a sample. Its charts haven't been checked against a manufacturer's,
-so put in your own before a real job.** The server reads the folder once, as it starts, and exits
-with 2 and the reason if a file is wrong. A number with extra places is refused here, and never rounded.
+The server reads the folder once, as it starts, and exits with 2 and the reason if a file is wrong. A
+number with extra places is refused here, and never rounded.
 
 - **charts/NAME.csv** has the columns `temp_f`, `bubble_psig` and `dew_psig`, for sea level. For a
   pure refrigerant, repeat the pressure. Leave a cell blank where your chart has no figure. Write a
@@ -191,89 +227,63 @@ with 2 and the reason if a file is wrong. A number with extra places is refused 
   same name, so number them if one fault has two sets of signs. It may also have `stopped_psi` (15
   if it's left out), `settle_s` (whole seconds, 300) and `steady_f` (5), and none can be negative.
 
-## What's proved, and what's tested
-### Proved
+## What's proved
 These hold for any handbook that loads, and any datagram. What they say of the real system holds only
-if the instruments, the air's pressure and the chart are within accuracy.json. A fault is **certain**
-if every system that could have given the readings has it.
+if the instruments, the air's pressure and the chart are within accuracy.json. A fault is **certain** in
+a sample if every system that could have given that sample has it.
 
-Charts:
-- **The right chart.** A reading is looked up in the chart that has its refrigerant's name, and no two
-  charts share one. A valid reading always gets a report, or `unknown_refrigerant` if there's no such
-  chart. Nothing else gets a report. (src/handbook.stet, src/protocol.stet)
-- **The right table.** The dew table has exactly the points in the dew column, and the bubble table
-  those in the bubble column. Vapor is looked up in the first, and liquid in the second. A chart
-  doesn't load if it lists a dew point that's colder than a bubble point at the same pressure or less.
-  That finds swapped columns only where they overlap. (src/chart.stet, src/guarantees.stet)
-- **No extrapolation.** A table answers every pressure from its first point to its last, and any other
-  is `off_chart`. A listed point comes back exactly, and one between rows is on the straight line, to
-  the nearest 0.01 °F. That's of the pressure once it has been corrected for altitude.
-  (src/curve.stet, src/guarantees.stet)
-- **No reading across a gap.** Every temperature that's looked up lies between listed points that are
-  at most `chart_step_f` apart. (src/handbook.stet, src/guarantees.stet)
+Of the charts (src/handbook.stet, src/chart.stet, src/curve.stet and src/guarantees.stet):
+- **The right chart is used.** It's the one with the refrigerant's name, and no two charts share a name.
+- **The right table is used.** Vapor is looked up in exactly the points of the dew column, and liquid in
+  those of the bubble column. A chart doesn't load if it lists a dew point that's colder than a bubble
+  point at the same pressure or less.
+- **Nothing is extrapolated.** Once a pressure is corrected for altitude, it has an answer if it's within
+  its table, and is otherwise `off_chart`. A listed point comes back exactly, and one between rows is on
+  the straight line, to the nearest 0.01 °F.
+- **Nothing is read across a gap.** Every temperature that's looked up lies between listed points that
+  are at most `chart_step_f` apart.
 
-A single reading:
-- **The reply is true.** Each true quantity is within its bounds, and a fault in `faults` is certain. A
-  handbook fault that the system really has is listed, if only as undecided. A system that could be
-  wholly normal gets no fault. No name is listed twice. (src/reply_guarantees.stet, src/guarantees.stet)
-- **The bounds are no wider than they need to be.** Gauge error can reach each bound of the five
-  quantities, and a bound is left out only where the chart sets no limit. (src/worst_cases.stet)
-- **A certain handbook fault is in `faults`,** unless the reading is impossible or stopped, or the fault
-  needs a pressure that's `off_chart`. (src/worst_cases.stet, src/reply_guarantees.stet)
-- **An impossible or stopped reading decides nothing.** It gets no fault, and all of the handbook's are
-  undecided. `next` is a `wait` if it's stopped, and otherwise a `recheck` of the impossible number's
-  pressure. (src/reply_guarantees.stet)
-- **Nothing is decided if heat would have to flow the wrong way:** if the evaporator is certainly over
-  15 °F warmer than its box, or the condenser that much colder than its air. That isn't seen if the
-  coil's pressure is `off_chart`. (src/worst_cases.stet)
-
-A run (src/run_guarantees.stet):
-- **The right samples count:** exactly those that are neither stopped nor settling.
-- **The reply is true of them.** Its numbers are their mean, least and greatest, and each one's true
-  quantities are within its bounds. A fault in `faults` is certain in all of them, and one in `at_times`
-  in at least one. A handbook fault that any of them could have is listed, and no name is listed twice.
-- **A handbook fault that's certain in a counted sample is in `faults` or `at_times`,** unless it needs
-  a pressure that's `off_chart` there, or any counted sample is impossible.
-- **Nothing is decided if no sample counts, or if a counted one is impossible.** `next` is then a
-  `wait`, or the first impossible sample's `recheck`.
-
-A reading or a run:
-- **Pressures that have met support no fault, and rule none out,** whatever the charts cover. Those are
-  any two that are within `stopped_psi`. If both are below their charts, the drier drop is still judged,
-  since it needs neither. (src/reply_guarantees.stet)
-- **An abnormal number is named only if no handbook fault is shown,** and is never in `undecided` or
-  `bears_on`. One that's named really is low or high, as its name says. (src/abnormal_guarantees.stet,
-  src/protocol.stet, src/next_step.stet)
-- **If no handbook fault is shown, a certain abnormal number is named.** It has the same exceptions as a
-  handbook fault, and is also left out if an undecided fault has its name.
-  (src/abnormal_guarantees.stet)
-- **There's no fault of either kind if every counted sample could be wholly normal.**
-  (src/abnormal_guarantees.stet)
-- **An all-clear is earned.** If there's no fault and no `next`, all five quantities are known, and each
-  one's `value` is in its normal range in every counted sample. A `measure` or a `refine` bears on
-  nothing only if that isn't so, and no fault is shown or undecided. (src/abnormal_guarantees.stet,
-  src/next_step.stet)
+Of every reply, to a reading or a run (src/reply_guarantees.stet and src/worst_cases.stet):
+- **The right samples count.** They're exactly those that are neither stopped nor settling, and the
+  numbers are their mean, least and greatest.
+- **The bounds are true.** Each counted sample's true quantities are within them.
+- **A sample's bounds are no wider than they need to be.** Gauge error can reach each bound of the five
+  quantities, and one is left out only where the chart sets no limit.
+- **A fault is never due to gauge error.** One in `faults` is certain in every counted sample, and one in
+  `at_times` in at least one. So there's none if every counted sample could be wholly normal.
+- **No handbook fault is dropped.** One that a counted sample could have is listed, if only as undecided.
+- **A certain handbook fault is reported.** It's in `faults` if it's certain in every counted sample, and
+  there or in `at_times` if it's certain in any. That doesn't hold if it needs a pressure that's
+  `off_chart` in that sample, or if a counted sample is impossible.
+- **Abnormal numbers are named only when no handbook fault is reported.** A certain one is then reported
+  on the same terms, unless an undecided fault has its name. Each is low or high as its name says, and
+  only the handbook's faults are ever `undecided`.
+- **No fault's name is listed twice.**
+- **Nothing is decided if no sample counts, or if a counted one is impossible.** `next` is then step 1
+  or 2 above. That includes any sample in which a coil is certainly over 15 °F on the wrong side of its
+  air, unless that coil's pressure is `off_chart`.
+- **Pressures within `stopped_psi` support no fault and rule none out,** even if both are below their
+  charts. The drier drop is then still judged, since it needs neither.
+- **An all-clear is earned.** All five quantities are known, and each one's `value` is in its normal
+  range in every counted sample.
 - **There's a next step whenever a fault is undecided,** and it bears only on undecided faults. It's a
-  `wait` exactly when the reading is stopped or no sample counts, and a `measure` exactly when its
-  measurement is missing. Unless it's a `wait`, it's a `recheck` if a pressure is beyond its chart
-  (in a run, a counted sample's). That it's the most useful step is only tested. (src/next_step.stet)
+  `wait` exactly when no sample counts, and a `measure` exactly when its measurement is missing. It's a
+  `recheck` if a counted sample's pressure is beyond its chart. A `measure` or a `refine` bears on
+  nothing only if the reply would otherwise be an all-clear that wasn't earned.
 
-The server:
+Of the server (src/protocol.stet and src/main.stet):
+- **A valid request always has a reply,** which is a report, or `unknown_refrigerant` if there's no such
+  chart. Nothing else gets a report.
 - **Nothing is sent to a public, multicast or Teredo address.** Handling a datagram sends at most one
-  reply, to its sender, and a local sender's reply is always handed to the socket. (src/main.stet)
+  reply, to its sender, and a local sender's reply is always handed to the socket.
 - **No datagram makes the arithmetic overflow,** or makes working out its reply panic, apart from in the
-  altitude formula. (src/protocol.stet)
+  altitude formula.
 
-### Where the proofs stop
-They start from a chart's rows and the rules as those were read, and from what the JSON library makes
-of a datagram once it's been rounded. They end at the reply's text, as that library reads it back. They
-take the air's pressure from the altitude formula, and each address's kind from Stet's library. Nothing
-can show that your charts, accuracy.json or the refrigerant's name are right.
+The proofs start from a chart's rows and the rules as those were read, and from what the JSON library
+makes of a datagram once it's been rounded. They end at the reply's text, as that library reads it back.
+They take the air's pressure from the altitude formula, and each address's kind from Stet's library.
 
-"Stopped", "settling" and "impossible" mean only what they're defined as above. **A system that's off,
-or has its hoses swapped, can still get a fault** if its readings don't meet those definitions.
-
-Only tested:
+## What's only tested
 - The altitude formula, against the published standard atmosphere.
 - Finding and reading the handbook's files, refusing bad ones, and matching each name in rules.json to
   its quantity.
@@ -289,5 +299,8 @@ Only tested:
 - That each datagram is received unchanged and handled once, that the longest reply fits in one, and
   stopping.
 
-Checked at run time: the limits on a request's and a handbook's values as they're read, and that the
-altitude formula gives 0 to 30 psi. A failure of that last one would lose only one reply.
+The limits on a request's and a handbook's values are checked as they're read. That the altitude formula
+gives 0 to 30 psi is checked on every call, and a failure would lose only one reply.
+
+To check it all, run `stet prove --thorough`, and then `stet test --thorough --scripts`. AGENTS.md says
+where things are in the code.

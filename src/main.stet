@@ -21,7 +21,8 @@ data Options is cli.Cli {
 
 data Datagram { sender: net.Peer, bytes: List<u8> }
 
-// Nothing is ever sent to the internet, whichever function sends it.
+// Nothing is sent to a public, multicast or Teredo address, whichever function sends it. The local
+// NAT64 range, 64:ff9b:1::/48, is still answered, and on some networks it leads to the internet.
 claim before Udp.reply(_, to, _) {
   to.endpoint() is some(peer)
     and peer.address.scope() is not :public | :multicast

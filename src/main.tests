@@ -136,6 +136,7 @@ test is_answered {
   "2001:2::1"           => true
   "2001:1::"            => true
   "2001:db8::1"         => true
+  "64:ff9b:1::808:808"  => true
   "2001:0:1::1"         => false
   "2001::"              => false
   "2001:0:ffff:ffff::1" => false
