@@ -81,7 +81,6 @@ pub proof fn step_is_well_chosen(rules: Rules, run: Run, found: Outcomes) {
     }
   }
 
-  prove if run.counted.is_empty() { summary.temperature(run, :suction_psig) is not :not_measured }
   prove if most_useful_step(found.undecided, rules, run) is some(step) {
     (step.action is :measure) == (summary.temperature(run, step.measurement) is :not_measured)
   }
@@ -90,20 +89,16 @@ pub proof fn step_is_well_chosen(rules: Rules, run: Run, found: Outcomes) {
     rules.faults.has(fault) and outcome_of(fault, rules, run) is :undecided
   }
 
-  prove every measurement: Measurement {
-    if any sample in run.counted { sample.temperature(measurement) is :off_chart } {
-      action_for(measurement, run) is :recheck
-    }
-  }
-
   if every measurement: Measurement { summary.temperature(run, measurement) is not :off_chart } {
     prove every sample in run.counted {
       reads_as_normal(rules, sample)
         == (rules.first_abnormal_value(sample) is none
           and every measurement: Measurement { summary.temperature(run, measurement) is :known(_) })
     } by {
-      sample_has_the_runs_measurements(run, sample)
+      // A sample needs all of its measurements to read as normal, and it has those that the run
+      // has.
       guarantees.abnormal_values_are_seen(rules, sample)
+      sample_has_the_runs_measurements(run, sample)
     }
   }
 }

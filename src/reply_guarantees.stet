@@ -251,7 +251,6 @@ pub proof fn idle_pressures_are_never_judged(rules: Rules, request: Evidence, sa
   }
 
   run_has_the_right_samples(rules, request)
-  prove not is_stopped(rules, sample)
 }
 
 // Rule 8: nothing is decided until the first impossible sample has been rechecked.

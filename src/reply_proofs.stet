@@ -189,14 +189,6 @@ proof fn certain_fault_is_listed(sent: Report, fault: Fault, rules: Rules, run: 
   } by {
     worst_cases.certain_fault_is_supported(rules, fault, sample)
   }
-
-  prove every sample in run.counted {
-    is_possible(sample) == (sample.impossible_pressure() is none)
-  }
-
-  prove if not run.counted.is_empty() {
-    run.can_decide() == every sample in run.counted { is_possible(sample) }
-  }
 }
 
 // If there's a cause, the claims on `report` give the rest with no mention of abnormal numbers.
