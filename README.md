@@ -57,7 +57,8 @@ reading is judged as a run of one sample.
 
 ## Before you trust a reply
 **The sample handbook's charts haven't been checked against a manufacturer's. Put in your own before a
-real job.** A reply is true only if your instruments and charts are as good as accuracy.json says.
+real job.** A reply is true only if your instruments and charts are as good as the handbook's
+accuracy.json says.
 
 Some wrong inputs go unnoticed:
 - A mistyped chart figure can load if its column still rises, and can give a false fault. Swapped dew
@@ -260,8 +261,10 @@ Of every reply, to a reading or a run (src/reply_guarantees.stet and src/worst_c
   only the handbook's faults are ever `undecided`.
 - **No fault's name is listed twice.**
 - **Nothing is decided if no sample counts, or if a counted one is impossible.** `next` is then step 1
-  or 2 above. That includes any sample in which a coil is certainly over 15 °F on the wrong side of its
-  air, unless that coil's pressure is `off_chart`.
+  or 2 above.
+- **A sample decides no fault if heat would have to flow the wrong way.** That's when the evaporator is
+  certainly over 15 °F warmer than its box, or the condenser that much colder than its air. It isn't
+  seen if the coil's pressure is `off_chart`.
 - **Pressures within `stopped_psi` support no fault and rule none out,** even if both are below their
   charts. The drier drop is then still judged, since it needs neither.
 - **An all-clear is earned.** All five quantities are known, and each one's `value` is in its normal
